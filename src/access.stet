@@ -1,0 +1,58 @@
+// Who is calling, and which rows they may reach. A statement takes each table from one of these
+// functions. The whole crew may read the state of the race, and each role writes its own part.
+
+import json { Json }
+import keys
+import sql { Row }
+import server/auth
+import server/http
+import server/tables
+
+// ## Callers
+
+// The library knows a role by its number, and the chief's has to be the highest.
+pub type Role = captain | timer | driver | chief
+pub Role is Json, Row
+
+pub type Crew = http.SignedIn<Text>
+pub type Chief = http.Staff<Text>
+
+// The first migration adds this account, which is a chief's.
+const admin_id: Str = "1"
+
+data TokenOwner is Row { id: Int, role: Role }
+
+// The admin's token is a setting. Every other is stored, as its hash.
+pub fn sign_in(request: http.SignInRequest, admin_token: keys.Key) -> auth.SignIn<Text> {
+  proof = auth.verify_key("ADMIN_TOKEN", request.bearer(), admin_token) catch e {
+    return auth.key_unavailable(e)
+  }
+
+  if proof is not none {
+    return auth.by_proof_lookup(proof, _ => :found(copy admin_id, Int(Role.chief)))
+  }
+
+  auth.by_hash(request.bearer(), hash => {
+    owner = Accounts.whole().find_by_token<TokenOwner>("token_hash", hash) else return :unknown
+    :found("{owner.id}", Int(owner.role))
+  })
+}
+
+// ## Tables
+
+pub type Editable<T> = sql.Writable<T, sql.Everyone>
+
+pub type Accounts {}
+
+Accounts is tables.Shared {
+  name = "account"
+  fixed = ["role"]
+}
+
+pub fn accounts_for(_: Chief) -> Editable<Accounts> { Accounts.rows() }
+
+pub type Races {}
+Races is tables.Shared { name = "race" }
+
+pub fn races() -> sql.Rows<Races> { Races.rows().read_only() }
+pub fn races_for(_: Chief) -> Editable<Races> { Races.rows() }

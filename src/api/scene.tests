@@ -1,0 +1,51 @@
+// Helpers for tests that run the real server beside an empty database, on a simulated network and
+// clock. The clock starts just after 09:00 on 2027-03-01.
+import json
+import keys { FakeKeys }
+import server/db { Schema }
+import server/scenarios { Reply, TestClient, as_user }
+import server/test_db
+import ../access { Role }
+import ../database
+import ../main
+
+const admin_token: Str = "the admin's token for tests"
+
+// The test database accepts any client, so its password is empty.
+pub fn fake_keys() -> FakeKeys {
+  FakeKeys.with_keys([("DATABASE_URL", "".bytes), ("ADMIN_TOKEN", admin_token.bytes)])
+}
+
+pub fn with_server(steps: fn()) { test_db.run(main.main, database.Migrations.steps, steps) }
+
+fn with_token(name: Str, token: Str) -> TestClient {
+  as_user(name).with_header("authorization", "Bearer {token}")
+}
+
+pub fn chief() -> TestClient { with_token("admin", admin_token) }
+
+pub fn new_id(reply: Reply) -> Int {
+  expect reply.status() == 201
+  reply.int_at("id")
+}
+
+pub data Person { id: Int, client: TestClient }
+
+pub fn add_person(name: Str, role: Role) -> Person {
+  id = new_id(chief().post("/accounts", json.object().put("name", name).put("role", role).finish()))
+  Person { id, client: with_token(name, chief().post("/accounts/{id}/token", "").text_at("token")) }
+}
+
+// The race began an hour ago, and each station is planned to use 400 cases for 10,000 runners.
+pub fn race_body(runners: Int = 10_000, fast_seconds_per_km: Int = 240) -> Text {
+  json.object()
+    .put("starts_at", "2027-03-01T08:00:00Z")
+    .put("runners", runners)
+    .put("planned_cases_per_1000_runners", 40)
+    .put("fast_seconds_per_km", fast_seconds_per_km)
+    .put("slow_seconds_per_km", 600)
+    .put("handling_seconds", 300)
+    .finish()
+}
+
+pub fn set_race() { expect chief().put("/race", race_body()).status() == 204 }

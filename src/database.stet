@@ -1,0 +1,39 @@
+// The tables, and the rules that the database keeps whichever route writes to them.
+import server/db
+import server/idempotency_sql
+
+pub type Migrations {}
+
+// At startup the server runs any of these that it hasn't run before. To change a table, add a step
+// at the end, and never edit one that has run.
+pub Migrations is db.Schema {
+  steps = [
+    // Another app has another id, so neither starts on the other's database.
+    db.app_id("eec73b59ceabc743"),
+    idempotency_sql.create_table,
+    db.step(
+      "create_account",
+      """
+        create table account (
+          id bigserial primary key,
+          name text not null,
+          role text not null,
+          token_hash bytea unique);
+        insert into account (name, role) values ('admin', 'chief')
+        """,
+    ),
+    db.step(
+      "create_race",
+      """
+        create table race (
+          id bigint primary key default 1 check (id = 1),
+          starts_at timestamptz not null,
+          runners bigint not null,
+          planned_cases_per_1000_runners bigint not null,
+          fast_seconds_per_km bigint not null,
+          slow_seconds_per_km bigint not null,
+          handling_seconds bigint not null)
+        """,
+    ),
+  ]
+}
