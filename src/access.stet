@@ -56,3 +56,9 @@ Races is tables.Shared { name = "race" }
 
 pub fn races() -> sql.Rows<Races> { Races.rows().read_only() }
 pub fn races_for(_: Chief) -> Editable<Races> { Races.rows() }
+
+pub type Stations {}
+Stations is tables.Shared { name = "station" }
+
+pub fn stations() -> sql.Rows<Stations> { Stations.rows().read_only() }
+pub fn stations_for(_: Chief) -> Editable<Stations> { Stations.rows() }

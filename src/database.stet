@@ -35,5 +35,16 @@ pub Migrations is db.Schema {
           handling_seconds bigint not null)
         """,
     ),
+    db.step(
+      "create_station",
+      """
+        create table station (
+          id bigserial primary key,
+          name text not null unique,
+          meters bigint not null,
+          place text not null,
+          captain_id bigint references account)
+        """,
+    ),
   ]
 }

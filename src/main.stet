@@ -12,11 +12,13 @@ import server/http
 import ./access { Role }
 import ./api/accounts
 import ./api/races
+import ./api/stations
 import ./database
 
 fn add_routes(edit router: http.Router<Text>) {
   accounts.add_routes(edit router)
   races.add_routes(edit router)
+  stations.add_routes(edit router)
   router.health("/healthz", () => true)
 }
 

@@ -49,3 +49,17 @@ pub fn race_body(runners: Int = 10_000, fast_seconds_per_km: Int = 240) -> Text 
 }
 
 pub fn set_race() { expect chief().put("/race", race_body()).status() == 204 }
+
+// Vans reach the station at a place of the same name.
+pub fn station_body(name: Str, meters: Int, captain_id: Int) -> Text {
+  json.object()
+    .put("name", name)
+    .put("meters", meters)
+    .put("place", name)
+    .put("captain_id", captain_id)
+    .finish()
+}
+
+pub fn new_station(name: Str, meters: Int, captain: Person) -> Int {
+  new_id(chief().post("/stations", station_body(name, meters, captain.id)))
+}

@@ -6,4 +6,13 @@ import sql { Row }
 pub type AccountId = distinct Int
 pub AccountId is Json, Row
 
+pub type StationId = distinct Int
+pub StationId is Json, Row
+
 pub type Name = Text where 1 <= it.char_count() <= 100
+
+// A distance along the course, from the start line.
+pub type Meters = Int where 0 <= it <= 1_000_000
+
+// Where a van can stop or turn. Roads, stations and vans meet by spelling it the same way.
+pub type Place = Name

@@ -1,0 +1,14 @@
+// How much one race may hold. A plan reads all of it, so these bound the work of a request.
+import error
+import sql
+import server/db { Tx }
+import server/row
+
+pub const stations = 100
+
+// Fails with 409 unless the count is under the quota.
+pub fn check_room(edit tx: Tx, count: sql.Statement<Int>, quota: Int) {
+  if row.required(tx.one<Int>(count)) >= quota {
+    fail error.conflict("there are already as many of these as are allowed", code: "over_quota")
+  }
+}

@@ -1,0 +1,65 @@
+// The drink stations: where each is on the course, where vans reach it, and who captains it.
+import error
+import json { Json }
+import sql { Row }
+import server/db { Tx }
+import server/http { Created }
+import server/row
+import server/verbs { Verbs }
+import ../access { Chief, Crew }
+import ../core/units { AccountId, Meters, Name, Place, StationId }
+import ./accounts
+import ./quotas
+
+pub fn add_routes(edit router: http.Router<Text>) {
+  router.query("GET /stations", list_stations)
+  router.change("POST /stations", add_station)
+  router.change("PATCH /stations/:id", change_station)
+}
+
+pub data Station is Json, Row {
+  id: StationId,
+  name: Name,
+  meters: Meters,
+  place: Place,
+  captain_id: AccountId?,
+}
+
+pub fn in_course_order(edit tx: Tx) -> List<Station> {
+  tx.all<Station>("select * from {access.stations()} order by meters, id")
+}
+
+// Fails with 404 if there's no such station.
+pub fn get(edit tx: Tx, id: StationId) -> Station {
+  error.found(tx.find<Station>(access.stations(), id))
+}
+
+fn list_stations(_: Crew, edit tx: Tx) -> List<Station> { in_course_order(edit tx) }
+
+data Details is Json, Row {
+  name: Name,
+  meters: Meters,
+  place: Place,
+  captain_id: AccountId? = none,
+}
+
+data Added is Json, Row { id: StationId }
+
+fn add_station(chief: Chief, edit tx: Tx, new: Details) -> Created<Added> {
+  accounts.check_role(edit tx, chief, new.captain_id, :captain)
+  quotas.check_room(edit tx, "select count(*) from {access.stations()}", quotas.stations)
+  added = row.required(tx.execute_one<Added>("""
+    insert into {access.stations_for(chief)} (name, meters, place, captain_id)
+    values ({new.name}, {new.meters}, {new.place}, {new.captain_id}) returning id
+    """))
+  Created(added)
+}
+
+data Saved is Row { id: StationId, details: Details }
+
+fn change_station(chief: Chief, edit tx: Tx, id: StationId, patch: http.Patch<Details>) {
+  saved = error.found(tx.find<Saved>(access.stations(), id))
+  details = patch.applied_to(saved.details)
+  accounts.check_role(edit tx, chief, details.captain_id, :captain)
+  tx.save(access.stations_for(chief), saved, Saved { id, details })
+}
