@@ -1,12 +1,14 @@
 // Who is calling, and which rows they may reach. A statement takes each table from one of these
 // functions. The whole crew may read the state of the race, and each role writes its own part.
 
+import error
 import json { Json }
 import keys
 import sql { Row }
 import server/auth
 import server/http
 import server/tables
+import ./core/units { AccountId }
 
 // ## Callers
 
@@ -38,6 +40,16 @@ pub fn sign_in(request: http.SignInRequest, admin_token: keys.Key) -> auth.SignI
   })
 }
 
+pub fn account_of(caller: Crew) -> AccountId {
+  AccountId(caller.id.to_int() else panic("sign_in gives each caller a number"))
+}
+
+// Fails with 403 unless the job is the caller's. A chief may report for anyone, as when a phone
+// has died and the report comes by radio.
+pub fn check_assigned(caller: Crew, assignee: AccountId?) {
+  if caller.role != Int(Role.chief) and assignee != account_of(caller) { fail error.forbidden() }
+}
+
 // ## Tables
 
 pub type Editable<T> = sql.Writable<T, sql.Everyone>
@@ -62,3 +74,16 @@ Stations is tables.Shared { name = "station" }
 
 pub fn stations() -> sql.Rows<Stations> { Stations.rows().read_only() }
 pub fn stations_for(_: Chief) -> Editable<Stations> { Stations.rows() }
+
+pub type Stocks {}
+Stocks is tables.Shared { name = "stock" }
+
+pub type Entries {}
+Entries is tables.Shared { name = "entry" }
+
+pub fn stocks() -> sql.Rows<Stocks> { Stocks.rows().read_only() }
+pub fn entries() -> sql.Rows<Entries> { Entries.rows().read_only() }
+
+// package.stet lets only api/ledger.stet call these two.
+pub fn stocks_for_ledger() -> Editable<Stocks> { Stocks.rows() }
+pub fn entries_for_ledger() -> Editable<Entries> { Entries.rows() }

@@ -46,5 +46,32 @@ pub Migrations is db.Schema {
           captain_id bigint references account)
         """,
     ),
+    db.step(
+      "create_stock",
+      """
+        create table stock (
+          id bigint primary key references station,
+          delivered bigint not null,
+          received bigint not null,
+          sent bigint not null,
+          opened bigint not null,
+          written_off bigint not null,
+          on_hand bigint not null,
+          constraint stock_not_negative
+            check (least(delivered, received, sent, opened, written_off, on_hand) >= 0),
+          constraint stock_adds_up
+            check (delivered + received = on_hand + sent + opened + written_off));
+        insert into stock select id, 0, 0, 0, 0, 0, 0 from station;
+        create table entry (
+          id bigserial primary key,
+          station_id bigint not null references station,
+          account_id bigint not null references account,
+          at timestamptz not null,
+          kind text not null,
+          cases bigint not null,
+          note text not null);
+        create index entry_by_station on entry (station_id, id)
+        """,
+    ),
   ]
 }

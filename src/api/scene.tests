@@ -2,6 +2,7 @@
 // clock. The clock starts just after 09:00 on 2027-03-01.
 import json
 import keys { FakeKeys }
+import sql
 import server/db { Schema }
 import server/scenarios { Reply, TestClient, as_user }
 import server/test_db
@@ -62,4 +63,19 @@ pub fn station_body(name: Str, meters: Int, captain_id: Int) -> Text {
 
 pub fn new_station(name: Str, meters: Int, captain: Person) -> Int {
   new_id(chief().post("/stations", station_body(name, meters, captain.id)))
+}
+
+pub fn cases_body(cases: Int) -> Text { json.object().put("cases", cases).finish() }
+
+pub fn supply(station: Int, cases: Int) {
+  expect chief().post("/stations/{station}/deliveries", cases_body(cases)).status() == 200
+}
+
+// Sends a statement straight to the database, and returns whether it was refused.
+pub fn database_refuses(statement: sql.Statement) -> Bool {
+  with db.Pool = db.new_pool(), db.Db = test_db.of_scene() {
+    db.transaction(tx => tx.execute(statement)) catch _ { return true }
+  }
+
+  false
 }

@@ -9,6 +9,7 @@ import server/verbs { Verbs }
 import ../access { Chief, Crew }
 import ../core/units { AccountId, Meters, Name, Place, StationId }
 import ./accounts
+import ./ledger
 import ./quotas
 
 pub fn add_routes(edit router: http.Router<Text>) {
@@ -52,6 +53,7 @@ fn add_station(chief: Chief, edit tx: Tx, new: Details) -> Created<Added> {
     insert into {access.stations_for(chief)} (name, meters, place, captain_id)
     values ({new.name}, {new.meters}, {new.place}, {new.captain_id}) returning id
     """))
+  ledger.open_books(edit tx, added.id)
   Created(added)
 }
 

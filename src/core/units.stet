@@ -16,3 +16,5 @@ pub type Meters = Int where 0 <= it <= 1_000_000
 
 // Where a van can stop or turn. Roads, stations and vans meet by spelling it the same way.
 pub type Place = Name
+
+pub type Cases = Int where 0 <= it <= 1_000_000_000

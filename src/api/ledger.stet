@@ -1,0 +1,102 @@
+// The stations' stock, and the journal of who changed it. Every change goes through `save`.
+import error
+import json { Json }
+import sql { Row }
+import server/db { Tx }
+import server/http
+import server/owned
+import server/row
+import server/verbs { Verbs }
+import ../access { Chief, Crew }
+import ../core/stock { Change, Column, Stock, StockError }
+import ../core/units { AccountId, StationId }
+import ./stations
+
+pub fn add_routes(edit router: http.Router<Text>) {
+  router.change("POST /stations/:id/deliveries", deliver)
+  router.change("POST /stations/:id/write-offs", write_off)
+  router.query("GET /stations/:id/stock", show_stock)
+  router.query("GET /stations/:id/journal", list_entries)
+  router.query("GET /ledger", show_totals)
+}
+
+data StockRow is Row { id: StationId, held: Stock }
+
+pub fn open_books(edit tx: Tx, id: StationId) {
+  tx.insert(access.stocks_for_ledger(), StockRow { id, held: Stock.empty() })
+}
+
+pub fn stock_of(edit tx: Tx, id: StationId) -> Stock {
+  error.found(tx.find<StockRow>(access.stocks(), id)).held
+}
+
+type Note = Text where it.char_count() <= 500
+
+data Entry is Json, Row {
+  id: Int,
+  account_id: AccountId,
+  at: Moment,
+  kind: Column,
+  cases: Int,
+  note: Text,
+}
+
+// Saves a station's stock, with an entry in the journal for each column that has changed.
+pub fn save(edit tx: Tx, caller: Crew, id: StationId, before: Stock, after: Stock, note: Str = "") {
+  tx.save(access.stocks_for_ledger(), StockRow { id, held: before }, StockRow { id, held: after })
+  for kind in Column.all {
+    cases = after.total(kind) - before.total(kind)
+    if cases == 0 { continue }
+    tx.execute("""
+      insert into {access.entries_for_ledger()} (station_id, account_id, at, kind, cases, note)
+      values ({id}, {access.account_of(caller)}, now(), {kind}, {cases}, {note})
+      """)
+  }
+}
+
+pub fn refusal(reason: StockError) -> error.Error {
+  match reason {
+    :not_enough_stock =>
+      error.conflict("the station doesn't have that many cases", code: "not_enough_stock")
+    :out_of_range =>
+      error.conflict("a total would be under zero or over a billion", code: "out_of_range")
+  }
+}
+
+pub data Amount is Json { cases: Change, note: Note = "" }
+
+pub fn record(edit tx: Tx, caller: Crew, id: StationId, column: Column, amount: Amount) -> Stock {
+  before = stock_of(edit tx, id)
+  var after = before
+  after.record(column, amount.cases) catch reason { fail refusal(reason) }
+  save(edit tx, caller, id, before, after, amount.note)
+  after
+}
+
+fn deliver(chief: Chief, edit tx: Tx, id: StationId, amount: Amount) -> Stock {
+  record(edit tx, http.caller_of_staff(chief), id, :delivered, amount)
+}
+
+fn write_off(caller: Crew, edit tx: Tx, id: StationId, amount: Amount) -> Stock {
+  access.check_assigned(caller, stations.get(edit tx, id).captain_id)
+  record(edit tx, caller, id, :written_off, amount)
+}
+
+fn show_stock(_: Crew, edit tx: Tx, id: StationId) -> Stock { stock_of(edit tx, id) }
+
+fn list_entries(_: Crew, edit tx: Tx, id: StationId, paging: owned.Wanted<200>) -> db.Page<Entry> {
+  station = stations.get(edit tx, id)
+  tx.page<Entry>(access.entries().where("station_id = {station.id}"), "id", paging.page())
+}
+
+data Totals is Json, Row { delivered: Int, at_stations: Int, opened: Int, written_off: Int }
+
+fn show_totals(_: Crew, edit tx: Tx) -> Totals {
+  row.required(tx.one<Totals>("""
+    select coalesce(sum(delivered), 0)::bigint as delivered,
+      coalesce(sum(on_hand), 0)::bigint as at_stations,
+      coalesce(sum(opened), 0)::bigint as opened,
+      coalesce(sum(written_off), 0)::bigint as written_off
+    from {access.stocks()}
+    """))
+}
