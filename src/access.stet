@@ -87,3 +87,20 @@ pub fn entries() -> sql.Rows<Entries> { Entries.rows().read_only() }
 // package.stet lets only api/ledger.stet call these two.
 pub fn stocks_for_ledger() -> Editable<Stocks> { Stocks.rows() }
 pub fn entries_for_ledger() -> Editable<Entries> { Entries.rows() }
+
+pub type Markers {}
+Markers is tables.Shared { name = "marker" }
+
+pub fn markers() -> sql.Rows<Markers> { Markers.rows().read_only() }
+pub fn markers_for(_: Chief) -> Editable<Markers> { Markers.rows() }
+
+pub type Counts {}
+Counts is tables.Shared { name = "runner_count" }
+
+pub fn counts() -> sql.Rows<Counts> { Counts.rows().read_only() }
+
+// Timing staff may count at any marker.
+pub fn counts_for(caller: Crew) -> Editable<Counts> {
+  if caller.role != Int(Role.timer) and caller.role != Int(Role.chief) { fail error.forbidden() }
+  Counts.rows()
+}

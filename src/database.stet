@@ -73,5 +73,18 @@ pub Migrations is db.Schema {
         create index entry_by_station on entry (station_id, id)
         """,
     ),
+    db.step(
+      "create_marker",
+      """
+        create table marker (id bigserial primary key, meters bigint not null unique);
+        create table runner_count (
+          id bigserial primary key,
+          marker_id bigint not null references marker on delete cascade,
+          at timestamptz not null,
+          passed bigint not null,
+          is_last boolean not null);
+        create index runner_count_by_marker on runner_count (marker_id, at)
+        """,
+    ),
   ]
 }

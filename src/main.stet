@@ -14,6 +14,7 @@ import ./api/accounts
 import ./api/ledger
 import ./api/races
 import ./api/stations
+import ./api/timing
 import ./database
 
 fn add_routes(edit router: http.Router<Text>) {
@@ -21,6 +22,7 @@ fn add_routes(edit router: http.Router<Text>) {
   races.add_routes(edit router)
   stations.add_routes(edit router)
   ledger.add_routes(edit router)
+  timing.add_routes(edit router)
   router.health("/healthz", () => true)
 }
 

@@ -79,3 +79,15 @@ pub fn database_refuses(statement: sql.Statement) -> Bool {
 
   false
 }
+
+pub fn new_marker(meters: Int) -> Int {
+  new_id(chief().post("/markers", json.object().put("meters", meters).finish()))
+}
+
+// `clock_time` is on the day of the race, as in "08:30".
+pub fn today_at(clock_time: Str) -> Text { "2027-03-01T{clock_time}:00.000Z" }
+
+pub fn enter_count(client: TestClient, marker: Int, passed: Int, clock_time: Str) -> Reply {
+  body = json.object().put("passed", passed).put("at", today_at(clock_time)).finish()
+  client.post("/markers/{marker}/counts", body)
+}

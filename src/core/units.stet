@@ -9,6 +9,9 @@ pub AccountId is Json, Row
 pub type StationId = distinct Int
 pub StationId is Json, Row
 
+pub type MarkerId = distinct Int
+pub MarkerId is Json, Row
+
 pub type Name = Text where 1 <= it.char_count() <= 100
 
 // A distance along the course, from the start line.
@@ -18,3 +21,4 @@ pub type Meters = Int where 0 <= it <= 1_000_000
 pub type Place = Name
 
 pub type Cases = Int where 0 <= it <= 1_000_000_000
+pub type Runners = Int where 0 <= it <= 1_000_000

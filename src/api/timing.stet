@@ -1,0 +1,96 @@
+// The markers along the course, and the timing staff's counts of the runners who have passed them.
+import error
+import json { Json }
+import sql { Row }
+import server/db { Tx }
+import server/http { Created }
+import server/row
+import server/verbs { Verbs }
+import ../access { Chief, Crew }
+import ../core/units { MarkerId, Meters, Runners }
+import ./quotas
+import ./races
+
+pub fn add_routes(edit router: http.Router<Text>) {
+  router.read("GET /markers", list_markers)
+  router.change("POST /markers", add_marker)
+  router.change("DELETE /markers/:id", remove_marker)
+  router.query("GET /markers/:id/counts", list_counts)
+  router.change("POST /markers/:id/counts", add_count)
+  router.change("DELETE /counts/:id", remove_count)
+}
+
+data Marker is Json, Row { id: MarkerId, meters: Meters }
+data NewMarker is Json { meters: Meters }
+
+fn list_markers(_: Crew) -> List<Marker> {
+  db.all<Marker>("select * from {access.markers()} order by meters")
+}
+
+fn add_marker(chief: Chief, edit tx: Tx, new: NewMarker) -> Created<Marker> {
+  quotas.check_room(edit tx, "select count(*) from {access.markers()}", quotas.markers)
+  Created(
+    row.required(
+      tx.execute_one<Marker>(
+        "insert into {access.markers_for(chief)} (meters) values ({new.meters}) returning *"
+      )
+    )
+  )
+}
+
+// Its counts go with it.
+fn remove_marker(chief: Chief, edit tx: Tx, id: MarkerId) {
+  tx.must_change("delete from {access.markers_for(chief)} where id = {id}")
+}
+
+data SavedCount is Json, Row { id: Int, at: Moment, passed: Runners, is_last: Bool }
+
+fn counts_at(edit tx: Tx, id: MarkerId) -> List<SavedCount> {
+  marker = error.found(tx.find<Marker>(access.markers(), id))
+  tx.all<SavedCount>(
+    "select * from {access.counts()} where marker_id = {marker.id} order by at, id"
+  )
+}
+
+fn list_counts(_: Crew, edit tx: Tx, id: MarkerId) -> List<SavedCount> { counts_at(edit tx, id) }
+
+// `passed` is the total so far. A count that's entered late says when it was taken.
+data NewCount is Json { passed: Runners, at: Moment? = none, is_last: Bool = false }
+
+fn add_count(caller: Crew, edit tx: Tx, id: MarkerId, new: NewCount) -> Created<SavedCount> {
+  counts = access.counts_for(caller)
+  others = counts_at(edit tx, id)
+  race = races.current(edit tx)
+  now = Clock.now()
+  at = new.at else now
+
+  if not race.starts_at <= at <= now {
+    fail error.conflict("a count's time has to be between the start and now", code: "wrong_time")
+  }
+
+  if new.passed > race.runners {
+    fail error.conflict("that's more runners than are in the race", code: "too_many_runners")
+  }
+
+  if others.any(other => other.contradicts(at, new.passed)) {
+    fail error.conflict("a marker's total can't fall: delete the wrong count", code: "count_falls")
+  }
+
+  quotas.check_room(
+    edit tx,
+    "select count(*) from {counts} where marker_id = {id}",
+    quotas.counts_per_marker,
+  )
+  Created(row.required(tx.execute_one<SavedCount>("""
+    insert into {counts} (marker_id, at, passed, is_last)
+    values ({id}, {at}, {new.passed}, {new.is_last}) returning *
+    """)))
+}
+
+fn SavedCount.contradicts(self, at: Moment, passed: Runners) -> Bool {
+  (@at <= at and @passed > passed) or (@at > at and @passed < passed)
+}
+
+fn remove_count(caller: Crew, edit tx: Tx, id: Int) {
+  tx.must_change("delete from {access.counts_for(caller)} where id = {id}")
+}
