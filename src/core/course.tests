@@ -1,0 +1,42 @@
+import ./samples { count_at, course_with, minute }
+
+fn two_markers() -> Course {
+  course_with([count_at(10_000, 50, 1_000), count_at(5_000, 50, 6_000), count_at(5_000, 30, 2_000)])
+}
+
+test "a runner has only certainly passed a point once they're counted at it or beyond it" {
+  expect two_markers().counted_past(5_000, minute(50)) == 6_000
+  expect two_markers().counted_past(5_000, minute(49)) == 2_000
+  expect two_markers().counted_past(5_001, minute(50)) == 1_000
+  expect two_markers().counted_past(10_001, minute(500)) == 0
+}
+
+test "the likely number is spread evenly between markers, and between counts" {
+  expect two_markers().likely_past(6_000, minute(50)) == 5_000
+  expect two_markers().likely_past(5_000, minute(35)) == 3_000
+  expect two_markers().likely_past(2_500, minute(50)) == 8_000
+  expect two_markers().likely_past(2_500, minute(-1)) == 0
+  expect course_with([]).likely_past(2_500, minute(50)) == 0
+}
+
+test "a runner arrives no sooner than the counts that they had yet to join allow" {
+  expect two_markers().arrival(1, 12_000, 240) == minute(48)
+  expect two_markers().arrival(2_000, 12_000, 240) == minute(58)
+  expect two_markers().arrival(6_001, 12_000, 240) == minute(78)
+  expect two_markers().arrival(10_000, 12_000, 600) == minute(120)
+}
+
+test "a last count takes the dropouts out of the field, but never someone who is counted later" {
+  last = Count { ..count_at(5_000, 60, 9_800), is_last: true }
+  expect two_markers().runners_in_race() == 10_000
+  expect course_with([last]).runners_in_race() == 9_800
+  expect course_with([last, count_at(10_000, 110, 9_850)]).runners_in_race() == 9_850
+}
+
+test "the likely number is never below the certain one" (
+  course: Course,
+  meters: Meters,
+  at: Moment,
+) {
+  expect course.likely_past(meters, at) >= course.counted_past(meters, at)
+}

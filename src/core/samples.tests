@@ -1,0 +1,25 @@
+// Values that the core's tests share.
+import ./course { Count, Course }
+import ./race { Race }
+import ./units { Meters, Runners }
+
+// That many minutes after the gun.
+pub fn minute(n: Int) -> Moment { Moment.epoch() + n * 1m }
+
+pub fn count_at(meters: Meters, minutes: Int, passed: Runners) -> Count {
+  Count { meters, at: minute(minutes), passed }
+}
+
+// Each station is planned to use 400 cases for 10,000 runners, who take 4 to 10 minutes for a km.
+pub fn course_with(counts: [Count]) -> Course {
+  race = Race {
+    starts_at: minute(0),
+    runners: 10_000,
+    planned_cases_per_1000_runners: 40,
+    fast_seconds_per_km: 240,
+    slow_seconds_per_km: 600,
+    handling_seconds: 300,
+  }
+
+  Course { race, counts }
+}
