@@ -1,7 +1,8 @@
 // Values that the core's tests share.
 import ./course { Count, Course }
+import ./forecast { Report, Station }
 import ./race { Race }
-import ./units { Meters, Runners }
+import ./units { Cases, Meters, Runners, StationId }
 
 // That many minutes after the gun.
 pub fn minute(n: Int) -> Moment { Moment.epoch() + n * 1m }
@@ -23,3 +24,10 @@ pub fn course_with(counts: [Count]) -> Course {
 
   Course { race, counts }
 }
+
+// Its id is its kilometer, and its place is named after that, as in "km 5".
+pub fn station_at(km: Int, on_hand: Cases, last_report: Report? = none) -> Station {
+  Station { id: StationId(km), meters: km * 1_000, place: "km {km}", on_hand, last_report }
+}
+
+pub fn opened_by(minutes: Int, opened: Cases) -> Report { Report { at: minute(minutes), opened } }

@@ -1,0 +1,165 @@
+// Estimates each station's use per runner, and from that what it will lack or can spare.
+import ./course { Course }
+import ./units { Cases, Meters, Place, Runners, StationId }
+
+// A captain's word that the station had opened this many cases in all.
+pub data Report { at: Moment, opened: Cases }
+
+pub data Station {
+  id: StationId,
+  meters: Meters,
+  place: Place,
+  on_hand: Cases,  // on the books, which know nothing of the use since the last report
+  last_report: Report? = none,
+  dry_report: Report? = none,  // the first that left it with nothing
+}
+
+// Use per runner, as an exact fraction.
+pub data Rate { cases: Int, runners: Int } where cases >= 0 and runners >= 1
+
+pub fn Rate.cases_for(self, runners: Runners) -> Int {
+  // It's the least number of whole cases that's enough.
+  claim (result - 1) * @runners < @cases * runners <= result * @runners
+
+  (@cases * runners).ceil_div(@runners)
+}
+
+// The first runners drink little, and cases are opened before anyone arrives. So a station's own
+// use only speaks for itself once it has served this many.
+fn fair_sample(course: Course) -> Runners { Runners(course.race.runners.ceil_div(4)) }
+
+// What a station had opened by some report, and for how many runners.
+data Usage { opened: Cases, served: Runners }
+
+// Tops up a sample that's too small with runners who use the expected amount.
+fn Usage.rate(self, course: Course, expected_per_1000: Int) -> Rate {
+  missing = max(fair_sample(course) - @served, 0)
+  Rate {
+    cases: @opened * 1_000 + expected_per_1000 * missing,
+    runners: (@served + missing) * 1_000,
+  }
+}
+
+// Runners between two markers may or may not have passed a station. A shortage is judged by the
+// likely number, so that no van is sent in vain. Leftovers are judged by the counted number too,
+// so that none is taken on a guess.
+pub type Reading = likely | counted
+
+fn usage(course: Course, meters: Meters, report: Report?, reading: Reading) -> Usage {
+  made = report else return Usage { opened: 0, served: 0 }
+  served = match reading {
+    :likely => course.likely_past(meters, made.at)
+    :counted => course.counted_past(meters, made.at)
+  }
+
+  Usage { opened: made.opened, served }
+}
+
+// What the cases on a station's books have to cover: every runner since its last report.
+pub data Demand { rate: Rate, served: Runners, runners: Runners }
+
+pub fn Demand.cases(self) -> Int { @rate.cases_for(@runners) }
+
+pub spec fn Demand.is_met_by(self, cases: Int) -> Bool {
+  cases * @rate.runners >= @rate.cases * @runners
+}
+
+fn demand(course: Course, station: Station, expected_per_1000: Int, reading: Reading) -> Demand {
+  latest = usage(course, station.meters, station.last_report, reading)
+  var rate = latest.rate(course, expected_per_1000)
+
+  // Runners who pass an empty table open nothing, which mustn't be taken for a lack of thirst.
+  if station.dry_report is not none {
+    until_dry = usage(course, station.meters, station.dry_report, reading)
+    rate = higher(rate, until_dry.rate(course, expected_per_1000))
+  }
+
+  Demand { rate, served: latest.served, runners: runners_after(course, latest.served) }
+}
+
+fn higher(a: Rate, b: Rate) -> Rate {
+  if i128(a.cases) * b.runners >= i128(b.cases) * a.runners { a } else { b }
+}
+
+// More may have passed than are still in the race, if some have since dropped out.
+fn runners_after(course: Course, passed: Runners) -> Runners {
+  Runners(max(course.runners_in_race() - passed, 0))
+}
+
+pub data Outlook {
+  station: Station,
+  likely: Demand,
+  counted: Demand,
+  runners_to_come: Runners,
+  has_crowd_passed: Bool,
+}
+
+fn outlook(course: Course, station: Station, expected_per_1000: Int, now: Moment) -> Outlook {
+  // It provides for every runner who hadn't been counted past it by its last report.
+  claim match station.last_report {
+    some(report) => result.counted.runners
+      >= course.runners_in_race() - course.counted_past(station.meters, report.at)
+    none => result.counted.runners == course.runners_in_race()
+  }
+
+  Outlook {
+    station,
+    likely: demand(course, station, expected_per_1000, :likely),
+    counted: demand(course, station, expected_per_1000, :counted),
+    runners_to_come: runners_after(course, course.likely_past(station.meters, now)),
+    has_crowd_passed: course.counted_past(station.meters, now) * 2 >= course.runners_in_race(),
+  }
+}
+
+// Returns an outlook for each station, in the same order.
+pub fn project(course: Course, stations: [Station], now: Moment) -> List<Outlook> {
+  measured = stations
+    .map(station => (station.meters, usage(course, station.meters, station.last_report, :likely)))
+    .filter(((_, used)) => used.served >= fair_sample(course))
+
+  stations.map(station => {
+    earlier = measured.filter(((meters, _)) => meters < station.meters).map(((_, used)) => used)
+    outlook(course, station, expected_use(course, earlier), now)
+  })
+}
+
+// Cases for 1,000 runners. Heavy use at earlier stations shows a hot day before the crowd arrives.
+// Light use there shows little, since runners get thirstier as they go, so the plan is a floor.
+fn expected_use(course: Course, earlier: [Usage]) -> Int {
+  planned = Int(course.race.planned_cases_per_1000_runners)
+  if earlier.is_empty() { return planned }
+
+  opened = earlier.sum(used => Int(used.opened))
+  max(planned, (opened * 1_000).ceil_div(earlier.sum(used => Int(used.served))))
+}
+
+// Whether the station would still have enough for its own runners if it gave these cases away.
+pub spec fn Outlook.can_do_without(self, cases: Int) -> Bool {
+  @likely.is_met_by(@station.on_hand - cases) and @counted.is_met_by(@station.on_hand - cases)
+}
+
+pub fn Outlook.cases_spare(self) -> Int {
+  claim 0 <= result <= @station.on_hand
+  claim every cases: Int {
+    if cases > 0 { @can_do_without(cases) == (cases <= result) }
+  }
+
+  max(@station.on_hand - max(@likely.cases(), @counted.cases()), 0)
+}
+
+pub fn Outlook.cases_needed(self) -> Int { @likely.rate.cases_for(@runners_to_come) }
+
+// Runners who have already gone by can't be served any more, however many went without.
+pub fn Outlook.cases_short(self) -> Int {
+  min(max(@likely.cases() - @station.on_hand, 0), @cases_needed())
+}
+
+// When the first runner would find nothing, if the station had `extra` more cases. It's none if
+// they would last.
+pub fn Outlook.runs_dry_at(self, course: Course, extra: Int = 0) -> Moment? {
+  cases = @station.on_hand + extra
+  if cases >= @likely.cases() or @runners_to_come == 0 { return none }
+
+  last_served = @likely.served + cases * @likely.rate.runners / @likely.rate.cases
+  course.arrival(last_served + 1, @station.meters, course.race.fast_seconds_per_km)
+}
