@@ -88,6 +88,17 @@ pub fn entries() -> sql.Rows<Entries> { Entries.rows().read_only() }
 pub fn stocks_for_ledger() -> Editable<Stocks> { Stocks.rows() }
 pub fn entries_for_ledger() -> Editable<Entries> { Entries.rows() }
 
+// Each station's latest report.
+pub type Reports {}
+Reports is tables.Shared { name = "report" }
+
+pub fn reports() -> sql.Rows<Reports> { Reports.rows().read_only() }
+
+pub fn reports_for(caller: Crew, captain_id: AccountId?) -> Editable<Reports> {
+  check_assigned(caller, captain_id)
+  Reports.rows()
+}
+
 pub type Markers {}
 Markers is tables.Shared { name = "marker" }
 

@@ -86,5 +86,15 @@ pub Migrations is db.Schema {
         create index runner_count_by_marker on runner_count (marker_id, at)
         """,
     ),
+    db.step(
+      "create_report",
+      """
+        create table report (
+          id bigint primary key references station,
+          at timestamptz not null,
+          dry_at timestamptz,
+          dry_opened bigint)
+        """,
+    ),
   ]
 }

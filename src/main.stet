@@ -11,8 +11,10 @@ import server/db { Db, Tx }
 import server/http
 import ./access { Role }
 import ./api/accounts
+import ./api/forecasts
 import ./api/ledger
 import ./api/races
+import ./api/reports
 import ./api/stations
 import ./api/timing
 import ./database
@@ -23,6 +25,8 @@ fn add_routes(edit router: http.Router<Text>) {
   stations.add_routes(edit router)
   ledger.add_routes(edit router)
   timing.add_routes(edit router)
+  reports.add_routes(edit router)
+  forecasts.add_routes(edit router)
   router.health("/healthz", () => true)
 }
 

@@ -91,3 +91,7 @@ pub fn enter_count(client: TestClient, marker: Int, passed: Int, clock_time: Str
   body = json.object().put("passed", passed).put("at", today_at(clock_time)).finish()
   client.post("/markers/{marker}/counts", body)
 }
+
+pub fn report_opened(client: TestClient, station: Int, opened: Int) -> Reply {
+  client.post("/stations/{station}/reports", json.object().put("opened", opened).finish())
+}

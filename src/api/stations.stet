@@ -26,16 +26,14 @@ pub data Station is Json, Row {
   captain_id: AccountId?,
 }
 
-pub fn in_course_order(edit tx: Tx) -> List<Station> {
-  tx.all<Station>("select * from {access.stations()} order by meters, id")
-}
-
 // Fails with 404 if there's no such station.
 pub fn get(edit tx: Tx, id: StationId) -> Station {
   error.found(tx.find<Station>(access.stations(), id))
 }
 
-fn list_stations(_: Crew, edit tx: Tx) -> List<Station> { in_course_order(edit tx) }
+fn list_stations(_: Crew, edit tx: Tx) -> List<Station> {
+  tx.all<Station>("select * from {access.stations()} order by meters, id")
+}
 
 data Details is Json, Row {
   name: Name,

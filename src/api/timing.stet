@@ -7,6 +7,7 @@ import server/http { Created }
 import server/row
 import server/verbs { Verbs }
 import ../access { Chief, Crew }
+import ../core/course { Count, Course }
 import ../core/units { MarkerId, Meters, Runners }
 import ./quotas
 import ./races
@@ -18,6 +19,15 @@ pub fn add_routes(edit router: http.Router<Text>) {
   router.query("GET /markers/:id/counts", list_counts)
   router.change("POST /markers/:id/counts", add_count)
   router.change("DELETE /counts/:id", remove_count)
+}
+
+pub fn load_course(edit tx: Tx) -> Course {
+  race = races.current(edit tx)
+  counts = tx.all<Count>("""
+    select meters, at, passed, is_last
+    from {access.counts()} join {access.markers()} on marker.id = marker_id
+    """)
+  Course { race, counts }
 }
 
 data Marker is Json, Row { id: MarkerId, meters: Meters }
