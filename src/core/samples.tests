@@ -2,7 +2,8 @@
 import ./course { Count, Course }
 import ./forecast { Report, Station }
 import ./race { Race }
-import ./units { Cases, Meters, Runners, StationId }
+import ./routing { Closure, Road }
+import ./units { Cases, Meters, RoadId, Runners, StationId }
 
 // That many minutes after the gun.
 pub fn minute(n: Int) -> Moment { Moment.epoch() + n * 1m }
@@ -31,3 +32,11 @@ pub fn station_at(km: Int, on_hand: Cases, last_report: Report? = none) -> Stati
 }
 
 pub fn opened_by(minutes: Int, opened: Cases) -> Report { Report { at: minute(minutes), opened } }
+
+pub fn road_between(id: Int, from_place: Str, to_place: Str, minutes: Int) -> Road {
+  Road { id: RoadId(id), from_place, to_place, seconds: minutes * 60 }
+}
+
+pub fn closed(road: Int, from_minute: Int, to_minute: Int) -> Closure {
+  Closure { road_id: RoadId(road), starts_at: minute(from_minute), ends_at: minute(to_minute) }
+}

@@ -12,6 +12,9 @@ pub StationId is Json, Row
 pub type MarkerId = distinct Int
 pub MarkerId is Json, Row
 
+pub type RoadId = distinct Int
+pub RoadId is Json, Row
+
 pub type Name = Text where 1 <= it.char_count() <= 100
 
 // A distance along the course, from the start line.

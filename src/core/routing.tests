@@ -1,0 +1,94 @@
+import ./samples { closed, minute, road_between }
+
+// From A to B is 10 minutes by road 1, which crosses road 4, or 25 by way of C.
+fn town(closures: [Closure]) -> Network {
+  direct = Road { ..road_between(1, "A", "B", 10), crosses: [RoadId(4)] }
+  one_way = Road { ..road_between(4, "X", "Y", 5), is_one_way: true }
+  Network([direct, road_between(2, "A", "C", 10), road_between(3, "B", "C", 15), one_way], closures)
+}
+
+fn a_to_b(closures: [Closure]) -> (List<Int>, Moment) {
+  found = town(closures).route("A", "B", minute(0)) else panic("there's always a way")
+  (found.legs.map(leg => Int(leg.road_id)), found.arrives_at)
+}
+
+test "a van waits for a short closure, and goes around a long one" {
+  expect a_to_b([]) == ([1], minute(10))
+  expect a_to_b([closed(1, 0, 5)]) == ([1], minute(15))
+  expect a_to_b([closed(1, 0, 60)]) == ([2, 3], minute(25))
+}
+
+test "a van doesn't start down a road that will close before it's through" {
+  expect a_to_b([closed(1, 9, 60)]) == ([2, 3], minute(25))
+  expect a_to_b([closed(1, 10, 60)]) == ([1], minute(10))
+  expect a_to_b([closed(1, 11, 60), closed(1, 0, 2)]) == ([2, 3], minute(25))
+}
+
+test "a van doesn't cut across a closed road" {
+  expect a_to_b([closed(4, 0, 60)]) == ([2, 3], minute(25))
+}
+
+test "there's no route against a one-way road, or to a place that no road reaches" {
+  expect town([]).route("X", "Y", minute(0))?.arrives_at == minute(5)
+  expect town([]).route("Y", each("X", "A", "nowhere"), minute(0)) is none
+  expect town([]).route("nowhere", "nowhere", minute(0))?.arrives_at == minute(0)
+}
+
+type Few = Int where 0 <= it <= 4
+type Minutes = Int where 1 <= it <= 9
+data Street { from: Few, to: Few, minutes: Minutes, is_one_way: Bool, crosses: Few? }
+data Barrier { street: Few, start: Minutes, length: Minutes }
+
+// A slow model, which tries every street at every minute. A street's id is its index.
+fn soonest_minutes(streets: [Street], barriers: [Barrier]) -> List<Int?> {
+  var soonest: List<Int?> = [0, none, none, none, none]
+  for now in 0..60 {
+    for id, street in streets {
+      end = now + street.minutes
+      is_barred = barriers.any(barrier => {
+        (barrier.street == id or street.crosses == barrier.street)
+          and max(now, barrier.start) < min(end, barrier.start + barrier.length)
+      })
+
+      if is_barred { continue }
+
+      for (from, to) in [(street.from, street.to), (street.to, street.from)] {
+        if soonest[from] is some(there) and there <= now {
+          soonest[to] = min(soonest[to] else end, end)
+        }
+
+        if street.is_one_way { break }
+      }
+    }
+  }
+
+  soonest
+}
+
+test "a route is joined up, and as quick as the model's" (
+  streets: [Street; 7],
+  barriers: List<Barrier>,
+) {
+  roads = List.filled_by(streets.size, id => Road {
+    ..road_between(id, "{streets[id].from}", "{streets[id].to}", streets[id].minutes),
+    is_one_way: streets[id].is_one_way,
+    crosses: if streets[id].crosses is some(other) { [RoadId(other)] } else { [] },
+  })
+
+  network = Network(roads, barriers.map(it => closed(it.street, it.start, it.start + it.length)))
+
+  for goal, soonest in soonest_minutes(streets, barriers) {
+    expected = soonest.map(minutes => minute(minutes))
+    found = network.route("0", "{goal}", minute(0))
+    expect found?.arrives_at == expected
+    expect network.arrivals("0", minute(0), ["{goal}"])[0] == expected
+
+    var place = "0", time = minute(0)
+    for leg in (found else continue).legs {
+      expect leg.from_place == place and leg.enters_at >= time
+      (place, time) = (leg.to_place, leg.leaves_at)
+    }
+
+    expect place == "{goal}" and expected == time
+  }
+}
