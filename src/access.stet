@@ -115,3 +115,21 @@ pub fn counts_for(caller: Crew) -> Editable<Counts> {
   if caller.role != Int(Role.timer) and caller.role != Int(Role.chief) { fail error.forbidden() }
   Counts.rows()
 }
+
+pub type Roads {}
+Roads is tables.Shared { name = "road" }
+
+pub fn roads() -> sql.Rows<Roads> { Roads.rows().read_only() }
+pub fn roads_for(_: Chief) -> Editable<Roads> { Roads.rows() }
+
+pub type Crossings {}
+Crossings is tables.Shared { name = "crossing" }
+
+pub fn crossings() -> sql.Rows<Crossings> { Crossings.rows().read_only() }
+pub fn crossings_for(_: Chief) -> Editable<Crossings> { Crossings.rows() }
+
+pub type Closures {}
+Closures is tables.Shared { name = "closure" }
+
+pub fn closures() -> sql.Rows<Closures> { Closures.rows().read_only() }
+pub fn closures_for(_: Chief) -> Editable<Closures> { Closures.rows() }

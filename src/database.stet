@@ -96,5 +96,27 @@ pub Migrations is db.Schema {
           dry_opened bigint)
         """,
     ),
+    db.step(
+      "create_road",
+      """
+        create table road (
+          id bigserial primary key,
+          from_place text not null,
+          to_place text not null,
+          seconds bigint not null,
+          is_one_way boolean not null);
+        create table crossing (
+          road_id bigint not null references road on delete cascade,
+          crossed_id bigint not null references road on delete cascade,
+          primary key (road_id, crossed_id));
+        create index crossing_by_crossed on crossing (crossed_id);
+        create table closure (
+          id bigserial primary key,
+          road_id bigint not null references road,
+          starts_at timestamptz not null,
+          ends_at timestamptz not null check (starts_at < ends_at));
+        create index closure_by_road on closure (road_id)
+        """,
+    ),
   ]
 }

@@ -15,6 +15,7 @@ import ./api/forecasts
 import ./api/ledger
 import ./api/races
 import ./api/reports
+import ./api/roads
 import ./api/stations
 import ./api/timing
 import ./database
@@ -27,6 +28,7 @@ fn add_routes(edit router: http.Router<Text>) {
   timing.add_routes(edit router)
   reports.add_routes(edit router)
   forecasts.add_routes(edit router)
+  roads.add_routes(edit router)
   router.health("/healthz", () => true)
 }
 

@@ -7,6 +7,9 @@ import server/row
 pub const stations = 100
 pub const markers = 100
 pub const counts_per_marker = 1_000
+pub const roads = 2_000
+pub const crossings = 2_000
+pub const closures = 2_000
 
 // Fails with 409 unless the count is under the quota.
 pub fn check_room(edit tx: Tx, count: sql.Statement<Int>, quota: Int) {

@@ -95,3 +95,18 @@ pub fn enter_count(client: TestClient, marker: Int, passed: Int, clock_time: Str
 pub fn report_opened(client: TestClient, station: Int, opened: Int) -> Reply {
   client.post("/stations/{station}/reports", json.object().put("opened", opened).finish())
 }
+
+pub fn new_road(from_place: Str, to_place: Str, minutes: Int, crosses: [Int] = []) -> Int {
+  body = json.object()
+    .put("from_place", from_place)
+    .put("to_place", to_place)
+    .put("seconds", minutes * 60)
+    .put("crosses", crosses)
+    .finish()
+  new_id(chief().post("/roads", body))
+}
+
+pub fn close_road(road: Int, from: Str, until: Str) -> Reply {
+  body = json.object().put("starts_at", today_at(from)).put("ends_at", today_at(until)).finish()
+  chief().post("/roads/{road}/closures", body)
+}
