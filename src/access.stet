@@ -133,3 +133,14 @@ Closures is tables.Shared { name = "closure" }
 
 pub fn closures() -> sql.Rows<Closures> { Closures.rows().read_only() }
 pub fn closures_for(_: Chief) -> Editable<Closures> { Closures.rows() }
+
+pub type Vans {}
+Vans is tables.Shared { name = "van" }
+
+pub fn vans() -> sql.Rows<Vans> { Vans.rows().read_only() }
+pub fn vans_for(_: Chief) -> Editable<Vans> { Vans.rows() }
+
+pub fn vans_for_driver(caller: Crew, driver_id: AccountId?) -> Editable<Vans> {
+  check_assigned(caller, driver_id)
+  Vans.rows()
+}

@@ -118,5 +118,17 @@ pub Migrations is db.Schema {
         create index closure_by_road on closure (road_id)
         """,
     ),
+    db.step(
+      "create_van",
+      """
+        create table van (
+          id bigserial primary key,
+          name text not null unique,
+          capacity bigint not null,
+          place text not null,
+          is_in_service boolean not null,
+          driver_id bigint references account)
+        """,
+    ),
   ]
 }

@@ -18,6 +18,7 @@ import ./api/reports
 import ./api/roads
 import ./api/stations
 import ./api/timing
+import ./api/vans
 import ./database
 
 fn add_routes(edit router: http.Router<Text>) {
@@ -29,6 +30,7 @@ fn add_routes(edit router: http.Router<Text>) {
   reports.add_routes(edit router)
   forecasts.add_routes(edit router)
   roads.add_routes(edit router)
+  vans.add_routes(edit router)
   router.health("/healthz", () => true)
 }
 

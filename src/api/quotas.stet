@@ -5,6 +5,7 @@ import server/db { Tx }
 import server/row
 
 pub const stations = 100
+pub const vans = 50
 pub const markers = 100
 pub const counts_per_marker = 1_000
 pub const roads = 2_000

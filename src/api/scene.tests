@@ -110,3 +110,13 @@ pub fn close_road(road: Int, from: Str, until: Str) -> Reply {
   body = json.object().put("starts_at", today_at(from)).put("ends_at", today_at(until)).finish()
   chief().post("/roads/{road}/closures", body)
 }
+
+pub fn new_van(name: Str, capacity: Int, place: Str, driver: Person) -> Int {
+  body = json.object()
+    .put("name", name)
+    .put("capacity", capacity)
+    .put("place", place)
+    .put("driver_id", driver.id)
+    .finish()
+  new_id(chief().post("/vans", body))
+}

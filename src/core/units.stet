@@ -15,6 +15,9 @@ pub MarkerId is Json, Row
 pub type RoadId = distinct Int
 pub RoadId is Json, Row
 
+pub type VanId = distinct Int
+pub VanId is Json, Row
+
 pub type Name = Text where 1 <= it.char_count() <= 100
 
 // A distance along the course, from the start line.
@@ -25,3 +28,4 @@ pub type Place = Name
 
 pub type Cases = Int where 0 <= it <= 1_000_000_000
 pub type Runners = Int where 0 <= it <= 1_000_000
+pub type Load = Int where 1 <= it <= 1_000_000  // the cases on one van
