@@ -1,9 +1,10 @@
 // Values that the core's tests share.
 import ./course { Count, Course }
 import ./forecast { Report, Station }
+import ./move { Order }
 import ./race { Race }
 import ./routing { Closure, Road }
-import ./units { Cases, Meters, RoadId, Runners, StationId }
+import ./units { Cases, Load, Meters, RoadId, Runners, StationId, VanId }
 
 // That many minutes after the gun.
 pub fn minute(n: Int) -> Moment { Moment.epoch() + n * 1m }
@@ -39,4 +40,13 @@ pub fn road_between(id: Int, from_place: Str, to_place: Str, minutes: Int) -> Ro
 
 pub fn closed(road: Int, from_minute: Int, to_minute: Int) -> Closure {
   Closure { road_id: RoadId(road), starts_at: minute(from_minute), ends_at: minute(to_minute) }
+}
+
+pub fn order_of(van: Int, from_km: Int, to_km: Int, cases: Load) -> Order {
+  Order {
+    van_id: VanId(van),
+    from_station_id: StationId(from_km),
+    to_station_id: StationId(to_km),
+    cases,
+  }
 }

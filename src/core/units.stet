@@ -18,6 +18,9 @@ pub RoadId is Json, Row
 pub type VanId = distinct Int
 pub VanId is Json, Row
 
+pub type MoveId = distinct Int
+pub MoveId is Json, Row
+
 pub type Name = Text where 1 <= it.char_count() <= 100
 
 // A distance along the course, from the start line.

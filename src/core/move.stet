@@ -1,0 +1,98 @@
+// One van's job, from the chief's order to the unloading. This is the only way that cases pass
+// between stations.
+import json { Json }
+import sql { Row }
+import ./forecast { Outlook }
+import ./stock { Stock }
+import ./units { Cases, Load, MoveId, StationId, VanId }
+
+pub data Order is Json, Row {
+  van_id: VanId,
+  from_station_id: StationId,
+  to_station_id: StationId,
+  cases: Load,
+}
+
+pub type State = ordered | loaded | unloaded | canceled
+pub State is Json, Row
+
+pub type Move {
+  pub readonly id: MoveId,
+  pub readonly order: Order,
+  pub readonly state: State = :ordered,
+  pub readonly loaded: Cases = 0,
+  pub readonly on_board: Cases = 0,
+  pub readonly unloaded: Cases = 0,
+  pub readonly written_off: Cases = 0,
+}
+  // Every case that went onto the van is accounted for.
+  claim @loaded == @on_board + @unloaded + @written_off
+  // None is left on a van whose job is over.
+  claim @state == :loaded or @on_board == 0
+  claim @state is :loaded | :unloaded or @loaded == 0
+
+pub Move is Json, Row
+
+pub type MoveError = wrong_state | more_than_ordered | over_capacity | needed_here | wrong_total
+
+pub fn Move.new(id: MoveId, order: Order) -> Move { Move { id, order } }
+
+// The driver may load fewer cases than were ordered. The outlook has to be the source's, as it is
+// now, since its need may have grown after the order.
+pub fn Move.load(edit self, cases: Load, capacity: Load, edit source: Stock, outlook: Outlook) {
+  require outlook.station.id == @order.from_station_id
+  require outlook.station.on_hand == source.on_hand
+
+  // The station keeps what its own runners need, and that's only given as the reason when it's so.
+  claim if succeeds {
+    outlook.likely.is_met_by(source.on_hand) and outlook.counted.is_met_by(source.on_hand)
+  }
+
+  claim if fails MoveError.needed_here { not outlook.can_do_without(cases) }
+  claim if succeeds { @on_board == cases and cases <= capacity }
+  claim are_books_kept(old self, old source, self, source)
+
+  if @state != :ordered { fail MoveError.wrong_state }
+  if cases > @order.cases { fail MoveError.more_than_ordered }
+  if cases > capacity { fail MoveError.over_capacity }
+  if cases > outlook.cases_spare() { fail MoveError.needed_here }
+
+  source.record(:sent, cases)
+  self = Move { ..self, state: :loaded, loaded: cases, on_board: cases }
+}
+
+// Each case on board is either handed over, or written off as lost or damaged on the way.
+pub fn Move.unload(edit self, cases: Cases, written_off: Cases, edit destination: Stock) {
+  claim if succeeds {
+    destination.on_hand == (old destination).on_hand + cases and @on_board == 0
+  }
+
+  claim are_books_kept(old self, old destination, self, destination)
+
+  if @state != :loaded { fail MoveError.wrong_state }
+  if cases + written_off != @on_board { fail MoveError.wrong_total }
+
+  destination.record(:received, cases)
+  self = Move { ..self, state: :unloaded, on_board: 0, unloaded: cases, written_off }
+}
+
+// Between the van and the station, no case has appeared or vanished.
+spec fn are_books_kept(van_before: Move, before: Stock, van_after: Move, after: Stock) -> Bool {
+  after.delivered == before.delivered
+    and accounted_for(van_after, after) == accounted_for(van_before, before)
+}
+
+spec fn accounted_for(van: Move, station: Stock) -> Int {
+  station.on_hand + van.on_board + station.opened + station.written_off + van.written_off
+}
+
+pub fn Move.cancel(edit self) {
+  if @state != :ordered { fail MoveError.wrong_state }
+  @state = :canceled
+}
+
+// A loaded van's move can't be canceled, but it can be sent elsewhere, even back to its source.
+pub fn Move.redirect(edit self, to_station_id: StationId) {
+  if @state != :loaded { fail MoveError.wrong_state }
+  @order.to_station_id = to_station_id
+}
