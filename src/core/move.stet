@@ -29,7 +29,8 @@ pub type Move {
   claim @loaded == @on_board + @unloaded + @written_off
   // None is left on a van whose job is over.
   claim @state == :loaded or @on_board == 0
-  claim @state is :loaded | :unloaded or @loaded == 0
+  // None comes off it before it's unloaded.
+  claim @state == :unloaded or @unloaded + @written_off == 0
 
 pub Move is Json, Row
 
