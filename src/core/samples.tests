@@ -1,5 +1,6 @@
 // Values that the core's tests share.
 import ./course { Count, Course }
+import ./dispatch { Facts, Van }
 import ./forecast { Report, Station }
 import ./move { Order }
 import ./race { Race }
@@ -48,5 +49,19 @@ pub fn order_of(van: Int, from_km: Int, to_km: Int, cases: Load) -> Order {
     from_station_id: StationId(from_km),
     to_station_id: StationId(to_km),
     cases,
+  }
+}
+
+pub fn van_at(id: Int, capacity: Load, place: Str) -> Van { Van { id: VanId(id), capacity, place } }
+
+// An hour in, everyone has passed km 5, which has 300 cases left. Km 30 lacks 100, and could run
+// dry at minute 120. Either van can have cases ready there at minute 100.
+pub fn hot_day() -> Facts {
+  Facts {
+    now: minute(60),
+    course: course_with([count_at(5_000, 55, 10_000)]),
+    stations: [station_at(5, 300, opened_by(60, 400)), station_at(30, 300)],
+    roads: [road_between(1, "depot", "km 5", 10), road_between(2, "km 5", "km 30", 20)],
+    vans: [van_at(1, 200, "depot"), van_at(2, 200, "depot")],
   }
 }

@@ -1,0 +1,208 @@
+// The chief's view at one moment: what each station lacks or can spare once the moves under way are
+// allowed for, and whether another move may be ordered.
+import json { Json }
+import sql { Row }
+import ./course { Course }
+import ./forecast { Outlook, Station }
+import ./move { Move, Order }
+import ./routing { Closure, Leg, Network, Road }
+import ./units { Load, Place, StationId, VanId }
+
+pub data Van is Row { id: VanId, capacity: Load, place: Place, is_in_service: Bool = true }
+
+// All that's read from the database. `moves` has just those that are ordered or loaded.
+pub data Facts {
+  now: Moment,
+  course: Course,
+  stations: List<Station>,
+  roads: List<Road>,
+  closures: List<Closure> = [],
+  vans: List<Van>,
+  moves: List<Move> = [],
+}
+
+// What a move under way is expected to bring. `ready_at` is none if its van can't get there.
+data Booking { order: Order, cases: Int, is_loaded: Bool, ready_at: Moment? }
+
+pub type Board {
+  pub readonly now: Moment,
+  pub readonly course: Course,
+  pub readonly outlooks: List<Outlook>,
+  pub readonly network: Network,
+  pub readonly vans: List<Van>,
+  bookings: List<Booking> = [],
+}
+
+pub fn Board.new(facts: Facts) -> Board {
+  var board = Board {
+    now: facts.now,
+    course: facts.course,
+    outlooks: forecast.project(facts.course, facts.stations, facts.now),
+    network: Network(facts.roads, facts.closures),
+    vans: facts.vans,
+  }
+
+  for job in facts.moves {
+    (order, is_loaded) = (job.order, job.state == :loaded)
+
+    // The source may no longer be able to spare all that was ordered.
+    available = board.cases_available(board.outlook(order.from_station_id))
+    cases = if is_loaded { Int(job.on_board) } else { min(Int(order.cases), available) }
+    ready_at = if board.van(order.van_id).is_in_service {
+      board.directions(job)?.ready_at
+    } else {
+      none
+    }
+
+    board.bookings.push(Booking { order, cases, is_loaded, ready_at })
+  }
+
+  board
+}
+
+pub fn Board.outlook(self, id: StationId) -> read Outlook {
+  @outlooks.first_where(each => each.station.id == id) else panic("the station was looked up first")
+}
+
+fn Board.van(self, id: VanId) -> read Van {
+  @vans.first_where(each => each.id == id) else panic("the van was looked up first")
+}
+
+pub fn Board.is_free(self, van: Van) -> Bool {
+  van.is_in_service and not @bookings.any(booking => booking.order.van_id == van.id)
+}
+
+// ## Trips
+
+// At `ready_at` the cases have been unloaded.
+pub data Trip is Json { to_pickup: List<Leg>, to_drop_off: List<Leg>, ready_at: Moment }
+
+pub spec fn Trip.keeps_off_closed_roads(self, network: Network) -> Bool {
+  (every leg in @to_pickup { network.is_open_for(leg) })
+    and (every leg in @to_drop_off { network.is_open_for(leg) })
+}
+
+pub fn Board.handling_time(self) -> Duration { @course.race.handling_seconds * 1s }
+
+// The van sets out now, from where it was last known to be.
+fn Board.trip(self, order: Order, is_loaded: Bool) -> Trip? {
+  claim if result is some(found) { found.keeps_off_closed_roads(@network) }
+
+  start = @van(order.van_id).place
+  pickup = if is_loaded { start } else { @outlook(order.from_station_id).station.place }
+  first = try @network.route(start, pickup, @now)
+  leaves_at = if is_loaded { @now } else { first.arrives_at + @handling_time() }
+  second = try @network.route(pickup, @outlook(order.to_station_id).station.place, leaves_at)
+  Trip {
+    to_pickup: first.legs,
+    to_drop_off: second.legs,
+    ready_at: second.arrives_at + @handling_time(),
+  }
+}
+
+// Directions are never saved, so they allow for a closure that came after the order.
+pub fn Board.directions(self, job: Move) -> Trip? {
+  claim if result is some(found) { found.keeps_off_closed_roads(@network) }
+
+  @trip(job.order, is_loaded: job.state == :loaded)
+}
+
+// ## Supply and demand
+
+// The cases that vans have been told to fetch from the station, and haven't loaded yet.
+fn Board.cases_promised(self, id: StationId) -> Int {
+  @bookings.sum(each => if each.order.from_station_id == id and not each.is_loaded {
+    each.cases
+  } else {
+    0
+  })
+}
+
+pub fn Board.cases_available(self, outlook: Outlook) -> Int {
+  outlook.cases_spare() - @cases_promised(outlook.station.id)
+}
+
+// Cases that a station lacks, and that no van is bringing by the deadline.
+pub data Gap { cases: Int, deadline: Moment }
+
+// What it would take to keep the station from running dry. Each load that comes in time puts that
+// off.
+pub fn Board.gap_before_dry(self, outlook: Outlook) -> Gap? {
+  var coming = 0, deadline = try outlook.runs_dry_at(@course)
+  for (ready_at, cases) in @loads_for(outlook.station.id) {
+    if ready_at > deadline { break }
+    coming += cases
+    deadline = try outlook.runs_dry_at(@course, coming)
+  }
+
+  gap(outlook, coming, deadline)
+}
+
+// What would still be of use to the station, at any time until its last runner has passed.
+pub fn Board.gap_before_last_runner(self, outlook: Outlook) -> Gap? {
+  last_runner = @course.runners_in_race()
+  deadline = @course.arrival(last_runner, outlook.station.meters, @course.race.slow_seconds_per_km)
+  useful = @loads_for(outlook.station.id).filter(((ready_at, _)) => ready_at <= deadline)
+  gap(outlook, useful.sum(((_, cases)) => cases), deadline)
+}
+
+fn gap(outlook: Outlook, coming: Int, deadline: Moment) -> Gap? {
+  cases = outlook.cases_short() - coming
+  if cases > 0 { Gap { cases, deadline } } else { none }
+}
+
+// When each load for the station will be ready, and its size, with the soonest first.
+fn Board.loads_for(self, id: StationId) -> List<(Moment, Int)> {
+  @bookings
+    .filter(booking => booking.order.to_station_id == id)
+    .filter_map(booking => booking.ready_at.map(at => (at, booking.cases)))
+    .sorted()
+}
+
+pub fn Board.is_in_time(self, id: StationId, ready_at: Moment) -> Bool {
+  lacking = @gap_before_dry(@outlook(id)) else return true
+  ready_at <= lacking.deadline
+}
+
+// ## Orders
+
+pub type OrderError = same_station | van_not_free | over_capacity | not_spare | no_route | too_late
+
+// Returns the trip that the van would make, or fails if the move mustn't be ordered.
+pub fn Board.check(self, order: Order, may_be_late: Bool) -> Trip {
+  // The station can do without these cases, on top of those that it has already promised.
+  claim if succeeds {
+    @outlook(order.from_station_id).cases_spare()
+      >= @cases_promised(order.from_station_id) + order.cases
+  }
+
+  claim if succeeds { result.keeps_off_closed_roads(@network) }
+  claim if succeeds and not may_be_late { @is_in_time(order.to_station_id, result.ready_at) }
+  claim if succeeds { order.cases <= @van(order.van_id).capacity }
+  claim if succeeds {
+    every booking in @bookings { booking.order.van_id != order.van_id }
+  }
+
+  van = @van(order.van_id)
+  if order.from_station_id == order.to_station_id { fail OrderError.same_station }
+  if not @is_free(van) { fail OrderError.van_not_free }
+  if order.cases > van.capacity { fail OrderError.over_capacity }
+  if order.cases > @cases_available(@outlook(order.from_station_id)) { fail OrderError.not_spare }
+
+  trip = @trip(order, is_loaded: false) else fail OrderError.no_route
+  if not may_be_late and not @is_in_time(order.to_station_id, trip.ready_at) {
+    fail OrderError.too_late
+  }
+
+  trip
+}
+
+// Checks the order, and then counts it among the moves under way.
+pub fn Board.book(edit self, order: Order, may_be_late: Bool) -> Trip {
+  claim if succeeds { result.keeps_off_closed_roads(@network) }
+  claim identical(@network, old @network)
+
+  trip = @check(order, may_be_late)
+  @bookings.push(Booking { order, cases: order.cases, is_loaded: false, ready_at: trip.ready_at })
+  trip
+}
