@@ -144,3 +144,18 @@ pub fn vans_for_driver(caller: Crew, driver_id: AccountId?) -> Editable<Vans> {
   check_assigned(caller, driver_id)
   Vans.rows()
 }
+
+pub type Moves {}
+
+Moves is tables.Shared {
+  name = "move"
+  fixed = ["van_id", "from_station_id", "cases"]
+}
+
+pub fn moves() -> sql.Rows<Moves> { Moves.rows().read_only() }
+pub fn moves_for(_: Chief) -> Editable<Moves> { Moves.rows() }
+
+pub fn moves_for_driver(caller: Crew, driver_id: AccountId?) -> Editable<Moves> {
+  check_assigned(caller, driver_id)
+  Moves.rows()
+}

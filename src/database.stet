@@ -1,5 +1,6 @@
 // The tables, and the rules that the database keeps whichever route writes to them.
 import server/db
+import server/db_rules
 import server/idempotency_sql
 
 pub type Migrations {}
@@ -128,6 +129,37 @@ pub Migrations is db.Schema {
           place text not null,
           is_in_service boolean not null,
           driver_id bigint references account)
+        """,
+    ),
+    db.step(
+      "create_move",
+      """
+        create table move (
+          id bigserial primary key,
+          van_id bigint not null references van,
+          from_station_id bigint not null references stock,
+          to_station_id bigint not null references stock,
+          cases bigint not null,
+          state text not null default 'ordered',
+          loaded bigint not null default 0,
+          on_board bigint not null default 0,
+          unloaded bigint not null default 0,
+          written_off bigint not null default 0,
+          constraint move_not_negative check (least(on_board, unloaded, written_off) >= 0),
+          constraint move_adds_up check (loaded = on_board + unloaded + written_off));
+        create unique index one_job_for_each_van on move (van_id)
+          where state in ('ordered', 'loaded');
+        create index move_by_source on move (from_station_id);
+        create index move_by_destination on move (to_station_id)
+        """,
+    ),
+    // With stock_adds_up and move_adds_up, this makes the whole race's cases add up.
+    db_rules.always(
+      "stock_agrees_with_moves",
+      "stock",
+      """
+        sent = (select coalesce(sum(loaded), 0) from move where from_station_id = stock.id)
+        and received = (select coalesce(sum(unloaded), 0) from move where to_station_id = stock.id)
         """,
     ),
   ]

@@ -13,6 +13,7 @@ import ./access { Role }
 import ./api/accounts
 import ./api/forecasts
 import ./api/ledger
+import ./api/moves
 import ./api/races
 import ./api/reports
 import ./api/roads
@@ -31,6 +32,7 @@ fn add_routes(edit router: http.Router<Text>) {
   forecasts.add_routes(edit router)
   roads.add_routes(edit router)
   vans.add_routes(edit router)
+  moves.add_routes(edit router)
   router.health("/healthz", () => true)
 }
 

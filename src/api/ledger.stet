@@ -89,14 +89,27 @@ fn list_entries(_: Crew, edit tx: Tx, id: StationId, paging: owned.Wanted<200>) 
   tx.page<Entry>(access.entries().where("station_id = {station.id}"), "id", paging.page())
 }
 
-data Totals is Json, Row { delivered: Int, at_stations: Int, opened: Int, written_off: Int }
+data Totals is Json, Row {
+  delivered: Int,
+  at_stations: Int,
+  on_vans: Int,
+  opened: Int,
+  written_off: Int,
+}
 
 fn show_totals(_: Crew, edit tx: Tx) -> Totals {
   row.required(tx.one<Totals>("""
-    select coalesce(sum(delivered), 0)::bigint as delivered,
-      coalesce(sum(on_hand), 0)::bigint as at_stations,
-      coalesce(sum(opened), 0)::bigint as opened,
-      coalesce(sum(written_off), 0)::bigint as written_off
-    from {access.stocks()}
+    select delivered, at_stations, on_vans, opened, lost_at_stations + lost_on_vans as written_off
+    from (
+      select coalesce(sum(delivered), 0)::bigint as delivered,
+        coalesce(sum(on_hand), 0)::bigint as at_stations,
+        coalesce(sum(opened), 0)::bigint as opened,
+        coalesce(sum(written_off), 0)::bigint as lost_at_stations
+      from {access.stocks()}
+    ) stations, (
+      select coalesce(sum(on_board), 0)::bigint as on_vans,
+        coalesce(sum(written_off), 0)::bigint as lost_on_vans
+      from {access.moves()}
+    ) vans
     """))
 }

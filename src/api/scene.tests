@@ -120,3 +120,37 @@ pub fn new_van(name: Str, capacity: Int, place: Str, driver: Person) -> Int {
     .finish()
   new_id(chief().post("/vans", body))
 }
+
+pub data RaceDay { captain: TestClient, driver: TestClient, park: Int, hill: Int, avenue: Int }
+
+// Everyone has passed the park, which has 300 cases left. The hill lacks 100, and could run dry at
+// 10:00. Vans 1 and 2 are 10 minutes from the park, and the avenue from there to the hill takes 20.
+pub fn hot_day() -> RaceDay {
+  set_race()
+  (ann, dee) = (add_person("ann", :captain), add_person("dee", :driver))
+  (park, hill) = (new_station("Park", 5_000, ann), new_station("Hill", 30_000, ann))
+  supply(park, 700)
+  supply(hill, 300)
+  _ = new_id(enter_count(chief(), new_marker(5_000), 10_000, "08:55"))
+  expect report_opened(ann.client, park, 400).status() == 200
+
+  for name in ["Blue", "Red"] { _ = new_van(name, 200, "Depot", dee) }
+  _ = new_road("Depot", "Park", 10)
+  RaceDay {
+    captain: ann.client,
+    driver: dee.client,
+    park,
+    hill,
+    avenue: new_road("Park", "Hill", 20),
+  }
+}
+
+pub fn RaceDay.order(self, van: Int, cases: Int) -> Reply {
+  body = json.object()
+    .put("van_id", van)
+    .put("from_station_id", @park)
+    .put("to_station_id", @hill)
+    .put("cases", cases)
+    .finish()
+  chief().post("/moves", body)
+}

@@ -1,0 +1,170 @@
+// The chief orders moves, and drivers get their directions and confirm what they load and unload.
+import error
+import json { Json }
+import server/db { Tx }
+import server/http { Created }
+import server/owned
+import server/row
+import server/verbs { Verbs }
+import ../access { Chief, Crew }
+import ../core/dispatch { Board, Facts, OrderError, Trip }
+import ../core/forecast
+import ../core/move { Move, MoveError, Order, State }
+import ../core/stock { StockError }
+import ../core/units { Cases, Load, MoveId, StationId, VanId }
+import ./forecasts
+import ./ledger
+import ./roads
+import ./stations
+import ./timing
+import ./vans
+
+pub fn add_routes(edit router: http.Router<Text>) {
+  router.read("GET /moves", list_moves)
+  router.change("POST /moves", order_move)
+  router.query("GET /moves/:id/directions", show_directions)
+  router.change("POST /moves/:id/load", confirm_load)
+  router.change("POST /moves/:id/unload", confirm_unload)
+  router.change("POST /moves/:id/cancel", cancel_move)
+  router.change("POST /moves/:id/redirect", redirect_move)
+}
+
+pub fn load_facts(edit tx: Tx) -> Facts {
+  Facts {
+    now: Clock.now(),
+    course: timing.load_course(edit tx),
+    stations: forecasts.load_stations(edit tx),
+    roads: roads.load_roads(edit tx),
+    closures: tx.all("select * from {access.closures()}"),
+    vans: tx.all("select * from {access.vans()} order by id"),
+    moves: tx.all(
+      "select * from {access.moves()} where state in ('ordered', 'loaded') order by id"
+    ),
+  }
+}
+
+fn get(edit tx: Tx, id: MoveId) -> Move { error.found(tx.find<Move>(access.moves(), id)) }
+
+data Filter is http.Query { van_id: Int? = none, state: State? = none }
+
+fn list_moves(_: Crew, filter: Filter, paging: owned.Wanted<200>) -> db.Page<Move> {
+  var rows = access.moves()
+  if filter.van_id is some(van_id) { rows = rows.where("van_id = {van_id}") }
+  if filter.state is some(state) { rows = rows.where("state = {state}") }
+  db.page<Move>(rows, "id", paging.page())
+}
+
+data Lateness is http.Query { may_be_late: Bool = false }
+
+// A plan may be stale by the time that it's acted on, so each order is checked afresh.
+fn order_move(chief: Chief, edit tx: Tx, order: Order, lateness: Lateness) -> Created<Move> {
+  _ = vans.get(edit tx, order.van_id)
+  for id in [order.from_station_id, order.to_station_id] { _ = stations.get(edit tx, id) }
+  board = Board(load_facts(edit tx))
+  _ = board.check(order, lateness.may_be_late) catch reason { fail order_refusal(reason) }
+
+  saved = tx.execute_one<Move>("""
+    insert into {access.moves_for(chief)} (van_id, from_station_id, to_station_id, cases)
+    values ({order.van_id}, {order.from_station_id}, {order.to_station_id}, {order.cases})
+    returning *
+    """)
+  Created(row.required(saved))
+}
+
+fn show_directions(_: Crew, edit tx: Tx, id: MoveId) -> Trip {
+  job = get(edit tx, id)
+  if job.state is :unloaded | :canceled { fail move_refusal(:wrong_state) }
+  Board(load_facts(edit tx)).directions(job) else fail order_refusal(:no_route)
+}
+
+data Loading is Json { cases: Load }
+
+fn confirm_load(caller: Crew, edit tx: Tx, id: MoveId, loading: Loading) -> Move {
+  ordered = get(edit tx, id)
+  van = vans.get(edit tx, ordered.order.van_id)
+  moves = access.moves_for_driver(caller, van.driver_id)
+
+  source_id = ordered.order.from_station_id
+  outlooks =
+    forecast.project(timing.load_course(edit tx), forecasts.load_stations(edit tx), Clock.now())
+  outlook = outlooks.first_where(each => each.station.id == source_id)
+    else panic("a move's station has a foreign key")
+
+  before = ledger.stock_of(edit tx, source_id)
+  var job = ordered, after = copy before
+  or_refuse(() => job.load(loading.cases, van.capacity, edit after, outlook))
+
+  tx.save(moves, ordered, job)
+  ledger.save(edit tx, caller, source_id, before, after, "move {Int(id)}")
+  vans.set_place(edit tx, caller, van, outlook.station.place)
+  job
+}
+
+data Unloading is Json { cases: Cases, written_off: Cases = 0 }
+
+fn confirm_unload(caller: Crew, edit tx: Tx, id: MoveId, unloading: Unloading) -> Move {
+  loaded = get(edit tx, id)
+  van = vans.get(edit tx, loaded.order.van_id)
+  moves = access.moves_for_driver(caller, van.driver_id)
+
+  destination = stations.get(edit tx, loaded.order.to_station_id)
+  before = ledger.stock_of(edit tx, destination.id)
+  var job = loaded, after = copy before
+  or_refuse(() => job.unload(unloading.cases, unloading.written_off, edit after))
+
+  tx.save(moves, loaded, job)
+  ledger.save(edit tx, caller, destination.id, before, after, "move {Int(id)}")
+  vans.set_place(edit tx, caller, van, destination.place)
+  job
+}
+
+fn cancel_move(chief: Chief, edit tx: Tx, id: MoveId) -> Move {
+  amend(edit tx, chief, id, job => job.cancel())
+}
+
+data Redirection is Json { to_station_id: StationId }
+
+fn redirect_move(chief: Chief, edit tx: Tx, id: MoveId, redirection: Redirection) -> Move {
+  destination = stations.get(edit tx, redirection.to_station_id)
+  amend(edit tx, chief, id, job => job.redirect(destination.id))
+}
+
+fn amend(edit tx: Tx, chief: Chief, id: MoveId, change: fn(edit Move) fails MoveError) -> Move {
+  before = get(edit tx, id)
+  var job = before
+  change(edit job) catch reason { fail move_refusal(reason) }
+  tx.save(access.moves_for(chief), before, job)
+  job
+}
+
+// ## Refusals
+
+fn or_refuse(work: fn() fails MoveError | StockError) {
+  work() catch failure {
+    match failure {
+      MoveError(reason) => fail move_refusal(reason)
+      StockError(reason) => fail ledger.refusal(reason)
+    }
+  }
+}
+
+fn move_refusal(reason: MoveError) -> error.Error {
+  match reason {
+    :wrong_state => error.conflict("the move isn't at that stage", "wrong_state")
+    :more_than_ordered => error.conflict("that's more than was ordered", "more_than_ordered")
+    :over_capacity => order_refusal(:over_capacity)
+    :needed_here => order_refusal(:not_spare)
+    :wrong_total => error.conflict("that doesn't add up to the cases on board", "wrong_total")
+  }
+}
+
+fn order_refusal(reason: OrderError) -> error.Error {
+  match reason {
+    :same_station => error.bad_request("a move needs two different stations", "same_station")
+    :van_not_free => error.conflict("the van is busy or out of service", "van_not_free")
+    :over_capacity => error.conflict("the van can't carry that many cases", "over_capacity")
+    :not_spare => error.conflict("the station can't spare that many cases", "not_spare")
+    :no_route => error.conflict("no known road leads there", "no_route")
+    :too_late => error.conflict("the station may run dry before the van arrives", "too_late")
+  }
+}

@@ -1,0 +1,119 @@
+import keys
+import tasks
+import server/scenarios
+import ./scene {
+  add_person, cases_body, chief, close_road, database_refuses, hot_day, new_id, new_road,
+  with_server,
+}
+
+with scenarios
+with Keys, keys.KeyChecks = scene.fake_keys()
+
+// The cases at stations, on vans, opened and written off, which have to add up to those delivered.
+fn totals() -> List<Int> {
+  reply = chief().get("/ledger")
+  parts = ["at_stations", "on_vans", "opened", "written_off"].map(name => reply.int_at(name))
+  expect parts.sum() == reply.int_at("delivered")
+  parts
+}
+
+test "the cases add up at each stage of a move" {
+  with_server(() => {
+    day = hot_day()
+    path = "/moves/{new_id(day.order(1, 100))}"
+    expect totals() == [600, 0, 400, 0]
+    expect day.driver.get("/moves?van_id=1&state=ordered").int_at("items.0.order.cases") == 100
+    expect add_person("eli", :driver).client.post("{path}/load", cases_body(90)).status() == 403
+
+    expect day.driver.post("{path}/load", cases_body(90)).text_at("state") == "loaded"
+    expect totals() == [510, 90, 400, 0]
+    expect day.driver.post("{path}/unload", cases_body(88)).text_at("code") == "wrong_total"
+    expect day.driver.post("{path}/unload", `{"cases":88,"written_off":2}`).status() == 200
+    expect totals() == [598, 0, 400, 2]
+
+    expect chief().get("/forecast").int_at("1.cases_short") == 12
+    expect chief().get("/vans").text_at("0.place") == "Hill"
+    expect day.driver.get("{path}/directions").text_at("code") == "wrong_state"
+  })
+}
+
+test "a station whose need has grown since the order keeps its cases" {
+  with_server(() => {
+    day = hot_day()
+    path = "/moves/{new_id(day.order(1, 200))}/load"
+    expect chief().put("/race", scene.race_body(runners: 15_000)).status() == 204
+    expect day.driver.post(path, cases_body(101)).text_at("code") == "not_spare"
+    expect day.driver.post(path, cases_body(100)).status() == 200
+  })
+}
+
+test "a loaded van is sent around a road that closes after it has set out" {
+  with_server(() => {
+    day = hot_day()
+    (bypass, high_street) = (new_road("Park", "Hill", 30), new_road("X", "Y", 5, [day.avenue]))
+    path = "/moves/{new_id(day.order(1, 100))}"
+    _ = day.driver.post("{path}/load", cases_body(100))
+    expect day.driver.get("{path}/directions").int_at("to_drop_off.0.road_id") == day.avenue
+    _ = close_road(high_street, "09:15", "12:00")
+    expect day.driver.get("{path}/directions").int_at("to_drop_off.0.road_id") == bypass
+  })
+}
+
+test "an order can be canceled, and a loaded van can only be sent elsewhere" {
+  with_server(() => {
+    day = hot_day()
+    expect chief().post("/moves/{new_id(day.order(1, 200))}/cancel", "").status() == 200
+    path = "/moves/{new_id(day.order(1, 200))}"
+    _ = day.driver.post("{path}/load", cases_body(200))
+    expect chief().post("{path}/cancel", "").text_at("code") == "wrong_state"
+
+    back = json.object().put("to_station_id", day.park).finish()
+    expect chief().post("{path}/redirect", back).status() == 200
+    _ = day.driver.post("{path}/unload", cases_body(200))
+    expect chief().get("/stations/{day.park}/stock").int_at("on_hand") == 300
+  })
+}
+
+test "two orders at once can't promise the same cases" {
+  with_server(() => {
+    day = hot_day()
+    statuses = simulate(only: [], () => tasks.map_index(2, i => day.order(i + 1, 200).status()))
+    expect statuses.sorted() == [201, 409]
+  })
+}
+
+test "two vans that load at once leave the station what it needs" {
+  with_server(() => {
+    day = hot_day()
+    paths = [1, 2].map(van => "/moves/{new_id(day.order(van, 100))}/load")
+    _ = chief().put("/race", scene.race_body(runners: 15_000))
+    statuses = simulate(only: [], () => {
+      tasks.map_index(2, i => day.driver.post(paths[i], cases_body(100)).status())
+    })
+
+    expect statuses.sorted() == [200, 409] and totals() == [500, 100, 400, 0]
+  })
+}
+
+test "whatever fails, a load that's confirmed again is counted once" {
+  set_time_limit(5m)
+  with_server(() => {
+    day = hot_day()
+    path = "/moves/{new_id(day.order(1, 100))}/load"
+    driver = day.driver.with_header("idempotency-key", "k")
+    _ = simulate(() => driver.post(path, cases_body(100)))
+    expect driver.post(path, cases_body(100)).status() == 200
+    expect totals() == [500, 100, 400, 0]
+  })
+}
+
+test "the database refuses cases that are on a van but left no station, or the reverse" {
+  with_server(() => {
+    _ = hot_day().order(1, 100)
+    expect database_refuses("update move set on_board = 5 where id = 1")
+    expect database_refuses("update move set loaded = 5, on_board = 5 where id = 1")
+    expect database_refuses("update stock set sent = 5, on_hand = on_hand - 5 where id = 1")
+    expect database_refuses("update stock set received = 5, on_hand = on_hand + 5 where id = 2")
+    expect not database_refuses("update move set to_station_id = 1 where id = 1")
+  })
+}
