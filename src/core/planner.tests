@@ -1,0 +1,104 @@
+import random
+import ./dispatch { Facts }
+import ./move { Move }
+import ./samples {
+  closed, count_at, course_with, hot_day, minute, opened_by, order_of, road_between, station_at,
+  van_at,
+}
+import ./units { MoveId }
+
+fn orders(suggestions: [Suggestion]) -> List<Order> { suggestions.map(each => each.order) }
+
+fn reasons(facts: Facts) -> List<Obstacle> { plan(Board(facts)).unmet.map(each => each.reason) }
+
+test "a shortage is met by the nearest van that can carry all of it" {
+  vans = [van_at(1, 200, "depot"), van_at(2, 50, "km 5"), van_at(3, 100, "km 5")]
+  made = plan(Board(Facts { ..hot_day(), vans }))
+  expect orders(made.moves) == [order_of(3, 5, 30, 100)]
+  expect made.late_moves.is_empty() and made.unmet.is_empty()
+}
+
+test "small vans share a shortage" {
+  made = plan(Board(Facts { ..hot_day(), vans: [van_at(1, 30, "depot"), van_at(2, 60, "depot")] }))
+  expect orders(made.moves) == [order_of(2, 5, 30, 60), order_of(1, 5, 30, 30)]
+  expect made.unmet == [Unmet { station_id: StationId(30), cases: 10, reason: :no_free_van }]
+}
+
+test "the station that would run dry first gets the scarce cases" {
+  var facts = Facts { ..hot_day(), vans: [van_at(1, 300, "depot"), van_at(2, 300, "depot")] }
+  facts.stations.push(station_at(26, 150))
+  facts.roads.push(road_between(3, "km 5", "km 26", 20))
+  expect orders(plan(Board(facts)).moves) == [order_of(1, 5, 26, 250), order_of(2, 5, 30, 50)]
+  expect reasons(facts) == [:no_leftovers]
+}
+
+test "a move that a closure makes late is offered apart, and only while runners remain" {
+  made = plan(Board(Facts { ..hot_day(), closures: [closed(2, 0, 275)] }))
+  expect made.moves.is_empty() and orders(made.late_moves) == [order_of(1, 5, 30, 100)]
+  expect reasons(Facts { ..hot_day(), closures: [closed(2, 0, 276)] }) == [:out_of_reach]
+}
+
+test "nothing is taken from ahead of the crowd, or sent backward" {
+  early = [station_at(5, 900), station_at(30, 300)]
+  expect reasons(Facts { ..hot_day(), course: course_with([]), stations: early }) == [:no_leftovers]
+
+  course = course_with([count_at(5_000, 59, 6_000), count_at(30_000, 59, 6_000)])
+  stations = [station_at(5, 0, opened_by(60, 240)), station_at(30, 900, opened_by(60, 240))]
+  expect reasons(Facts { ..hot_day(), course, stations }) == [:no_leftovers]
+}
+
+test "an empty race has an empty plan" {
+  made = plan(Board(Facts { ..hot_day(), stations: [], roads: [], vans: [] }))
+  expect made == Plan { moves: [], late_moves: [], unmet: [] }
+}
+
+// Eight stations 5 km apart, with the crowd somewhere among the first four, an hour in.
+fn random_day(seed: u64) -> Facts {
+  var rng = random.new(seed)
+  var facts = Facts { now: minute(60), course: course_with([]), stations: [], roads: [], vans: [] }
+  var passed = 10_000
+  for km in 5..=40 by 5 {
+    passed = if km > 20 { 0 } else { passed - rng.below(2_500) }
+    facts.course.counts.push(count_at(km * 1_000, 60, passed))
+    facts.stations.push(
+      station_at(km, rng.below(600), opened_by(60, passed * (20 + rng.below(50)) / 1_000))
+    )
+  }
+
+  places = facts.stations.map(station => station.place)
+  for id in 0..14 {
+    facts.roads.push(
+      road_between(id, places[rng.below(8)], places[rng.below(8)], 1 + rng.below(30))
+    )
+    start = rng.below(120)
+    facts.closures.push(closed(rng.below(14), start, start + 1 + rng.below(90)))
+  }
+
+  for id in 0..5 {
+    facts.vans.push(van_at(id, 1 + rng.below(300), places[rng.below(8)]))
+  }
+
+  facts
+}
+
+test "a whole plan can be ordered, harms no source, and leaves nothing more to offer" (seed: u64) {
+  var facts = random_day(seed)
+  made = plan(Board(facts))
+  all = made.moves + made.late_moves
+  for at, each in all {
+    expect Board(facts).check(each.order, may_be_late: at >= made.moves.size) == each.trip
+    facts.moves.push(Move(MoveId(at), each.order))
+  }
+
+  // Each source can go on at the rate that it has seen, for all who haven't passed it.
+  for at, station in facts.stations {
+    given = orders(all).filter(it => it.from_station_id == station.id).sum(it => Int(it.cases))
+    passed = facts.course.counts[at].passed
+    if given > 0 and station.last_report is some(report) {
+      expect (station.on_hand - given) * passed >= report.opened * (10_000 - passed)
+    }
+  }
+
+  again = plan(Board(facts))
+  expect again == Plan { moves: [], late_moves: [], unmet: made.unmet }
+}
