@@ -14,6 +14,7 @@ import ./api/accounts
 import ./api/forecasts
 import ./api/ledger
 import ./api/moves
+import ./api/plans
 import ./api/races
 import ./api/reports
 import ./api/roads
@@ -33,6 +34,7 @@ fn add_routes(edit router: http.Router<Text>) {
   roads.add_routes(edit router)
   vans.add_routes(edit router)
   moves.add_routes(edit router)
+  plans.add_routes(edit router)
   router.health("/healthz", () => true)
 }
 

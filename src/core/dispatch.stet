@@ -6,7 +6,7 @@ import ./course { Course }
 import ./forecast { Outlook, Station }
 import ./move { Move, Order }
 import ./routing { Closure, Leg, Network, Road }
-import ./units { Load, Place, StationId, VanId }
+import ./units { Load, MoveId, Place, StationId, VanId }
 
 pub data Van is Row { id: VanId, capacity: Load, place: Place, is_in_service: Bool = true }
 
@@ -162,6 +162,17 @@ fn Board.loads_for(self, id: StationId) -> List<(Moment, Int)> {
 pub fn Board.is_in_time(self, id: StationId, ready_at: Moment) -> Bool {
   lacking = @gap_before_dry(@outlook(id)) else return true
   ready_at <= lacking.deadline
+}
+
+// `cases` is what the van has on board, or can still expect to load.
+pub data Progress { move_id: MoveId, cases: Int, ready_at: Moment?, is_in_time: Bool }
+pub Progress is Json { writes_null = true }
+
+pub fn Board.progress(self, job: Move) -> Progress {
+  booking = @bookings.first_where(each => each.order.van_id == job.order.van_id)
+    else panic("each move under way has a booking")
+  is_in_time = booking.ready_at is some(at) and @is_in_time(job.order.to_station_id, at)
+  Progress { move_id: job.id, cases: booking.cases, ready_at: booking.ready_at, is_in_time }
 }
 
 // ## Orders

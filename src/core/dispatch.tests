@@ -1,5 +1,4 @@
 import ./samples { closed, count_at, hot_day, minute, order_of }
-import ./units { MoveId }
 
 test "a trip allows for the drive to the pickup, the loading and the unloading" {
   trip = Board(hot_day()).check(order_of(1, 5, 30, 100), may_be_late: false)
