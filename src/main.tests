@@ -1,11 +1,12 @@
 // Tests that find every route by themselves, including any that's added later.
+import json
 import keys
 import server/access_test { Customer }
 import server/request_search
 import server/scenarios
 import server/test_db
 import ./api/scene {
-  add_person, cases_body, close_road, enter_count, new_id, new_marker, new_road, new_station,
+  add_person, cases_body, chief, close_road, enter_count, new_id, new_marker, new_road, new_station,
   new_van, report_opened, set_race, supply, with_server,
 }
 
@@ -15,7 +16,7 @@ with Keys, keys.KeyChecks = scene.fake_keys()
 // A crew with two stations, and a move at each stage. All crews work at the same race.
 fn set_up_crew(name: Str) -> Customer {
   set_race()
-  (boss, timer) = (add_person("{name} chief", :chief), add_person("{name} timer", :timer))
+  timer = add_person("{name} timer", :timer)
   (captain, driver) = (add_person("{name} captain", :captain), add_person("{name} driver", :driver))
   park = new_station("{name} park", 5_000, captain)
   hill = new_station("{name} hill", 30_000, captain)
@@ -27,29 +28,26 @@ fn set_up_crew(name: Str) -> Customer {
   _ = report_opened(captain.client, park, 360)
   _ = captain.client.post("/stations/{park}/write-offs", cases_body(1))
 
-  day = scene.RaceDay {
-    chief: boss.client,
-    captain: captain.client,
-    driver: driver.client,
-    park,
-    hill,
-    avenue,
-  }
+  day = scene.RaceDay { captain: captain.client, driver: driver.client, park, hill, avenue }
 
+  back = json.object().put("to_station_id", park).finish()
   for steps_done in 0..3 {
     id = new_id(day.order(new_van("{name} van {steps_done}", 50, "{name} park", driver), 2))
     for step in ["load", "unload"][..steps_done] {
       expect driver.client.post("/moves/{id}/{step}", cases_body(2)).status() == 200
+      if step == "load" {
+        expect chief().post("/moves/{id}/redirect", back).status() == 200
+      }
     }
   }
 
   canceled = new_id(day.order(new_van("{name} free van", 50, "{name} park", driver), 2))
-  expect boss.client.post("/moves/{canceled}/cancel", "").status() == 200
+  expect chief().post("/moves/{canceled}/cancel", "").status() == 200
 
   writes = "POST PUT PATCH DELETE /* except"
   chiefs_reads = "GET /plan /accounts"
   Customer {
-    people: [boss.client, captain.client, timer.client, driver.client],
+    people: [chief(), captain.client, timer.client, driver.client],
     refused: [
       (captain.client, "{writes} /stations/:id/reports /stations/:id/write-offs"),
       (timer.client, "{writes} /markers/:id/counts /counts/:id"),

@@ -121,14 +121,7 @@ pub fn new_van(name: Str, capacity: Int, place: Str, driver: Person) -> Int {
   new_id(chief().post("/vans", body))
 }
 
-pub data RaceDay {
-  chief: TestClient,
-  captain: TestClient,
-  driver: TestClient,
-  park: Int,
-  hill: Int,
-  avenue: Int,
-}
+pub data RaceDay { captain: TestClient, driver: TestClient, park: Int, hill: Int, avenue: Int }
 
 // Everyone has passed the park, which has 300 cases left. The hill lacks 100, and could run dry at
 // 10:00. Vans 1 and 2 are 10 minutes from the park, and the avenue from there to the hill takes 20.
@@ -144,7 +137,6 @@ pub fn hot_day() -> RaceDay {
   for name in ["Blue", "Red"] { _ = new_van(name, 200, "Depot", dee) }
   _ = new_road("Depot", "Park", 10)
   RaceDay {
-    chief: chief(),
     captain: ann.client,
     driver: dee.client,
     park,
@@ -160,5 +152,5 @@ pub fn RaceDay.order(self, van: Int, cases: Int) -> Reply {
     .put("to_station_id", @hill)
     .put("cases", cases)
     .finish()
-  @chief.post("/moves", body)
+  chief().post("/moves", body)
 }
