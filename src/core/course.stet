@@ -38,42 +38,45 @@ pub fn Course.runners_in_race(self) -> Runners {
     else panic("the last count is one of these")
 }
 
-// The best guess at how many runners had passed a point. Those between the nearest counted markers
-// on each side of it are taken to be spread evenly.
+// The best guess at how many runners had passed a point. Each is taken to go on from the marker
+// before it at the pace that they've averaged since the gun.
 pub fn Course.likely_past(self, meters: Meters, at: Moment) -> Runners {
-  var behind: Meters? = none, ahead: Meters? = none
-  for count in @counts {
-    if count.meters <= meters { behind = max(behind else 0, count.meters) }
-    if count.meters >= meters { ahead = min(ahead else count.meters, count.meters) }
+  counted = @counted_past(meters, at)
+  if at < @race.starts_at { return counted }
+
+  // A count at the start line says nothing about anyone's pace.
+  markers = @counts.map(count => count.meters).filter(marker => marker > 0)
+  if markers.filter(marker => marker <= meters).max() is some(behind) {
+    then = @race.starts_at + share((at - @race.starts_at).micros(), behind, meters) * 1us
+    return max(counted, @likely_past_marker(behind, then))
   }
 
-  next = ahead else return 0
-  past_next = @likely_past_marker(next, at)
-  if next == meters or at < @race.starts_at { return past_next }
-
-  // Before the first marker there's just the start line, which everyone has crossed.
-  (previous, past_previous) = match behind {
-    some(marker) => (Int(marker), Int(@likely_past_marker(marker, at)))
-    none => (0, Int(@race.runners))
-  }
-
-  between = max(past_previous - past_next, 0)  // Two markers' counts needn't agree.
-  Runners(past_next + between * (next - meters) / (next - previous))
+  // Those who have yet to reach the first marker are taken to be spread evenly before it.
+  first = markers.min() else return counted
+  past_first = @likely_past_marker(first, at)
+  before_first = max(@race.runners - past_first, 0)
+  max(counted, Runners(past_first + share(before_first, first - meters, first)))
 }
 
-// Runners are taken to pass a marker at a steady rate between two of its counts.
+// Runners are taken to pass a marker at a steady rate, from when the leaders could reach it until
+// its first count, and from each count to the next.
 fn Course.likely_past_marker(self, marker: Meters, at: Moment) -> Runners {
+  leaders_at = @race.starts_at + running_time(marker, @race.fast_seconds_per_km)
+  var own = @counts.filter(count => count.meters == marker)
+  own.sort_by(count => (count.at, count.passed))
+  own.insert(0, Count { meters: marker, at: leaders_at, passed: 0 })
+
   counted = @counted_past(marker, at)
-  own = @counts.filter(count => count.meters == marker).sorted_by(count => (count.at, count.passed))
   before = own.last_where(count => count.at <= at) else return counted
   after = own.first_where(count => count.at > at) else return counted
+  (elapsed, interval) = ((at - before.at).micros(), (after.at - before.at).micros())
+  max(counted, Runners(before.passed + share(after.passed - before.passed, elapsed, interval)))
+}
 
-  since = (after.passed - before.passed).mul_div(
-    (at - before.at).micros(),
-    (after.at - before.at).micros(),
-    :down,
-  ) else panic("it's a fraction of a count")
-  max(counted, Runners(before.passed + since))
+fn share(amount: Int, part: Int, whole: Int) -> Int {
+  require 0 <= part <= whole and whole > 0
+
+  Int(i128(amount) * part / whole)
 }
 
 // When the runner with this place in the field reaches a point at a given pace. They can't have

@@ -11,8 +11,9 @@ test "a runner has only certainly passed a point once they're counted at it or b
   expect two_markers().counted_past(10_001, minute(500)) == 0
 }
 
-test "the likely number is spread evenly between markers, and between counts" {
-  expect two_markers().likely_past(6_000, minute(50)) == 5_000
+test "runners likely keep their pace after a marker, and pass it steadily between counts" {
+  expect two_markers().likely_past(6_250, minute(50)) == 4_000
+  expect two_markers().likely_past(20_000, minute(90)) == 500
   expect two_markers().likely_past(5_000, minute(35)) == 3_000
   expect two_markers().likely_past(2_500, minute(50)) == 8_000
   expect two_markers().likely_past(2_500, minute(-1)) == 0

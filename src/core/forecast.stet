@@ -118,19 +118,19 @@ pub fn project(course: Course, stations: [Station], now: Moment) -> List<Outlook
     .filter(((_, used)) => used.served >= fair_sample(course))
 
   stations.map(station => {
-    earlier = measured.filter(((meters, _)) => meters < station.meters).map(((_, used)) => used)
-    outlook(course, station, expected_use(course, earlier), now)
+    earlier = measured.filter(((meters, _)) => meters < station.meters)
+    nearest = earlier.max_by(((meters, _)) => meters).map(((_, used)) => used)
+    outlook(course, station, expected_use(course, nearest), now)
   })
 }
 
-// Cases for 1,000 runners. Heavy use at earlier stations shows a hot day before the crowd arrives.
-// Light use there shows little, since runners get thirstier as they go, so the plan is a floor.
-fn expected_use(course: Course, earlier: [Usage]) -> Int {
+// Cases for 1,000 runners. Heavy use at an earlier station shows a hot day before the crowd
+// arrives. Light use there shows little, since runners get thirstier as they go, so the plan is a
+// floor.
+fn expected_use(course: Course, earlier: Usage?) -> Int {
   planned = Int(course.race.planned_cases_per_1000_runners)
-  if earlier.is_empty() { return planned }
-
-  opened = earlier.sum(used => Int(used.opened))
-  max(planned, (opened * 1_000).ceil_div(earlier.sum(used => Int(used.served))))
+  used = earlier else return planned
+  max(planned, (used.opened * 1_000).ceil_div(used.served))
 }
 
 // Whether the station would still have enough for its own runners if it gave these cases away.

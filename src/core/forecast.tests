@@ -41,7 +41,7 @@ test "cases that were probably opened since the last report aren't spare" {
 test "runners who have only probably passed still have stock kept for them" {
   counts = [count_at(4_000, 60, 10_000), count_at(6_000, 60, 0)]
   seen = last_outlook(counts, [station_at(5, 400, opened_by(60, 10))])
-  expect seen.runners_to_come == 5_000 and seen.cases_spare() == 0 and seen.cases_short() == 0
+  expect seen.runners_to_come == 2_728 and seen.cases_spare() == 0 and seen.cases_short() == 0
 }
 
 test "heavy use early on raises a later station's need, and light use doesn't lower it" {
