@@ -9,7 +9,7 @@ test "the chief orders a planned move, and it isn't offered again" {
   with_server(() => {
     day = hot_day()
     offered = chief().get("/plan")
-    expect offered.int_at("moves.size") == 1 and offered.int_at("moves.0.order.cases") == 100
+    expect offered.int_at("moves.size") == 1 and offered.int_at("moves.0.order.cases") == 200
     expect offered.text_at("moves.0.deadline") == today_at("10:00")
     expect offered.int_at("moves.0.trip.to_drop_off.0.road_id") == day.avenue
 

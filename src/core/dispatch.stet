@@ -138,10 +138,14 @@ pub fn Board.gap_before_dry(self, outlook: Outlook) -> Gap? {
   gap(outlook, coming, deadline)
 }
 
+pub fn Board.last_runner_at(self, outlook: Outlook) -> Moment {
+  last_runner = @course.runners_in_race()
+  @course.arrival(last_runner, outlook.station.meters, @course.race.slow_seconds_per_km)
+}
+
 // What would still be of use to the station, at any time until its last runner has passed.
 pub fn Board.gap_before_last_runner(self, outlook: Outlook) -> Gap? {
-  last_runner = @course.runners_in_race()
-  deadline = @course.arrival(last_runner, outlook.station.meters, @course.race.slow_seconds_per_km)
+  deadline = @last_runner_at(outlook)
   useful = @loads_for(outlook.station.id).filter(((ready_at, _)) => ready_at <= deadline)
   gap(outlook, useful.sum(((_, cases)) => cases), deadline)
 }

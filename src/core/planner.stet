@@ -16,17 +16,40 @@ pub data Unmet is Json { station_id: StationId, cases: Int, reason: Obstacle }
 
 pub data Plan is Json { moves: List<Suggestion>, late_moves: List<Suggestion>, unmet: List<Unmet> }
 
-// Gives each free van one trip at most. Moves that keep a station from running dry come first, and
-// whatever is left goes to those that can't be reached in time.
+// Gives each free van one trip at most.
 pub fn plan(board: Board) -> Plan {
   claim every each in result.moves { each.trip.keeps_off_closed_roads(board.network) }
   claim every each in result.late_moves { each.trip.keeps_off_closed_roads(board.network) }
 
-  candidates = find_candidates(board)
-  var draft = copy board
-  moves = assign(edit draft, candidates, may_be_late: false)
-  late_moves = assign(edit draft, candidates, may_be_late: true)
-  Plan { moves, late_moves, unmet: draft.outlooks.filter_map(outlook => unmet_at(draft, outlook)) }
+  // Late moves are booked last, so that no other is only in time because of one of them.
+  var booked = copy board, moves = List<Suggestion>(), late = List<Order>()
+  for choice in choose_moves(board) {
+    invariant identical(booked.network, board.network)
+
+    order = choice.order
+    destination = booked.outlook(order.to_station_id)
+    deadline = booked.gap_before_dry(destination)?.deadline else booked.last_runner_at(destination)
+    if choice.ready_at <= deadline {
+      moves.push(Suggestion { order, deadline, trip: book(edit booked, order, may_be_late: false) })
+    } else {
+      late.push(order)
+    }
+  }
+
+  var late_moves = List<Suggestion>()
+  for order in late {
+    invariant identical(booked.network, board.network)
+
+    deadline = booked.last_runner_at(booked.outlook(order.to_station_id))
+    trip = book(edit booked, order, may_be_late: true)
+    late_moves.push(Suggestion { order, deadline, trip })
+  }
+
+  Plan { moves, late_moves, unmet: booked.outlooks.filter_map(each => unmet_at(booked, each)) }
+}
+
+fn book(edit board: Board, order: Order, may_be_late: Bool) -> Trip {
+  board.book(order, may_be_late) catch _ { panic("a chosen move is one that may be ordered") }
 }
 
 // Leftovers only go forward, and only from stations that the crowd has passed.
@@ -63,32 +86,51 @@ fn find_candidates(board: Board) -> List<Candidate> {
   candidates
 }
 
-// Books moves one at a time, since each changes what's left and which station is most urgent.
-fn assign(edit board: Board, candidates: [Candidate], may_be_late: Bool) -> List<Suggestion> {
-  claim identical(board.network, (old board).network)
-  claim every each in result { each.trip.keeps_off_closed_roads(board.network) }
+// A timely load keeps a station from running dry, and is big enough to be worth a van. Only when
+// there's none of those does a van take a late or a small one.
+type Standard = timely | any_use
 
-  var suggestions = List<Suggestion>()
-  while best_choice(board, candidates, may_be_late) is some(choice) {
-    trip = board.book(choice.order, may_be_late) catch _ {
-      panic("a chosen move is one that may be ordered")
-    }
-
-    suggestions.push(Suggestion { order: choice.order, deadline: choice.deadline, trip })
+// Chooses one at a time, since each changes what's left and which station is most urgent.
+fn choose_moves(board: Board) -> List<Choice> {
+  candidates = find_candidates(board)
+  var draft = copy board, choices = List<Choice>()
+  loop {
+    best = best_choice(draft, candidates, :timely) else best_choice(draft, candidates, :any_use)
+    choice = best else break
+    _ = book(edit draft, choice.order, may_be_late: true)
+    choices.push(choice)
   }
 
-  suggestions
+  top_up(edit choices, unwanted_cases(draft))
+  choices
+}
+
+// What would otherwise be left at stations that have seen their last runner.
+fn unwanted_cases(board: Board) -> Map<StationId, Int> {
+  finished = board.outlooks.filter(outlook => outlook.runners_to_come == 0)
+  Map.of(finished, outlook => (outlook.station.id, board.cases_available(outlook)))
+}
+
+// A shortage tends to grow while its van is on the way, so a van that's going anyway goes full.
+fn top_up(edit choices: [Choice], take unwanted: Map<StationId, Int>) {
+  for edit choice in choices {
+    edit left = unwanted.get(choice.order.from_station_id) else continue
+    extra = min(left, choice.capacity - choice.order.cases)
+    choice.order.cases += extra
+    left -= extra
+  }
 }
 
 data Choice { order: Order, deadline: Moment, ready_at: Moment, capacity: Int }
 
 // The most urgent station gets the largest load that it can use, by the quickest van, and of those
 // the smallest.
-fn best_choice(board: Board, candidates: [Candidate], may_be_late: Bool) -> Choice? {
+fn best_choice(board: Board, candidates: [Candidate], standard: Standard) -> Choice? {
   is_free = board.vans.map(van => board.is_free(van))
   available = board.outlooks.map(outlook => board.cases_available(outlook))
-  gaps: List<Gap?> = board.outlooks.map(outlook => {
-    if may_be_late { board.gap_before_last_runner(outlook) } else { board.gap_before_dry(outlook) }
+  gaps: List<Gap?> = board.outlooks.map(outlook => match standard {
+    :timely => board.gap_before_dry(outlook)
+    :any_use => board.gap_before_last_runner(outlook)
   })
 
   var choices = List<Choice>()
@@ -97,11 +139,14 @@ fn best_choice(board: Board, candidates: [Candidate], may_be_late: Bool) -> Choi
     if not is_free[van] or available[from] == 0 or ready_at > gap.deadline { continue }
 
     capacity = Int(board.vans[van].capacity)
+    wanted = min(gap.cases, capacity)
+    if standard == :timely and available[from] * 2 < wanted { continue }
+
     order = Order {
       van_id: board.vans[van].id,
       from_station_id: board.outlooks[from].station.id,
       to_station_id: board.outlooks[to].station.id,
-      cases: min(gap.cases, min(available[from], capacity)),
+      cases: min(wanted, available[from]),
     }
 
     choices.push(Choice { order, deadline: gap.deadline, ready_at, capacity })

@@ -18,6 +18,26 @@ test "a shortage is met by the nearest van that can carry all of it" {
   expect made.late_moves.is_empty() and made.unmet.is_empty()
 }
 
+test "a van goes full, but only from a station that has seen its last runner" {
+  expect orders(plan(Board(hot_day())).moves) == [order_of(1, 5, 30, 200)]
+
+  course = course_with([count_at(5_000, 55, 9_000)])
+  stations = [station_at(5, 300, opened_by(60, 360)), station_at(30, 300)]
+  made = plan(Board(Facts { ..hot_day(), course, stations }))
+  expect orders(made.moves) == [order_of(1, 5, 30, 100)]
+}
+
+test "a few cases that are near only get a van that has nothing better to do" {
+  var facts = Facts { ..hot_day(), closures: [closed(2, 0, 100)] }
+  facts.stations.push(station_at(4, 10, opened_by(60, 400)))
+  facts.roads += [road_between(3, "depot", "km 4", 1), road_between(4, "km 4", "km 30", 45)]
+  made = plan(Board(facts))
+  expect orders(made.moves).is_empty() and orders(made.late_moves) == [order_of(1, 5, 30, 200)]
+
+  facts.stations[0].on_hand = 0
+  expect orders(plan(Board(facts)).moves) == [order_of(1, 4, 30, 10)]
+}
+
 test "small vans share a shortage" {
   made = plan(Board(Facts { ..hot_day(), vans: [van_at(1, 30, "depot"), van_at(2, 60, "depot")] }))
   expect orders(made.moves) == [order_of(2, 5, 30, 60), order_of(1, 5, 30, 30)]
@@ -34,7 +54,7 @@ test "the station that would run dry first gets the scarce cases" {
 
 test "a move that a closure makes late is offered apart, and only while runners remain" {
   made = plan(Board(Facts { ..hot_day(), closures: [closed(2, 0, 275)] }))
-  expect made.moves.is_empty() and orders(made.late_moves) == [order_of(1, 5, 30, 100)]
+  expect made.moves.is_empty() and orders(made.late_moves) == [order_of(1, 5, 30, 200)]
   expect reasons(Facts { ..hot_day(), closures: [closed(2, 0, 276)] }) == [:out_of_reach]
 }
 
