@@ -30,11 +30,16 @@ fn add_routes(edit router: http.Router<Text>) {
   ledger.add_routes(edit router)
   timing.add_routes(edit router)
   reports.add_routes(edit router)
-  forecasts.add_routes(edit router)
   roads.add_routes(edit router)
   vans.add_routes(edit router)
-  moves.add_routes(edit router)
-  plans.add_routes(edit router)
+
+  // These project the whole race, which takes more than the usual limit when it's at its quotas.
+  router.with(http.Options { cpu: 10s }, group => {
+    forecasts.add_routes(edit group)
+    moves.add_routes(edit group)
+    plans.add_routes(edit group)
+  })
+
   router.health("/healthz", () => true)
 }
 
