@@ -82,6 +82,12 @@ fn add_count(caller: Crew, edit tx: Tx, id: MarkerId, new: NewCount) -> Created<
     fail error.conflict("that's more runners than are in the race", code: "too_many_runners")
   }
 
+  // Whoever is missing from a last count is taken to have dropped out, and no stock is kept for
+  // them.
+  if new.is_last and new.passed * 2 < race.runners {
+    fail error.conflict("a last count needs at least half of the runners", code: "too_few_runners")
+  }
+
   if others.any(other => other.contradicts(at, new.passed)) {
     fail error.conflict("a marker's total can't fall: delete the wrong count", code: "count_falls")
   }

@@ -40,3 +40,14 @@ test "a count that can't be true is refused" {
     expect chief().put("/race", race_body(runners: 9_999)).text_at("code") == "too_few_runners"
   })
 }
+
+test "a slip of the finger can't write off most of the field" {
+  with_server(() => {
+    set_race()
+    path = "/markers/{new_marker(5_000)}/counts"
+    _ = scene.new_station("Hill", 30_000, add_person("ann", :captain))
+    expect chief().post(path, `{"passed":4999,"is_last":true}`).text_at("code") == "too_few_runners"
+    expect chief().post(path, `{"passed":9500,"is_last":true}`).status() == 201
+    expect chief().get("/forecast").int_at("0.runners_to_come") == 9_500
+  })
+}
