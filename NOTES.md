@@ -13,3 +13,28 @@
 4. A move that is offered as in time arrives before its station is projected to run dry.
 5. No van is given two jobs at once, or more than it can carry.
 6. Only the chief, or the person whose job it is, reports for a station, a marker or a van.
+
+## Other rules
+Runners
+- A runner has certainly passed a station once they're counted at or beyond it. So a station with no marker at or after it is never planned as a source.
+- The likely number past a station has each runner keep their average pace since the gun, from the marker before it. Before the first marker they're spread evenly.
+- Dropouts are still expected until a marker's count says `is_last`. Such a count needs at least half of the field.
+- A count can't be from before the start or from the future, be above the field, or make its marker's total fall. The field can't be lowered below a count.
+
+Use per runner
+- A station's use is its cases opened, over the runners who had passed by the time of that report.
+- Until it has served a quarter of the field, the rest of that sample is filled in at the expected use. That's the planned use or, if higher, the use at the nearest earlier station with a full sample.
+- Its use is never taken to be lower than it was when it first ran dry.
+- It keeps stock for everyone who hadn't certainly passed by its last report, so a fresh report is what frees leftovers. Shortages go by the likely number.
+- `runs_dry_at` is the soonest that its first unserved runner could arrive, at the fast pace. It may be in the past, and it errs early where counts are sparse.
+
+Moves
+- A plan serves the station that would run dry first, with the largest load, by the quickest van. It's greedy, and gives each van one trip, so read it again as vans come free.
+- A late load, or one under half of what the van could usefully carry, only gets a van that has no better trip. No move is offered that would arrive after the last runner, at the slow pace.
+- A van from a station with no runners to come is filled up with leftovers that no other move needs.
+- The chief may order a move that no plan offered, even backward, but never of cases that the source needs or has promised.
+- The source's need is checked again at loading. If it can no longer fill every order, the first van to load is served first.
+- Directions start now, from the van's last known place. Loading and unloading update that place, and a driver may report it in between. Nothing is pushed to drivers, so they have to ask again to learn of a new closure.
+- A van may wait at any place for a closure to end. Places are matched by their exact spelling.
+- A station doesn't count on a van that's out of service or has no route.
+- A van's losses are written off when it unloads.
