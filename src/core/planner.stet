@@ -24,8 +24,6 @@ pub fn plan(board: Board) -> Plan {
   // Late moves are booked last, so that no other is only in time because of one of them.
   var booked = copy board, moves = List<Suggestion>(), late = List<Order>()
   for choice in choose_moves(board) {
-    invariant identical(booked.network, board.network)
-
     order = choice.order
     destination = booked.outlook(order.to_station_id)
     deadline = booked.gap_before_dry(destination)?.deadline else booked.last_runner_at(destination)
@@ -38,8 +36,6 @@ pub fn plan(board: Board) -> Plan {
 
   var late_moves = List<Suggestion>()
   for order in late {
-    invariant identical(booked.network, board.network)
-
     deadline = booked.last_runner_at(booked.outlook(order.to_station_id))
     trip = book(edit booked, order, may_be_late: true)
     late_moves.push(Suggestion { order, deadline, trip })

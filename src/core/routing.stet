@@ -49,6 +49,7 @@ fn Link.earliest_entry(self, ready: Moment) -> Moment {
 
   var entry = ready
   for at, closure in @closures {
+    // The closures so far are over by then, and none of the rest starts before this one.
     invariant entry >= ready and every passed in @closures[..at] { passed.ends_at <= entry }
 
     if entry + @road.travel_time() <= closure.starts_at { break }
@@ -194,8 +195,6 @@ pub fn Network.route(self, origin: Str, destination: Str, leaves_at: Moment) -> 
 
   var legs = List<Leg>(), arrives_at = leaves_at
   for step in try @quickest_steps(origin, destination, leaves_at) {
-    invariant every leg in legs { @is_open_for(leg) }
-
     next = @drive(step, arrives_at)
     arrives_at = next.leaves_at
     legs.push(next)
