@@ -94,13 +94,18 @@ pub data Outlook {
   has_crowd_passed: Bool,
 }
 
-fn outlook(course: Course, station: Station, expected_per_1000: Int, now: Moment) -> Outlook {
-  // It provides for every runner who hadn't been counted past it by its last report.
-  claim match station.last_report {
-    some(report) => result.counted.runners
-      >= course.runners_in_race() - course.counted_past(station.meters, report.at)
-    none => result.counted.runners == course.runners_in_race()
+// It provides for every runner who hadn't been counted past the station by its last report.
+pub spec fn Outlook.provides_for_all(self, course: Course) -> Bool {
+  passed = match @station.last_report {
+    some(report) => course.counted_past(@station.meters, report.at)
+    none => 0
   }
+
+  @counted.runners >= course.runners_in_race() - passed
+}
+
+fn outlook(course: Course, station: Station, expected_per_1000: Int, now: Moment) -> Outlook {
+  claim result.station == station and result.provides_for_all(course)
 
   Outlook {
     station,
@@ -113,6 +118,11 @@ fn outlook(course: Course, station: Station, expected_per_1000: Int, now: Moment
 
 // Returns an outlook for each station, in the same order.
 pub fn project(course: Course, stations: [Station], now: Moment) -> List<Outlook> {
+  claim result.size == stations.size
+  claim every at in 0..stations.size {
+    result[at].station == stations[at] and result[at].provides_for_all(course)
+  }
+
   measured = stations
     .map(station => (station.meters, usage(course, station.meters, station.last_report, :likely)))
     .filter(((_, used)) => used.served >= fair_sample(course))
