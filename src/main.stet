@@ -61,6 +61,10 @@ fn main() {
   // Transactions behave as if they ran one at a time, across all copies of the server. So what a
   // handler has checked is still true when it commits.
   var opened = db.open_from_settings(db.all_serializable())
+
+  // An order or a load projects the race between two statements, and may wait for its core while
+  // others do. At the quotas, that can take longer than the usual 3 s.
+  opened.idle_transaction_timeout = 20s
   opened.migrate<database.Migrations>()
 
   // Up to four cores serve requests. They share what's created above, and the database's
