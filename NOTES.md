@@ -37,4 +37,5 @@ Moves
 - Directions start now, from the van's last known place. Loading and unloading update that place, and a driver may report it in between. Nothing is pushed to drivers, so they have to ask again to learn of a new closure.
 - A van may wait at any place for a closure to end. Places are matched by their exact spelling.
 - A station doesn't count on a van that's out of service or has no route.
+- A van's capacity can't be lowered below its order, or below what's on board once it has loaded. The chief cancels the order first.
 - A van's losses are written off when it unloads.

@@ -162,5 +162,25 @@ pub Migrations is db.Schema {
         and received = (select coalesce(sum(unloaded), 0) from move where to_station_id = stock.id)
         """,
     ),
+    // An earlier build let a van's capacity fall below its job. Such an order could only ever be
+    // loaded in part, and a van can plainly carry what it has on board.
+    db.step(
+      "fit_jobs_to_vans",
+      """
+        update move set cases = capacity from van
+          where van.id = van_id and state = 'ordered' and cases > capacity;
+        update van set capacity = on_board from move
+          where van.id = van_id and on_board > capacity
+        """,
+    ),
+    db_rules.always(
+      "van_can_carry_its_job",
+      "van",
+      """
+        capacity >= (
+          select coalesce(max(case when state = 'ordered' then cases else on_board end), 0)
+          from move where van_id = van.id and state in ('ordered', 'loaded'))
+        """,
+    ),
   ]
 }

@@ -7,6 +7,7 @@ import server/http { Created }
 import server/row
 import server/verbs { Verbs }
 import ../access { Chief, Crew }
+import ../core/move { Move }
 import ../core/units { AccountId, Load, Name, Place, VanId }
 import ./accounts
 import ./quotas
@@ -63,6 +64,14 @@ fn change_van(chief: Chief, edit tx: Tx, id: VanId, patch: http.Patch<Details>) 
   saved = error.found(tx.find<Saved>(access.vans(), id))
   details = patch.applied_to(saved.details)
   accounts.check_role(edit tx, chief, details.driver_id, :driver)
+
+  job = tx.one<Move>(
+    "select * from {access.moves()} where van_id = {id} and state in ('ordered', 'loaded')"
+  )
+  if job is some(current) and current.cases_to_carry() > details.capacity {
+    fail error.conflict("the van's job needs more room: cancel or unload it first", "over_capacity")
+  }
+
   tx.save(access.vans_for(chief), saved, Saved { id, details })
 }
 

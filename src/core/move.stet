@@ -38,6 +38,11 @@ pub type MoveError = wrong_state | more_than_ordered | over_capacity | needed_he
 
 pub fn Move.new(id: MoveId, order: Order) -> Move { Move { id, order } }
 
+// The room that the move still needs on its van.
+pub fn Move.cases_to_carry(self) -> Cases {
+  if @state == :ordered { @order.cases } else { @on_board }
+}
+
 // The driver may load fewer cases than were ordered. The outlook has to be the source's, as it is
 // now, since its need may have grown after the order.
 pub fn Move.load(edit self, cases: Load, capacity: Load, edit source: Stock, outlook: Outlook) {
