@@ -165,6 +165,7 @@ fn order_refusal(reason: OrderError) -> error.Error {
     :over_capacity => error.conflict("the van can't carry that many cases", "over_capacity")
     :not_spare => error.conflict("the station can't spare that many cases", "not_spare")
     :no_route => error.conflict("no known road leads there", "no_route")
-    :too_late => error.conflict("the station may run dry before the van arrives", "too_late")
+    :too_late =>
+      error.conflict("the station may run dry or finish before the van arrives", "too_late")
   }
 }

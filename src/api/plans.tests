@@ -37,3 +37,15 @@ test "a planned move that a new closure has made late can only be ordered as lat
     expect chief().post("/moves?may_be_late=true", order).status() == 201
   })
 }
+
+test "a move that arrives after the race isn't in time, even if its station isn't short" {
+  with_server(() => {
+    day = hot_day()
+    scene.supply(day.hill, 100)
+    expect chief().patch("/roads/{day.avenue}", `{"seconds":79200}`).status() == 204
+    order = `{"van_id":1,"from_station_id":1,"to_station_id":2,"cases":100}`
+    expect chief().post("/moves", order).text_at("code") == "too_late"
+    expect chief().post("/moves?may_be_late=true", order).status() == 201
+    expect chief().get("/plan").json_at("under_way.0.is_in_time") == "false"
+  })
+}

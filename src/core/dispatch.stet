@@ -125,17 +125,26 @@ pub fn Board.cases_available(self, outlook: Outlook) -> Int {
 // Cases that a station lacks, and that no van is bringing by the deadline.
 pub data Gap { cases: Int, deadline: Moment }
 
-// What it would take to keep the station from running dry. Each load that comes in time puts that
-// off.
-pub fn Board.gap_before_dry(self, outlook: Outlook) -> Gap? {
-  var coming = 0, deadline = try outlook.runs_dry_at(@course)
-  for (ready_at, cases) in @loads_for(outlook.station.id) {
-    if ready_at > deadline { break }
-    coming += cases
-    deadline = try outlook.runs_dry_at(@course, coming)
-  }
+// The cases that vans will have unloaded at the station by some time.
+fn Board.cases_brought(self, id: StationId, by: Moment) -> Int {
+  @bookings.sum(each => {
+    if each.order.to_station_id == id and each.ready_at is some(at) and at <= by {
+      each.cases
+    } else {
+      0
+    }
+  })
+}
 
-  gap(outlook, coming, deadline)
+// When the station would run dry. Each load that comes by then puts that off.
+fn Board.runs_dry_at(self, outlook: Outlook) -> Moment? {
+  var coming = 0
+  loop {
+    dry_at = try outlook.runs_dry_at(@course, coming)
+    brought = @cases_brought(outlook.station.id, dry_at)
+    if brought <= coming { return dry_at }
+    coming = brought
+  }
 }
 
 pub fn Board.last_runner_at(self, outlook: Outlook) -> Moment {
@@ -143,29 +152,27 @@ pub fn Board.last_runner_at(self, outlook: Outlook) -> Moment {
   @course.arrival(last_runner, outlook.station.meters, @course.race.slow_seconds_per_km)
 }
 
-// What would still be of use to the station, at any time until its last runner has passed.
-pub fn Board.gap_before_last_runner(self, outlook: Outlook) -> Gap? {
-  deadline = @last_runner_at(outlook)
-  useful = @loads_for(outlook.station.id).filter(((ready_at, _)) => ready_at <= deadline)
-  gap(outlook, useful.sum(((_, cases)) => cases), deadline)
+// What it would take to keep the station from running dry.
+pub fn Board.gap_before_dry(self, outlook: Outlook) -> Gap? {
+  @gap(outlook, try @runs_dry_at(outlook))
 }
 
-fn gap(outlook: Outlook, coming: Int, deadline: Moment) -> Gap? {
-  cases = outlook.cases_short() - coming
+// What would still be of use to the station, at any time until its last runner has passed.
+pub fn Board.gap_before_last_runner(self, outlook: Outlook) -> Gap? {
+  @gap(outlook, @last_runner_at(outlook))
+}
+
+fn Board.gap(self, outlook: Outlook, deadline: Moment) -> Gap? {
+  cases = outlook.cases_short() - @cases_brought(outlook.station.id, deadline)
   if cases > 0 { Gap { cases, deadline } } else { none }
 }
 
-// When each load for the station will be ready, and its size, with the soonest first.
-fn Board.loads_for(self, id: StationId) -> List<(Moment, Int)> {
-  @bookings
-    .filter(booking => booking.order.to_station_id == id)
-    .filter_map(booking => booking.ready_at.map(at => (at, booking.cases)))
-    .sorted()
-}
-
-pub fn Board.is_in_time(self, id: StationId, ready_at: Moment) -> Bool {
-  lacking = @gap_before_dry(@outlook(id)) else return true
-  ready_at <= lacking.deadline
+// The latest that a load is in time. A station that won't run dry still has no use for one that
+// comes after its last runner.
+pub fn Board.deadline(self, id: StationId) -> Moment {
+  outlook = @outlook(id)
+  last_runner_at = @last_runner_at(outlook)
+  min(@runs_dry_at(outlook) else last_runner_at, last_runner_at)
 }
 
 // `cases` is what the van has on board, or can still expect to load.
@@ -175,7 +182,7 @@ pub Progress is Json { writes_null = true }
 pub fn Board.progress(self, job: Move) -> Progress {
   booking = @bookings.first_where(each => each.order.van_id == job.order.van_id)
     else panic("each move under way has a booking")
-  is_in_time = booking.ready_at is some(at) and @is_in_time(job.order.to_station_id, at)
+  is_in_time = booking.ready_at is some(at) and at <= @deadline(job.order.to_station_id)
   Progress { move_id: job.id, cases: booking.cases, ready_at: booking.ready_at, is_in_time }
 }
 
@@ -192,7 +199,7 @@ pub fn Board.check(self, order: Order, may_be_late: Bool) -> Trip {
   }
 
   claim if succeeds { result.keeps_off_closed_roads(@network) }
-  claim if succeeds and not may_be_late { @is_in_time(order.to_station_id, result.ready_at) }
+  claim if succeeds and not may_be_late { result.ready_at <= @deadline(order.to_station_id) }
   claim if succeeds { order.cases <= @van(order.van_id).capacity }
   claim if succeeds {
     every booking in @bookings { booking.order.van_id != order.van_id }
@@ -205,9 +212,7 @@ pub fn Board.check(self, order: Order, may_be_late: Bool) -> Trip {
   if order.cases > @cases_available(@outlook(order.from_station_id)) { fail OrderError.not_spare }
 
   trip = @trip(order, is_loaded: false) else fail OrderError.no_route
-  if not may_be_late and not @is_in_time(order.to_station_id, trip.ready_at) {
-    fail OrderError.too_late
-  }
+  if not may_be_late and trip.ready_at > @deadline(order.to_station_id) { fail OrderError.too_late }
 
   trip
 }

@@ -25,8 +25,7 @@ pub fn plan(board: Board) -> Plan {
   var booked = copy board, moves = List<Suggestion>(), late = List<Order>()
   for choice in choose_moves(board) {
     order = choice.order
-    destination = booked.outlook(order.to_station_id)
-    deadline = booked.gap_before_dry(destination)?.deadline else booked.last_runner_at(destination)
+    deadline = booked.deadline(order.to_station_id)
     if choice.ready_at <= deadline {
       moves.push(Suggestion { order, deadline, trip: book(edit booked, order, may_be_late: false) })
     } else {
