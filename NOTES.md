@@ -17,13 +17,13 @@
 ## Other rules
 Runners
 - A runner has certainly passed a station once they're counted at or beyond it. So a station with no marker at or after it is never planned as a source.
-- The likely number past a station has each runner keep their average pace since the gun, from the marker before it. Before the first marker they're spread evenly.
-- Dropouts are still expected until a marker's count says `is_last`. Such a count needs at least half of the field.
+- The likely number past a station has each runner keep their average pace since the gun, from the marker before it. Before the first marker they're spread evenly, and no further on than the leaders could be at the fast pace. They pass a marker steadily between its counts.
+- Dropouts are still expected until a marker's count says `is_last`. Such a count needs at least half of the field. Whoever it leaves out is then no longer expected at any station, even an earlier one, unless they're counted at that marker or further on.
 - A count can't be from before the start or from the future, be above the field, or make its marker's total fall. The field can't be lowered below a count.
 
 Use per runner
 - A station's use is its cases opened, over the runners who had passed by the time of that report.
-- Until it has served a quarter of the field, the rest of that sample is filled in at the expected use. That's the planned use or, if higher, the use at the nearest earlier station with a full sample.
+- Until it has served a quarter of the field, the rest of that sample is filled in at the expected use. That's the planned use or, if higher, the use at the nearest earlier station with a full sample (the heavier, if two share a spot).
 - Its use is never taken to be lower than it was when it first ran dry.
 - It keeps stock for everyone who hadn't certainly passed by its last report, so a fresh report is what frees leftovers. Shortages go by the likely number.
 - `runs_dry_at` is the soonest that its first unserved runner could arrive, at the fast pace. It may be in the past, and it errs early where counts are sparse.

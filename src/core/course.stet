@@ -51,25 +51,34 @@ pub fn Course.likely_past(self, meters: Meters, at: Moment) -> Runners {
     return max(counted, @likely_past_marker(behind, then))
   }
 
-  // Those who have yet to reach the first marker are taken to be spread evenly before it.
+  // Those who have yet to reach the first marker are taken to be spread evenly before it, though
+  // no further on than the leaders could be. So these distances are times at the fast pace.
   first = markers.min() else return counted
   past_first = @likely_past_marker(first, at)
+  here = running_time(meters, @race.fast_seconds_per_km)
+  marker = running_time(first, @race.fast_seconds_per_km)
+  front = if past_first > 0 { marker } else { min(marker, at - @race.starts_at) }
+  if front <= here { return counted }
+
   before_first = max(@race.runners - past_first, 0)
-  max(counted, Runners(past_first + share(before_first, first - meters, first)))
+  max(counted, Runners(past_first + share(before_first, (front - here).micros(), front.micros())))
 }
 
 // Runners are taken to pass a marker at a steady rate, from when the leaders could reach it until
 // its first count, and from each count to the next.
 fn Course.likely_past_marker(self, marker: Meters, at: Moment) -> Runners {
-  leaders_at = @race.starts_at + running_time(marker, @race.fast_seconds_per_km)
-  var own = @counts.filter(count => count.meters == marker)
-  own.sort_by(count => (count.at, count.passed))
-  own.insert(0, Count { meters: marker, at: leaders_at, passed: 0 })
-
   counted = @counted_past(marker, at)
-  before = own.last_where(count => count.at <= at) else return counted
-  after = own.first_where(count => count.at > at) else return counted
-  (elapsed, interval) = ((at - before.at).micros(), (after.at - before.at).micros())
+  own = @counts.filter(count => count.meters == marker)
+  after =
+    own.filter(count => count.at > at).min_by(count => (count.at, count.passed)) else return counted
+  before = own.filter(count => count.at <= at).max_by(count => (count.at, count.passed))
+    else Count { meters: marker, at: @race.starts_at, passed: 0 }
+
+  leaders_at = @race.starts_at + running_time(marker, @race.fast_seconds_per_km)
+  since = if before.passed == 0 { max(before.at, leaders_at) } else { before.at }
+  if since > at { return counted }
+
+  (elapsed, interval) = ((at - since).micros(), (after.at - since).micros())
   max(counted, Runners(before.passed + share(after.passed - before.passed, elapsed, interval)))
 }
 

@@ -41,3 +41,12 @@ test "the likely number is never below the certain one" (
 ) {
   expect course.likely_past(meters, at) >= course.counted_past(meters, at)
 }
+
+test "runners likely pass a marker from when the leaders could, whatever was counted before" {
+  course = course_with([count_at(5_000, 10, 0), count_at(5_000, 30, 1_000)])
+  expect course.likely_past(5_000, minute(20)) == 0
+  expect course.likely_past(5_000, minute(25)) == 500
+
+  quick = course_with([count_at(5_000, 10, 100), count_at(5_000, 30, 300)])
+  expect quick.likely_past(5_000, minute(15)) == 150
+}

@@ -123,24 +123,27 @@ pub fn project(course: Course, stations: [Station], now: Moment) -> List<Outlook
     result[at].station == stations[at] and result[at].provides_for_all(course)
   }
 
-  measured = stations
+  samples = stations
     .map(station => (station.meters, usage(course, station.meters, station.last_report, :likely)))
     .filter(((_, used)) => used.served >= fair_sample(course))
+    .map(((meters, used)) => Sample {
+      meters,
+      cases_per_1000: (used.opened * 1_000).ceil_div(used.served),
+    })
 
-  stations.map(station => {
-    earlier = measured.filter(((meters, _)) => meters < station.meters)
-    nearest = earlier.max_by(((meters, _)) => meters).map(((_, used)) => used)
-    outlook(course, station, expected_use(course, nearest), now)
-  })
+  stations.map(station => outlook(course, station, expected_use(course, samples, station), now))
 }
+
+// The use at a station that has served a fair sample.
+data Sample { meters: Meters, cases_per_1000: Int }
 
 // Cases for 1,000 runners. Heavy use at an earlier station shows a hot day before the crowd
 // arrives. Light use there shows little, since runners get thirstier as they go, so the plan is a
-// floor.
-fn expected_use(course: Course, earlier: Usage?) -> Int {
-  planned = Int(course.race.planned_cases_per_1000_runners)
-  used = earlier else return planned
-  max(planned, (used.opened * 1_000).ceil_div(used.served))
+// floor. Of two stations at one spot, the one with the heavier use is believed.
+fn expected_use(course: Course, samples: [Sample], station: Station) -> Int {
+  earlier = samples.filter(sample => sample.meters < station.meters)
+  nearest = earlier.max_by(sample => (sample.meters, sample.cases_per_1000))
+  max(Int(course.race.planned_cases_per_1000_runners), nearest?.cases_per_1000 else 0)
 }
 
 // Whether the station would still have enough for its own runners if it gave these cases away.

@@ -71,3 +71,18 @@ test "no station is both short and spare" (course: Course, stations: List<Statio
     expect (seen.cases_short() == 0) == (seen.runs_dry_at(course) is none)
   }
 }
+
+test "a timer who checks in at the finish doesn't put the crowd past an early station" {
+  course = course_with([count_at(40_000, 1, 0)])
+  seen = project(course, [station_at(10, 100, opened_by(5, 0))], minute(5))[0]
+  expect seen.runners_to_come == 10_000 and seen.cases_short() == 300
+  expect seen.runs_dry_at(course) == minute(40)
+}
+
+test "of two stations at one spot, the one with the heavier use sets a later one's need" {
+  (light, heavy) = (station_at(5, 900, opened_by(60, 100)), station_at(5, 900, opened_by(60, 300)))
+  for earlier in [[light, heavy], [heavy, light]] {
+    stations = [earlier[0], earlier[1], station_at(30, 400)]
+    expect last_outlook([count_at(5_000, 60, 5_000)], stations).cases_needed() == 600
+  }
+}

@@ -1,0 +1,273 @@
+// A slow model of the estimates, written from NOTES.md. It takes a small field one runner at a
+// time, and calls none of the code that it checks. Times are in minutes and distances are in km.
+import random
+import ./course { Count, Course }
+import ./forecast { Station }
+import ./race { Race }
+import ./samples { count_at, minute, opened_by, station_at }
+
+data Tally { km: Int, at: Int, passed: Int, is_last: Bool }
+data Word { at: Int, opened: Int }
+data Stand { km: Int, on_hand: Int, latest: Word?, dry: Word? }
+
+data Day {
+  entrants: Int,
+  planned_per_1000: Int,
+  fast_pace: Int,
+  tallies: List<Tally>,
+  stands: List<Stand>,
+  now: Int,
+}
+
+// ## Runners, who are known by their place in the field
+
+fn Day.count_runners(self, is_one: fn(Int) -> Bool) -> Int {
+  List.filled_by(@entrants, index => index + 1).count(is_one)
+}
+
+fn Day.is_counted(self, runner: Int, km: Int, at: Int) -> Bool {
+  @tallies.any(it => it.km >= km and it.at <= at and it.passed >= runner)
+}
+
+// A runner has dropped out if a marker has made its last count, and neither it nor any further on
+// has seen them.
+fn Day.field(self) -> Int {
+  @count_runners(runner => {
+    @tallies.all(it => not it.is_last or @is_counted(runner, it.km, Int.max_value()))
+  })
+}
+
+// Whether the runner was likely past the marker at the time `top / bottom`.
+fn Day.had_passed_marker(self, runner: Int, marker: Int, top: Int, bottom: Int) -> Bool {
+  if @is_counted(runner, marker, top / bottom) { return true }
+
+  own = @tallies.filter(it => it.km == marker)
+  next = own.filter(it => it.passed >= runner).min_by(it => (it.at, it.passed)) else return false
+  previous = own.filter(it => it.passed < runner).max_by(it => (it.at, it.passed))
+  (ahead, since) = (previous?.passed else 0, previous?.at else 0)
+  from = if ahead == 0 { max(since, marker * @fast_pace) } else { since }
+  if from >= next.at { return false }
+
+  // Those whom one count added came through at equal intervals.
+  group = next.passed - ahead
+  (from * group + (runner - ahead) * (next.at - from)) * bottom <= top * group
+}
+
+fn Day.is_likely_past(self, runner: Int, km: Int, at: Int) -> Bool {
+  if @is_counted(runner, km, at) { return true }
+  if at < 0 { return false }
+
+  for marker in reverse 1..=km {
+    if @tallies.any(it => it.km == marker) {
+      return @had_passed_marker(runner, marker, at * marker, km)
+    }
+  }
+
+  first = @tallies.map(it => it.km).filter(marker => marker > 0).min() else return false
+  ahead = @count_runners(other => @had_passed_marker(other, first, at, 1))
+  if runner <= ahead { return true }
+
+  // The rest stand at equal distances, from the start to the marker or to the leaders. These
+  // distances are in minutes at the fast pace.
+  front = if ahead > 0 { first * @fast_pace } else { min(first * @fast_pace, at) }
+  front > 0 and front * (@entrants - runner) >= km * @fast_pace * (@entrants - ahead)
+}
+
+fn Day.passed(self, km: Int, at: Int, is_certain: Bool) -> Int {
+  @count_runners(runner => {
+    if is_certain { @is_counted(runner, km, at) } else { @is_likely_past(runner, km, at) }
+  })
+}
+
+fn Day.soonest_arrival(self, runner: Int, km: Int) -> Int {
+  var at = km * @fast_pace
+  while @tallies.any(it => {
+    it.km <= km and it.passed < runner and at - (km - it.km) * @fast_pace < it.at
+  }) {
+    at += 1
+  }
+
+  at
+}
+
+// ## Use
+
+// Thousandths of a case, for that many runners.
+data Use { thousandths: Int, runners: Int }
+
+fn Use.covers(self, cases: Int, runners: Int) -> Bool {
+  cases * 1_000 * @runners >= @thousandths * runners
+}
+
+fn Use.cases_for(self, runners: Int) -> Int {
+  var cases = 0
+  while not @covers(cases, runners) { cases += 1 }
+  cases
+}
+
+fn Day.expected_per_1000(self, km: Int) -> Int {
+  for earlier_km in reverse 0..km {
+    uses = @stands.filter(it => it.km == earlier_km).filter_map(earlier => {
+      word = try earlier.latest
+      served = @passed(earlier_km, word.at, is_certain: false)
+      if served * 4 < @entrants { return none }
+      some((word.opened * 1_000).ceil_div(served))
+    })
+
+    if uses.max() is some(heaviest) { return max(heaviest, @planned_per_1000) }
+  }
+
+  @planned_per_1000
+}
+
+fn Day.served(self, stand: Stand, word: Word?, is_certain: Bool) -> Int {
+  @passed(stand.km, word?.at else return 0, is_certain)
+}
+
+fn Day.use_by(self, stand: Stand, word: Word?, is_certain: Bool) -> Use {
+  var seen = Use {
+    thousandths: (word?.opened else 0) * 1_000,
+    runners: @served(stand, word, is_certain),
+  }
+
+  expected = @expected_per_1000(stand.km)
+  while seen.runners * 4 < @entrants {
+    seen = Use { thousandths: seen.thousandths + expected, runners: seen.runners + 1 }
+  }
+
+  seen
+}
+
+fn Day.use_at(self, stand: Stand, is_certain: Bool) -> Use {
+  latest = @use_by(stand, stand.latest, is_certain)
+  if stand.dry is none { return latest }
+  then = @use_by(stand, stand.dry, is_certain)
+  if then.thousandths * latest.runners > latest.thousandths * then.runners { then } else { latest }
+}
+
+// ## The forecast
+
+data Figures {
+  to_come: Int,
+  has_crowd_passed: Bool,
+  needed: Int,
+  short: Int,
+  spare: Int,
+  dry_at: Moment?,
+}
+
+// The cases for everyone since the station's last report.
+fn Day.to_keep(self, stand: Stand, is_certain: Bool) -> Int {
+  @use_at(stand, is_certain).cases_for(@field() - @served(stand, stand.latest, is_certain))
+}
+
+fn Day.dry_at(self, stand: Stand, extra: Int) -> Moment? {
+  if @passed(stand.km, @now, is_certain: false) >= @field() { return none }
+
+  (likely, served) = (@use_at(stand, false), @served(stand, stand.latest, false))
+  for runner in (served + 1)..=@field() {
+    if not likely.covers(stand.on_hand + extra, runner - served) {
+      return minute(@soonest_arrival(runner, stand.km))
+    }
+  }
+
+  none
+}
+
+fn Day.figures(self, stand: Stand, extra: Int) -> Figures {
+  to_come = max(@field() - @passed(stand.km, @now, is_certain: false), 0)
+  needed = @use_at(stand, is_certain: false).cases_for(to_come)
+  Figures {
+    to_come,
+    has_crowd_passed: @passed(stand.km, @now, is_certain: true) * 2 >= @field(),
+    needed,
+    short: (@to_keep(stand, is_certain: false) - stand.on_hand).clamp(0, needed),
+    spare: max(stand.on_hand - max(@to_keep(stand, false), @to_keep(stand, true)), 0),
+    dry_at: @dry_at(stand, extra),
+  }
+}
+
+// ## The comparison
+
+// It keeps only to what the routes insist on. So markers may disagree with each other, counts may
+// tie or beat the fast pace, and stations may share a spot or report before the gun.
+fn random_day(edit rng: random.Rng) -> Day {
+  (entrants, now) = (1 + rng.below(30), rng.below(30))
+  var tallies = List<Tally>(), stands = List<Stand>()
+  for km in 0..=6 {
+    if rng.below(2) == 0 { continue }
+
+    var at = 0, passed = 0
+    for _ in 0..=rng.below(4) {
+      at += rng.below(now - at + 1)
+      if rng.below(3) > 0 { passed += rng.below(entrants - passed + 1) }
+      tallies.push(Tally { km, at, passed, is_last: passed * 2 >= entrants and rng.below(8) == 0 })
+    }
+  }
+
+  for _ in 0..4 {
+    latest = Word { at: rng.below(now + 2) - 1, opened: rng.below(20) }
+    dry = Word { at: rng.below(latest.at + 2) - 1, opened: rng.below(latest.opened + 1) }
+    reports = rng.below(4)
+    stands.push(Stand {
+      km: rng.below(7),
+      on_hand: rng.below(30),
+      latest: if reports > 0 { latest } else { none },
+      dry: if reports > 2 { dry } else { none },
+    })
+  }
+
+  rng.shuffle(edit tallies)
+  (planned_per_1000, fast_pace) = (1 + rng.below(1_500), 1 + rng.below(4))
+  Day { entrants, planned_per_1000, fast_pace, tallies, stands, now }
+}
+
+fn Day.course(self) -> Course {
+  race = Race {
+    ..samples.course_with([]).race,
+    runners: @entrants,
+    planned_cases_per_1000_runners: @planned_per_1000,
+    fast_seconds_per_km: @fast_pace * 60,
+  }
+
+  counts =
+    @tallies.map(it => Count { ..count_at(it.km * 1_000, it.at, it.passed), is_last: it.is_last })
+
+  Course { race, counts }
+}
+
+fn Stand.station(self) -> Station {
+  Station {
+    ..station_at(@km, @on_hand, @latest.map(word => opened_by(word.at, word.opened))),
+    dry_report: @dry.map(word => opened_by(word.at, word.opened)),
+  }
+}
+
+test "the field, and who has passed each point, are as the model has them" (seed: u64) {
+  var rng = random.new(seed)
+  for _ in 0..20 {
+    day = random_day(edit rng)
+    (course, km, at) = (day.course(), rng.below(7), rng.below(day.now + 2) - 1)
+    expect course.runners_in_race() == day.field()
+    expect course.counted_past(km * 1_000, minute(at)) == day.passed(km, at, is_certain: true)
+    expect course.likely_past(km * 1_000, minute(at)) == day.passed(km, at, is_certain: false)
+  }
+}
+
+test "each station's need, leftovers and dry time are the model's" (seed: u64) {
+  var rng = random.new(seed)
+  for _ in 0..10 {
+    day = random_day(edit rng)
+    (course, extra) = (day.course(), rng.below(5))
+    for at, seen in forecast.project(course, day.stands.map(it => it.station()), minute(day.now)) {
+      expect day.figures(day.stands[at], extra) == Figures {
+        to_come: seen.runners_to_come,
+        has_crowd_passed: seen.has_crowd_passed,
+        needed: seen.cases_needed(),
+        short: seen.cases_short(),
+        spare: seen.cases_spare(),
+        dry_at: seen.runs_dry_at(course, extra),
+      }
+    }
+  }
+}
