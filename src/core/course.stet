@@ -31,11 +31,33 @@ pub fn Course.counted_past(self, meters: Meters, at: Moment) -> Runners {
 // The size of the field. Runners who have dropped out are only known once a marker has made its
 // last count, and until then they're still expected.
 pub fn Course.runners_in_race(self) -> Runners {
-  closed = @counts.filter(count => count.is_last).map(count => count.meters).max()
-    else return @race.runners
+  var closed: Meters? = none
+  for count in @counts {
+    if count.is_last { closed = max(closed else 0, count.meters) }
+  }
 
-  @counts.filter(count => count.meters >= closed).map(count => count.passed).max()
-    else panic("the last count is one of these")
+  from = closed else return @race.runners
+  var most: Runners = 0
+  for count in @counts {
+    if count.meters >= from and count.passed > most { most = count.passed }
+  }
+
+  most
+}
+
+// The nearest markers with a count: one at or before the point, and one beyond it. A count at the
+// start line says nothing about anyone's pace, so that's left out.
+fn Course.markers_around(self, meters: Meters) -> (Meters?, Meters?) {
+  var behind: Meters? = none, ahead: Meters? = none
+  for count in @counts {
+    if count.meters > meters {
+      ahead = min(ahead else count.meters, count.meters)
+    } else if count.meters > 0 {
+      behind = max(behind else 0, count.meters)
+    }
+  }
+
+  (behind, ahead)
 }
 
 // The best guess at how many runners had passed a point. Each is taken to go on from the marker
@@ -44,16 +66,15 @@ pub fn Course.likely_past(self, meters: Meters, at: Moment) -> Runners {
   counted = @counted_past(meters, at)
   if at < @race.starts_at { return counted }
 
-  // A count at the start line says nothing about anyone's pace.
-  markers = @counts.map(count => count.meters).filter(marker => marker > 0)
-  if markers.filter(marker => marker <= meters).max() is some(behind) {
+  (marker_behind, marker_ahead) = @markers_around(meters)
+  if marker_behind is some(behind) {
     then = @race.starts_at + share((at - @race.starts_at).micros(), behind, meters) * 1us
     return max(counted, @likely_past_marker(behind, then))
   }
 
   // Those who have yet to reach the first marker are taken to be spread evenly before it, though
   // no further on than the leaders could be. So these distances are times at the fast pace.
-  first = markers.min() else return counted
+  first = marker_ahead else return counted
   past_first = @likely_past_marker(first, at)
   here = running_time(meters, @race.fast_seconds_per_km)
   marker = running_time(first, @race.fast_seconds_per_km)

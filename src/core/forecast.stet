@@ -45,14 +45,24 @@ fn Usage.rate(self, course: Course, expected_per_1000: Int) -> Rate {
 // so that none is taken on a guess.
 pub type Reading = likely | counted
 
-fn usage(course: Course, meters: Meters, report: Report?, reading: Reading) -> Usage {
-  made = report else return Usage { opened: 0, served: 0 }
+fn usage(course: Course, meters: Meters, report: Report, reading: Reading) -> Usage {
   served = match reading {
-    :likely => course.likely_past(meters, made.at)
-    :counted => course.counted_past(meters, made.at)
+    :likely => course.likely_past(meters, report.at)
+    :counted => course.counted_past(meters, report.at)
   }
 
-  Usage { opened: made.opened, served }
+  Usage { opened: report.opened, served }
+}
+
+// Working one out reads every count several times, so it's done once for each station and reading.
+data History { latest: Usage, until_dry: Usage? }
+
+fn history(course: Course, station: Station, reading: Reading) -> History {
+  latest = station.last_report.map(report => usage(course, station.meters, report, reading))
+  History {
+    latest: latest else Usage { opened: 0, served: 0 },
+    until_dry: station.dry_report.map(report => usage(course, station.meters, report, reading)),
+  }
 }
 
 // What the cases on a station's books have to cover: every runner since its last report.
@@ -64,17 +74,13 @@ pub spec fn Demand.is_met_by(self, cases: Int) -> Bool {
   cases * @rate.runners >= @rate.cases * @runners
 }
 
-fn demand(course: Course, station: Station, expected_per_1000: Int, reading: Reading) -> Demand {
-  latest = usage(course, station.meters, station.last_report, reading)
-  var rate = latest.rate(course, expected_per_1000)
+fn History.demand(self, course: Course, field: Runners, expected_per_1000: Int) -> Demand {
+  var rate = @latest.rate(course, expected_per_1000)
 
   // Runners who pass an empty table open nothing, which mustn't be taken for a lack of thirst.
-  if station.dry_report is not none {
-    until_dry = usage(course, station.meters, station.dry_report, reading)
-    rate = higher(rate, until_dry.rate(course, expected_per_1000))
-  }
+  if @until_dry is some(used) { rate = higher(rate, used.rate(course, expected_per_1000)) }
 
-  Demand { rate, served: latest.served, runners: runners_after(course, latest.served) }
+  Demand { rate, served: @latest.served, runners: runners_after(field, @latest.served) }
 }
 
 fn higher(a: Rate, b: Rate) -> Rate {
@@ -82,9 +88,7 @@ fn higher(a: Rate, b: Rate) -> Rate {
 }
 
 // More may have passed than are still in the race, if some have since dropped out.
-fn runners_after(course: Course, passed: Runners) -> Runners {
-  Runners(max(course.runners_in_race() - passed, 0))
-}
+fn runners_after(field: Runners, passed: Runners) -> Runners { Runners(max(field - passed, 0)) }
 
 pub data Outlook {
   station: Station,
@@ -104,18 +108,6 @@ pub spec fn Outlook.provides_for_all(self, course: Course) -> Bool {
   @counted.runners >= course.runners_in_race() - passed
 }
 
-fn outlook(course: Course, station: Station, expected_per_1000: Int, now: Moment) -> Outlook {
-  claim result.station == station and result.provides_for_all(course)
-
-  Outlook {
-    station,
-    likely: demand(course, station, expected_per_1000, :likely),
-    counted: demand(course, station, expected_per_1000, :counted),
-    runners_to_come: runners_after(course, course.likely_past(station.meters, now)),
-    has_crowd_passed: course.counted_past(station.meters, now) * 2 >= course.runners_in_race(),
-  }
-}
-
 // Returns an outlook for each station, in the same order.
 pub fn project(course: Course, stations: [Station], now: Moment) -> List<Outlook> {
   claim result.size == stations.size
@@ -123,15 +115,27 @@ pub fn project(course: Course, stations: [Station], now: Moment) -> List<Outlook
     result[at].station == stations[at] and result[at].provides_for_all(course)
   }
 
-  samples = stations
-    .map(station => (station.meters, usage(course, station.meters, station.last_report, :likely)))
+  field = course.runners_in_race()
+  likely = stations.map(station => history(course, station, :likely))
+  samples = List
+    .filled_by(stations.size, at => (stations[at].meters, likely[at].latest))
     .filter(((_, used)) => used.served >= fair_sample(course))
     .map(((meters, used)) => Sample {
       meters,
       cases_per_1000: (used.opened * 1_000).ceil_div(used.served),
     })
 
-  stations.map(station => outlook(course, station, expected_use(course, samples, station), now))
+  List.filled_by(stations.size, at => {
+    station = stations[at]
+    expected = expected_use(course, samples, station)
+    Outlook {
+      station,
+      likely: likely[at].demand(course, field, expected),
+      counted: history(course, station, :counted).demand(course, field, expected),
+      runners_to_come: runners_after(field, course.likely_past(station.meters, now)),
+      has_crowd_passed: course.counted_past(station.meters, now) * 2 >= field,
+    }
+  })
 }
 
 // The use at a station that has served a fair sample.
