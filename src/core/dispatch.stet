@@ -6,7 +6,7 @@ import ./course { Course }
 import ./forecast { Outlook, Station }
 import ./move { Move, Order }
 import ./routing { Closure, Leg, Network, Road }
-import ./units { Load, MoveId, Place, StationId, VanId }
+import ./units { Cases, Load, MoveId, Place, StationId, VanId }
 
 pub data Van is Row { id: VanId, capacity: Load, place: Place, is_in_service: Bool = true }
 
@@ -22,7 +22,7 @@ pub data Facts {
 }
 
 // What a move under way is expected to bring. `ready_at` is none if its van can't get there.
-data Booking { order: Order, cases: Int, is_loaded: Bool, ready_at: Moment? }
+pub data Booking { order: Order, cases: Cases, is_loaded: Bool, ready_at: Moment? }
 
 pub type Board {
   pub readonly now: Moment,
@@ -30,10 +30,33 @@ pub type Board {
   pub readonly outlooks: List<Outlook>,
   pub readonly network: Network,
   pub readonly vans: List<Van>,
-  bookings: List<Booking> = [],
+  pub readonly bookings: List<Booking> = [],
+}
+
+// The booking is this move's. It counts on what's on board, or else on as much of the order as the
+// source can spare after the earlier ones.
+spec fn Board.accounts_for(self, job: Move, booking: Booking, earlier: [Booking]) -> Bool {
+  source_id = job.order.from_station_id
+  left = @outlook(source_id).cases_spare() - cases_promised(earlier, source_id)
+  is_in_service = @van(job.order.van_id).is_in_service
+
+  booking.order == job.order
+    and booking.is_loaded == (job.state == :loaded)
+    and booking.cases
+      == (if booking.is_loaded { job.on_board } else { left.clamp(0, job.order.cases) })
+    and booking.ready_at == (if is_in_service { @directions(job)?.ready_at } else { none })
 }
 
 pub fn Board.new(facts: Facts) -> Board {
+  // The other claims speak of the board, and these say that it holds just what was read.
+  claim result.now == facts.now and result.course == facts.course and result.vans == facts.vans
+  claim result.network.roads == facts.roads and result.network.closures == facts.closures
+  claim result.outlooks == forecast.project(facts.course, facts.stations, facts.now)
+  claim result.bookings.size == facts.moves.size
+  claim every at, job in facts.moves {
+    result.accounts_for(job, result.bookings[at], result.bookings[..at])
+  }
+
   var board = Board {
     now: facts.now,
     course: facts.course,
@@ -42,22 +65,20 @@ pub fn Board.new(facts: Facts) -> Board {
     vans: facts.vans,
   }
 
-  for job in facts.moves {
-    (order, is_loaded) = (job.order, job.state == :loaded)
-
-    // The source may no longer be able to spare all that was ordered.
-    available = board.cases_available(board.outlook(order.from_station_id))
-    cases = if is_loaded { Int(job.on_board) } else { min(Int(order.cases), available) }
-    ready_at = if board.van(order.van_id).is_in_service {
-      board.directions(job)?.ready_at
-    } else {
-      none
-    }
-
-    board.bookings.push(Booking { order, cases, is_loaded, ready_at })
-  }
-
+  for job in facts.moves { board.bookings.push(board.booking_for(job)) }
   board
+}
+
+fn Board.booking_for(self, job: Move) -> Booking {
+  claim @accounts_for(job, result, @bookings)
+
+  (order, is_loaded) = (job.order, job.state == :loaded)
+
+  // The source may no longer be able to spare all that was ordered.
+  available = @cases_available(@outlook(order.from_station_id))
+  cases = if is_loaded { Int(job.on_board) } else { min(Int(order.cases), available) }
+  ready_at = if @van(order.van_id).is_in_service { @directions(job)?.ready_at } else { none }
+  Booking { order, cases, is_loaded, ready_at }
 }
 
 pub fn Board.outlook(self, id: StationId) -> read Outlook {
@@ -110,16 +131,23 @@ pub fn Board.directions(self, job: Move) -> Trip? {
 // ## Supply and demand
 
 // The cases that vans have been told to fetch from the station, and haven't loaded yet.
-fn Board.cases_promised(self, id: StationId) -> Int {
-  @bookings.sum(each => if each.order.from_station_id == id and not each.is_loaded {
-    each.cases
-  } else {
-    0
+pub spec fn cases_promised(bookings: [Booking], id: StationId) -> Int {
+  bookings.sum(each => {
+    if each.order.from_station_id == id and not each.is_loaded { each.order.cases } else { 0 }
   })
 }
 
 pub fn Board.cases_available(self, outlook: Outlook) -> Int {
-  outlook.cases_spare() - @cases_promised(outlook.station.id)
+  claim result >= 0
+  claim every cases: Load {
+    (cases <= result)
+      == outlook.can_do_without(cases_promised(@bookings, outlook.station.id) + cases)
+  }
+
+  waiting = @bookings.filter(
+    each => each.order.from_station_id == outlook.station.id and not each.is_loaded
+  )
+  max(outlook.cases_spare() - waiting.sum(each => Int(each.order.cases)), 0)
 }
 
 // Cases that a station lacks, and that no van is bringing by the deadline.
@@ -129,7 +157,7 @@ pub data Gap { cases: Int, deadline: Moment }
 fn Board.cases_brought(self, id: StationId, by: Moment) -> Int {
   @bookings.sum(each => {
     if each.order.to_station_id == id and each.ready_at is some(at) and at <= by {
-      each.cases
+      Int(each.cases)
     } else {
       0
     }
@@ -194,8 +222,8 @@ pub type OrderError = same_station | van_not_free | over_capacity | not_spare | 
 pub fn Board.check(self, order: Order, may_be_late: Bool) -> Trip {
   // The station can do without these cases, on top of those that it has already promised.
   claim if succeeds {
-    @outlook(order.from_station_id).cases_spare()
-      >= @cases_promised(order.from_station_id) + order.cases
+    @outlook(order.from_station_id)
+      .can_do_without(cases_promised(@bookings, order.from_station_id) + order.cases)
   }
 
   claim if succeeds { result.keeps_off_closed_roads(@network) }
