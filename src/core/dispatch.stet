@@ -33,6 +33,11 @@ pub type Board {
   pub readonly bookings: List<Booking> = [],
 }
 
+// Only the bookings may differ.
+pub spec fn Board.has_same_race(self, other: Board) -> Bool {
+  identical(self, Board { ..other, bookings: @bookings })
+}
+
 // The booking is this move's. It counts on what's on board, or else on as much of the order as the
 // source can spare after the earlier ones.
 spec fn Board.accounts_for(self, job: Move, booking: Booking, earlier: [Booking]) -> Bool {
@@ -218,20 +223,26 @@ pub fn Board.progress(self, job: Move) -> Progress {
 
 pub type OrderError = same_station | van_not_free | over_capacity | not_spare | no_route | too_late
 
+// The order's van is in service, can carry it, and has none of these jobs.
+pub spec fn Board.has_van_for(self, order: Order, jobs: [Booking]) -> Bool {
+  van = @van(order.van_id)
+  van.is_in_service
+    and order.cases <= van.capacity
+    and every job in jobs { job.order.van_id != order.van_id }
+}
+
+// The source can do without these cases, on top of those that it has already promised.
+pub spec fn Board.has_stock_for(self, order: Order) -> Bool {
+  id = order.from_station_id
+  @outlook(id).can_do_without(cases_promised(@bookings, id) + order.cases)
+}
+
 // Returns the trip that the van would make, or fails if the move mustn't be ordered.
 pub fn Board.check(self, order: Order, may_be_late: Bool) -> Trip {
-  // The station can do without these cases, on top of those that it has already promised.
-  claim if succeeds {
-    @outlook(order.from_station_id)
-      .can_do_without(cases_promised(@bookings, order.from_station_id) + order.cases)
-  }
-
+  claim if succeeds { @has_stock_for(order) }
   claim if succeeds { result.keeps_off_closed_roads(@network) }
   claim if succeeds and not may_be_late { result.ready_at <= @deadline(order.to_station_id) }
-  claim if succeeds { order.cases <= @van(order.van_id).capacity }
-  claim if succeeds {
-    every booking in @bookings { booking.order.van_id != order.van_id }
-  }
+  claim if succeeds { @has_van_for(order, @bookings) }
 
   van = @van(order.van_id)
   if order.from_station_id == order.to_station_id { fail OrderError.same_station }
@@ -245,12 +256,21 @@ pub fn Board.check(self, order: Order, may_be_late: Bool) -> Trip {
   trip
 }
 
+// What a van will bring if it's given the order, and makes that trip.
+pub fn Booking.new(order: Order, trip: Trip) -> Booking {
+  Booking { order, cases: order.cases, is_loaded: false, ready_at: trip.ready_at }
+}
+
 // Checks the order, and then counts it among the moves under way.
 pub fn Board.book(edit self, order: Order, may_be_late: Bool) -> Trip {
-  claim if succeeds { result.keeps_off_closed_roads(@network) }
-  claim identical(@network, old @network)
+  claim if succeeds {
+    (old self).check(order, may_be_late) returns trip and trip == result
+  }
+
+  claim if succeeds { @bookings == old @bookings + [Booking(order, result)] }
+  claim @has_same_race(old self)
 
   trip = @check(order, may_be_late)
-  @bookings.push(Booking { order, cases: order.cases, is_loaded: false, ready_at: trip.ready_at })
+  @bookings.push(Booking(order, trip))
   trip
 }

@@ -1,7 +1,7 @@
 // Chooses the moves to offer the chief. It only proposes: each one then has to pass the same check
 // as an order does.
 import json { Json }
-import ./dispatch { Board, Gap, Trip }
+import ./dispatch { Board, Booking, Gap, Trip, cases_promised }
 import ./forecast { Outlook }
 import ./move { Order }
 import ./units { StationId }
@@ -16,18 +16,52 @@ pub data Unmet is Json { station_id: StationId, cases: Int, reason: Obstacle }
 
 pub data Plan is Json { moves: List<Suggestion>, late_moves: List<Suggestion>, unmet: List<Unmet> }
 
+// The moves under way, and after them the suggested ones.
+spec fn after(board: Board, suggestions: [Suggestion]) -> [Booking] {
+  board.bookings + suggestions.map(each => Booking(each.order, each.trip))
+}
+
+// No van has two of the moves, or one of them and a move under way, or more than it can carry.
+pub spec fn has_a_van_for_each(board: Board, suggestions: [Suggestion]) -> Bool {
+  every at, each in suggestions {
+    board.has_van_for(each.order, board.bookings)
+      and every earlier in 0..at { suggestions[earlier].order.van_id != each.order.van_id }
+  }
+}
+
+spec fn cases_taken(suggestions: [Suggestion], id: StationId) -> Int {
+  suggestions.sum(each => if each.order.from_station_id == id { each.order.cases } else { 0 })
+}
+
+// Each source keeps what it needs, even if all of these moves and all of those that are already
+// ordered are loaded in full.
+pub spec fn leaves_each_source_enough(board: Board, suggestions: [Suggestion]) -> Bool {
+  every each in suggestions {
+    id = each.order.from_station_id
+    board.outlook(id)
+      .can_do_without(cases_promised(board.bookings, id) + cases_taken(suggestions, id))
+  }
+}
+
 // Gives each free van one trip at most.
 pub fn plan(board: Board) -> Plan {
   claim every each in result.moves { each.trip.keeps_off_closed_roads(board.network) }
   claim every each in result.late_moves { each.trip.keeps_off_closed_roads(board.network) }
+  claim has_a_van_for_each(board, result.moves + result.late_moves)
+  claim leaves_each_source_enough(board, result.moves + result.late_moves)
 
   // Late moves are booked last, so that no other is only in time because of one of them.
   var booked = copy board, moves = List<Suggestion>(), late = List<Order>()
   for choice in choose_moves(board) {
+    invariant is_draft(booked, board, moves)
+
     order = choice.order
     deadline = booked.deadline(order.to_station_id)
     if choice.ready_at <= deadline {
-      moves.push(Suggestion { order, deadline, trip: book(edit booked, order, may_be_late: false) })
+      spec before = booked
+      next = Suggestion { order, deadline, trip: book(edit booked, order, may_be_late: false) }
+      proof extends_draft(before, booked, board, moves, next)
+      moves.push(next)
     } else {
       late.push(order)
     }
@@ -35,12 +69,52 @@ pub fn plan(board: Board) -> Plan {
 
   var late_moves = List<Suggestion>()
   for order in late {
+    invariant is_draft(booked, board, moves + late_moves)
+
     deadline = booked.last_runner_at(booked.outlook(order.to_station_id))
-    trip = book(edit booked, order, may_be_late: true)
-    late_moves.push(Suggestion { order, deadline, trip })
+    spec before = booked
+    next = Suggestion { order, deadline, trip: book(edit booked, order, may_be_late: true) }
+    proof extends_draft(before, booked, board, moves + late_moves, next)
+    prove moves + late_moves + [next] == moves + (late_moves + [next])
+    late_moves.push(next)
   }
 
   Plan { moves, late_moves, unmet: booked.outlooks.filter_map(each => unmet_at(booked, each)) }
+}
+
+// `booked` is the board with these moves booked on it, and they keep the rules.
+spec fn is_draft(booked: Board, board: Board, suggestions: [Suggestion]) -> Bool {
+  booked.has_same_race(board)
+    and booked.bookings == after(board, suggestions)
+    and has_a_van_for_each(board, suggestions)
+    and leaves_each_source_enough(board, suggestions)
+}
+
+proof fn extends_draft(
+  before: Board,
+  booked: Board,
+  board: Board,
+  earlier: [Suggestion],
+  next: Suggestion,
+) {
+  require is_draft(before, board, earlier)
+  require before.has_van_for(next.order, before.bookings)
+  require before.has_stock_for(next.order)
+  require booked.has_same_race(before)
+  require booked.bookings == before.bookings + [Booking(next.order, next.trip)]
+  claim is_draft(booked, board, earlier + [next])
+
+  spec id = next.order.from_station_id
+  prove cases_promised(before.bookings, id)
+    == cases_promised(board.bookings, id) + cases_taken(earlier, id)
+  prove booked.bookings == after(board, earlier + [next])
+  prove every at in 0..earlier.size {
+    before.bookings[board.bookings.size + at].order == earlier[at].order
+  }
+
+  prove every at in 0..board.bookings.size { before.bookings[at] == board.bookings[at] }
+  prove has_a_van_for_each(board, earlier + [next])
+  prove leaves_each_source_enough(board, earlier + [next])
 }
 
 fn book(edit board: Board, order: Order, may_be_late: Bool) -> Trip {
