@@ -109,9 +109,29 @@ fn share(amount: Int, part: Int, whole: Int) -> Int {
   Int(i128(amount) * part / whole)
 }
 
-// When the runner with this place in the field reaches a point at a given pace. They can't have
-// left the start before the gun, or a marker while its count was still below their place.
+// Whether the runner with this place in the field could reach a point before some time, at a given
+// pace. They can't have left the start before the gun, or a marker while its count was still below
+// their place.
+pub spec fn Course.could_arrive_before(
+  self,
+  runner: Int,
+  meters: Meters,
+  pace: SecondsPerKm,
+  moment: Moment,
+) -> Bool {
+  @race.starts_at + meters * pace * 1ms < moment and every count in @counts {
+    if count.meters <= meters and count.passed < runner {
+      count.at + (meters - count.meters) * pace * 1ms < moment
+    }
+  }
+}
+
+// When the runner with this place in the field reaches a point at a given pace.
 pub fn Course.arrival(self, runner: Int, meters: Meters, pace: SecondsPerKm) -> Moment {
+  claim every moment: Moment {
+    @could_arrive_before(runner, meters, pace, moment) == (result < moment)
+  }
+
   var soonest = @race.starts_at + running_time(meters, pace)
   for count in @counts {
     if count.meters <= meters and count.passed < runner {

@@ -158,8 +158,49 @@ pub fn Board.cases_available(self, outlook: Outlook) -> Int {
 // Cases that a station lacks, and that no van is bringing by the deadline.
 pub data Gap { cases: Int, deadline: Moment }
 
+spec fn cases_unloaded_before(bookings: [Booking], id: StationId, moment: Moment) -> Int {
+  bookings.sum(each => {
+    if each.order.to_station_id == id and each.ready_at is some(at) and at < moment {
+      each.cases
+    } else {
+      0
+    }
+  })
+}
+
+// At no time until then does a runner find the table empty, given these vans' loads as they come.
+spec fn Board.stays_stocked(self, outlook: Outlook, until: Moment, loads: [Booking]) -> Bool {
+  every moment: Moment {
+    if moment <= until {
+      outlook.lasts_until(@course, cases_unloaded_before(loads, outlook.station.id, moment), moment)
+    }
+  }
+}
+
+// What "in time" means: the station won't have run dry, and its last runner won't have gone by. The
+// code has no part in this, but for the size of the field.
+pub spec fn Board.is_in_time(self, id: StationId, ready_at: Moment, loads: [Booking]) -> Bool {
+  outlook = @outlook(id)
+  slow_pace = @course.race.slow_seconds_per_km
+  @stays_stocked(outlook, ready_at, loads)
+    and not @course.could_arrive_before(
+      @course.runners_in_race(),
+      outlook.station.meters,
+      slow_pace,
+      ready_at,
+    )
+}
+
 // The cases that vans will have unloaded at the station by some time.
 fn Board.cases_brought(self, id: StationId, by: Moment) -> Int {
+  claim result >= 0
+  claim every moment: Moment {
+    before = cases_unloaded_before(@bookings, id, moment)
+    if moment > by { before >= result } else { before <= result }
+  }
+
+  claim if by + 1us > by { result == cases_unloaded_before(@bookings, id, by + 1us) }
+
   @bookings.sum(each => {
     if each.order.to_station_id == id and each.ready_at is some(at) and at <= by {
       Int(each.cases)
@@ -171,8 +212,18 @@ fn Board.cases_brought(self, id: StationId, by: Moment) -> Int {
 
 // When the station would run dry. Each load that comes by then puts that off.
 fn Board.runs_dry_at(self, outlook: Outlook) -> Moment? {
+  claim every until: Moment {
+    @stays_stocked(outlook, until, @bookings) == (until <= (result else until))
+  }
+
   var coming = 0
   loop {
+    invariant coming >= 0
+    invariant every moment: Moment {
+      before = cases_unloaded_before(@bookings, outlook.station.id, moment)
+      before >= coming or outlook.lasts_until(@course, before, moment)
+    }
+
     dry_at = try outlook.runs_dry_at(@course, coming)
     brought = @cases_brought(outlook.station.id, dry_at)
     if brought <= coming { return dry_at }
@@ -203,6 +254,8 @@ fn Board.gap(self, outlook: Outlook, deadline: Moment) -> Gap? {
 // The latest that a load is in time. A station that won't run dry still has no use for one that
 // comes after its last runner.
 pub fn Board.deadline(self, id: StationId) -> Moment {
+  claim every ready_at: Moment { @is_in_time(id, ready_at, @bookings) == (ready_at <= result) }
+
   outlook = @outlook(id)
   last_runner_at = @last_runner_at(outlook)
   min(@runs_dry_at(outlook) else last_runner_at, last_runner_at)
@@ -213,6 +266,14 @@ pub data Progress { move_id: MoveId, cases: Int, ready_at: Moment?, is_in_time: 
 pub Progress is Json { writes_null = true }
 
 pub fn Board.progress(self, job: Move) -> Progress {
+  claim result.is_in_time
+    == (result.ready_at is some(at) and @is_in_time(job.order.to_station_id, at, @bookings))
+  claim any booking in @bookings {
+    booking.order.van_id == job.order.van_id
+      and booking.cases == result.cases
+      and booking.ready_at == result.ready_at
+  }
+
   booking = @bookings.first_where(each => each.order.van_id == job.order.van_id)
     else panic("each move under way has a booking")
   is_in_time = booking.ready_at is some(at) and at <= @deadline(job.order.to_station_id)
@@ -241,7 +302,10 @@ pub spec fn Board.has_stock_for(self, order: Order) -> Bool {
 pub fn Board.check(self, order: Order, may_be_late: Bool) -> Trip {
   claim if succeeds { @has_stock_for(order) }
   claim if succeeds { result.keeps_off_closed_roads(@network) }
-  claim if succeeds and not may_be_late { result.ready_at <= @deadline(order.to_station_id) }
+  claim if succeeds and not may_be_late {
+    @is_in_time(order.to_station_id, result.ready_at, @bookings)
+  }
+
   claim if succeeds { @has_van_for(order, @bookings) }
 
   van = @van(order.van_id)

@@ -171,12 +171,30 @@ pub fn Outlook.cases_short(self) -> Int {
   min(max(@likely.cases() - @station.on_hand, 0), @cases_needed())
 }
 
+// With `extra` more cases, the station has enough for each runner who could get there before then.
+pub spec fn Outlook.lasts_until(self, course: Course, extra: Int, moment: Moment) -> Bool {
+  pace = course.race.fast_seconds_per_km
+  @runners_to_come == 0 or every nth in 1..=@likely.runners {
+    if course.could_arrive_before(@likely.served + nth, @station.meters, pace, moment) {
+      nth * @likely.rate.cases <= (@station.on_hand + extra) * @likely.rate.runners
+    }
+  }
+}
+
 // When the first runner would find nothing, if the station had `extra` more cases. It's none if
 // they would last.
 pub fn Outlook.runs_dry_at(self, course: Course, extra: Int = 0) -> Moment? {
+  require extra >= 0
+  claim every moment: Moment {
+    @lasts_until(course, extra, moment) == (moment <= (result else moment))
+  }
+
   cases = @station.on_hand + extra
   if cases >= @likely.cases() or @runners_to_come == 0 { return none }
 
-  last_served = @likely.served + cases * @likely.rate.runners / @likely.rate.cases
-  course.arrival(last_served + 1, @station.meters, course.race.fast_seconds_per_km)
+  can_serve = cases * @likely.rate.runners / @likely.rate.cases
+  prove 1 <= can_serve + 1 <= @likely.runners
+  prove (can_serve + 1) * @likely.rate.cases > cases * @likely.rate.runners
+  prove every nth in 1..=can_serve { nth * @likely.rate.cases <= cases * @likely.rate.runners }
+  course.arrival(@likely.served + can_serve + 1, @station.meters, course.race.fast_seconds_per_km)
 }

@@ -43,17 +43,25 @@ pub spec fn leaves_each_source_enough(board: Board, suggestions: [Suggestion]) -
   }
 }
 
+// Each is in time with no help but from the moves under way, and those that are listed before it.
+pub spec fn are_in_time(board: Board, suggestions: [Suggestion]) -> Bool {
+  every at, each in suggestions {
+    board.is_in_time(each.order.to_station_id, each.trip.ready_at, after(board, suggestions[..at]))
+  }
+}
+
 // Gives each free van one trip at most.
 pub fn plan(board: Board) -> Plan {
   claim every each in result.moves { each.trip.keeps_off_closed_roads(board.network) }
   claim every each in result.late_moves { each.trip.keeps_off_closed_roads(board.network) }
   claim has_a_van_for_each(board, result.moves + result.late_moves)
   claim leaves_each_source_enough(board, result.moves + result.late_moves)
+  claim are_in_time(board, result.moves)
 
   // Late moves are booked last, so that no other is only in time because of one of them.
   var booked = copy board, moves = List<Suggestion>(), late = List<Order>()
   for choice in choose_moves(board) {
-    invariant is_draft(booked, board, moves)
+    invariant is_draft(booked, board, moves) and are_in_time(board, moves)
 
     order = choice.order
     deadline = booked.deadline(order.to_station_id)
