@@ -28,17 +28,39 @@ pub fn Course.counted_past(self, meters: Meters, at: Moment) -> Runners {
   most
 }
 
+// No marker beyond this count's has made its last.
+spec fn Course.is_current(self, count: Count) -> Bool {
+  every other in @counts { not other.is_last or other.meters <= count.meters }
+}
+
 // The size of the field. Runners who have dropped out are only known once a marker has made its
 // last count, and until then they're still expected.
 pub fn Course.runners_in_race(self) -> Runners {
+  claim if @counts.any(count => count.is_last) {
+    (every count in @counts { not @is_current(count) or count.passed <= result })
+      and (any count in @counts { @is_current(count) and count.passed == result })
+  } else {
+    result == @race.runners
+  }
+
   var closed: Meters? = none
-  for count in @counts {
+  for at, count in @counts {
+    invariant every done in @counts[..at] {
+      not done.is_last or (closed is some(far) and done.meters <= far)
+    }
+
+    invariant closed is none or any done in @counts[..at] { done.is_last and done.meters == closed }
+
     if count.is_last { closed = max(closed else 0, count.meters) }
   }
 
   from = closed else return @race.runners
+  prove every count in @counts { @is_current(count) == (count.meters >= from) }
   var most: Runners = 0
-  for count in @counts {
+  for at, count in @counts {
+    invariant every done in @counts[..at] { done.meters < from or done.passed <= most }
+    invariant most == 0 or any done in @counts[..at] { done.meters >= from and done.passed == most }
+
     if count.meters >= from and count.passed > most { most = count.passed }
   }
 

@@ -33,6 +33,9 @@ data Usage { opened: Cases, served: Runners }
 
 // Tops up a sample that's too small with runners who use the expected amount.
 fn Usage.rate(self, course: Course, expected_per_1000: Int) -> Rate {
+  proved require expected_per_1000 >= course.race.planned_cases_per_1000_runners
+  claim result.is_enough_for(course, @opened, @served)
+
   missing = max(fair_sample(course) - @served, 0)
   Rate {
     cases: @opened * 1_000 + expected_per_1000 * missing,
@@ -75,15 +78,28 @@ pub spec fn Demand.is_met_by(self, cases: Int) -> Bool {
 }
 
 fn History.demand(self, course: Course, field: Runners, expected_per_1000: Int) -> Demand {
+  proved require expected_per_1000 >= course.race.planned_cases_per_1000_runners
+  claim result.rate.is_enough_for(course, @latest.opened, @latest.served)
+  claim if @until_dry is some(used) { result.rate.is_enough_for(course, used.opened, used.served) }
+
   var rate = @latest.rate(course, expected_per_1000)
 
   // Runners who pass an empty table open nothing, which mustn't be taken for a lack of thirst.
-  if @until_dry is some(used) { rate = higher(rate, used.rate(course, expected_per_1000)) }
+  if @until_dry is some(used) {
+    earlier = used.rate(course, expected_per_1000)
+    highest = higher(rate, earlier)
+    proof higher_is_enough(highest, rate, course, @latest.opened, @latest.served)
+    proof higher_is_enough(highest, earlier, course, used.opened, used.served)
+    rate = highest
+  }
 
   Demand { rate, served: @latest.served, runners: runners_after(field, @latest.served) }
 }
 
 fn higher(a: Rate, b: Rate) -> Rate {
+  claim result.cases * a.runners >= a.cases * result.runners
+  claim result.cases * b.runners >= b.cases * result.runners
+
   if i128(a.cases) * b.runners >= i128(b.cases) * a.runners { a } else { b }
 }
 
@@ -98,7 +114,44 @@ pub data Outlook {
   has_crowd_passed: Bool,
 }
 
-// It provides for every runner who hadn't been counted past the station by its last report.
+// The rate is no lower than the station's use by that report, over the runners counted past it.
+spec fn Rate.allows_for(self, course: Course, meters: Meters, report: Report?) -> Bool {
+  match report {
+    some(made) => @is_enough_for(course, made.opened, course.counted_past(meters, made.at))
+    none => @is_enough_for(course, 0, 0)
+  }
+}
+
+// If under a quarter of the field have passed, the rest of that quarter use what was planned.
+spec fn Rate.is_enough_for(self, course: Course, opened: Int, passed: Int) -> Bool {
+  opaque
+  sample = max(passed, course.race.runners.ceil_div(4))
+  thousandths = opened * 1_000 + course.race.planned_cases_per_1000_runners * (sample - passed)
+  @cases * (sample * 1_000) >= thousandths * @runners
+}
+
+proof fn higher_is_enough(high: Rate, low: Rate, course: Course, opened: Cases, passed: Runners) {
+  require high.cases * low.runners >= low.cases * high.runners
+  require low.is_enough_for(course, opened, passed)
+  claim high.is_enough_for(course, opened, passed)
+
+  sample = max(passed, course.race.runners.ceil_div(4))
+  thousandths = opened * 1_000 + course.race.planned_cases_per_1000_runners * (sample - passed)
+  fractions_in_order(high, low, thousandths, sample * 1_000)
+}
+
+proof fn fractions_in_order(high: Rate, low: Rate, top: Int, bottom: Int) {
+  require bottom > 0 and high.cases * low.runners >= low.cases * high.runners
+  require low.cases * bottom >= top * low.runners
+  claim high.cases * bottom >= top * high.runners
+
+  prove high.cases * low.runners * bottom >= low.cases * high.runners * bottom
+  prove low.cases * bottom * high.runners >= top * low.runners * high.runners
+  prove (high.cases * bottom - top * high.runners) * low.runners >= 0
+}
+
+// It provides for every runner who hadn't been counted past the station by its last report, at no
+// less than the use that it had seen by then, or by the time that it first ran dry.
 pub spec fn Outlook.provides_for_all(self, course: Course) -> Bool {
   passed = match @station.last_report {
     some(report) => course.counted_past(@station.meters, report.at)
@@ -106,6 +159,9 @@ pub spec fn Outlook.provides_for_all(self, course: Course) -> Bool {
   }
 
   @counted.runners >= course.runners_in_race() - passed
+    and @counted.rate.allows_for(course, @station.meters, @station.last_report)
+    and (@station.dry_report is none
+      or @counted.rate.allows_for(course, @station.meters, @station.dry_report))
 }
 
 // Returns an outlook for each station, in the same order.
