@@ -87,10 +87,14 @@ fn Board.booking_for(self, job: Move) -> Booking {
 }
 
 pub fn Board.outlook(self, id: StationId) -> read Outlook {
+  claim result.station.id == id and @outlooks.has(result)
+
   @outlooks.first_where(each => each.station.id == id) else panic("the station was looked up first")
 }
 
 fn Board.van(self, id: VanId) -> read Van {
+  claim result.id == id and @vans.has(result)
+
   @vans.first_where(each => each.id == id) else panic("the van was looked up first")
 }
 
@@ -307,6 +311,15 @@ pub fn Board.check(self, order: Order, may_be_late: Bool) -> Trip {
   }
 
   claim if succeeds { @has_van_for(order, @bookings) }
+
+  // And nothing else is refused.
+  claim if order.from_station_id != order.to_station_id
+      and @has_van_for(order, @bookings)
+      and @has_stock_for(order)
+      and @trip(order, is_loaded: false) is some(made)
+      and (may_be_late or @is_in_time(order.to_station_id, made.ready_at, @bookings)) {
+    succeeds
+  }
 
   van = @van(order.van_id)
   if order.from_station_id == order.to_station_id { fail OrderError.same_station }

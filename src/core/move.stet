@@ -57,6 +57,11 @@ pub fn Move.load(edit self, cases: Load, capacity: Load, edit source: Stock, out
   claim if fails MoveError.needed_here { not outlook.can_do_without(cases) }
   claim if succeeds { @on_board == cases and cases <= capacity }
   claim are_books_kept(old self, old source, self, source)
+  claim succeeds
+    == (old @state == :ordered
+      and cases <= min(@order.cases, capacity)
+      and outlook.can_do_without(cases)
+      and (old source).can_record(:sent, cases))
 
   if @state != :ordered { fail MoveError.wrong_state }
   if cases > @order.cases { fail MoveError.more_than_ordered }
@@ -74,6 +79,10 @@ pub fn Move.unload(edit self, cases: Cases, written_off: Cases, edit destination
   }
 
   claim are_books_kept(old self, old destination, self, destination)
+  claim succeeds
+    == (old @state == :loaded
+      and cases + written_off == old @on_board
+      and (old destination).can_record(:received, cases))
 
   if @state != :loaded { fail MoveError.wrong_state }
   if cases + written_off != @on_board { fail MoveError.wrong_total }

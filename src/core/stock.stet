@@ -36,9 +36,17 @@ pub fn Stock.total(self, column: Column) -> Cases {
   }
 }
 
+// No number would go under zero, or over a billion.
+pub spec fn Stock.can_record(self, column: Column, cases: Int) -> Bool {
+  is_incoming = column == :delivered or column == :received
+  0 <= @total(column) + cases <= 1_000_000_000
+    and 0 <= @on_hand + (if is_incoming { cases } else { -cases }) <= 1_000_000_000
+}
+
 // Adds to one column, and moves the cases on hand to match.
 pub fn Stock.record(edit self, column: Column, cases: Change) {
   claim if fails { self == old self }
+  claim succeeds == (old self).can_record(column, cases)
   claim if succeeds { @total(column) == (old self).total(column) + cases }
   claim every other: Column { other == column or @total(other) == (old self).total(other) }
 
