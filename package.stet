@@ -8,4 +8,5 @@ limits src/main.stet
   // One file says which rows a statement can reach. Plain SQL can reach any.
   only src/access may use server/tables
   only src/api/ledger may use src/access.stocks_for_ledger, src/access.entries_for_ledger
+  only src/api/moves may use src/access.moves_for, src/access.moves_for_driver
   nobody may use db.unchecked

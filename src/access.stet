@@ -47,6 +47,8 @@ pub fn account_of(caller: Crew) -> AccountId {
 // Fails with 403 unless the job is the caller's. A chief may report for anyone, as when a phone
 // has died and the report comes by radio.
 pub fn check_assigned(caller: Crew, assignee: AccountId?) {
+  claim succeeds == (caller.role == Int(Role.chief) or assignee == account_of(caller))
+
   if caller.role != Int(Role.chief) and assignee != account_of(caller) { fail error.forbidden() }
 }
 
@@ -112,6 +114,8 @@ pub fn counts() -> sql.Rows<Counts> { Counts.rows().read_only() }
 
 // Timing staff may count at any marker.
 pub fn counts_for(caller: Crew) -> Editable<Counts> {
+  claim succeeds == (caller.role == Int(Role.timer) or caller.role == Int(Role.chief))
+
   if caller.role != Int(Role.timer) and caller.role != Int(Role.chief) { fail error.forbidden() }
   Counts.rows()
 }
@@ -153,6 +157,8 @@ Moves is tables.Shared {
 }
 
 pub fn moves() -> sql.Rows<Moves> { Moves.rows().read_only() }
+
+// package.stet lets only api/moves.stet call these two.
 pub fn moves_for(_: Chief) -> Editable<Moves> { Moves.rows() }
 
 pub fn moves_for_driver(caller: Crew, driver_id: AccountId?) -> Editable<Moves> {

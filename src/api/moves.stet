@@ -58,20 +58,32 @@ data Lateness is http.Query { may_be_late: Bool = false }
 
 // A plan may be stale by the time that it's acted on, so each order is checked afresh.
 fn order_move(chief: Chief, edit tx: Tx, order: Order, lateness: Lateness) -> Created<Move> {
+  // What's saved has passed the check, on the facts that this same transaction read.
+  claim before save_order(_, _, saved) {
+    last load_facts(_) returned facts and Board(facts).check(saved, lateness.may_be_late) returns _
+  }
+
   _ = vans.get(edit tx, order.van_id)
   for id in [order.from_station_id, order.to_station_id] { _ = stations.get(edit tx, id) }
   board = Board(load_facts(edit tx))
   _ = board.check(order, lateness.may_be_late) catch reason { fail order_refusal(reason) }
+  Created(save_order(edit tx, chief, order))
+}
 
+fn save_order(edit tx: Tx, chief: Chief, order: Order) -> Move {
   saved = tx.execute_one<Move>("""
     insert into {access.moves_for(chief)} (van_id, from_station_id, to_station_id, cases)
     values ({order.van_id}, {order.from_station_id}, {order.to_station_id}, {order.cases})
     returning *
     """)
-  Created(row.required(saved))
+  row.required(saved)
 }
 
 fn show_directions(_: Crew, edit tx: Tx, id: MoveId) -> Trip {
+  claim if succeeds {
+    last load_facts(_) returned facts and result.keeps_off_closed_roads(Board(facts).network)
+  }
+
   job = get(edit tx, id)
   if job.state is :unloaded | :canceled { fail move_refusal(:wrong_state) }
   Board(load_facts(edit tx)).directions(job) else fail order_refusal(:no_route)
@@ -80,6 +92,15 @@ fn show_directions(_: Crew, edit tx: Tx, id: MoveId) -> Trip {
 data Loading is Json { cases: Load }
 
 fn confirm_load(caller: Crew, edit tx: Tx, id: MoveId, loading: Loading) -> Move {
+  // The books that are saved leave the source enough, by a forecast from this same transaction.
+  claim before ledger.save(_, _, station_id, _, saved, _) {
+    last forecast.project(_, _, _) returned projected and any each in projected {
+      each.station.id == station_id
+        and each.likely.is_met_by(saved.on_hand)
+        and each.counted.is_met_by(saved.on_hand)
+    }
+  }
+
   ordered = get(edit tx, id)
   van = vans.get(edit tx, ordered.order.van_id)
   moves = access.moves_for_driver(caller, van.driver_id)

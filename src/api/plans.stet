@@ -4,7 +4,7 @@ import server/db
 import server/http
 import server/verbs { Verbs }
 import ../access { Chief }
-import ../core/dispatch { Board, Progress }
+import ../core/dispatch { Board, Facts, Progress }
 import ../core/planner { Suggestion, Unmet }
 import ./moves
 
@@ -20,15 +20,21 @@ data PlanView is Json {
 
 fn show_plan(_: Chief, request: http.Request) -> PlanView {
   facts = db.snapshot(tx => moves.load_facts(edit tx))
-  request.compute(() => {
-    board = Board(facts)
-    made = planner.plan(board)
-    PlanView {
-      at: facts.now,
-      moves: made.moves,
-      late_moves: made.late_moves,
-      unmet: made.unmet,
-      under_way: facts.moves.map(job => board.progress(job)),
-    }
-  })
+  request.compute(() => view_of(facts))
+}
+
+fn view_of(facts: Facts) -> PlanView {
+  // The chief sees the plan that its claims are about, and no late move among the timely ones.
+  spec planned = planner.plan(Board(facts))
+  claim result.moves == planned.moves and result.late_moves == planned.late_moves
+
+  board = Board(facts)
+  made = planner.plan(board)
+  PlanView {
+    at: facts.now,
+    moves: made.moves,
+    late_moves: made.late_moves,
+    unmet: made.unmet,
+    under_way: facts.moves.map(job => board.progress(job)),
+  }
 }
