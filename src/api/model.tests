@@ -1,0 +1,163 @@
+// Makes random requests of the whole server, and compares each answer with a plain model's. Vans
+// take cases from the park to the hill, while orders, capacities and the park's need all change.
+import json
+import keys
+import random
+import server/scenarios { Reply, TestClient }
+import ./scene { RaceDay, add_person, cases_body, chief, hot_day, new_id, race_body, with_server }
+
+with scenarios
+with Keys, keys.KeyChecks = scene.fake_keys()
+
+data Job { id: Int, ordered: Int, on_board: Int? = none }
+
+// Van 1 is at index 0.
+data Model {
+  at_park: Int = 300,
+  park_needs: Int = 0,
+  at_hill: Int = 300,
+  written_off: Int = 0,
+  capacities: List<Int> = [200, 200],
+  jobs: List<Job?> = [none, none],
+  orders_made: Int = 0,
+}
+
+// `by_owner` is false if someone else with the same role sends it.
+type Action =
+  | order(van: Size, cases: Int)
+  | load(van: Size, cases: Int, by_owner: Bool)
+  | unload(van: Size, cases: Int, by_owner: Bool)
+  | cancel(van: Size)
+  | resize(van: Size, capacity: Int)
+  | write_off(cases: Int, by_owner: Bool)
+  | set_need(cases: Int)
+
+// Amounts are in fifties, so that they often meet a limit exactly.
+fn Model.draw(self, edit rng: random.Rng) -> Action {
+  (van, cases, by_owner) = (Size(rng.below(2)), 50 + 50 * rng.below(4), rng.below(4) > 0)
+  match rng.below(10) {
+    0 => :resize(van, cases)
+    1 => :write_off(cases / 2, by_owner)
+    2 => :set_need(cases - 50)
+    3 if @jobs[van] is not none => :cancel(van)
+    4..=8 if @jobs[van] is some(job) => if job.on_board is none {
+      :load(van, cases, by_owner)
+    } else {
+      :unload(van, cases - 50, by_owner)
+    }
+    else => :order(van, cases)
+  }
+}
+
+// Returns the refusal's code, "forbidden" or "ok".
+fn Model.apply(edit self, action: Action) -> Text {
+  match action {
+    :order(van, cases) => {
+      promised =
+        @jobs.sum(job => if job is some(it) and it.on_board is none { it.ordered } else { 0 })
+      if @jobs[van] is not none { return "van_not_free" }
+      if cases > @capacities[van] { return "over_capacity" }
+      if @at_park - promised - cases < @park_needs { return "not_spare" }
+      @orders_made += 1
+      @jobs[van] = Job { id: @orders_made, ordered: cases }
+    }
+    :load(van, cases, by_owner) => {
+      if not by_owner { return "forbidden" }
+      if cases > @job(van).ordered { return "more_than_ordered" }
+      if @at_park - cases < @park_needs { return "not_spare" }
+      @at_park -= cases
+      @jobs[van] = Job { ..@job(van), on_board: cases }
+    }
+    :unload(van, cases, by_owner) => {
+      if not by_owner { return "forbidden" }
+      lost = (@job(van).on_board else 0) - cases
+      if lost < 0 { return "wrong_total" }
+      @at_hill += cases
+      @written_off += lost
+      @jobs[van] = none
+    }
+    :cancel(van) => {
+      if @job(van).on_board is not none { return "wrong_state" }
+      @jobs[van] = none
+    }
+    :resize(van, capacity) => {
+      if @jobs[van] is some(job) and (job.on_board else job.ordered) > capacity {
+        return "over_capacity"
+      }
+
+      @capacities[van] = capacity
+    }
+    :write_off(cases, by_owner) => {
+      if not by_owner { return "forbidden" }
+      if cases > @at_park { return "not_enough_stock" }
+      @at_park -= cases
+      @written_off += cases
+    }
+    :set_need(cases) => @park_needs = cases
+  }
+
+  "ok"
+}
+
+fn Model.job(self, van: Size) -> Job { @jobs[van] else panic("only a van with a job is drawn") }
+
+data Callers { day: RaceDay, other_driver: TestClient, other_captain: TestClient }
+
+fn Callers.driver(self, by_owner: Bool) -> TestClient {
+  if by_owner { @day.driver } else { @other_driver }
+}
+
+fn Callers.send(self, action: Action, model: Model) -> Reply {
+  match action {
+    :order(van, cases) => @day.order(van + 1, cases)
+    :load(van, cases, by_owner) =>
+      @driver(by_owner).post("/moves/{model.job(van).id}/load", cases_body(cases))
+    :unload(van, cases, by_owner) => {
+      lost = max((model.job(van).on_board else 0) - cases, 0)
+      body = json.object().put("cases", cases).put("written_off", lost).finish()
+      @driver(by_owner).post("/moves/{model.job(van).id}/unload", body)
+    }
+    :cancel(van) => chief().post("/moves/{model.job(van).id}/cancel", "")
+    :resize(van, capacity) =>
+      chief().patch("/vans/{van + 1}", json.object().put("capacity", capacity).finish())
+    :write_off(cases, by_owner) => {
+      captain = if by_owner { @day.captain } else { @other_captain }
+      captain.post("/stations/{@day.park}/write-offs", cases_body(cases))
+    }
+
+    // The park has used a case for each 25 runners, and has counted 10,000.
+    :set_need(cases) => chief().put("/race", race_body(runners: 10_000 + 25 * cases))
+  }
+}
+
+fn outcome(reply: Reply) -> Text {
+  match reply.status() {
+    200..=299 => "ok"
+    403 => "forbidden"
+    else => reply.text_at("code")
+  }
+}
+
+test "the server accepts, refuses and counts as a plain model does" (seed: u64) {
+  set_time_limit(5m)
+  with_server(() => {
+    callers = Callers {
+      day: hot_day(),
+      other_driver: add_person("eli", :driver).client,
+      other_captain: add_person("bo", :captain).client,
+    }
+
+    var rng = random.new(seed), model = Model {}
+    for _ in 0..30 {
+      action = model.draw(edit rng)
+      expect outcome(callers.send(action, model)) == model.apply(action)
+
+      totals = chief().get("/ledger")
+      expect totals.int_at("at_stations") == model.at_park + model.at_hill
+      expect totals.int_at("on_vans") == model.jobs.sum(job => job?.on_board else 0)
+      expect totals.int_at("written_off") == model.written_off
+    }
+
+    expect chief().get("/forecast").int_at("0.on_hand") == model.at_park
+  })
+}
