@@ -55,7 +55,6 @@ pub fn Course.runners_in_race(self) -> Runners {
   }
 
   from = closed else return @race.runners
-  prove every count in @counts { @is_current(count) == (count.meters >= from) }
   var most: Runners = 0
   for at, count in @counts {
     invariant every done in @counts[..at] { done.meters < from or done.passed <= most }

@@ -181,8 +181,8 @@ spec fn Board.stays_stocked(self, outlook: Outlook, until: Moment, loads: [Booki
   }
 }
 
-// What "in time" means: the station won't have run dry, and its last runner won't have gone by. The
-// code has no part in this, but for the size of the field.
+// What "in time" means: the station won't have run dry, and its last runner won't have gone by. It
+// calls none of the code that works out a deadline.
 pub spec fn Board.is_in_time(self, id: StationId, ready_at: Moment, loads: [Booking]) -> Bool {
   outlook = @outlook(id)
   slow_pace = @course.race.slow_seconds_per_km
@@ -203,6 +203,7 @@ fn Board.cases_brought(self, id: StationId, by: Moment) -> Int {
     if moment > by { before >= result } else { before <= result }
   }
 
+  // A microsecond is a Moment's smallest step, and the last Moment has none after it.
   claim if by + 1us > by { result == cases_unloaded_before(@bookings, id, by + 1us) }
 
   @bookings.sum(each => {
@@ -222,7 +223,7 @@ fn Board.runs_dry_at(self, outlook: Outlook) -> Moment? {
 
   var coming = 0
   loop {
-    invariant coming >= 0
+    // The station lasts through the time before these cases have all come.
     invariant every moment: Moment {
       before = cases_unloaded_before(@bookings, outlook.station.id, moment)
       before >= coming or outlook.lasts_until(@course, before, moment)

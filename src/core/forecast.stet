@@ -85,13 +85,7 @@ fn History.demand(self, course: Course, field: Runners, expected_per_1000: Int) 
   var rate = @latest.rate(course, expected_per_1000)
 
   // Runners who pass an empty table open nothing, which mustn't be taken for a lack of thirst.
-  if @until_dry is some(used) {
-    earlier = used.rate(course, expected_per_1000)
-    highest = higher(rate, earlier)
-    proof higher_is_enough(highest, rate, course, @latest.opened, @latest.served)
-    proof higher_is_enough(highest, earlier, course, used.opened, used.served)
-    rate = highest
-  }
+  if @until_dry is some(used) { rate = higher(rate, used.rate(course, expected_per_1000)) }
 
   Demand { rate, served: @latest.served, runners: runners_after(field, @latest.served) }
 }
@@ -128,26 +122,6 @@ spec fn Rate.is_enough_for(self, course: Course, opened: Int, passed: Int) -> Bo
   sample = max(passed, course.race.runners.ceil_div(4))
   thousandths = opened * 1_000 + course.race.planned_cases_per_1000_runners * (sample - passed)
   @cases * (sample * 1_000) >= thousandths * @runners
-}
-
-proof fn higher_is_enough(high: Rate, low: Rate, course: Course, opened: Cases, passed: Runners) {
-  require high.cases * low.runners >= low.cases * high.runners
-  require low.is_enough_for(course, opened, passed)
-  claim high.is_enough_for(course, opened, passed)
-
-  sample = max(passed, course.race.runners.ceil_div(4))
-  thousandths = opened * 1_000 + course.race.planned_cases_per_1000_runners * (sample - passed)
-  fractions_in_order(high, low, thousandths, sample * 1_000)
-}
-
-proof fn fractions_in_order(high: Rate, low: Rate, top: Int, bottom: Int) {
-  require bottom > 0 and high.cases * low.runners >= low.cases * high.runners
-  require low.cases * bottom >= top * low.runners
-  claim high.cases * bottom >= top * high.runners
-
-  prove high.cases * low.runners * bottom >= low.cases * high.runners * bottom
-  prove low.cases * bottom * high.runners >= top * low.runners * high.runners
-  prove (high.cases * bottom - top * high.runners) * low.runners >= 0
 }
 
 // It provides for every runner who hadn't been counted past the station by its last report, at no
@@ -249,8 +223,5 @@ pub fn Outlook.runs_dry_at(self, course: Course, extra: Int = 0) -> Moment? {
   if cases >= @likely.cases() or @runners_to_come == 0 { return none }
 
   can_serve = cases * @likely.rate.runners / @likely.rate.cases
-  prove 1 <= can_serve + 1 <= @likely.runners
-  prove (can_serve + 1) * @likely.rate.cases > cases * @likely.rate.runners
-  prove every nth in 1..=can_serve { nth * @likely.rate.cases <= cases * @likely.rate.runners }
   course.arrival(@likely.served + can_serve + 1, @station.meters, course.race.fast_seconds_per_km)
 }

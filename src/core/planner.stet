@@ -6,7 +6,8 @@ import ./forecast { Outlook }
 import ./move { Order }
 import ./units { StationId }
 
-// The deadline is when the station could run dry or, for a late move, when its last runner passes.
+// The deadline is when the station could run dry. For a late move, or if the station will last,
+// it's when its last runner passes.
 pub data Suggestion is Json { order: Order, deadline: Moment, trip: Trip }
   where trip.ready_at <= deadline
 
@@ -83,7 +84,6 @@ pub fn plan(board: Board) -> Plan {
     spec before = booked
     next = Suggestion { order, deadline, trip: book(edit booked, order, may_be_late: true) }
     proof extends_draft(before, booked, board, moves + late_moves, next)
-    prove moves + late_moves + [next] == moves + (late_moves + [next])
     late_moves.push(next)
   }
 
@@ -115,13 +115,7 @@ proof fn extends_draft(
   spec id = next.order.from_station_id
   prove cases_promised(before.bookings, id)
     == cases_promised(board.bookings, id) + cases_taken(earlier, id)
-  prove booked.bookings == after(board, earlier + [next])
-  prove every at in 0..earlier.size {
-    before.bookings[board.bookings.size + at].order == earlier[at].order
-  }
 
-  prove every at in 0..board.bookings.size { before.bookings[at] == board.bookings[at] }
-  prove has_a_van_for_each(board, earlier + [next])
   prove leaves_each_source_enough(board, earlier + [next])
 }
 
