@@ -27,6 +27,8 @@ fn view_of(facts: Facts) -> PlanView {
   // The chief sees the plan that its claims are about, and no late move among the timely ones.
   spec planned = planner.plan(Board(facts))
   claim result.moves == planned.moves and result.late_moves == planned.late_moves
+  claim result.under_way.size == facts.moves.size
+  claim every at, job in facts.moves { result.under_way[at] == Board(facts).progress(job) }
 
   board = Board(facts)
   made = planner.plan(board)
