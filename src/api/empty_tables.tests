@@ -1,10 +1,11 @@
 // What the forecast makes of a station whose table has been empty.
 import json
 import keys
-import server/scenarios
+import random
+import server/scenarios { wait }
 import ./scene {
-  add_person, cases_body, chief, enter_count, new_id, new_marker, new_station, report_opened,
-  set_race, supply, today_at, with_server,
+  RaceDay, add_person, cases_body, chief, enter_count, hot_day, new_id, new_marker, new_station,
+  report_opened, set_race, supply, today_at, with_server,
 }
 
 with scenarios
@@ -68,5 +69,115 @@ test "however a table came to be empty, its station keeps the use that it had be
     supply(1, 100)
     expect report_opened(chief(), 1, if how == :by_write_off { 190 } else { 200 }).status() == 200
     expect forecast_of("0.cases_per_1000_runners") == 50 and forecast_of("0.cases_spare") == 0
+  })
+}
+
+// ## Against a real table
+
+data Tally is json.Json { opened: Int, at: Moment, is_correction: Bool = false }
+
+// What really happens at the hill, which has a marker of its own. Runners come 500 at a time.
+data Table {
+  day: RaceDay,
+  marker: Int,
+  cases_per_500: Int,
+  cases: Int,
+  opened: Int = 0,
+  passed: Int = 0,
+  unsent: Tally? = none,  // what the captain has written down
+  has_reported: Bool = false,
+}
+
+fn Table.cases_needed(self) -> Int { (10_000 - @passed) / 500 * @cases_per_500 }
+
+fn Table.count_runners(self) {
+  body = json.object().put("passed", @passed).finish()
+  _ = new_id(chief().post("/markers/{@marker}/counts", body))
+}
+
+// The counts before and after leave no doubt about who had passed when.
+fn Table.serve(edit self, groups: Int) {
+  @count_runners()
+  wait(1m)
+  opened = min(groups * @cases_per_500, @cases)
+  @cases -= opened
+  @opened += opened
+  @passed += groups * 500
+  @count_runners()
+}
+
+fn Table.tally(self) -> Tally { Tally { opened: @opened, at: Clock.now() } }
+
+fn Table.send(edit self, tally: Tally) {
+  expect @day.captain.post("/stations/{@day.hill}/reports", json.encode(tally)).status() == 200
+  @unsent = none
+  @has_reported = true
+}
+
+fn Table.act(edit self, edit rng: random.Rng) {
+  cases = 10 + 10 * rng.below(3)
+  match rng.below(8) {
+    0 | 1 => @send(@tally())
+    2 => @unsent = @tally()
+    3 => @send(@unsent else @tally())
+    4 => {
+      right = @unsent else @tally()
+      @send(Tally { ..right, at: Clock.now() })
+      @send(Tally { ..right, is_correction: true })
+    }
+    5 => {
+      path = "/stations/{@day.hill}/write-offs"
+      expect @day.captain.post(path, cases_body(@cases)).status() == 200
+      @cases = 0
+    }
+
+    // Nothing says when a delivery came, if it's entered before the station's first report.
+    6 if @has_reported => {
+      supply(@day.hill, cases)
+      @cases += cases
+    }
+    else => {
+      order = `{"van_id":1,"from_station_id":1,"to_station_id":2,"cases":` + "{cases}}"
+      id = new_id(chief().post("/moves?may_be_late=true", order))
+      for step in ["load", "unload"] {
+        expect @day.driver.post("/moves/{id}/{step}", cases_body(cases)).status() == 200
+      }
+
+      @cases += cases
+    }
+  }
+}
+
+// Its use is steady. It's the planned one, or a heavier one that a fair sample has shown.
+fn set_up_table(edit rng: random.Rng) -> Table {
+  (day, cases_per_500) = (hot_day(), 20 + 10 * rng.below(3))
+  sample = if cases_per_500 == 20 { 0 } else { 5 }
+  cases = sample * cases_per_500 + 20 * rng.below(4)
+  supply(day.park, 1_000)
+  supply(day.hill, cases - 300)
+
+  var table = Table { day, marker: new_marker(30_000), cases_per_500, cases }
+  table.serve(sample)
+  if sample > 0 { table.send(table.tally()) }
+  table
+}
+
+test "whenever its table is empty or refilled, a station's use and need are the real ones" (
+  seed: u64,
+) {
+  set_time_limit(5m)
+  with_server(() => {
+    var rng = random.new(seed)
+    var table = set_up_table(edit rng)
+    while table.passed < 9_000 {
+      table.serve(groups: rng.below(3))
+      table.act(edit rng)
+
+      seen = chief().get("/forecast")
+      expect seen.int_at("1.cases_per_1000_runners") == table.cases_per_500 * 2
+      expect seen.int_at("1.cases_needed") == table.cases_needed()
+      expect seen.int_at("1.cases_short") >= table.cases_needed() - table.cases
+      expect seen.int_at("1.cases_spare") <= max(table.cases - table.cases_needed(), 0)
+    }
   })
 }
