@@ -101,6 +101,14 @@ pub fn reports_for(caller: Crew, captain_id: AccountId?) -> Editable<Reports> {
   Reports.rows()
 }
 
+pub type DrySpells {}
+DrySpells is tables.Shared { name = "dry_spell" }
+
+pub fn dry_spells() -> sql.Rows<DrySpells> { DrySpells.rows().read_only() }
+
+// package.stet lets only api/reports.stet call this.
+pub fn dry_spells_for_reports() -> Editable<DrySpells> { DrySpells.rows() }
+
 pub type Markers {}
 Markers is tables.Shared { name = "marker" }
 

@@ -182,5 +182,23 @@ pub Migrations is db.Schema {
           from move where van_id = van.id and state in ('ordered', 'loaded'))
         """,
     ),
+    // Nothing reads the report's dry_at and dry_opened after this, so a later release may drop
+    // them.
+    db.step(
+      "create_dry_spell",
+      """
+        create table dry_spell (
+          id bigserial primary key,
+          station_id bigint not null references station,
+          reported_at timestamptz,
+          opened bigint,
+          ends_at timestamptz not null,
+          supply bigint not null,
+          check ((reported_at is null) = (opened is null)));
+        create index dry_spell_by_station on dry_spell (station_id);
+        insert into dry_spell (station_id, reported_at, opened, ends_at, supply)
+          select id, dry_at, dry_opened, dry_at, dry_opened from report where dry_at is not null
+        """,
+    ),
   ]
 }

@@ -2,7 +2,12 @@
 import json
 import keys
 import random
+import sql
+import server/db { Schema }
 import server/scenarios { wait }
+import server/test_db
+import ../database
+import ../main
 import ./scene {
   RaceDay, add_person, cases_body, chief, enter_count, hot_day, new_id, new_marker, new_station,
   report_opened, set_race, supply, today_at, with_server,
@@ -69,6 +74,21 @@ test "however a table came to be empty, its station keeps the use that it had be
     supply(1, 100)
     expect report_opened(chief(), 1, if how == :by_write_off { 190 } else { 200 }).status() == 200
     expect forecast_of("0.cases_per_1000_runners") == 50 and forecast_of("0.cases_spare") == 0
+  })
+}
+
+test "a database from before there were dry spells still knows when a station ran dry" {
+  rows: Sql = """
+    insert into race values (1, '2027-03-01T08:00:00Z', 10000, 40, 240, 600, 300);
+    insert into station (name, meters, place) values ('Park', 5000, 'Park');
+    insert into stock values (1, 300, 0, 0, 200, 0, 100);
+    insert into report values (1, '2027-03-01T08:50:00Z', '2027-03-01T08:30:00Z', 200);
+    insert into marker (meters) values (5000);
+    insert into runner_count (marker_id, at, passed, is_last)
+      values (1, '2027-03-01T08:30:00Z', 4000, false), (1, '2027-03-01T08:50:00Z', 8000, false)
+    """
+  test_db.run(main.main, database.Migrations.steps[..14], inserts: [rows], () => {
+    expect forecast_of("0.cases_per_1000_runners") == 50
   })
 }
 

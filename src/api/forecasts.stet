@@ -6,32 +6,22 @@ import server/http
 import server/verbs { Verbs }
 import ../access { Crew }
 import ../core/course { Course }
-import ../core/forecast { Outlook, Report, Station }
+import ../core/forecast { Outlook, Station }
+import ../core/report { Log }
 import ../core/units { Cases, Meters, Place, StationId }
+import ./reports
 import ./timing
 
 pub fn add_routes(edit router: http.Router<Text>) { router.read("GET /forecast", show_forecast) }
 
-data StationRow is Row {
-  id: StationId,
-  meters: Meters,
-  place: Place,
-  on_hand: Cases,
-  opened: Cases,
-  at: Moment?,
-  dry_opened: Cases?,
-  dry_at: Moment?,
-}
-
-fn report_of(at: Moment?, opened: Cases?) -> Report? { Report { at: try at, opened: try opened } }
+data StationRow is Row { id: StationId, meters: Meters, place: Place, on_hand: Cases }
 
 // Returns them in the order that runners meet them.
 pub fn load_stations(edit tx: Tx) -> List<Station> {
+  logs = reports.load_logs(edit tx)
   rows = tx.all<StationRow>("""
-    select station.id, meters, place, on_hand, opened, at, dry_opened, dry_at
-    from {access.stations()}
-    join {access.stocks()} on stock.id = station.id
-    left join {access.reports()} on report.id = station.id
+    select station.id, meters, place, on_hand
+    from {access.stations()} join {access.stocks()} on stock.id = station.id
     order by meters, station.id
     """)
   rows.map(found => Station {
@@ -39,8 +29,7 @@ pub fn load_stations(edit tx: Tx) -> List<Station> {
     meters: found.meters,
     place: found.place,
     on_hand: found.on_hand,
-    last_report: report_of(found.at, found.opened),
-    dry_report: report_of(found.dry_at, found.dry_opened),
+    log: logs.get(found.id) else Log {},
   })
 }
 
@@ -63,7 +52,7 @@ fn describe(course: Course, outlook: Outlook) -> OutlookView {
   OutlookView {
     station_id: outlook.station.id,
     meters: outlook.station.meters,
-    reported_at: outlook.station.last_report?.at,
+    reported_at: outlook.station.log.last?.at,
     on_hand: outlook.station.on_hand,
     runners_to_come: outlook.runners_to_come,
     cases_per_1000_runners: outlook.likely.rate.cases_for(1_000),

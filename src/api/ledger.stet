@@ -10,6 +10,7 @@ import server/verbs { Verbs }
 import ../access { Chief, Crew }
 import ../core/stock { Change, Column, Stock, StockError }
 import ../core/units { AccountId, StationId }
+import ./reports
 import ./stations
 
 pub fn add_routes(edit router: http.Router<Text>) {
@@ -52,6 +53,8 @@ pub fn save(edit tx: Tx, caller: Crew, id: StationId, before: Stock, after: Stoc
       values ({id}, {access.account_of(caller)}, now(), {kind}, {cases}, {note})
       """)
   }
+
+  reports.note_restock(edit tx, id, before, after)
 }
 
 pub fn refusal(reason: StockError) -> error.Error {

@@ -1,10 +1,12 @@
-// Captains report the cases that they've opened.
+// Captains report the cases that they've opened, and each station keeps a log for its forecast.
 import error
 import json { Json }
+import sql { Row }
 import server/db { Tx }
 import server/http
 import server/verbs { Verbs }
 import ../access { Crew }
+import ../core/report { DrySpell, Log, Report, Supply }
 import ../core/stock { Stock }
 import ../core/units { Cases, StationId }
 import ./ledger
@@ -26,8 +28,8 @@ fn add_report(caller: Crew, edit tx: Tx, id: StationId, new: NewReport) -> Stock
   }
 
   more = new.opened - ledger.stock_of(edit tx, id).opened
-  last_at = tx.one<Moment>("select at from {reports} where id = {id}")
-  if not new.is_correction and (more < 0 or at < (last_at else at)) {
+  before = log_of(edit tx, id)
+  if not new.is_correction and (more < 0 or at < (before.last?.at else at)) {
     fail error.conflict("only a correction can be lower or older than the last", code: "old_report")
   }
 
@@ -37,17 +39,81 @@ fn add_report(caller: Crew, edit tx: Tx, id: StationId, new: NewReport) -> Stock
     on conflict (id) do update set at = excluded.at
     """)
 
-  // A correction may show that the station never did run dry.
-  tx.execute("""
-    update {reports} set dry_at = null, dry_opened = null
-    where id = {id} and dry_opened > {new.opened}
-    """)
-  if more > 0 and held.on_hand == 0 {
-    tx.execute("""
-      update {reports} set dry_at = {at}, dry_opened = {new.opened}
-      where id = {id} and dry_at is null
-      """)
+  var after = copy before
+  after.add_report(Report { at, opened: new.opened }, held.on_hand, new.is_correction)
+  save_dry_spells(edit tx, id, before, after)
+  held
+}
+
+// Notes when more cases came to a station, if its stock has changed that way. A delivery that's
+// entered before the first report is taken to have been there from the start.
+pub fn note_restock(edit tx: Tx, id: StationId, was: Stock, now: Stock) {
+  is_from_van = now.received > was.received
+  if not is_from_van and now.delivered <= was.delivered { return }
+
+  before = log_of(edit tx, id)
+  if not is_from_van and before.last is none { return }
+
+  var after = copy before
+  after.add_restock(Clock.now(), was.on_hand)
+  save_dry_spells(edit tx, id, before, after)
+}
+
+// ## Rows
+
+data LastRow is Row { id: StationId, report: Report }
+
+data SpellRow is Row {
+  station_id: StationId,
+  reported_at: Moment?,
+  opened: Cases?,
+  ends_at: Moment,
+  supply: Supply,
+}
+
+fn SpellRow.report(self) -> Report? { Report { at: try @reported_at, opened: try @opened } }
+
+fn last_reports() -> sql.Rows<LastRow> {
+  """
+    select report.id, at, opened
+    from {access.reports()} join {access.stocks()} on stock.id = report.id
+    """
+}
+
+fn logs_of(lasts: [LastRow], spells: [SpellRow]) -> Map<StationId, Log> {
+  var logs = Map.of(lasts, row => (row.id, Log { last: row.report }))
+  for row in spells {
+    spell = DrySpell { after: row.report(), until: row.ends_at, supply: row.supply }
+    logs.get_or_insert(row.station_id, Log {}).dry_spells.push(spell)
   }
 
-  held
+  logs
+}
+
+// It leaves out a station whose log is empty.
+pub fn load_logs(edit tx: Tx) -> Map<StationId, Log> {
+  lasts = tx.all<LastRow>("select * from {last_reports()} lasts")
+  logs_of(lasts, tx.all<SpellRow>("select * from {access.dry_spells()} order by id"))
+}
+
+// This reads no other station's rows, so that their reports don't conflict with it.
+fn log_of(edit tx: Tx, id: StationId) -> Log {
+  lasts = tx.all<LastRow>("select * from {last_reports()} lasts where id = {id}")
+  spells =
+    tx.all<SpellRow>("select * from {access.dry_spells()} where station_id = {id} order by id")
+  logs_of(lasts, spells).swap_remove(id) else Log {}
+}
+
+fn save_dry_spells(edit tx: Tx, id: StationId, before: Log, after: Log) {
+  if after.dry_spells == before.dry_spells { return }
+
+  rows = access.dry_spells_for_reports()
+  tx.execute("delete from {rows} where station_id = {id}")
+  _ = tx.insert_all(rows, after.dry_spells.map(spell => SpellRow {
+    station_id: id,
+    reported_at: spell.after?.at,
+    opened: spell.after?.opened,
+    ends_at: spell.until,
+    supply: spell.supply,
+  }))
 }

@@ -4,11 +4,13 @@ import random
 import ./course { Count, Course }
 import ./forecast { Station }
 import ./race { Race }
+import ./report { DrySpell }
 import ./samples { count_at, minute, opened_by, station_at }
 
 data Tally { km: Int, at: Int, passed: Int, is_last: Bool }
 data Word { at: Int, opened: Int }
-data Stand { km: Int, on_hand: Int, latest: Word?, dry: Word? }
+data Lull { after: Word?, until: Int, supply: Int }
+data Stand { km: Int, on_hand: Int, latest: Word?, lulls: List<Lull> }
 
 data Day {
   entrants: Int,
@@ -139,10 +141,16 @@ fn Day.use_by(self, stand: Stand, word: Word?, is_certain: Bool) -> Use {
 }
 
 fn Day.use_at(self, stand: Stand, is_certain: Bool) -> Use {
-  latest = @use_by(stand, stand.latest, is_certain)
-  if stand.dry is none { return latest }
-  then = @use_by(stand, stand.dry, is_certain)
-  if then.thousandths * latest.runners > latest.thousandths * then.runners { then } else { latest }
+  var most = @use_by(stand, stand.latest, is_certain)
+  for lull in stand.lulls {
+    then = @use_by(stand, lull.after, is_certain)
+    came = @passed(stand.km, lull.until, is_certain: false) - @served(stand, lull.after, is_certain)
+    wanted = (lull.after?.opened else 0) + then.cases_for(came)
+    if wanted == 0 or wanted < lull.supply { continue }
+    if then.thousandths * most.runners > most.thousandths * then.runners { most = then }
+  }
+
+  most
 }
 
 // ## The forecast
@@ -207,13 +215,20 @@ fn random_day(edit rng: random.Rng) -> Day {
 
   for _ in 0..4 {
     latest = Word { at: rng.below(now + 2) - 1, opened: rng.below(20) }
-    dry = Word { at: rng.below(latest.at + 2) - 1, opened: rng.below(latest.opened + 1) }
-    reports = rng.below(4)
+    lulls = List.filled_by(rng.below(3), _ => {
+      word = Word { at: rng.below(latest.at + 2) - 1, opened: rng.below(latest.opened + 1) }
+      Lull {
+        after: if rng.below(4) > 0 { some(word) } else { none },
+        until: word.at + rng.below(now - word.at + 1),
+        supply: word.opened + rng.below(2) * rng.below(10),
+      }
+    })
+
     stands.push(Stand {
       km: rng.below(7),
       on_hand: rng.below(30),
-      latest: if reports > 0 { latest } else { none },
-      dry: if reports > 2 { dry } else { none },
+      latest: if rng.below(4) > 0 { latest } else { none },
+      lulls,
     })
   }
 
@@ -237,10 +252,14 @@ fn Day.course(self) -> Course {
 }
 
 fn Stand.station(self) -> Station {
-  Station {
-    ..station_at(@km, @on_hand, @latest.map(word => opened_by(word.at, word.opened))),
-    dry_report: @dry.map(word => opened_by(word.at, word.opened)),
-  }
+  var station = station_at(@km, @on_hand, @latest.map(word => opened_by(word.at, word.opened)))
+  station.log.dry_spells = @lulls.map(lull => DrySpell {
+    after: lull.after.map(word => opened_by(word.at, word.opened)),
+    until: minute(lull.until),
+    supply: lull.supply,
+  })
+
+  station
 }
 
 test "the field, and who has passed each point, are as the model has them" (seed: u64) {

@@ -1,17 +1,14 @@
 // Estimates each station's use per runner, and from that what it will lack or can spare.
 import ./course { Course }
+import ./report { Log, Report }
 import ./units { Cases, Meters, Place, Runners, StationId }
-
-// A captain's word that the station had opened this many cases in all.
-pub data Report { at: Moment, opened: Cases }
 
 pub data Station {
   id: StationId,
   meters: Meters,
   place: Place,
   on_hand: Cases,  // on the books, which know nothing of the use since the last report
-  last_report: Report? = none,
-  dry_report: Report? = none,  // the first that left it with nothing
+  log: Log = Log {},
 }
 
 // Use per runner, as an exact fraction.
@@ -48,24 +45,60 @@ fn Usage.rate(self, course: Course, expected_per_1000: Int) -> Rate {
 // so that none is taken on a guess.
 pub type Reading = likely | counted
 
-fn usage(course: Course, meters: Meters, report: Report, reading: Reading) -> Usage {
+fn usage(course: Course, meters: Meters, report: Report?, reading: Reading) -> Usage {
+  made = report else return Usage { opened: 0, served: 0 }
   served = match reading {
-    :likely => course.likely_past(meters, report.at)
-    :counted => course.counted_past(meters, report.at)
+    :likely => course.likely_past(meters, made.at)
+    :counted => course.counted_past(meters, made.at)
   }
 
-  Usage { opened: report.opened, served }
+  Usage { opened: made.opened, served }
+}
+
+// A dry spell, with the use before it, and the runners who had likely come by its end.
+data Spell { before: Usage, reached: Runners, supply: Int }
+
+// Whether those runners would have taken the last case. Before the first is wanted, nobody has gone
+// without.
+fn Spell.empties_table(self, rate: Rate) -> Bool {
+  @before.opened + rate.cases_for(runners_after(@reached, @before.served)) >= max(@supply, 1)
+}
+
+// If the report before the spell had the last case opened, the rate is no lower than that report's.
+spec fn Spell.is_allowed_for(self, course: Course, rate: Rate) -> Bool {
+  @before.opened < max(@supply, 1) or rate.is_enough_for(course, @before.opened, @before.served)
 }
 
 // Working one out reads every count several times, so it's done once for each station and reading.
-data History { latest: Usage, until_dry: Usage? }
+data History { latest: Usage, spells: List<Spell> }
 
 fn history(course: Course, station: Station, reading: Reading) -> History {
-  latest = station.last_report.map(report => usage(course, station.meters, report, reading))
   History {
-    latest: latest else Usage { opened: 0, served: 0 },
-    until_dry: station.dry_report.map(report => usage(course, station.meters, report, reading)),
+    latest: usage(course, station.meters, station.log.last, reading),
+    spells: station.log.dry_spells.map(spell => Spell {
+      before: usage(course, station.meters, spell.after, reading),
+      reached: course.likely_past(station.meters, spell.until),
+      supply: spell.supply,
+    }),
   }
+}
+
+// It's never lower than it was before the table was empty.
+fn History.rate(self, course: Course, expected_per_1000: Int) -> Rate {
+  proved require expected_per_1000 >= course.race.planned_cases_per_1000_runners
+  claim result.is_enough_for(course, @latest.opened, @latest.served)
+  claim every spell in @spells { spell.is_allowed_for(course, result) }
+
+  var rate = @latest.rate(course, expected_per_1000)
+  for at, spell in @spells {
+    invariant rate.is_enough_for(course, @latest.opened, @latest.served)
+    invariant every done in @spells[..at] { done.is_allowed_for(course, rate) }
+
+    before = spell.before.rate(course, expected_per_1000)
+    if spell.empties_table(before) { rate = higher(rate, before) }
+  }
+
+  rate
 }
 
 // What the cases on a station's books have to cover: every runner since its last report.
@@ -79,20 +112,19 @@ pub spec fn Demand.is_met_by(self, cases: Int) -> Bool {
 
 fn History.demand(self, course: Course, field: Runners, expected_per_1000: Int) -> Demand {
   proved require expected_per_1000 >= course.race.planned_cases_per_1000_runners
-  claim result.rate.is_enough_for(course, @latest.opened, @latest.served)
-  claim if @until_dry is some(used) { result.rate.is_enough_for(course, used.opened, used.served) }
 
-  var rate = @latest.rate(course, expected_per_1000)
-
-  // Runners who pass an empty table open nothing, which mustn't be taken for a lack of thirst.
-  if @until_dry is some(used) { rate = higher(rate, used.rate(course, expected_per_1000)) }
-
+  rate = @rate(course, expected_per_1000)
   Demand { rate, served: @latest.served, runners: runners_after(field, @latest.served) }
 }
 
 fn higher(a: Rate, b: Rate) -> Rate {
   claim result.cases * a.runners >= a.cases * result.runners
   claim result.cases * b.runners >= b.cases * result.runners
+  claim every course: Course, opened: Int, passed: Int {
+    if a.is_enough_for(course, opened, passed) or b.is_enough_for(course, opened, passed) {
+      result.is_enough_for(course, opened, passed)
+    }
+  }
 
   if i128(a.cases) * b.runners >= i128(b.cases) * a.runners { a } else { b }
 }
@@ -125,17 +157,20 @@ spec fn Rate.is_enough_for(self, course: Course, opened: Int, passed: Int) -> Bo
 }
 
 // It provides for every runner who hadn't been counted past the station by its last report, at no
-// less than the use that it had seen by then, or by the time that it first ran dry.
+// less than the use that it had seen by then, or by any report whose cases were its last.
 pub spec fn Outlook.provides_for_all(self, course: Course) -> Bool {
-  passed = match @station.last_report {
+  passed = match @station.log.last {
     some(report) => course.counted_past(@station.meters, report.at)
     none => 0
   }
 
   @counted.runners >= course.runners_in_race() - passed
-    and @counted.rate.allows_for(course, @station.meters, @station.last_report)
-    and (@station.dry_report is none
-      or @counted.rate.allows_for(course, @station.meters, @station.dry_report))
+    and @counted.rate.allows_for(course, @station.meters, @station.log.last)
+    and every spell in @station.log.dry_spells {
+      if spell.after is some(report) and report.opened >= max(spell.supply, 1) {
+        @counted.rate.allows_for(course, @station.meters, report)
+      }
+    }
 }
 
 // Returns an outlook for each station, in the same order.

@@ -52,9 +52,23 @@ test "heavy use early on raises a later station's need, and light use doesn't lo
 
 test "a spell with nothing to hand out doesn't make a restocked station look well off" {
   counts = [count_at(5_000, 30, 4_000), count_at(5_000, 60, 8_000)]
-  restocked = Station { ..station_at(5, 100, opened_by(60, 200)), dry_report: opened_by(30, 200) }
+  var restocked = station_at(5, 100)
+  restocked.log.add_report(opened_by(30, 200), on_hand: 0)
+  restocked.log.add_restock(minute(60), on_hand: 0)
+  restocked.log.add_report(opened_by(60, 200), on_hand: 100)
   seen = last_outlook(counts, [restocked])
   expect seen.cases_needed() == 100 and seen.cases_spare() == 0
+}
+
+test "cases that come before anyone has gone without leave a station to go by its own use" {
+  counts = [count_at(5_000, 15, 0), count_at(5_000, 30, 2_000), count_at(5_000, 60, 8_000)]
+  var early = station_at(5, 140)
+  early.log.add_report(opened_by(-60, 0), on_hand: 0)
+  early.log.add_restock(minute(-30), on_hand: 0)
+  early.log.add_restock(minute(30), on_hand: 200)
+  early.log.add_report(opened_by(60, 160), on_hand: 140)
+  seen = last_outlook(counts, [early])
+  expect seen.cases_needed() == 40 and seen.cases_spare() == 100
 }
 
 test "once the last runner has passed, everything is spare and nothing is short" {

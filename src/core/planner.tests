@@ -114,7 +114,7 @@ test "a whole plan can be ordered, harms no source, and leaves nothing more to o
   for at, station in facts.stations {
     given = orders(all).filter(it => it.from_station_id == station.id).sum(it => Int(it.cases))
     passed = facts.course.counts[at].passed
-    if given > 0 and station.last_report is some(report) {
+    if given > 0 and station.log.last is some(report) {
       expect (station.on_hand - given) * passed >= report.opened * (10_000 - passed)
     }
   }

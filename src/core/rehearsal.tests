@@ -117,10 +117,7 @@ fn Rehearsal.take_reports(edit self, now: Int) {
     edit stand = @stands[station.id]
     more = stand.opened - stand.books.opened
     stand.books.record(:opened, more)
-    station.last_report = opened_by(now, stand.opened)
-    if more > 0 and stand.on_table == 0 {
-      station.dry_report = station.dry_report else station.last_report
-    }
+    station.log.add_report(opened_by(now, stand.opened), stand.books.on_hand)
   }
 
   @update_books()
@@ -181,6 +178,12 @@ fn Rehearsal.load(edit self, edit job: Move) {
 }
 
 fn Rehearsal.unload(edit self, edit job: Move) {
+  for edit station in @facts.stations {
+    if station.id == job.order.to_station_id {
+      station.log.add_restock(@facts.now, station.on_hand)
+    }
+  }
+
   edit stand = @stands[job.order.to_station_id]
   stand.on_table += job.on_board
   job.unload(job.on_board, 0, edit stand.books)

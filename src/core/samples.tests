@@ -1,9 +1,10 @@
 // Values that the core's tests share.
 import ./course { Count, Course }
 import ./dispatch { Facts, Van }
-import ./forecast { Report, Station }
+import ./forecast { Station }
 import ./move { Order }
 import ./race { Race }
+import ./report { Log, Report }
 import ./routing { Closure, Road }
 import ./units { Cases, Load, Meters, RoadId, Runners, StationId, VanId }
 
@@ -30,7 +31,8 @@ pub fn course_with(counts: [Count]) -> Course {
 
 // Its id is its kilometer, and its place is named after that, as in "km 5".
 pub fn station_at(km: Int, on_hand: Cases, last_report: Report? = none) -> Station {
-  Station { id: StationId(km), meters: km * 1_000, place: "km {km}", on_hand, last_report }
+  log = Log { last: last_report }
+  Station { id: StationId(km), meters: km * 1_000, place: "km {km}", on_hand, log }
 }
 
 pub fn opened_by(minutes: Int, opened: Cases) -> Report { Report { at: minute(minutes), opened } }
