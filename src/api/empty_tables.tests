@@ -77,6 +77,17 @@ test "however a table came to be empty, its station keeps the use that it had be
   })
 }
 
+test "a station that has run dry still shows the next one how hot it is" {
+  with_server(() => {
+    set_up_park(cases: 240)
+    supply(new_station("Hill", 30_000, add_person("bo", :captain)), 600)
+    for clock_time in ["08:25", "08:50"] {
+      report_at(clock_time, 240)
+      expect forecast_of("1.cases_short") == 200 and forecast_of("1.cases_spare") == 0
+    }
+  })
+}
+
 test "a database from before there were dry spells still knows when a station ran dry" {
   rows: Sql = """
     insert into race values (1, '2027-03-01T08:00:00Z', 10000, 40, 240, 600, 300);
