@@ -186,6 +186,7 @@ fn set_up_table(edit rng: random.Rng) -> Table {
   cases = sample * cases_per_500 + 20 * rng.below(4)
   supply(day.park, 1_000)
   supply(day.hill, cases - 300)
+  _ = new_station("Bridge", 35_000, add_person("bo", :captain))
 
   var table = Table { day, marker: new_marker(30_000), cases_per_500, cases }
   table.serve(sample)
@@ -209,6 +210,9 @@ test "whenever its table is empty or refilled, a station's use and need are the 
       expect seen.int_at("1.cases_needed") == table.cases_needed()
       expect seen.int_at("1.cases_short") >= table.cases_needed() - table.cases
       expect seen.int_at("1.cases_spare") <= max(table.cases - table.cases_needed(), 0)
+
+      // The bridge has seen nobody yet, and expects what the hill really uses.
+      expect seen.int_at("2.cases_per_1000_runners") == table.cases_per_500 * 2
     }
   })
 }
