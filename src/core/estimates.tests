@@ -113,7 +113,8 @@ fn Day.expected_per_1000(self, km: Int) -> Int {
       word = try earlier.latest
       served = @passed(earlier_km, word.at, is_certain: false)
       if served * 4 < @entrants { return none }
-      some((word.opened * 1_000).ceil_div(served))
+      use = @use_at(earlier, is_certain: false)
+      some(use.thousandths.ceil_div(use.runners))
     })
 
     if uses.max() is some(heaviest) { return max(heaviest, @planned_per_1000) }

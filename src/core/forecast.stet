@@ -182,13 +182,7 @@ pub fn project(course: Course, stations: [Station], now: Moment) -> List<Outlook
 
   field = course.runners_in_race()
   likely = stations.map(station => history(course, station, :likely))
-  samples = List
-    .filled_by(stations.size, at => (stations[at].meters, likely[at].latest))
-    .filter(((_, used)) => used.served >= fair_sample(course))
-    .map(((meters, used)) => Sample {
-      meters,
-      cases_per_1000: (used.opened * 1_000).ceil_div(used.served),
-    })
+  samples = fair_samples(course, stations, likely)
 
   List.filled_by(stations.size, at => {
     station = stations[at]
@@ -205,6 +199,19 @@ pub fn project(course: Course, stations: [Station], now: Moment) -> List<Outlook
 
 // The use at a station that has served a fair sample.
 data Sample { meters: Meters, cases_per_1000: Int }
+
+// A station's use may rest on an earlier one's, so they're taken in the order of the course.
+fn fair_samples(course: Course, stations: [Station], histories: [History]) -> List<Sample> {
+  var samples = List<Sample>()
+  for at in List.filled_by(stations.size, at => at).sorted_by(at => stations[at].meters) {
+    if histories[at].latest.served < fair_sample(course) { continue }
+
+    rate = histories[at].rate(course, expected_use(course, samples, stations[at]))
+    samples.push(Sample { meters: stations[at].meters, cases_per_1000: rate.cases_for(1_000) })
+  }
+
+  samples
+}
 
 // Cases for 1,000 runners. Heavy use at an earlier station shows a hot day before the crowd
 // arrives. Light use there shows little, since runners get thirstier as they go, so the plan is a
