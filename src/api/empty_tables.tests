@@ -36,6 +36,19 @@ fn report_at(clock_time: Str, opened: Int, is_correction: Bool = false) {
   expect chief().post("/stations/1/reports", body).status() == 200
 }
 
+fn RaceDay.bring_to_hill(self, cases: Int) {
+  order = json.object()
+    .put("van_id", 1)
+    .put("from_station_id", @park)
+    .put("to_station_id", @hill)
+    .put("cases", cases)
+    .finish()
+  id = new_id(chief().post("/moves?may_be_late=true", order))
+  for step in ["load", "unload"] {
+    expect @driver.post("/moves/{id}/{step}", cases_body(cases)).status() == 200
+  }
+}
+
 fn forecast_of(field: Str) -> Int { chief().get("/forecast").int_at(field) }
 
 test "a station whose delivery never came is short, and keeps what it then gets" {
@@ -85,6 +98,24 @@ test "a station that has run dry still shows the next one how hot it is" {
       report_at(clock_time, 240)
       expect forecast_of("1.cases_short") == 200 and forecast_of("1.cases_spare") == 0
     }
+  })
+}
+
+test "a shortage that a van has filled isn't offered again before the next report" {
+  with_server(() => {
+    (day, marker) = (hot_day(), new_marker(30_000))
+    _ = enter_count(chief(), marker, 6_000, "08:30")
+    _ = day.captain.post(
+      "/stations/{day.hill}/reports",
+      `{"opened":300,"at":"2027-03-01T08:30:00Z"}`,
+    )
+    _ = enter_count(chief(), marker, 8_000, "08:55")
+    expect forecast_of("1.cases_short") == 100
+
+    day.bring_to_hill(100)
+    expect forecast_of("1.cases_short") == 0
+    offered = chief().get("/plan")
+    expect ["moves", "late_moves", "unmet"].all(list => offered.int_at("{list}.size") == 0)
   })
 }
 
@@ -168,12 +199,7 @@ fn Table.act(edit self, edit rng: random.Rng) {
       @cases += cases
     }
     else => {
-      order = `{"van_id":1,"from_station_id":1,"to_station_id":2,"cases":` + "{cases}}"
-      id = new_id(chief().post("/moves?may_be_late=true", order))
-      for step in ["load", "unload"] {
-        expect @day.driver.post("/moves/{id}/{step}", cases_body(cases)).status() == 200
-      }
-
+      @day.bring_to_hill(cases)
       @cases += cases
     }
   }
