@@ -220,7 +220,7 @@ fn set_up_table(edit rng: random.Rng) -> Table {
   table
 }
 
-test "whenever its table is empty or refilled, a station's use and need are the real ones" (
+test "whenever its table is empty or refilled, a station's use and shortage are the real ones" (
   seed: u64,
 ) {
   set_time_limit(5m)
@@ -234,7 +234,7 @@ test "whenever its table is empty or refilled, a station's use and need are the 
       seen = chief().get("/forecast")
       expect seen.int_at("1.cases_per_1000_runners") == table.cases_per_500 * 2
       expect seen.int_at("1.cases_needed") == table.cases_needed()
-      expect seen.int_at("1.cases_short") >= table.cases_needed() - table.cases
+      expect seen.int_at("1.cases_short") == max(table.cases_needed() - table.cases, 0)
       expect seen.int_at("1.cases_spare") <= max(table.cases - table.cases_needed(), 0)
 
       // The bridge has seen nobody yet, and expects what the hill really uses.
