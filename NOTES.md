@@ -28,7 +28,7 @@ Use per runner
 - Runners who pass an empty table open nothing. So a station's use is never taken to be lower than by its last report before the table was empty, or than the expected use if it hadn't reported.
 - A table was empty if, at that use, its cases would have run out before it was restocked, or before a report that left it with none. A correction takes the last report's place, and undoes what was concluded from a higher total.
 - Cases reach a station when their delivery or unloading is entered. But a delivery that's entered before the station's first report is taken to have been there from the start.
-- It keeps stock for everyone who hadn't certainly passed by its last report, so a fresh report is what frees leftovers. Shortages go by the likely number.
+- It keeps stock for everyone who hadn't certainly passed by its last report, so a fresh report is what frees leftovers. Shortages go by the likely number, less those who likely found the table empty before a restock.
 - `runs_dry_at` is the soonest that its first unserved runner could arrive, at the fast pace. It may be in the past, and it errs early where counts are sparse.
 
 Moves

@@ -165,17 +165,36 @@ data Figures {
   dry_at: Moment?,
 }
 
-// The cases for everyone since the station's last report.
+// Those who have come since the last report, and likely found nothing until a restock.
+fn Day.gone_without(self, stand: Stand) -> Set<Int> {
+  (likely, served) = (@use_at(stand, false), @served(stand, stand.latest, false))
+  var missed = Set<Int>()
+  for runner in (served + 1)..=@entrants {
+    for lull in stand.lulls {
+      left = lull.supply - (stand.latest?.opened else 0)
+      if left < 0 or not @is_likely_past(runner, stand.km, lull.until) { continue }
+      if likely.covers(left, runner - served - missed.size) { continue }
+      missed.add(runner)
+      break
+    }
+  }
+
+  missed
+}
+
+// The cases for everyone since the station's last report. Only a guess says who went without.
 fn Day.to_keep(self, stand: Stand, is_certain: Bool) -> Int {
-  @use_at(stand, is_certain).cases_for(@field() - @served(stand, stand.latest, is_certain))
+  missed = if is_certain { 0 } else { @gone_without(stand).size }
+  @use_at(stand, is_certain).cases_for(@field() - @served(stand, stand.latest, is_certain) - missed)
 }
 
 fn Day.dry_at(self, stand: Stand, extra: Int) -> Moment? {
   if @passed(stand.km, @now, is_certain: false) >= @field() { return none }
 
   (likely, served) = (@use_at(stand, false), @served(stand, stand.latest, false))
-  for runner in (served + 1)..=@field() {
-    if not likely.covers(stand.on_hand + extra, runner - served) {
+  missed = @gone_without(stand).size
+  for runner in (served + missed + 1)..=@field() {
+    if not likely.covers(stand.on_hand + extra, runner - served - missed) {
       return minute(@soonest_arrival(runner, stand.km))
     }
   }

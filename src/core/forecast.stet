@@ -21,6 +21,13 @@ pub fn Rate.cases_for(self, runners: Runners) -> Int {
   (@cases * runners).ceil_div(@runners)
 }
 
+// How many runners the cases are enough for.
+fn Rate.runners_for(self, cases: Int) -> Int {
+  require cases >= 0 and @cases > 0
+
+  cases * @runners / @cases
+}
+
 // The first runners drink little, and cases are opened before anyone arrives. So a station's own
 // use only speaks for itself once it has served this many.
 fn fair_sample(course: Course) -> Runners { Runners(course.race.runners.ceil_div(4)) }
@@ -101,8 +108,8 @@ fn History.rate(self, course: Course, expected_per_1000: Int) -> Rate {
   rate
 }
 
-// What the cases on a station's books have to cover: every runner since its last report.
-pub data Demand { rate: Rate, served: Runners, runners: Runners }
+// What the cases on a station's books have to cover: every runner after the first `settled`.
+pub data Demand { rate: Rate, settled: Runners, runners: Runners }
 
 pub fn Demand.cases(self) -> Int { @rate.cases_for(@runners) }
 
@@ -110,11 +117,21 @@ pub spec fn Demand.is_met_by(self, cases: Int) -> Bool {
   cases * @rate.runners >= @rate.cases * @runners
 }
 
-fn History.demand(self, course: Course, field: Runners, expected_per_1000: Int) -> Demand {
-  proved require expected_per_1000 >= course.race.planned_cases_per_1000_runners
+fn Demand.new(rate: Rate, field: Runners, settled: Runners) -> Demand {
+  Demand { rate, settled, runners: runners_after(field, settled) }
+}
 
-  rate = @rate(course, expected_per_1000)
-  Demand { rate, served: @latest.served, runners: runners_after(field, @latest.served) }
+// The runners until the last report, and as many more as have since found the table empty before a
+// restock. None of them takes anything from the cases on the books.
+fn History.served_or_missed(self, rate: Rate) -> Runners {
+  var settled = @latest.served
+  for spell in @spells {
+    left = spell.supply - @latest.opened
+    if left < 0 or rate.cases == 0 { continue }
+    settled = Runners(max(Int(settled), spell.reached - rate.runners_for(left)))
+  }
+
+  settled
 }
 
 fn higher(a: Rate, b: Rate) -> Rate {
@@ -187,10 +204,12 @@ pub fn project(course: Course, stations: [Station], now: Moment) -> List<Outlook
   List.filled_by(stations.size, at => {
     station = stations[at]
     expected = expected_use(course, samples, station)
+    rate = likely[at].rate(course, expected)
+    counted = history(course, station, :counted)
     Outlook {
       station,
-      likely: likely[at].demand(course, field, expected),
-      counted: history(course, station, :counted).demand(course, field, expected),
+      likely: Demand(rate, field, likely[at].served_or_missed(rate)),
+      counted: Demand(counted.rate(course, expected), field, counted.latest.served),
       runners_to_come: runners_after(field, course.likely_past(station.meters, now)),
       has_crowd_passed: course.counted_past(station.meters, now) * 2 >= field,
     }
@@ -247,7 +266,7 @@ pub fn Outlook.cases_short(self) -> Int {
 pub spec fn Outlook.lasts_until(self, course: Course, extra: Int, moment: Moment) -> Bool {
   pace = course.race.fast_seconds_per_km
   @runners_to_come == 0 or every nth in 1..=@likely.runners {
-    if course.could_arrive_before(@likely.served + nth, @station.meters, pace, moment) {
+    if course.could_arrive_before(@likely.settled + nth, @station.meters, pace, moment) {
       nth * @likely.rate.cases <= (@station.on_hand + extra) * @likely.rate.runners
     }
   }
@@ -264,6 +283,6 @@ pub fn Outlook.runs_dry_at(self, course: Course, extra: Int = 0) -> Moment? {
   cases = @station.on_hand + extra
   if cases >= @likely.cases() or @runners_to_come == 0 { return none }
 
-  can_serve = cases * @likely.rate.runners / @likely.rate.cases
-  course.arrival(@likely.served + can_serve + 1, @station.meters, course.race.fast_seconds_per_km)
+  can_serve = @likely.rate.runners_for(cases)
+  course.arrival(@likely.settled + can_serve + 1, @station.meters, course.race.fast_seconds_per_km)
 }
