@@ -49,3 +49,17 @@ test "a move that arrives after the race isn't in time, even if its station isn'
     expect chief().get("/plan").json_at("under_way.0.is_in_time") == "false"
   })
 }
+
+test "no move is in time once the last runner has gone by, even ahead of the slow pace" {
+  with_server(() => {
+    day = hot_day()
+    _ = close_road(day.avenue, "09:00", "10:30")
+    order = `{"van_id":1,"from_station_id":1,"to_station_id":2,"cases":100}`
+    expect chief().post("/moves?may_be_late=true", order).status() == 201
+    expect chief().get("/plan").json_at("under_way.0.is_in_time") == "false"
+
+    _ = new_id(scene.enter_count(chief(), scene.new_marker(30_000), 10_000, "09:00"))
+    expect chief().get("/plan").json_at("under_way.0.is_in_time") == "false"
+    expect day.order(2, 100).text_at("code") == "too_late"
+  })
+}
