@@ -186,7 +186,8 @@ spec fn Board.stays_stocked(self, outlook: Outlook, until: Moment, loads: [Booki
 pub spec fn Board.is_in_time(self, id: StationId, ready_at: Moment, loads: [Booking]) -> Bool {
   outlook = @outlook(id)
   slow_pace = @course.race.slow_seconds_per_km
-  @stays_stocked(outlook, ready_at, loads)
+  outlook.runners_to_come > 0
+    and @stays_stocked(outlook, ready_at, loads)
     and not @course.could_arrive_before(
       @course.runners_in_race(),
       outlook.station.meters,

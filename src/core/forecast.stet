@@ -197,6 +197,12 @@ pub fn project(course: Course, stations: [Station], now: Moment) -> List<Outlook
     result[at].station == stations[at] and result[at].provides_for_all(course)
   }
 
+  // Nobody is still expected who has been counted past the station.
+  claim every each in result {
+    passed = course.counted_past(each.station.meters, now)
+    each.runners_to_come <= max(course.runners_in_race() - passed, 0)
+  }
+
   field = course.runners_in_race()
   likely = stations.map(station => history(course, station, :likely))
   samples = fair_samples(course, stations, likely)
