@@ -2,7 +2,7 @@
 
 ## Open questions for the owner
 - **Is one race for each database enough?** The spec speaks of one marathon day, so a rehearsal or next year's race takes a new database. There is also just one kind of case.
-- **What is "in time"?** Here it means unloaded before the station is projected to run dry, and no later than its last runner at the slow pace, even if it isn't short. A station that no van can reach before it runs dry still has runners to serve, so the plan lists late moves apart, and the chief has to accept that one is late to order it.
+- **What is "in time"?** Here it means unloaded before the station is projected to run dry, and no later than its last runner at the slow pace, even if it isn't short. No move is in time once its runners have all likely passed. A station that no van can reach before it runs dry still has runners to serve, so the plan lists late moves apart, and the chief has to accept that one is late to order it.
 - **Can a station's use per runner be taken as steady?** Here it is. If slow runners drink more than the leaders, a station can give away cases that it turns out to need, since no margin is kept.
 - **When has "the crowd passed"?** Here, once half of the runners have been counted at or beyond the station.
 - **Does "across a road" include crossing it?** Here it does. A closure stops vans on that road, and on each road that was entered as crossing it. Roads that only end at the same place don't block each other, or no van could reach a station on the closed course.

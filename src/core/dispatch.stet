@@ -258,13 +258,21 @@ fn Board.gap(self, outlook: Outlook, deadline: Moment) -> Gap? {
 }
 
 // The latest that a load is in time. A station that won't run dry still has no use for one that
-// comes after its last runner.
-pub fn Board.deadline(self, id: StationId) -> Moment {
-  claim every ready_at: Moment { @is_in_time(id, ready_at, @bookings) == (ready_at <= result) }
+// comes after its last runner, and it's none if that runner has gone by.
+pub fn Board.deadline(self, id: StationId) -> Moment? {
+  claim every ready_at: Moment {
+    @is_in_time(id, ready_at, @bookings) == (result is some(latest) and ready_at <= latest)
+  }
 
   outlook = @outlook(id)
+  if outlook.runners_to_come == 0 { return none }
+
   last_runner_at = @last_runner_at(outlook)
   min(@runs_dry_at(outlook) else last_runner_at, last_runner_at)
+}
+
+fn Board.meets_deadline(self, id: StationId, ready_at: Moment) -> Bool {
+  @deadline(id) is some(latest) and ready_at <= latest
 }
 
 // `cases` is what the van has on board, or can still expect to load.
@@ -282,7 +290,7 @@ pub fn Board.progress(self, job: Move) -> Progress {
 
   booking = @bookings.first_where(each => each.order.van_id == job.order.van_id)
     else panic("each move under way has a booking")
-  is_in_time = booking.ready_at is some(at) and at <= @deadline(job.order.to_station_id)
+  is_in_time = booking.ready_at is some(at) and @meets_deadline(job.order.to_station_id, at)
   Progress { move_id: job.id, cases: booking.cases, ready_at: booking.ready_at, is_in_time }
 }
 
@@ -330,7 +338,9 @@ pub fn Board.check(self, order: Order, may_be_late: Bool) -> Trip {
   if order.cases > @cases_available(@outlook(order.from_station_id)) { fail OrderError.not_spare }
 
   trip = @trip(order, is_loaded: false) else fail OrderError.no_route
-  if not may_be_late and trip.ready_at > @deadline(order.to_station_id) { fail OrderError.too_late }
+  if not may_be_late and not @meets_deadline(order.to_station_id, trip.ready_at) {
+    fail OrderError.too_late
+  }
 
   trip
 }

@@ -65,8 +65,7 @@ pub fn plan(board: Board) -> Plan {
     invariant is_draft(booked, board, moves) and are_in_time(board, moves)
 
     order = choice.order
-    deadline = booked.deadline(order.to_station_id)
-    if choice.ready_at <= deadline {
+    if booked.deadline(order.to_station_id) is some(deadline) and choice.ready_at <= deadline {
       spec before = booked
       next = Suggestion { order, deadline, trip: book(edit booked, order, may_be_late: false) }
       proof extends_draft(before, booked, board, moves, next)
