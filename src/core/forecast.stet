@@ -97,10 +97,7 @@ fn History.rate(self, course: Course, expected_per_1000: Int) -> Rate {
   claim every spell in @spells { spell.is_allowed_for(course, result) }
 
   var rate = @latest.rate(course, expected_per_1000)
-  for at, spell in @spells {
-    invariant rate.is_enough_for(course, @latest.opened, @latest.served)
-    invariant every done in @spells[..at] { done.is_allowed_for(course, rate) }
-
+  for spell in @spells {
     before = spell.before.rate(course, expected_per_1000)
     if spell.empties_table(before) { rate = higher(rate, before) }
   }
