@@ -93,8 +93,10 @@ def set_up():
 
 def stock_and_report(station):
     is_passed = station <= 50
-    call("POST", f"/stations/{station}/deliveries", {"cases": 41_000 if is_passed else 39_000})
+    call("POST", f"/stations/{station}/deliveries", {"cases": 40_800 if is_passed else 38_800})
     call("POST", f"/stations/{station}/reports", {"opened": 40_000 if is_passed else 0})
+    for _ in range(2):  # Each restock adds to the work of a forecast.
+        call("POST", f"/stations/{station}/deliveries", {"cases": 100})
 
 
 def carry_out(suggestion):
@@ -106,7 +108,7 @@ def carry_out(suggestion):
 
 def run_race():
     timed("set up", set_up)
-    timed("100 deliveries and reports", lambda: at_once(stock_and_report, range(1, 101)))
+    timed("deliveries and reports", lambda: at_once(stock_and_report, range(1, 101)))
     assert len(timed("forecast", lambda: call("GET", "/forecast"))) == 100
     moves = timed("plan", lambda: call("GET", "/plan"))["moves"]
     assert len(moves) == 50

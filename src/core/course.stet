@@ -66,6 +66,14 @@ pub fn Course.runners_in_race(self) -> Runners {
   most
 }
 
+pub fn Course.in_order_of_time(self) -> Course {
+  claim every meters: Meters, at: Moment {
+    result.counted_past(meters, at) == @counted_past(meters, at)
+  }
+
+  Course { race: @race, counts: @counts.sorted_by(count => count.at) }
+}
+
 // The nearest markers with a count: one at or before the point, and one beyond it. A count at the
 // start line says nothing about anyone's pace, so that's left out.
 fn Course.markers_around(self, meters: Meters) -> (Meters?, Meters?) {
@@ -104,6 +112,41 @@ pub fn Course.likely_past(self, meters: Meters, at: Moment) -> Runners {
 
   before_first = max(@race.runners - past_first, 0)
   max(counted, Runners(past_first + share(before_first, (front - here).micros(), front.micros())))
+}
+
+// Some count says as much as this one about who had passed the point.
+spec fn is_covered(count: Count, meters: Meters, counts: [Count]) -> Bool {
+  count.meters < meters or any other in counts {
+    other.meters >= meters and other.at <= count.at and other.passed >= count.passed
+  }
+}
+
+// A course that says the same of who has passed this point, from just the counts that bear on it:
+// those of the marker that it goes by, and those further on that add a runner. If the counts are in
+// order of time, few of those are left.
+pub fn Course.near(self, meters: Meters) -> Course {
+  claim every at: Moment { result.counted_past(meters, at) == @counted_past(meters, at) }
+
+  (behind, ahead) = @markers_around(meters)
+  marker = behind else ahead else meters
+  var counts = List<Count>(), highest: Count? = none
+  for at, count in @counts {
+    invariant every kept in counts { @counts.has(kept) }
+    invariant highest is none
+      or (highest is some(kept) and kept.meters >= meters and counts.has(kept))
+    invariant every done in @counts[..at] { is_covered(done, meters, counts) }
+
+    if count.meters > max(marker, meters) {
+      if highest is some(kept) and kept.at <= count.at and kept.passed >= count.passed { continue }
+      highest = count
+    } else if count.meters < min(marker, meters) {
+      continue
+    }
+
+    counts.push(count)
+  }
+
+  Course { race: @race, counts }
 }
 
 // Runners are taken to pass a marker at a steady rate, from when the leaders could reach it until

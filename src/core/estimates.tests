@@ -289,7 +289,9 @@ test "the field, and who has passed each point, are as the model has them" (seed
     (course, km, at) = (day.course(), rng.below(7), rng.below(day.now + 2) - 1)
     expect course.runners_in_race() == day.field()
     expect course.counted_past(km * 1_000, minute(at)) == day.passed(km, at, is_certain: true)
-    expect course.likely_past(km * 1_000, minute(at)) == day.passed(km, at, is_certain: false)
+    for view in [course, course.near(km * 1_000)] {
+      expect view.likely_past(km * 1_000, minute(at)) == day.passed(km, at, is_certain: false)
+    }
   }
 }
 

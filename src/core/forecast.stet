@@ -76,7 +76,6 @@ spec fn Spell.is_allowed_for(self, course: Course, rate: Rate) -> Bool {
   @before.opened < max(@supply, 1) or rate.is_enough_for(course, @before.opened, @before.served)
 }
 
-// Working one out reads every count several times, so it's done once for each station and reading.
 data History { latest: Usage, spells: List<Spell> }
 
 fn history(course: Course, station: Station, reading: Reading) -> History {
@@ -201,20 +200,24 @@ pub fn project(course: Course, stations: [Station], now: Moment) -> List<Outlook
   }
 
   field = course.runners_in_race()
-  likely = stations.map(station => history(course, station, :likely))
+
+  // A station asks many times who had passed it, and each answer reads all the counts it's given.
+  in_order = course.in_order_of_time()
+  nearby = stations.map(station => in_order.near(station.meters))
+  likely = List.filled_by(stations.size, at => history(nearby[at], stations[at], :likely))
   samples = fair_samples(course, stations, likely)
 
   List.filled_by(stations.size, at => {
     station = stations[at]
     expected = expected_use(course, samples, station)
     rate = likely[at].rate(course, expected)
-    counted = history(course, station, :counted)
+    counted = history(nearby[at], station, :counted)
     Outlook {
       station,
       likely: Demand(rate, field, likely[at].served_or_missed(rate)),
       counted: Demand(counted.rate(course, expected), field, counted.latest.served),
-      runners_to_come: runners_after(field, course.likely_past(station.meters, now)),
-      has_crowd_passed: course.counted_past(station.meters, now) * 2 >= field,
+      runners_to_come: runners_after(field, nearby[at].likely_past(station.meters, now)),
+      has_crowd_passed: nearby[at].counted_past(station.meters, now) * 2 >= field,
     }
   })
 }
