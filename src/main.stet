@@ -65,6 +65,10 @@ fn main() {
   // An order or a load projects the race between two statements, and may wait for its core while
   // others do. At the quotas, that can take longer than the usual 3 s.
   opened.idle_transaction_timeout = 20s
+
+  // Each order and load reads what the others write, so of those sent together one gets through
+  // and the rest run again. One can lose more than the usual 16 times, well within its time limit.
+  opened.max_attempts = 200
   opened.migrate<database.Migrations>()
 
   // Up to four cores serve requests. They share what's created above, and the database's
