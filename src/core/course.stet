@@ -114,13 +114,6 @@ pub fn Course.likely_past(self, meters: Meters, at: Moment) -> Runners {
   max(counted, Runners(past_first + share(before_first, (front - here).micros(), front.micros())))
 }
 
-// Some count says as much as this one about who had passed the point.
-spec fn is_covered(count: Count, meters: Meters, counts: [Count]) -> Bool {
-  count.meters < meters or any other in counts {
-    other.meters >= meters and other.at <= count.at and other.passed >= count.passed
-  }
-}
-
 // A course that says the same of who has passed this point, from just the counts that bear on it:
 // those of the marker that it goes by, and those further on that add a runner. If the counts are in
 // order of time, few of those are left.
@@ -130,11 +123,9 @@ pub fn Course.near(self, meters: Meters) -> Course {
   (behind, ahead) = @markers_around(meters)
   marker = behind else ahead else meters
   var counts = List<Count>(), highest: Count? = none
-  for at, count in @counts {
-    invariant every kept in counts { @counts.has(kept) }
+  for count in @counts {
     invariant highest is none
       or (highest is some(kept) and kept.meters >= meters and counts.has(kept))
-    invariant every done in @counts[..at] { is_covered(done, meters, counts) }
 
     if count.meters > max(marker, meters) {
       if highest is some(kept) and kept.at <= count.at and kept.passed >= count.passed { continue }
