@@ -6,6 +6,7 @@
 - **Can a station's use per runner be taken as steady?** Here it is. If slow runners drink more than the leaders, a station can give away cases that it turns out to need, since no margin is kept.
 - **When has "the crowd passed"?** Here, once half of the runners have been counted at or beyond the station.
 - **Does "across a road" include crossing it?** Here it does. A closure stops vans on that road, and on each road that was entered as crossing it. Roads that only end at the same place don't block each other, or no van could reach a station on the closed course.
+- **Should there be more checks on what the crew enters?** Here counts, reports and unloadings are believed. REVIEWS.md shows what a slip can cost, and has the review's other questions.
 
 ## Rules that must always hold
 1. A station never gives away stock that its own remaining runners are projected to need.

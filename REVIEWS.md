@@ -7,6 +7,7 @@ Read the spec, the code and the claims. Ran the server on Postgres with empty ta
 Each example has 10,000 runners, 40 cases planned for each 1,000, and a marker at the station.
 
 ### Bugs
+These have all been fixed.
 1. **Runners who pass an empty table are taken for a lack of thirst.** The station's shortage is hidden, and its next cases are called spare. NOTES.md says that its use is never taken to be lower than when it ran dry.
    - Its delivery never comes, and it reports 0 opened after 5,000 runners. It's 200 short, but the forecast said 0. Once 200 were delivered, the plan offered to take 100 away.
    - It has 200 cases and uses 50 for each 1,000 runners. After 8,000 runners it gets 100 more, and needs them all. The forecast called about 50 spare when its last 10 cases had been written off, when it only reported some time after it ran dry, when the time of that report had been corrected, and when the new cases came before the report.
@@ -22,4 +23,4 @@ Each of these was tried, and could hurt on race day.
 4. **Should a driver say where they unloaded?** The cases are booked wherever the move now leads. If the chief redirects a van and its driver doesn't ask again, the wrong station gets them on the books, and may give away its own. A redirect is also accepted when no road leads there.
 5. **Should a van go full while another station is short?** With one van, 200 leftovers and two stations that each lack 100, the first gets all 200, and the second is told `no_leftovers`. Holding leftovers back for a second trip left runners without 2% more cases over 600 rehearsals, so neither way always wins.
 6. **Should the forecast warn of a silent marker?** With 2,500 counted half an hour ago, a report of 400 opened is taken as 160 for each 1,000. That made the next station 1,200 short, though the true use may be 40.
-7. **Are the quotas meant to be used all at once?** With 100,000 counts, 1 of 8 orders sent together got 503, and so did 8 of 20, after up to 30 s. Nothing was saved wrongly. With 420 counts, 12 orders together took 0.3 s.
+7. **Are the quotas meant to be used all at once?** With 100,000 counts, 1 of 8 orders sent together got 503, and so did 8 of 20. All 8 now get through, but 3 of 20 still reach the 30 s limit. Nothing was saved wrongly. With 420 counts, 12 orders together take under a second.
