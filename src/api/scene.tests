@@ -154,3 +154,39 @@ pub fn RaceDay.order(self, van: Int, cases: Int) -> Reply {
     .finish()
   chief().post("/moves", body)
 }
+
+pub data ThreeStations { driver: TestClient, park: Int, hill: Int, bridge: Int }
+
+// There are no roads, markers or reports yet. Van 1 holds 150, and is at the park.
+pub fn three_stations(at_park: Int = 700) -> ThreeStations {
+  set_race()
+  (ann, dee) = (add_person("ann", :captain), add_person("dee", :driver))
+  _ = new_van("Blue", 150, "Park", dee)
+  day = ThreeStations {
+    driver: dee.client,
+    park: new_station("Park", 5_000, ann),
+    hill: new_station("Hill", 30_000, ann),
+    bridge: new_station("Bridge", 35_000, ann),
+  }
+
+  supply(day.park, at_park)
+  supply(day.hill, 300)
+  supply(day.bridge, 400)
+  day
+}
+
+// 9,000 runners have passed the park, and the hill wants 100 of its cases.
+pub fn hill_wants_100() -> ThreeStations {
+  day = three_stations()
+  _ = new_id(enter_count(chief(), new_marker(5_000), 9_000, "09:00"))
+  expect report_opened(chief(), day.park, 360).status() == 200
+  day
+}
+
+// Orders and loads the move that the plan offers, and returns its path.
+pub fn ThreeStations.load_planned_move(self) -> Text {
+  order = chief().get("/plan").json_at("moves.0.order")
+  path = "/moves/{new_id(chief().post("/moves", order))}"
+  expect @driver.post("{path}/load", cases_body(100)).status() == 200
+  path
+}
