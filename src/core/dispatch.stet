@@ -56,6 +56,7 @@ pub fn Board.new(facts: Facts) -> Board {
   // The other claims speak of the board, and these say that it holds just what was read.
   claim result.now == facts.now and result.course == facts.course and result.vans == facts.vans
   claim result.network.roads == facts.roads and result.network.closures == facts.closures
+  claim result.network.station_places == facts.stations.map(station => station.place)
   claim result.outlooks == forecast.project(facts.course, facts.stations, facts.now)
   claim result.bookings.size == facts.moves.size
   claim every at, job in facts.moves {
@@ -66,7 +67,7 @@ pub fn Board.new(facts: Facts) -> Board {
     now: facts.now,
     course: facts.course,
     outlooks: forecast.project(facts.course, facts.stations, facts.now),
-    network: Network(facts.roads, facts.closures),
+    network: Network(facts.roads, facts.closures, facts.stations.map(station => station.place)),
     vans: facts.vans,
   }
 
@@ -108,8 +109,7 @@ pub fn Board.is_free(self, van: Van) -> Bool {
 pub data Trip is Json { to_pickup: List<Leg>, to_drop_off: List<Leg>, ready_at: Moment }
 
 pub spec fn Trip.keeps_off_closed_roads(self, network: Network) -> Bool {
-  (every leg in @to_pickup { network.is_open_for(leg) })
-    and (every leg in @to_drop_off { network.is_open_for(leg) })
+  network.allows(@to_pickup) and network.allows(@to_drop_off)
 }
 
 pub fn Board.handling_time(self) -> Duration { @course.race.handling_seconds * 1s }

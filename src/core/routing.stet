@@ -67,14 +67,16 @@ data Step { link: Size, from: Size, to: Size, is_reversed: Bool }
 pub type Network {
   pub readonly roads: List<Road>,
   pub readonly closures: List<Closure>,
+  pub readonly station_places: List<Place>,
   links: List<Link>,
   places: Map<Text, Size>,
   steps_from: List<List<Step>>,
 }
   claim every link in @links { @roads.has(link.road) and link.knows(@closures) }
 
-pub fn Network.new(roads: [Road], closures: [Closure]) -> Network {
+pub fn Network.new(roads: [Road], closures: [Closure], station_places: [Place]) -> Network {
   claim result.roads == roads and result.closures == closures
+  claim result.station_places == station_places
 
   var places = Map<Text, Size>(), steps_from = List<List<Step>>()
   for link, road in roads {
@@ -87,7 +89,8 @@ pub fn Network.new(roads: [Road], closures: [Closure]) -> Network {
     }
   }
 
-  Network { roads, closures, links: roads.map(road => Link(road, closures)), places, steps_from }
+  links = roads.map(road => Link(road, closures))
+  Network { roads, closures, station_places, links, places, steps_from }
 }
 
 // The soonest that a van can be at a place, and its last step there, unless it began there.
@@ -158,6 +161,37 @@ pub spec fn Network.is_open_for(self, leg: Leg) -> Bool {
   }
 }
 
+// The road joins the place to another, in either direction, and a closure of its own is in force.
+spec fn Network.is_closed_from(self, place: Place, road: Road, moment: Moment) -> Bool {
+  (road.from_place == place) != (road.to_place == place) and any closure in @closures {
+    closure.road_id == road.id and closure.starts_at <= moment < closure.ends_at
+  }
+}
+
+spec fn Road.far_end(self, place: Place) -> Place {
+  if @from_place == place { @to_place } else { @from_place }
+}
+
+spec fn Network.is_closed_junction(self, place: Place, moment: Moment) -> Bool {
+  any one in @roads {
+    any other in @roads {
+      @is_closed_from(place, one, moment)
+        and @is_closed_from(place, other, moment)
+        and one.far_end(place) != other.far_end(place)
+    }
+  }
+}
+
+// No leg meets a closure, and none leaves a closed junction, unless it's the first and sets out
+// from a station's place.
+pub spec fn Network.allows(self, legs: [Leg]) -> Bool {
+  every at, leg in legs {
+    @is_open_for(leg)
+      and ((at == 0 and @station_places.has(leg.from_place))
+        or not @is_closed_junction(leg.from_place, leg.enters_at))
+  }
+}
+
 fn Network.drive(self, step: Step, ready: Moment) -> Leg {
   claim @is_open_for(result)
 
@@ -189,9 +223,7 @@ fn Network.quickest_steps(self, origin: Str, destination: Str, leaves_at: Moment
 
 // Returns none if no road leads there.
 pub fn Network.route(self, origin: Str, destination: Str, leaves_at: Moment) -> Route? {
-  claim if result is some(found) {
-    every leg in found.legs { @is_open_for(leg) }
-  }
+  claim if result is some(found) { @allows(found.legs) }
 
   var legs = List<Leg>(), arrives_at = leaves_at
   for step in try @quickest_steps(origin, destination, leaves_at) {

@@ -4,7 +4,8 @@ import ./samples { closed, minute, road_between }
 fn town(closures: [Closure]) -> Network {
   direct = Road { ..road_between(1, "A", "B", 10), crosses: [RoadId(4)] }
   one_way = Road { ..road_between(4, "X", "Y", 5), is_one_way: true }
-  Network([direct, road_between(2, "A", "C", 10), road_between(3, "B", "C", 15), one_way], closures)
+  roads = [direct, road_between(2, "A", "C", 10), road_between(3, "B", "C", 15), one_way]
+  Network(roads, closures, station_places: [])
 }
 
 fn a_to_b(closures: [Closure]) -> (List<Int>, Moment) {
@@ -39,9 +40,28 @@ type Minutes = Int where 1 <= it <= 9
 data Street { from: Few, to: Few, minutes: Minutes, is_one_way: Bool, crosses: Few? }
 data Barrier { street: Few, start: Minutes, length: Minutes }
 
-// A slow model, which tries every street at every minute. A street's id is its index.
-fn soonest_minutes(streets: [Street], barriers: [Barrier]) -> List<Int?> {
-  var soonest: List<Int?> = [0, none, none, none, none]
+// Whether closed streets join the place to two or more others, during that minute.
+fn is_junction_closed(streets: [Street], barriers: [Barrier], place: Few, now: Int) -> Bool {
+  var joined = Set<Few>()
+  for barrier in barriers {
+    Street { from, to, .. } = streets[barrier.street]
+    if barrier.start <= now < barrier.start + barrier.length and (from == place or to == place) {
+      joined.extend([from, to])
+    }
+  }
+
+  joined.size >= 3  // with the place itself
+}
+
+// A slow model, which tries every street at every minute. A street's id is its index, and the van
+// is at place 0 from the minute `start`.
+fn soonest_minutes(
+  streets: [Street],
+  barriers: [Barrier],
+  stations: [Few],
+  start: Int,
+) -> List<Int?> {
+  var soonest: List<Int?> = [start, none, none, none, none]
   for now in 0..60 {
     for id, street in streets {
       end = now + street.minutes
@@ -53,7 +73,9 @@ fn soonest_minutes(streets: [Street], barriers: [Barrier]) -> List<Int?> {
       if is_barred { continue }
 
       for (from, to) in [(street.from, street.to), (street.to, street.from)] {
-        if soonest[from] is some(there) and there <= now {
+        may_leave =
+          (from == 0 and stations.has(0)) or not is_junction_closed(streets, barriers, from, now)
+        if may_leave and soonest[from] is some(there) and there <= now {
           soonest[to] = min(soonest[to] else end, end)
         }
 
@@ -68,6 +90,7 @@ fn soonest_minutes(streets: [Street], barriers: [Barrier]) -> List<Int?> {
 test "a route is joined up, and as quick as the model's" (
   streets: [Street; 7],
   barriers: List<Barrier>,
+  stations: List<Few>,
 ) {
   roads = List.filled_by(streets.size, id => Road {
     ..road_between(id, "{streets[id].from}", "{streets[id].to}", streets[id].minutes),
@@ -75,20 +98,23 @@ test "a route is joined up, and as quick as the model's" (
     crosses: if streets[id].crosses is some(other) { [RoadId(other)] } else { [] },
   })
 
-  network = Network(roads, barriers.map(it => closed(it.street, it.start, it.start + it.length)))
+  closures = barriers.map(it => closed(it.street, it.start, it.start + it.length))
+  network = Network(roads, closures, stations.map(place => Place("{place}")))
 
-  for goal, soonest in soonest_minutes(streets, barriers) {
-    expected = soonest.map(minutes => minute(minutes))
-    found = network.route("0", "{goal}", minute(0))
-    expect found?.arrives_at == expected
-    expect network.arrivals("0", minute(0), ["{goal}"])[0] == expected
+  for start in [0, 4, 9] {
+    for goal, soonest in soonest_minutes(streets, barriers, stations, start) {
+      expected = soonest.map(minutes => minute(minutes))
+      found = network.route("0", "{goal}", minute(start))
+      expect found?.arrives_at == expected
+      expect network.arrivals("0", minute(start), ["{goal}"])[0] == expected
 
-    var place = "0", time = minute(0)
-    for leg in (found else continue).legs {
-      expect leg.from_place == place and leg.enters_at >= time
-      (place, time) = (leg.to_place, leg.leaves_at)
+      var place = "0", time = minute(start)
+      for leg in (found else continue).legs {
+        expect leg.from_place == place and leg.enters_at >= time
+        (place, time) = (leg.to_place, leg.leaves_at)
+      }
+
+      expect place == "{goal}" and expected == time
     }
-
-    expect place == "{goal}" and expected == time
   }
 }
