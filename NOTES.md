@@ -5,12 +5,11 @@
 - **What is "in time"?** Here it means unloaded before the station is projected to run dry, and no later than its last runner at the slow pace, even if it isn't short. No move is in time once its runners have all likely passed. A station that no van can reach before it runs dry still has runners to serve, so the plan lists late moves apart, and the chief has to accept that one is late to order it.
 - **Can a station's use per runner be taken as steady?** Here it is. If slow runners drink more than the leaders, a station can give away cases that it turns out to need, since no margin is kept.
 - **When has "the crowd passed"?** Here, once half of the runners have been counted at or beyond the station.
-- **Does "across a road" include crossing it?** Here it does. A closure stops vans on that road, and on each road that was entered as crossing it. Roads that only end at the same place don't block each other, or no van could reach a station on the closed course.
 - **Should there be more checks on what the crew enters?** Here counts, reports and unloadings are believed. REVIEWS.md shows what a slip can cost, and has the review's other questions.
 
 ## Rules that must always hold
 1. A station never gives away stock that its own remaining runners are projected to need.
-2. No van is routed across a road while it is closed.
+2. No van is routed across a road while it is closed, or through a closed junction.
 3. Cases at stations, on vans, opened and written off always add up to the cases delivered.
 4. A move that is offered, accepted or shown as in time arrives before its station is projected to run dry, and no later than its last runner.
 5. No van is given two jobs at once, or more than it can carry.
@@ -39,6 +38,7 @@ Moves
 - The chief may order a move that no plan offered, even backward, but never of cases that the source needs or has promised.
 - The source's need is checked again at loading. If it can no longer fill every order, the first van to load is served first.
 - Directions start now, from the van's last known place. Loading and unloading update that place, and a driver may report it in between. Nothing is pushed to drivers, so they have to ask again to learn of a new closure.
+- A closure stops vans on that road, and on each road that was entered as crossing it.
 - A van may wait at any place for a closure to end. Places are matched by their exact spelling.
 - A station doesn't count on a van that's out of service or has no route.
 - A van's capacity can't be lowered below its order, or below what's on board once it has loaded. The chief cancels the order first.

@@ -57,6 +57,8 @@ data Errand {
   missed_before: Int,  // at its destination
   activity: Activity = :idle,
   has_had_news: Bool = false,  // of a closure
+  is_between_stops: Bool = false,
+  has_skipped_a_wait: Bool = false,  // by asking for directions at a closed junction on the way
   unloaded_at: Moment? = none,
   missed_meanwhile: Int = 0,
 }
@@ -137,7 +139,18 @@ fn Rehearsal.follow_plan(edit self) {
   }
 }
 
-// At each place the driver reports in, and asks for directions again.
+// Only the roads from one station to the next are ever closed, so no two lead the same way.
+fn Rehearsal.leaves_closed_junction(self, leg: Leg) -> Bool {
+  arms = @facts.roads.filter(it => it.from_place == leg.from_place or it.to_place == leg.from_place)
+  closed_arms = arms.count(road => {
+    @facts.closures.any(it => it.road_id == road.id and it.starts_at <= leg.enters_at < it.ends_at)
+  })
+
+  closed_arms >= 2
+}
+
+// At each place the driver reports in, and asks for directions again. Those places are stations',
+// so the van may then set out even if it's at a closed junction.
 fn Rehearsal.drive(edit self, edit job: Move) {
   (id, now) = (Int(job.id), @facts.now)
   match copy @errands[id].activity {
@@ -145,11 +158,13 @@ fn Rehearsal.drive(edit self, edit job: Move) {
     :driving(leg) => {
       if now < leg.leaves_at { return }
       @facts.vans[Int(job.order.van_id)].place = leg.to_place
+      @errands[id].is_between_stops = true
     }
     :handling(until) => {
       if now < until { return }
       if job.state == :loaded { return @unload(edit job) }
       @load(edit job)
+      @errands[id].is_between_stops = false
       if job.state == :canceled { return }
     }
   }
@@ -160,6 +175,10 @@ fn Rehearsal.drive(edit self, edit job: Move) {
     none => :handling(now + 5m)
     some(leg) if leg.enters_at > now => :idle
     some(leg) => {
+      if @errands[id].is_between_stops and @leaves_closed_junction(leg) {
+        @errands[id].has_skipped_a_wait = true
+      }
+
       @legs_driven.push(leg)
       :driving(leg)
     }
@@ -297,7 +316,12 @@ fn Rehearsal.undisturbed(self) -> List<Errand> {
 fn Rehearsal.expect_no_harm(self) {
   @expect_no_van_met_a_closure()
   for errand in @undisturbed() {
-    expect errand.unloaded_at == errand.offer.trip.ready_at
+    if errand.has_skipped_a_wait {
+      expect errand.unloaded_at is some(at) and at <= errand.offer.trip.ready_at
+    } else {
+      expect errand.unloaded_at == errand.offer.trip.ready_at
+    }
+
     expect not errand.is_offered_in_time or errand.missed_meanwhile == 0
   }
 
@@ -332,4 +356,10 @@ test "over thirty races with closures and dropouts, the vans make up a third of 
 
   expect timely >= 60
   expect missed * 3 <= missed_without_vans * 2
+}
+
+test "a driver who asks again at a station's closed junction is early, and no other is" {
+  day = rehearse(random_setting(429_496_729_640, :even))
+  day.expect_no_harm()
+  expect day.undisturbed().any(errand => errand.unloaded_at != errand.offer.trip.ready_at)
 }

@@ -1,6 +1,7 @@
 // Finds the quickest way between two places, going around a closure or waiting for it to lift.
 import json { Json }
 import sql { Row }
+import ./junction { ClosedArm, Junction, always_open }
 import ./units { Place, RoadId }
 
 pub type TravelSeconds = Int where 1 <= it <= 86_400
@@ -40,23 +41,105 @@ fn Link.new(road: Road, closures: [Closure]) -> Link {
   Link { road, closures: blocking.sorted_by(closure => closure.starts_at) }
 }
 
-// The first time from `ready` on at which a van can drive the whole road without meeting a closure.
-fn Link.earliest_entry(self, ready: Moment) -> Moment {
-  claim result >= ready
+// The first time from `ready` on at which a van can leave the junction, and drive the whole road
+// without meeting a closure.
+fn Link.earliest_entry(self, from: Junction, ready: Moment) -> Moment {
+  claim result >= ready and not from.is_closed(result)
   claim every closure in @closures {
     closure.ends_at <= result or result + @road.travel_time() <= closure.starts_at
   }
 
-  var entry = ready
+  var entry = from.opens_at(ready)
   for at, closure in @closures {
     // The closures so far are over by then, and none of the rest starts before this one.
     invariant entry >= ready and every passed in @closures[..at] { passed.ends_at <= entry }
 
     if entry + @road.travel_time() <= closure.starts_at { break }
-    entry = max(entry, closure.ends_at)
+    entry = from.opens_at(max(entry, closure.ends_at))
   }
 
   entry
+}
+
+// ## Junctions
+
+// The road joins the place to another, in either direction, and a closure of its own is in force.
+spec fn Road.is_closed_from(self, place: Place, closures: [Closure], moment: Moment) -> Bool {
+  (@from_place == place) != (@to_place == place) and any closure in closures {
+    closure.road_id == @id and closure.starts_at <= moment < closure.ends_at
+  }
+}
+
+spec fn Road.far_end(self, place: Place) -> Place {
+  if @from_place == place { @to_place } else { @from_place }
+}
+
+spec fn is_closed_junction(
+  roads: [Road],
+  closures: [Closure],
+  place: Place,
+  moment: Moment,
+) -> Bool {
+  any one in roads {
+    any other in roads {
+      one.is_closed_from(place, closures, moment)
+        and other.is_closed_from(place, closures, moment)
+        and one.far_end(place) != other.far_end(place)
+    }
+  }
+}
+
+// If it's the road's own closure, it's there as seen from each end. A loop leads to no other place.
+spec fn Road.has_arms_in(self, arms: [ClosedArm], closure: Closure) -> Bool {
+  closure.road_id != @id
+    or @from_place == @to_place
+    or (arms.has(closed_arm(@from_place, @to_place, closure))
+      and arms.has(closed_arm(@to_place, @from_place, closure)))
+}
+
+fn closed_arms(links: [Link]) -> List<ClosedArm> {
+  claim every link in links {
+    every closure in link.closures { link.road.has_arms_in(result, closure) }
+  }
+
+  var arms = List<ClosedArm>()
+  for Link { road, closures } in links {
+    for closure in closures {
+      if closure.road_id != road.id or road.from_place == road.to_place { continue }
+      arms.push(closed_arm(road.from_place, road.to_place, closure))
+      arms.push(closed_arm(road.to_place, road.from_place, closure))
+    }
+  }
+
+  arms
+}
+
+fn closed_arm(place: Place, far_end: Place, closure: Closure) -> ClosedArm {
+  ClosedArm { place, far_end, starts_at: closure.starts_at, ends_at: closure.ends_at }
+}
+
+proof fn arms_show_junction(
+  roads: [Road],
+  closures: [Closure],
+  arms: [ClosedArm],
+  place: Place,
+  moment: Moment,
+) {
+  require every road in roads {
+    every closure in closures { road.has_arms_in(arms, closure) }
+  }
+
+  claim if is_closed_junction(roads, closures, place, moment) {
+    junction.close_junction(arms, place, moment)
+  }
+
+  prove every road in roads {
+    if road.is_closed_from(place, closures, moment) {
+      any arm in arms {
+        arm.place == place and arm.far_end == road.far_end(place) and arm.covers(moment)
+      }
+    }
+  }
 }
 
 // ## The network
@@ -69,10 +152,16 @@ pub type Network {
   pub readonly closures: List<Closure>,
   pub readonly station_places: List<Place>,
   links: List<Link>,
+  junctions: Map<Text, Junction>,
   places: Map<Text, Size>,
   steps_from: List<List<Step>>,
 }
   claim every link in @links { @roads.has(link.road) and link.knows(@closures) }
+  claim every place: Place, moment: Moment {
+    if is_closed_junction(@roads, @closures, place, moment) {
+      @junctions.get(place) is some(found) and found.is_closed(moment)
+    }
+  }
 
 pub fn Network.new(roads: [Road], closures: [Closure], station_places: [Place]) -> Network {
   claim result.roads == roads and result.closures == closures
@@ -90,7 +179,31 @@ pub fn Network.new(roads: [Road], closures: [Closure], station_places: [Place]) 
   }
 
   links = roads.map(road => Link(road, closures))
-  Network { roads, closures, station_places, links, places, steps_from }
+  arms = closed_arms(links)
+  prove every road in roads {
+    any link in links { link.road == road and link.knows(closures) }
+  }
+
+  prove every road in roads {
+    every closure in closures { road.has_arms_in(arms, closure) }
+  }
+
+  prove every place: Place, moment: Moment {
+    if is_closed_junction(roads, closures, place, moment) {
+      junction.close_junction(arms, place, moment)
+    }
+  } by {
+    arms_show_junction(roads, closures, arms, place, moment)
+  }
+
+  junctions = junction.by_place(arms)
+  Network { roads, closures, station_places, links, junctions, places, steps_from }
+}
+
+// What holds a van at a place. Nothing does if it's setting out from a station's.
+fn Network.junction_at(self, place: Str, is_setting_out: Bool) -> read Junction {
+  if is_setting_out and @station_places.any(each => each == place) { return always_open }
+  @junctions.get(place) else always_open
 }
 
 // The soonest that a van can be at a place, and its last step there, unless it began there.
@@ -109,9 +222,10 @@ fn Network.search(self, origin: Str, leaves_at: Moment) -> List<Visit?> {
   while queue.pop(is_sooner) is some((ready, place)) {
     if visits[place] is some(best) and best.at < ready { continue }
 
+    here = @junction_at(@places.key_at(place), is_setting_out: place == start)
     for step in @steps_from[place] {
       link = @links[step.link]
-      at = link.earliest_entry(ready) + link.road.travel_time()
+      at = link.earliest_entry(here, ready) + link.road.travel_time()
       if visits[step.to] is some(known) and known.at <= at { continue }
       visits[step.to] = Visit { at, by: step }
       queue.push((at, step.to), is_sooner)
@@ -161,46 +275,28 @@ pub spec fn Network.is_open_for(self, leg: Leg) -> Bool {
   }
 }
 
-// The road joins the place to another, in either direction, and a closure of its own is in force.
-spec fn Network.is_closed_from(self, place: Place, road: Road, moment: Moment) -> Bool {
-  (road.from_place == place) != (road.to_place == place) and any closure in @closures {
-    closure.road_id == road.id and closure.starts_at <= moment < closure.ends_at
-  }
-}
-
-spec fn Road.far_end(self, place: Place) -> Place {
-  if @from_place == place { @to_place } else { @from_place }
-}
-
-spec fn Network.is_closed_junction(self, place: Place, moment: Moment) -> Bool {
-  any one in @roads {
-    any other in @roads {
-      @is_closed_from(place, one, moment)
-        and @is_closed_from(place, other, moment)
-        and one.far_end(place) != other.far_end(place)
-    }
-  }
-}
-
 // No leg meets a closure, and none leaves a closed junction, unless it's the first and sets out
 // from a station's place.
 pub spec fn Network.allows(self, legs: [Leg]) -> Bool {
   every at, leg in legs {
     @is_open_for(leg)
       and ((at == 0 and @station_places.has(leg.from_place))
-        or not @is_closed_junction(leg.from_place, leg.enters_at))
+        or not is_closed_junction(@roads, @closures, leg.from_place, leg.enters_at))
   }
 }
 
-fn Network.drive(self, step: Step, ready: Moment) -> Leg {
+fn Network.drive(self, step: Step, ready: Moment, is_setting_out: Bool) -> Leg {
   claim @is_open_for(result)
+  claim (is_setting_out and @station_places.has(result.from_place))
+    or not is_closed_junction(@roads, @closures, result.from_place, result.enters_at)
 
   link = @links[step.link]
   road = link.road
-  enters_at = link.earliest_entry(ready)
+  from_place = if step.is_reversed { road.to_place } else { road.from_place }
+  enters_at = link.earliest_entry(@junction_at(from_place, is_setting_out), ready)
   Leg {
     road_id: road.id,
-    from_place: if step.is_reversed { road.to_place } else { road.from_place },
+    from_place,
     to_place: if step.is_reversed { road.from_place } else { road.to_place },
     enters_at,
     leaves_at: enters_at + road.travel_time(),
@@ -227,7 +323,7 @@ pub fn Network.route(self, origin: Str, destination: Str, leaves_at: Moment) -> 
 
   var legs = List<Leg>(), arrives_at = leaves_at
   for step in try @quickest_steps(origin, destination, leaves_at) {
-    next = @drive(step, arrives_at)
+    next = @drive(step, arrives_at, is_setting_out: legs.is_empty())
     arrives_at = next.leaves_at
     legs.push(next)
   }

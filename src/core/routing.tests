@@ -35,6 +35,34 @@ test "there's no route against a one-way road, or to a place that no road reache
   expect town([]).route("nowhere", "nowhere", minute(0))?.arrives_at == minute(0)
 }
 
+// Roads 1 and 2 lead from A to B by way of X. Roads 3 and 4 are the course, which runs through X,
+// and road 5 crosses both of them.
+fn enters_from_x(closures: [Closure]) -> Moment? {
+  roads = [
+    road_between(1, "A", "X", 5),
+    road_between(2, "X", "B", 5),
+    Road { ..road_between(3, "W", "X", 5), is_one_way: true, crosses: [RoadId(5)] },
+    Road { ..road_between(4, "X", "E", 5), is_one_way: true, crosses: [RoadId(5)] },
+    Road { ..road_between(5, "P", "Q", 5), crosses: [RoadId(3), RoadId(4)] },
+  ]
+
+  (try Network(roads, closures, station_places: []).route("A", "B", minute(0))).legs[1].enters_at
+}
+
+test "a junction is only closed while two of its roads have closures of their own at once" {
+  expect enters_from_x([closed(3, 0, 30), closed(4, 5, 20)]) == minute(20)
+  expect enters_from_x([closed(3, 0, 30), closed(4, 6, 20)]) == minute(5)
+  expect enters_from_x([closed(3, 0, 30), closed(4, 0, 5)]) == minute(5)
+  expect enters_from_x([closed(3, 0, 30), closed(4, 0, 10), closed(4, 10, 15)]) == minute(15)
+  expect enters_from_x([closed(5, 0, 30)]) == minute(5)
+}
+
+test "a van waits until its junction and its road are both open" {
+  closures = [closed(3, 0, 10), closed(4, 0, 10), closed(2, 12, 20), closed(3, 20, 25)]
+  expect enters_from_x(closures) == minute(20)
+  expect enters_from_x(closures + [closed(4, 20, 30)]) == minute(25)
+}
+
 type Few = Int where 0 <= it <= 4
 type Minutes = Int where 1 <= it <= 9
 data Street { from: Few, to: Few, minutes: Minutes, is_one_way: Bool, crosses: Few? }
