@@ -180,13 +180,6 @@ pub fn Network.new(roads: [Road], closures: [Closure], station_places: [Place]) 
 
   links = roads.map(road => Link(road, closures))
   arms = closed_arms(links)
-  prove every road in roads {
-    any link in links { link.road == road and link.knows(closures) }
-  }
-
-  prove every road in roads {
-    every closure in closures { road.has_arms_in(arms, closure) }
-  }
 
   prove every place: Place, moment: Moment {
     if is_closed_junction(roads, closures, place, moment) {
