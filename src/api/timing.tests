@@ -1,5 +1,7 @@
+import json
 import keys
-import server/scenarios
+import time
+import server/scenarios { Reply }
 import ./scene {
   add_person, chief, enter_count, new_id, new_marker, race_body, set_race, with_server,
 }
@@ -49,5 +51,64 @@ test "a slip of the finger can't write off most of the field" {
     expect chief().post(path, `{"passed":4999,"is_last":true}`).text_at("code") == "too_few_runners"
     expect chief().post(path, `{"passed":9500,"is_last":true}`).status() == 201
     expect chief().get("/forecast").int_at("0.runners_to_come") == 9_500
+  })
+}
+
+// ## Unlikely counts
+
+data Tally is json.Json { passed: Int, at: Moment? = none, is_last: Bool = false }
+
+fn send(marker: Int, tally: Tally) -> Reply {
+  chief().post("/markers/{marker}/counts", json.encode(tally))
+}
+
+// Returns the refusal's code, or "ok".
+fn outcome(reply: Reply) -> Text {
+  if reply.status() == 201 { return "ok" }
+  expect reply.status() == 409
+  reply.text_at("code")
+}
+
+test "only a tenth of the field can be counted ahead of the fast pace" {
+  with_server(() => {
+    set_race(gun: "08:31")
+    (near, far) = (new_marker(5_000), new_marker(40_000))
+    for passed in [3_000, 1_001] { expect outcome(send(far, Tally { passed })) == "too_soon" }
+    expect outcome(send(far, Tally { passed: 1_000 })) == "ok"
+
+    gun = time.parse(scene.today_at("08:31")) else panic("it is a valid time")
+    expect outcome(send(near, Tally { passed: 3_000, at: gun + 19m + 59s })) == "too_soon"
+    expect outcome(send(near, Tally { passed: 3_000, at: gun + 20m })) == "ok"
+  })
+}
+
+test "a last count can't leave out over a tenth of the runners while they may still be running" {
+  accepted = each(Tally { passed: 8_820, is_last: true }, Tally { passed: 6_000 })
+  with_server(() => {
+    set_race(gun: "05:00")
+    expect outcome(send(new_marker(5_000), Tally { passed: 9_800 })) == "ok"
+    finish = new_marker(42_000)
+    for passed in [6_000, 8_819] {
+      expect outcome(send(finish, Tally { passed, is_last: true })) == "too_few_runners"
+    }
+
+    expect outcome(send(finish, accepted)) == "ok"
+  })
+}
+
+test "a low last count is believed once the slow pace has reached its marker" {
+  with_server(() => {
+    set_race(gun: "02:00")
+    expect outcome(send(new_marker(5_000), Tally { passed: 9_800 })) == "ok"
+    expect outcome(send(new_marker(42_000), Tally { passed: 6_000, is_last: true })) == "ok"
+  })
+}
+
+test "a count at the wrong marker doesn't make a station's stock spare" {
+  with_server(() => {
+    day = scene.three_stations()
+    _ = send(new_marker(40_000), Tally { passed: 3_000 })
+    expect scene.report_opened(chief(), day.hill, 0).status() == 200
+    expect chief().get("/forecast").int_at("1.cases_spare") == 0
   })
 }
