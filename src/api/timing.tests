@@ -1,5 +1,6 @@
 import json
 import keys
+import random
 import time
 import server/scenarios { Reply }
 import ./scene {
@@ -62,6 +63,10 @@ fn send(marker: Int, tally: Tally) -> Reply {
   chief().post("/markers/{marker}/counts", json.encode(tally))
 }
 
+fn gun_at(clock_time: Str) -> Moment {
+  time.parse(scene.today_at(clock_time)) else panic("it's a time of day")
+}
+
 // Returns the refusal's code, or "ok".
 fn outcome(reply: Reply) -> Text {
   if reply.status() == 201 { return "ok" }
@@ -76,7 +81,7 @@ test "only a tenth of the field can be counted ahead of the fast pace" {
     for passed in [3_000, 1_001] { expect outcome(send(far, Tally { passed })) == "too_soon" }
     expect outcome(send(far, Tally { passed: 1_000 })) == "ok"
 
-    gun = time.parse(scene.today_at("08:31")) else panic("it is a valid time")
+    gun = gun_at("08:31")
     expect outcome(send(near, Tally { passed: 3_000, at: gun + 19m + 59s })) == "too_soon"
     expect outcome(send(near, Tally { passed: 3_000, at: gun + 20m })) == "ok"
   })
@@ -110,5 +115,59 @@ test "a count at the wrong marker doesn't make a station's stock spare" {
     _ = send(new_marker(40_000), Tally { passed: 3_000 })
     expect scene.report_opened(chief(), day.hill, 0).status() == 200
     expect chief().get("/forecast").int_at("1.cases_spare") == 0
+  })
+}
+
+// ## Against a plain model
+
+// It was taken that many seconds after the gun, which was an hour ago.
+data Entered { km: Int, seconds: Int, passed: Int, is_last: Bool }
+
+const marker_kms = [1, 3, 5, 10, 20]
+
+// Times and totals are often just at a limit, or just past it.
+fn draw_count(edit rng: random.Rng) -> Entered {
+  km = marker_kms[rng.below(5)]
+  times = [km * 240 - 1, km * 240, km * 600 - 1, km * 600, rng.below(3_600)]
+  totals = [1_000, 1_001, 4_999, 5_000, 8_819, 8_820, 8_999, 9_000, 9_800, 10_000, 10_001]
+  Entered {
+    km,
+    seconds: times[rng.below(times.size)],
+    passed: totals[rng.below(totals.size)],
+    is_last: rng.below(2) == 0,
+  }
+}
+
+fn expected_outcome(new: Entered, saved: [Entered]) -> Text {
+  if new.seconds > 3_600 { return "wrong_time" }
+  if new.passed > 10_000 { return "too_many_runners" }
+  if new.is_last and new.passed < 5_000 { return "too_few_runners" }
+
+  totals = (saved + [new]).filter(it => it.km == new.km).sorted_by(it => it.seconds)
+  if not totals.map(it => it.passed).is_sorted() { return "count_falls" }
+
+  if new.passed > 1_000 and new.seconds / 240 < new.km { return "too_soon" }
+  is_low = saved.any(it => (it.passed - new.passed) * 10 > it.passed)
+  if new.is_last and is_low and new.seconds / 600 < new.km { "too_few_runners" } else { "ok" }
+}
+
+test "counts are refused just as a plain model has it, and a refused one isn't kept" (seed: u64) {
+  set_time_limit(5m)
+  with_server(() => {
+    set_race()
+    markers = Map.of(marker_kms, km => (km, new_marker(km * 1_000)))
+    var rng = random.new(seed), saved = List<Entered>()
+    for _ in 0..30 {
+      new = draw_count(edit rng)
+      at = gun_at("08:00") + new.seconds * 1s
+      got = outcome(send(markers[new.km], Tally { passed: new.passed, at, is_last: new.is_last }))
+      expect got == expected_outcome(new, saved)
+      if got == "ok" { saved.push(new) }
+    }
+
+    for km, marker in markers {
+      listed = chief().get("/markers/{marker}/counts")
+      expect listed.int_at("size") == saved.count(it => it.km == km)
+    }
   })
 }
