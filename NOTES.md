@@ -5,7 +5,7 @@
 - **What is "in time"?** Here it means unloaded before the station is projected to run dry, and no later than its last runner at the slow pace, even if it isn't short. No move is in time once its runners have all likely passed. A station that no van can reach before it runs dry still has runners to serve, so the plan lists late moves apart, and the chief has to accept that one is late to order it.
 - **Can a station's use per runner be taken as steady?** Here it is. If slow runners drink more than the leaders, a station can give away cases that it turns out to need, since no margin is kept.
 - **When has "the crowd passed"?** Here, once half of the runners have been counted at or beyond the station.
-- **Should there be more checks on what the crew enters?** Here counts, reports and unloadings are believed. REVIEWS.md shows what a slip can cost, and has the review's other questions.
+- **Should there be more checks on what the crew enters?** Here reports and unloadings are believed. REVIEWS.md shows what a slip can cost, and has the review's other questions.
 
 ## Rules that must always hold
 1. A station never gives away stock that its own remaining runners are projected to need.
@@ -14,6 +14,7 @@
 4. A move that is offered, accepted or shown as in time arrives before its station is projected to run dry, and no later than its last runner.
 5. No van is given two jobs at once, or more than it can carry.
 6. Only the chief, or the person whose job it is, reports for a station, a marker or a van.
+7. A refused count changes nothing.
 
 ## Other rules
 Runners
@@ -21,6 +22,7 @@ Runners
 - The likely number past a station has each runner keep their average pace since the gun, from the marker before it. Before the first marker they're spread evenly, and no further on than the leaders could be at the fast pace. They pass a marker steadily between its counts.
 - Dropouts are still expected until a marker's count says `is_last`. Such a count needs at least half of the field. Whoever it leaves out is then no longer expected at any station, even an earlier one, unless they're counted at that marker or further on.
 - A count can't be from before the start or from the future, be above the field, or make its marker's total fall. The field can't be lowered below a count.
+- Those refusals and the quota come before the two for an unlikely count, of which `too_soon` is first. The highest count is the highest that's saved, whenever it was taken.
 
 Use per runner
 - A station's use is its cases opened, over the runners who had passed by the time of that report.

@@ -88,7 +88,13 @@ def set_up():
         select id, '{minute(0)}'::timestamptz + n * interval '7 s',
           case when id <= 50 then n * 1000 else 0 end, false
         from marker, generate_series(1, 1000) n"""], check=True)
-    assert call("POST", "/markers/99/counts", {"passed": 0}, (409,))["code"] == "over_quota"
+    for passed in (0, 1_000_000):  # The second is too soon as well.
+        assert call("POST", "/markers/99/counts", {"passed": passed}, (409,))["code"] == "over_quota"
+
+    # A last count is compared with all of the others.
+    call("DELETE", f"/counts/{call('GET', '/markers/30/counts')[-1]['id']}")
+    last = {"passed": 1_000_000, "is_last": True}
+    timed("last count", lambda: call("POST", "/markers/30/counts", last))
 
 
 def stock_and_report(station):

@@ -4,7 +4,7 @@ import keys
 import random
 import sql
 import server/db { Schema }
-import server/scenarios { wait }
+import server/scenarios { move_clock, wait }
 import server/test_db
 import ../database
 import ../main
@@ -104,12 +104,13 @@ test "a station that has run dry still shows the next one how hot it is" {
 test "a shortage that a van has filled isn't offered again before the next report" {
   with_server(() => {
     (day, marker) = (hot_day(), new_marker(30_000))
-    _ = enter_count(chief(), marker, 6_000, "08:30")
+    move_clock(2h)
+    _ = new_id(enter_count(chief(), marker, 6_000, "10:30"))
     _ = day.captain.post(
       "/stations/{day.hill}/reports",
-      `{"opened":300,"at":"2027-03-01T08:30:00Z"}`,
+      `{"opened":300,"at":"2027-03-01T10:30:00Z"}`,
     )
-    _ = enter_count(chief(), marker, 8_000, "08:55")
+    _ = new_id(enter_count(chief(), marker, 8_000, "10:55"))
     expect forecast_of("1.cases_short") == 100
 
     day.bring_to_hill(100)
@@ -214,6 +215,7 @@ fn set_up_table(edit rng: random.Rng) -> Table {
   supply(day.hill, cases - 300)
   _ = new_station("Bridge", 35_000, add_person("bo", :captain))
 
+  move_clock(1h)  // The fast pace is at the hill now.
   var table = Table { day, marker: new_marker(30_000), cases_per_500, cases }
   table.serve(sample)
   if sample > 0 { table.send(table.tally()) }

@@ -1,5 +1,5 @@
 import keys
-import server/scenarios
+import server/scenarios { move_clock }
 import ./scene { chief, close_road, hot_day, new_id, today_at, with_server }
 
 with scenarios
@@ -58,7 +58,8 @@ test "no move is in time once the last runner has gone by, even ahead of the slo
     expect chief().post("/moves?may_be_late=true", order).status() == 201
     expect chief().get("/plan").json_at("under_way.0.is_in_time") == "false"
 
-    _ = new_id(scene.enter_count(chief(), scene.new_marker(30_000), 10_000, "09:00"))
+    move_clock(1h)
+    _ = new_id(scene.enter_count(chief(), scene.new_marker(30_000), 10_000, "10:00"))
     expect chief().get("/plan").json_at("under_way.0.is_in_time") == "false"
     expect day.order(2, 100).text_at("code") == "too_late"
   })

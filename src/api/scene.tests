@@ -38,7 +38,11 @@ pub fn add_person(name: Str, role: Role) -> Person {
 }
 
 // The race began an hour ago, and each station is planned to use 400 cases for 10,000 runners.
-pub fn race_body(runners: Int = 10_000, fast_seconds_per_km: Int = 240, gun: Str = "08:00") -> Text {
+pub fn race_body(
+  runners: Int = 10_000,
+  fast_seconds_per_km: Int = 240,
+  gun: Str = "08:00",
+) -> Text {
   json.object()
     .put("starts_at", today_at(gun))
     .put("runners", runners)
@@ -49,7 +53,9 @@ pub fn race_body(runners: Int = 10_000, fast_seconds_per_km: Int = 240, gun: Str
     .finish()
 }
 
-pub fn set_race(gun: Str = "08:00") { expect chief().put("/race", race_body(gun: gun)).status() == 204 }
+pub fn set_race(gun: Str = "08:00") {
+  expect chief().put("/race", race_body(gun: gun)).status() == 204
+}
 
 // Vans reach the station at a place of the same name.
 pub fn station_body(name: Str, meters: Int, captain_id: Int) -> Text {

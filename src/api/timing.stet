@@ -7,7 +7,7 @@ import server/http { Created }
 import server/row
 import server/verbs { Verbs }
 import ../access { Chief, Crew }
-import ../core/course { Count, Course }
+import ../core/course { Count, Course, Doubt }
 import ../core/units { MarkerId, Meters, Runners }
 import ./quotas
 import ./races
@@ -55,21 +55,28 @@ fn remove_marker(chief: Chief, edit tx: Tx, id: MarkerId) {
 
 data SavedCount is Json, Row { id: Int, at: Moment, passed: Runners, is_last: Bool }
 
-fn counts_at(edit tx: Tx, id: MarkerId) -> List<SavedCount> {
-  marker = error.found(tx.find<Marker>(access.markers(), id))
+fn get_marker(edit tx: Tx, id: MarkerId) -> Marker {
+  error.found(tx.find<Marker>(access.markers(), id))
+}
+
+fn counts_at(edit tx: Tx, marker: Marker) -> List<SavedCount> {
   tx.all<SavedCount>(
     "select * from {access.counts()} where marker_id = {marker.id} order by at, id"
   )
 }
 
-fn list_counts(_: Crew, edit tx: Tx, id: MarkerId) -> List<SavedCount> { counts_at(edit tx, id) }
+fn list_counts(_: Crew, edit tx: Tx, id: MarkerId) -> List<SavedCount> {
+  marker = get_marker(edit tx, id)
+  counts_at(edit tx, marker)
+}
 
 // `passed` is the total so far. A count that's entered late says when it was taken.
 data NewCount is Json { passed: Runners, at: Moment? = none, is_last: Bool = false }
 
 fn add_count(caller: Crew, edit tx: Tx, id: MarkerId, new: NewCount) -> Created<SavedCount> {
   counts = access.counts_for(caller)
-  others = counts_at(edit tx, id)
+  marker = get_marker(edit tx, id)
+  others = counts_at(edit tx, marker)
   race = races.current(edit tx)
   now = Clock.now()
   at = new.at else now
@@ -97,10 +104,30 @@ fn add_count(caller: Crew, edit tx: Tx, id: MarkerId, new: NewCount) -> Created<
     "select count(*) from {counts} where marker_id = {id}",
     quotas.counts_per_marker,
   )
+
+  // Only a last count reads the other markers' counts, so that the rest don't conflict with them.
+  highest = if new.is_last { highest_count(edit tx) } else { 0 }
+  count = Count { meters: marker.meters, at, passed: new.passed, is_last: new.is_last }
+  if count.doubt(race, highest) is some(reason) { fail refusal(reason) }
+
   Created(row.required(tx.execute_one<SavedCount>("""
     insert into {counts} (marker_id, at, passed, is_last)
     values ({id}, {at}, {new.passed}, {new.is_last}) returning *
     """)))
+}
+
+fn highest_count(edit tx: Tx) -> Runners {
+  row.required(tx.one<Runners>("select coalesce(max(passed), 0) from {access.counts()}"))
+}
+
+fn refusal(reason: Doubt) -> error.Error {
+  match reason {
+    :too_soon => error.conflict("that many runners can't have reached the marker yet", "too_soon")
+    :too_few_runners => error.conflict(
+      "too many may still be running for that to be the last count",
+      "too_few_runners",
+    )
+  }
 }
 
 fn SavedCount.contradicts(self, at: Moment, passed: Runners) -> Bool {

@@ -118,6 +118,20 @@ test "a count at the wrong marker doesn't make a station's stock spare" {
   })
 }
 
+test "a saved count stays when a slower pace makes it unlikely, and a deleted one has no say" {
+  with_server(() => {
+    set_race()
+    (near, far) = (new_marker(5_000), new_marker(10_000))
+    highest = new_id(enter_count(chief(), near, 9_800, "08:20"))
+    expect chief().put("/race", race_body(fast_seconds_per_km: 300)).status() == 204
+    expect chief().get("/markers/{near}/counts").int_at("0.passed") == 9_800
+
+    expect outcome(send(far, Tally { passed: 6_000, is_last: true })) == "too_few_runners"
+    expect chief().delete("/counts/{highest}").status() == 204
+    expect outcome(send(far, Tally { passed: 6_000, is_last: true })) == "ok"
+  })
+}
+
 // ## Against a plain model
 
 // It was taken that many seconds after the gun, which was an hour ago.

@@ -197,5 +197,34 @@ pub fn Course.arrival(self, runner: Int, meters: Meters, pace: SecondsPerKm) -> 
   soonest
 }
 
+pub type Doubt = too_soon | too_few_runners
+
+// Whether to refuse a new count. `highest` is the most counted at any marker, and only matters for
+// a last count.
+pub fn Count.doubt(self, race: Race, highest: Runners) -> Doubt? {
+  // The tenth leaves room for the elite.
+  if @passed * 10 > race.runners and @is_ahead_of(race, race.fast_seconds_per_km) {
+    return :too_soon
+  }
+
+  if @is_last and @passed * 10 < highest * 9 and @is_ahead_of(race, race.slow_seconds_per_km) {
+    return :too_few_runners
+  }
+
+  none
+}
+
+fn Count.is_ahead_of(self, race: Race, pace: SecondsPerKm) -> Bool {
+  @at < race.starts_at + running_time(@meters, pace)
+}
+
+// The harm, from a station's side: counts that are believed never put more than a tenth of the
+// field past it before the fast pace could be there.
+pub proof fn crowd_is_never_early(course: Course, meters: Meters, at: Moment) {
+  require every count in course.counts { count.doubt(course.race, 0) is none }
+  require at < course.race.starts_at + meters * course.race.fast_seconds_per_km * 1ms
+  claim course.counted_past(meters, at) * 10 <= course.race.runners
+}
+
 // A second for each kilometer is a millisecond for each meter.
 fn running_time(meters: Meters, pace: SecondsPerKm) -> Duration { meters * pace * 1ms }

@@ -217,8 +217,8 @@ fn Day.figures(self, stand: Stand, extra: Int) -> Figures {
 
 // ## The comparison
 
-// It keeps only to what the routes insist on. So markers may disagree with each other, counts may
-// tie or beat the fast pace, and stations may share a spot or report before the gun.
+// It keeps only to what holds of all saved rows. So markers may disagree with each other, counts
+// may tie or beat the fast pace, and stations may share a spot or report before the gun.
 fn random_day(edit rng: random.Rng) -> Day {
   (entrants, now) = (1 + rng.below(30), rng.below(30))
   var tallies = List<Tally>(), stands = List<Stand>()
