@@ -1,9 +1,10 @@
+import json
 import keys
 import tasks
-import server/scenarios
+import server/scenarios { Reply }
 import ./scene {
-  add_person, cases_body, chief, close_road, database_refuses, hot_day, new_id, new_road,
-  with_server,
+  add_person, cases_body, chief, close_road, database_refuses, hill_wants_100, hot_day, new_id,
+  new_road, with_server,
 }
 
 with scenarios
@@ -115,5 +116,37 @@ test "the database refuses cases that are on a van but left no station, or the r
     expect database_refuses("update stock set sent = 5, on_hand = on_hand - 5 where id = 1")
     expect database_refuses("update stock set received = 5, on_hand = on_hand + 5 where id = 2")
     expect not database_refuses("update move set to_station_id = 1 where id = 1")
+  })
+}
+
+// ## Where the cases are booked
+
+fn on_hand(station: Int) -> Int { chief().get("/stations/{station}/stock").int_at("on_hand") }
+
+fn redirect(path: Str, station: Int) -> Reply {
+  chief().post("{path}/redirect", json.object().put("to_station_id", station).finish())
+}
+
+fn unloading_at(station: Int) -> Text {
+  json.object().put("cases", 100).put("station_id", station).finish()
+}
+
+test "a driver who misses a redirect has the cases booked where they were unloaded" {
+  with_server(() => {
+    day = hill_wants_100()
+    for place in ["Hill", "Bridge"] { _ = new_road("Park", place, 20) }
+    path = day.load_planned_move()
+    expect redirect(path, day.bridge).status() == 200
+
+    unnamed = day.driver.post("{path}/unload", cases_body(100))
+    expect unnamed.status() == 409 and unnamed.text_at("code") == "station_needed"
+    expect day.driver.post("{path}/unload", unloading_at(99)).status() == 404
+    expect totals() == [940, 100, 360, 0]
+
+    unloaded = day.driver.post("{path}/unload", unloading_at(day.hill))
+    expect unloaded.int_at("order.to_station_id") == day.hill
+    expect on_hand(day.hill) == 400 and on_hand(day.bridge) == 400
+    expect chief().get("/moves").int_at("items.0.order.to_station_id") == day.hill
+    expect chief().get("/vans").text_at("0.place") == "Hill"
   })
 }
