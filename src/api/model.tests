@@ -1,5 +1,6 @@
 // Makes random requests of the whole server, and compares each answer with a plain model's. Vans
-// take cases from the park to the hill, while orders, capacities and the park's need all change.
+// take cases from the park to the hill or back, while orders, capacities and the park's need all
+// change. A driver may unload at either, whatever the chief has said.
 import json
 import keys
 import random
@@ -9,7 +10,10 @@ import ./scene { RaceDay, add_person, cases_body, chief, hot_day, new_id, race_b
 with scenarios
 with Keys, keys.KeyChecks = scene.fake_keys()
 
-data Job { id: Int, ordered: Int, on_board: Int? = none }
+// Their ids are 1, 2 and 3, and no station has the last.
+type Stop = park | hill | nowhere
+
+data Job { id: Int, ordered: Int, on_board: Int? = none, is_redirected: Bool = false }
 
 // Van 1 is at index 0.
 data Model {
@@ -19,14 +23,16 @@ data Model {
   written_off: Int = 0,
   capacities: List<Int> = [200, 200],
   jobs: List<Job?> = [none, none],
-  orders_made: Int = 0,
+  destinations: List<Stop> = [],  // of each move so far
+  places: List<Text> = ["Depot", "Depot"],
 }
 
 // `by_owner` is false if someone else with the same role sends it.
 type Action =
   | order(van: Size, cases: Int)
   | load(van: Size, cases: Int, by_owner: Bool)
-  | unload(van: Size, cases: Int, by_owner: Bool)
+  | unload(van: Size, cases: Int, at: Stop?, by_owner: Bool)
+  | redirect(van: Size, to: Stop)
   | cancel(van: Size)
   | resize(van: Size, capacity: Int)
   | write_off(cases: Int, by_owner: Bool)
@@ -35,7 +41,8 @@ type Action =
 // Amounts are in fifties, so that they often meet a limit exactly.
 fn Model.draw(self, edit rng: random.Rng) -> Action {
   (van, cases, by_owner) = (Size(rng.below(2)), 50 + 50 * rng.below(4), rng.below(4) > 0)
-  match rng.below(10) {
+  stop = Stop.all[rng.below(3)]
+  match rng.below(12) {
     0 => :resize(van, cases)
     1 => :write_off(cases / 2, by_owner)
     2 => :set_need(cases - 50)
@@ -43,13 +50,14 @@ fn Model.draw(self, edit rng: random.Rng) -> Action {
     4..=8 if @jobs[van] is some(job) => if job.on_board is none {
       :load(van, cases, by_owner)
     } else {
-      :unload(van, cases - 50, by_owner)
+      :unload(van, cases - 50, if rng.below(2) == 0 { some(stop) } else { none }, by_owner)
     }
+    9 | 10 if @jobs[van] is not none => :redirect(van, stop)
     else => :order(van, cases)
   }
 }
 
-// Returns the refusal's code, "forbidden" or "ok".
+// Returns the refusal's code, "forbidden", "not_found" or "ok".
 fn Model.apply(edit self, action: Action) -> Text {
   match action {
     :order(van, cases) => {
@@ -58,8 +66,8 @@ fn Model.apply(edit self, action: Action) -> Text {
       if @jobs[van] is not none { return "van_not_free" }
       if cases > @capacities[van] { return "over_capacity" }
       if @at_park - promised - cases < @park_needs { return "not_spare" }
-      @orders_made += 1
-      @jobs[van] = Job { id: @orders_made, ordered: cases }
+      @destinations.push(:hill)
+      @jobs[van] = Job { id: @destinations.size, ordered: cases }
     }
     :load(van, cases, by_owner) => {
       if not by_owner { return "forbidden" }
@@ -67,14 +75,25 @@ fn Model.apply(edit self, action: Action) -> Text {
       if @at_park - cases < @park_needs { return "not_spare" }
       @at_park -= cases
       @jobs[van] = Job { ..@job(van), on_board: cases }
+      @places[van] = "Park"
     }
-    :unload(van, cases, by_owner) => {
+    :unload(van, cases, at, by_owner) => {
       if not by_owner { return "forbidden" }
+      if at == :nowhere { return "not_found" }
+      if at is none and @job(van).is_redirected { return "station_needed" }
       lost = (@job(van).on_board else 0) - cases
       if lost < 0 { return "wrong_total" }
-      @at_hill += cases
+      if at == :park { @at_park += cases } else { @at_hill += cases }
       @written_off += lost
+      @places[van] = if at == :park { "Park" } else { "Hill" }
+      @destinations[@job(van).id - 1] = at else :hill
       @jobs[van] = none
+    }
+    :redirect(van, to) => {
+      if to == :nowhere { return "not_found" }
+      if @job(van).on_board is none { return "wrong_state" }
+      @destinations[@job(van).id - 1] = to
+      @jobs[van] = Job { ..@job(van), is_redirected: true }
     }
     :cancel(van) => {
       if @job(van).on_board is not none { return "wrong_state" }
@@ -101,6 +120,8 @@ fn Model.apply(edit self, action: Action) -> Text {
 
 fn Model.job(self, van: Size) -> Job { @jobs[van] else panic("only a van with a job is drawn") }
 
+fn Stop.id(self) -> Int { Int(self) + 1 }
+
 data Callers { day: RaceDay, other_driver: TestClient, other_captain: TestClient }
 
 fn Callers.driver(self, by_owner: Bool) -> TestClient {
@@ -112,10 +133,15 @@ fn Callers.send(self, action: Action, model: Model) -> Reply {
     :order(van, cases) => @day.order(van + 1, cases)
     :load(van, cases, by_owner) =>
       @driver(by_owner).post("/moves/{model.job(van).id}/load", cases_body(cases))
-    :unload(van, cases, by_owner) => {
+    :unload(van, cases, at, by_owner) => {
       lost = max((model.job(van).on_board else 0) - cases, 0)
-      body = json.object().put("cases", cases).put("written_off", lost).finish()
-      @driver(by_owner).post("/moves/{model.job(van).id}/unload", body)
+      var body = json.object().put("cases", cases).put("written_off", lost)
+      if at is some(stop) { body = body.put("station_id", stop.id()) }
+      @driver(by_owner).post("/moves/{model.job(van).id}/unload", body.finish())
+    }
+    :redirect(van, to) => {
+      body = json.object().put("to_station_id", to.id()).finish()
+      chief().post("/moves/{model.job(van).id}/redirect", body)
     }
     :cancel(van) => chief().post("/moves/{model.job(van).id}/cancel", "")
     :resize(van, capacity) =>
@@ -134,8 +160,20 @@ fn outcome(reply: Reply) -> Text {
   match reply.status() {
     200..=299 => "ok"
     403 => "forbidden"
+    404 => "not_found"
     else => reply.text_at("code")
   }
+}
+
+fn expect_cases_where_the_drivers_said(model: Model) {
+  expect chief().get("/stations/{Stop.hill.id()}/stock").int_at("on_hand") == model.at_hill
+
+  (moves, vans) = (chief().get("/moves"), chief().get("/vans"))
+  for at, stop in model.destinations {
+    expect moves.int_at("items.{at}.order.to_station_id") == stop.id()
+  }
+
+  for van, place in model.places { expect vans.text_at("{van}.place") == place }
 }
 
 test "the server accepts, refuses and counts as a plain model does" (seed: u64) {
@@ -148,7 +186,7 @@ test "the server accepts, refuses and counts as a plain model does" (seed: u64) 
     }
 
     var rng = random.new(seed), model = Model {}
-    for _ in 0..30 {
+    for _ in 0..40 {
       action = model.draw(edit rng)
       expect outcome(callers.send(action, model)) == model.apply(action)
 
@@ -156,6 +194,7 @@ test "the server accepts, refuses and counts as a plain model does" (seed: u64) 
       expect totals.int_at("at_stations") == model.at_park + model.at_hill
       expect totals.int_at("on_vans") == model.jobs.sum(job => job?.on_board else 0)
       expect totals.int_at("written_off") == model.written_off
+      if action is :unload(_, _, _, _) { expect_cases_where_the_drivers_said(model) }
     }
 
     expect chief().get("/forecast").int_at("0.on_hand") == model.at_park
