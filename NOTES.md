@@ -5,16 +5,16 @@
 - **What is "in time"?** Here it means unloaded before the station is projected to run dry, and no later than its last runner at the slow pace, even if it isn't short. No move is in time once its runners have all likely passed. A station that no van can reach before it runs dry still has runners to serve, so the plan lists late moves apart, and the chief has to accept that one is late to order it.
 - **Can a station's use per runner be taken as steady?** Here it is. If slow runners drink more than the leaders, a station can give away cases that it turns out to need, since no margin is kept.
 - **When has "the crowd passed"?** Here, once half of the runners have been counted at or beyond the station.
-- **Should there be more checks on what the crew enters?** Here reports and unloadings are believed. REVIEWS.md shows what a slip can cost, and has the review's other questions.
+- **Should there be more checks on what the crew enters?** Here reports are believed. REVIEWS.md shows what a slip can cost, and has the review's other questions.
 
 ## Rules that must always hold
 1. A station never gives away stock that its own remaining runners are projected to need.
 2. No van is routed across a road while it is closed, or through a closed junction.
-3. Cases at stations, on vans, opened and written off always add up to the cases delivered.
+3. Cases at stations, on vans, opened and written off always add up to the cases delivered. They're booked where the driver says that they were unloaded.
 4. A move that is offered, accepted or shown as in time arrives before its station is projected to run dry, and no later than its last runner.
 5. No van is given two jobs at once, or more than it can carry.
 6. Only the chief, or the person whose job it is, reports for a station, a marker or a van.
-7. A refused count changes nothing.
+7. A refused count or unloading changes nothing.
 
 ## Other rules
 Runners
@@ -44,4 +44,5 @@ Moves
 - A van may wait at any place for a closure to end. Places are matched by their exact spelling.
 - A station doesn't count on a van that's out of service or has no route.
 - A van's capacity can't be lowered below its order, or below what's on board once it has loaded. The chief cancels the order first.
+- Any redirect makes the unloading name its station, even one to where the move already led. An unknown station is refused first, then `wrong_state`, `station_needed` and `wrong_total`.
 - A van's losses are written off when it unloads.

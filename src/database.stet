@@ -200,5 +200,9 @@ pub Migrations is db.Schema {
           select id, dry_at, dry_opened, dry_at, dry_opened from report where dry_at is not null
         """,
     ),
+    db.step(
+      "note_redirects",
+      "alter table move add column is_redirected boolean not null default false",
+    ),
   ]
 }

@@ -7,7 +7,7 @@ import server/scenarios
 import server/test_db
 import ./api/scene {
   add_person, cases_body, chief, close_road, enter_count, new_id, new_marker, new_road, new_station,
-  new_van, report_opened, set_race, supply, with_server,
+  new_van, report_opened, set_race, supply, unloading_at, with_server,
 }
 
 with scenarios
@@ -34,7 +34,8 @@ fn set_up_crew(name: Str) -> Customer {
   for steps_done in 0..3 {
     id = new_id(day.order(new_van("{name} van {steps_done}", 50, "{name} park", driver), 2))
     for step in ["load", "unload"][..steps_done] {
-      expect driver.client.post("/moves/{id}/{step}", cases_body(2)).status() == 200
+      body = if step == "load" { cases_body(2) } else { unloading_at(park, 2) }
+      expect driver.client.post("/moves/{id}/{step}", body).status() == 200
       if step == "load" {
         expect chief().post("/moves/{id}/redirect", back).status() == 200
       }

@@ -121,20 +121,32 @@ fn confirm_load(caller: Crew, edit tx: Tx, id: MoveId, loading: Loading) -> Move
   job
 }
 
-data Unloading is Json { cases: Cases, written_off: Cases = 0 }
+data Unloading is Json { cases: Cases, written_off: Cases = 0, station_id: StationId? = none }
 
 fn confirm_unload(caller: Crew, edit tx: Tx, id: MoveId, unloading: Unloading) -> Move {
+  // The cases are booked where the driver says. It's only taken for granted if there was no
+  // redirect.
+  claim before ledger.save(_, _, booked_at, _, _, _) {
+    last get(_, _) returned found and match unloading.station_id {
+      some(named) => booked_at == named
+      none => booked_at == found.order.to_station_id and not found.is_redirected
+    }
+  }
+
   loaded = get(edit tx, id)
   van = vans.get(edit tx, loaded.order.van_id)
   moves = access.moves_for_driver(caller, van.driver_id)
 
-  destination = stations.get(edit tx, loaded.order.to_station_id)
-  before = ledger.stock_of(edit tx, destination.id)
+  station_id = unloading.station_id else loaded.order.to_station_id
+  destination = stations.get(edit tx, station_id)
+  before = ledger.stock_of(edit tx, station_id)
   var job = loaded, after = copy before
-  or_refuse(() => job.unload(unloading.cases, unloading.written_off, edit after))
+  or_refuse(
+    () => job.unload(unloading.cases, unloading.written_off, unloading.station_id, edit after)
+  )
 
   tx.save(moves, loaded, job)
-  ledger.save(edit tx, caller, destination.id, before, after, "move {Int(id)}")
+  ledger.save(edit tx, caller, station_id, before, after, "move {Int(id)}")
   vans.set_place(edit tx, caller, van, destination.place)
   job
 }
@@ -175,6 +187,8 @@ fn move_refusal(reason: MoveError) -> error.Error {
     :more_than_ordered => error.conflict("that's more than was ordered", "more_than_ordered")
     :over_capacity => order_refusal(:over_capacity)
     :needed_here => order_refusal(:not_spare)
+    :station_needed =>
+      error.conflict("the move was redirected, so say where you unloaded", "station_needed")
     :wrong_total => error.conflict("that doesn't add up to the cases on board", "wrong_total")
   }
 }

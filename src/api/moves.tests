@@ -1,10 +1,15 @@
 import json
 import keys
+import sql
 import tasks
+import server/db { Schema }
 import server/scenarios { Reply }
+import server/test_db
+import ../database
+import ../main
 import ./scene {
   add_person, cases_body, chief, close_road, database_refuses, hill_wants_100, hot_day, new_id,
-  new_road, with_server,
+  new_road, unloading_at, with_server,
 }
 
 with scenarios
@@ -70,7 +75,7 @@ test "an order can be canceled, and a loaded van can only be sent elsewhere" {
 
     back = json.object().put("to_station_id", day.park).finish()
     expect chief().post("{path}/redirect", back).status() == 200
-    _ = day.driver.post("{path}/unload", cases_body(200))
+    _ = day.driver.post("{path}/unload", unloading_at(day.park, 200))
     expect chief().get("/stations/{day.park}/stock").int_at("on_hand") == 300
   })
 }
@@ -127,10 +132,6 @@ fn redirect(path: Str, station: Int) -> Reply {
   chief().post("{path}/redirect", json.object().put("to_station_id", station).finish())
 }
 
-fn unloading_at(station: Int) -> Text {
-  json.object().put("cases", 100).put("station_id", station).finish()
-}
-
 test "a driver who misses a redirect has the cases booked where they were unloaded" {
   with_server(() => {
     day = hill_wants_100()
@@ -140,13 +141,44 @@ test "a driver who misses a redirect has the cases booked where they were unload
 
     unnamed = day.driver.post("{path}/unload", cases_body(100))
     expect unnamed.status() == 409 and unnamed.text_at("code") == "station_needed"
-    expect day.driver.post("{path}/unload", unloading_at(99)).status() == 404
+    expect day.driver.post("{path}/unload", unloading_at(99, 100)).status() == 404
     expect totals() == [940, 100, 360, 0]
 
-    unloaded = day.driver.post("{path}/unload", unloading_at(day.hill))
+    unloaded = day.driver.post("{path}/unload", unloading_at(day.hill, 100))
     expect unloaded.int_at("order.to_station_id") == day.hill
     expect on_hand(day.hill) == 400 and on_hand(day.bridge) == 400
     expect chief().get("/moves").int_at("items.0.order.to_station_id") == day.hill
     expect chief().get("/vans").text_at("0.place") == "Hill"
+  })
+}
+
+test "a redirect and an unloading at once can't book the cases at the new station" {
+  with_server(() => {
+    day = hot_day()
+    path = "/moves/{new_id(day.order(1, 100))}"
+    _ = day.driver.post("{path}/load", cases_body(100))
+    statuses = simulate(only: [], () => tasks.map_index(2, i => {
+      if i == 0 { return redirect(path, day.park).status() }
+      day.driver.post("{path}/unload", cases_body(100)).status()
+    }))
+
+    expect on_hand(day.park) == 200
+    expect (statuses, on_hand(day.hill)) == ([200, 409], 300)
+      or (statuses, on_hand(day.hill)) == ([409, 200], 400)
+  })
+}
+
+test "a move that was redirected before that was recorded needn't name its station" {
+  rows: Sql = """
+    insert into station (name, meters, place) values ('Park', 1, 'Park'), ('Hill', 2, 'Hill');
+    insert into stock values (1, 90, 0, 0, 0, 0, 90), (2, 0, 0, 0, 0, 0, 0);
+    insert into van (name, capacity, place, is_in_service) values ('Blue', 60, 'Park', true);
+    with loading as (update stock set sent = 60, on_hand = 30 where id = 1)
+    insert into move (van_id, from_station_id, to_station_id, cases, state, loaded, on_board)
+      values (1, 1, 1, 60, 'loaded', 60, 60)
+    """
+  test_db.run(main.main, database.Migrations.steps[..15], inserts: [rows], () => {
+    expect chief().post("/moves/1/unload", cases_body(60)).status() == 200
+    expect on_hand(1) == 90
   })
 }

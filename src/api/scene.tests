@@ -73,6 +73,10 @@ pub fn new_station(name: Str, meters: Int, captain: Person) -> Int {
 
 pub fn cases_body(cases: Int) -> Text { json.object().put("cases", cases).finish() }
 
+pub fn unloading_at(station: Int, cases: Int) -> Text {
+  json.object().put("cases", cases).put("station_id", station).finish()
+}
+
 pub fn supply(station: Int, cases: Int) {
   expect chief().post("/stations/{station}/deliveries", cases_body(cases)).status() == 200
 }

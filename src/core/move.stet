@@ -24,6 +24,7 @@ pub type Move {
   pub readonly on_board: Cases = 0,
   pub readonly unloaded: Cases = 0,
   pub readonly written_off: Cases = 0,
+  pub readonly is_redirected: Bool = false,
 }
   // Every case that went onto the van is accounted for.
   claim @loaded == @on_board + @unloaded + @written_off
@@ -32,9 +33,16 @@ pub type Move {
   // None comes off it before it's unloaded.
   claim @state == :unloaded or @unloaded + @written_off == 0
 
-pub Move is Json, Row
+pub Move is Json { skip is_redirected }
+pub Move is Row
 
-pub type MoveError = wrong_state | more_than_ordered | over_capacity | needed_here | wrong_total
+pub type MoveError =
+  | wrong_state
+  | more_than_ordered
+  | over_capacity
+  | needed_here
+  | station_needed
+  | wrong_total
 
 pub fn Move.new(id: MoveId, order: Order) -> Move { Move { id, order } }
 
@@ -72,8 +80,19 @@ pub fn Move.load(edit self, cases: Load, capacity: Load, edit source: Stock, out
   self = Move { ..self, state: :loaded, loaded: cases, on_board: cases }
 }
 
-// Each case on board is either handed over, or written off as lost or damaged on the way.
-pub fn Move.unload(edit self, cases: Cases, written_off: Cases, edit destination: Stock) {
+// Each case on board is either handed over, or written off as lost or damaged on the way. `at` is
+// where the driver says that they are, which they have to after a redirect, since they may not have
+// heard of it. The stock has to be that station's, or if none is named, the one that the move led
+// to.
+pub fn Move.unload(
+  edit self,
+  cases: Cases,
+  written_off: Cases,
+  at: StationId?,
+  edit destination: Stock,
+) {
+  claim if fails { self == old self and destination == old destination }
+  claim if succeeds { @order.to_station_id == (at else old @order.to_station_id) }
   claim if succeeds {
     destination.on_hand == (old destination).on_hand + cases and @on_board == 0
   }
@@ -81,14 +100,17 @@ pub fn Move.unload(edit self, cases: Cases, written_off: Cases, edit destination
   claim are_books_kept(old self, old destination, self, destination)
   claim succeeds
     == (old @state == :loaded
+      and (at is not none or not old @is_redirected)
       and cases + written_off == old @on_board
       and (old destination).can_record(:received, cases))
 
   if @state != :loaded { fail MoveError.wrong_state }
+  if at is none and @is_redirected { fail MoveError.station_needed }
   if cases + written_off != @on_board { fail MoveError.wrong_total }
 
   destination.record(:received, cases)
   self = Move { ..self, state: :unloaded, on_board: 0, unloaded: cases, written_off }
+  if at is some(station_id) { @order.to_station_id = station_id }
 }
 
 // Between the van and the station, no case has appeared or vanished.
@@ -108,6 +130,9 @@ pub fn Move.cancel(edit self) {
 
 // A loaded van's move can't be canceled, but it can be sent elsewhere, even back to its source.
 pub fn Move.redirect(edit self, to_station_id: StationId) {
+  claim if succeeds { @is_redirected }
+
   if @state != :loaded { fail MoveError.wrong_state }
   @order.to_station_id = to_station_id
+  @is_redirected = true
 }

@@ -20,13 +20,13 @@ test "a van takes no more than was ordered, than it holds, or than the station c
 test "a load has to be accounted for in full, and only once" {
   var (job, source, outlook) = at_pickup()
   var destination = Stock.empty()
-  expect job.unload(0, 0, edit destination) fails MoveError.wrong_state
+  expect job.unload(0, 0, none, edit destination) fails MoveError.wrong_state
   job.load(50, 100, edit source, outlook)
   expect job.cancel() fails MoveError.wrong_state
-  expect job.unload(48, each(0, 3), edit destination) fails MoveError.wrong_total
+  expect job.unload(48, each(0, 3), none, edit destination) fails MoveError.wrong_total
 
-  job.unload(48, 2, edit destination)
+  job.unload(48, 2, none, edit destination)
   expect destination.on_hand == 48 and job.written_off == 2
-  expect job.unload(48, 2, edit destination) fails MoveError.wrong_state
+  expect job.unload(48, 2, none, edit destination) fails MoveError.wrong_state
   expect job.redirect(StationId(5)) fails MoveError.wrong_state
 }

@@ -205,7 +205,7 @@ fn Rehearsal.unload(edit self, edit job: Move) {
 
   edit stand = @stands[job.order.to_station_id]
   stand.on_table += job.on_board
-  job.unload(job.on_board, 0, edit stand.books)
+  job.unload(job.on_board, 0, none, edit stand.books)
 
   edit errand = @errands[Int(job.id)]
   errand.unloaded_at = @facts.now
