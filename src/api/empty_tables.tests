@@ -10,7 +10,7 @@ import ../database
 import ../main
 import ./scene {
   RaceDay, add_person, cases_body, chief, enter_count, hot_day, new_id, new_marker, new_station,
-  report_opened, set_race, supply, today_at, with_server,
+  report_opened, set_race, supply, three_stations, today_at, with_server,
 }
 
 with scenarios
@@ -58,6 +58,32 @@ test "a station whose delivery never came is short, and keeps what it then gets"
     expect forecast_of("0.cases_short") == 80
     supply(1, 80)
     expect forecast_of("0.cases_spare") == 0
+  })
+}
+
+// Of the park: its cases on hand, use for 1,000 runners, need, shortage and leftovers.
+fn park_figures() -> List<Int> {
+  fields = ["on_hand", "cases_per_1000_runners", "cases_needed", "cases_short", "cases_spare"]
+  fields.map(field => forecast_of("0.{field}"))
+}
+
+test "a restock before a station's first report doesn't hide that its table was empty" {
+  with_server(() => {
+    park = three_stations(at_park: 100).park
+    _ = new_id(enter_count(chief(), new_marker(5_000), 5_000, "09:00"))
+    supply(park, 200)
+    expect report_opened(chief(), park, 100).status() == 200
+    expect park_figures() == [200, 40, 200, 0, 0]
+  })
+}
+
+test "a first delivery that's entered late was there from the start, if there's been no report" {
+  with_server(() => {
+    park = three_stations(at_park: 0).park
+    _ = new_id(enter_count(chief(), new_marker(5_000), 5_000, "09:00"))
+    supply(park, 300)
+    expect report_opened(chief(), park, 100).status() == 200
+    expect park_figures() == [200, 20, 100, 0, 100]
   })
 }
 
