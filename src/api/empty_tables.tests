@@ -174,7 +174,6 @@ data Table {
   opened: Int = 0,
   passed: Int = 0,
   unsent: Tally? = none,  // what the captain has written down
-  has_reported: Bool = false,
 }
 
 fn Table.cases_needed(self) -> Int { (10_000 - @passed) / 500 * @cases_per_500 }
@@ -200,12 +199,11 @@ fn Table.tally(self) -> Tally { Tally { opened: @opened, at: Clock.now() } }
 fn Table.send(edit self, tally: Tally) {
   expect @day.captain.post("/stations/{@day.hill}/reports", json.encode(tally)).status() == 200
   @unsent = none
-  @has_reported = true
 }
 
-fn Table.act(edit self, edit rng: random.Rng) {
+fn Table.act(edit self, edit rng: random.Rng, may_report: Bool = true) {
   cases = 10 + 10 * rng.below(3)
-  match rng.below(8) {
+  match if may_report { rng.below(8) } else { 5 + rng.below(3) } {
     0 | 1 => @send(@tally())
     2 => @unsent = @tally()
     3 => @send(@unsent else @tally())
@@ -219,9 +217,7 @@ fn Table.act(edit self, edit rng: random.Rng) {
       expect @day.captain.post(path, cases_body(@cases)).status() == 200
       @cases = 0
     }
-
-    // Nothing says when a delivery came, if it's entered before the station's first report.
-    6 if @has_reported => {
+    6 => {
       supply(@day.hill, cases)
       @cases += cases
     }
@@ -233,8 +229,8 @@ fn Table.act(edit self, edit rng: random.Rng) {
 }
 
 // Its use is steady. It's the planned one, or a heavier one that a fair sample has shown.
-fn set_up_table(edit rng: random.Rng) -> Table {
-  (day, cases_per_500) = (hot_day(), 20 + 10 * rng.below(3))
+fn set_up_table(edit rng: random.Rng, cases_per_500: Int) -> Table {
+  day = hot_day()
   sample = if cases_per_500 == 20 { 0 } else { 5 }
   cases = sample * cases_per_500 + 20 * rng.below(4)
   supply(day.park, 1_000)
@@ -248,25 +244,46 @@ fn set_up_table(edit rng: random.Rng) -> Table {
   table
 }
 
+fn Table.expect_true_forecast(self) {
+  seen = chief().get("/forecast")
+  expect seen.int_at("1.cases_per_1000_runners") == @cases_per_500 * 2
+  expect seen.int_at("1.cases_needed") == @cases_needed()
+  expect seen.int_at("1.cases_short") == max(@cases_needed() - @cases, 0)
+  expect seen.int_at("1.cases_spare") <= max(@cases - @cases_needed(), 0)
+
+  // The bridge has seen nobody yet, and expects what the hill really uses.
+  expect seen.int_at("2.cases_per_1000_runners") == @cases_per_500 * 2
+}
+
 test "whenever its table is empty or refilled, a station's use and shortage are the real ones" (
   seed: u64,
 ) {
   set_time_limit(5m)
   with_server(() => {
     var rng = random.new(seed)
-    var table = set_up_table(edit rng)
+    cases_per_500 = 20 + 10 * rng.below(3)
+    var table = set_up_table(edit rng, cases_per_500)
     while table.passed < 9_000 {
       table.serve(groups: rng.below(3))
       table.act(edit rng)
-
-      seen = chief().get("/forecast")
-      expect seen.int_at("1.cases_per_1000_runners") == table.cases_per_500 * 2
-      expect seen.int_at("1.cases_needed") == table.cases_needed()
-      expect seen.int_at("1.cases_short") == max(table.cases_needed() - table.cases, 0)
-      expect seen.int_at("1.cases_spare") <= max(table.cases - table.cases_needed(), 0)
-
-      // The bridge has seen nobody yet, and expects what the hill really uses.
-      expect seen.int_at("2.cases_per_1000_runners") == table.cases_per_500 * 2
+      table.expect_true_forecast()
     }
+  })
+}
+
+test "whatever came before a station's first report, its use and shortage are the real ones" (
+  seed: u64,
+) {
+  set_time_limit(5m)
+  with_server(() => {
+    var rng = random.new(seed)
+    var table = set_up_table(edit rng, cases_per_500: 20)
+    for _ in 0..=rng.below(4) {
+      table.serve(groups: rng.below(5))
+      table.act(edit rng, may_report: false)
+    }
+
+    table.send(table.tally())
+    table.expect_true_forecast()
   })
 }
