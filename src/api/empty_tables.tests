@@ -87,6 +87,17 @@ test "a first delivery that's entered late was there from the start, if there's 
   })
 }
 
+test "a delivery isn't the first just because the one before it was taken back" {
+  with_server(() => {
+    park = three_stations(at_park: 100).park
+    supply(park, -100)
+    _ = new_id(enter_count(chief(), new_marker(5_000), 5_000, "09:00"))
+    supply(park, 200)
+    expect report_opened(chief(), park, 0).status() == 200
+    expect park_figures() == [200, 40, 200, 0, 0]
+  })
+}
+
 type Emptying = by_write_off | reported_late | reported_at_the_wrong_time | never_reported
 
 test "however a table came to be empty, its station keeps the use that it had before" {

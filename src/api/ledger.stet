@@ -57,6 +57,17 @@ pub fn save(edit tx: Tx, caller: Crew, id: StationId, before: Stock, after: Stoc
   reports.note_restock(edit tx, id, before, after)
 }
 
+// Whether the delivery that was just saved is the station's first. The total before it may be zero
+// because an earlier one was taken back, which only the journal shows.
+pub fn is_first_delivery(edit tx: Tx, id: StationId, before: Stock) -> Bool {
+  before.delivered == 0
+    and tx.one<Int>("""
+      select id from {access.entries()}
+      where station_id = {id} and kind = {Column.delivered} and cases < 0 limit 1
+      """)
+      is none
+}
+
 pub fn refusal(reason: StockError) -> error.Error {
   match reason {
     :not_enough_stock =>

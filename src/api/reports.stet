@@ -45,14 +45,16 @@ fn add_report(caller: Crew, edit tx: Tx, id: StationId, new: NewReport) -> Stock
   held
 }
 
-// Notes when more cases came to a station, if its stock has changed that way. A delivery that's
-// entered before the first report is taken to have been there from the start.
+// Notes when more cases came to a station, if its stock has changed that way. Its first
+// delivery is taken to have been there from the start, unless it has already reported.
 pub fn note_restock(edit tx: Tx, id: StationId, was: Stock, now: Stock) {
   is_from_van = now.received > was.received
   if not is_from_van and now.delivered <= was.delivered { return }
 
   before = log_of(edit tx, id)
-  if not is_from_van and before.last is none { return }
+  if not is_from_van and before.last is none and ledger.is_first_delivery(edit tx, id, was) {
+    return
+  }
 
   var after = copy before
   after.add_restock(Clock.now(), was.on_hand)
