@@ -1,11 +1,7 @@
 # Notes
 
 ## Open questions for the owner
-- **Is one race for each database enough?** The spec speaks of one marathon day, so a rehearsal or next year's race takes a new database. There is also just one kind of case.
-- **What is "in time"?** Here it means unloaded before the station is projected to run dry, and no later than its last runner at the slow pace, even if it isn't short. No move is in time once its runners have all likely passed. A station that no van can reach before it runs dry still has runners to serve, so the plan lists late moves apart, and the chief has to accept that one is late to order it.
-- **Can a station's use per runner be taken as steady?** Here it is. If slow runners drink more than the leaders, a station can give away cases that it turns out to need, since no margin is kept.
-- **When has "the crowd passed"?** Here, once half of the runners have been counted at or beyond the station.
-- **Should there be more checks on what the crew enters?** Here reports are believed. REVIEWS.md shows what a slip can cost, and has the review's other questions.
+None. The owner has settled the earlier ones as the program stands, and they're listed under "Settled by the owner" below.
 
 ## Rules that must always hold
 1. A station never gives away stock that its own remaining runners are projected to need.
@@ -17,6 +13,17 @@
 7. A refused count or unloading changes nothing.
 
 ## Other rules
+Settled by the owner
+- Each database holds one race, with one kind of case. A rehearsal or next year's race takes a new one.
+- "In time" means unloaded before the station is projected to run dry, and no later than its last runner at the slow pace, even if it isn't short. No move is in time once its runners have all likely passed. The plan lists late moves apart, and the chief has to accept that one is late to order it.
+- "The crowd has passed" once half of the runners have been counted at or beyond the station.
+- A station's use per runner is taken as steady, with no margin.
+- A report without `at` is dated when it arrives.
+- A redirect isn't checked for a route.
+- A van still goes full while another station is short.
+- A silent marker gives no warning.
+- The quotas needn't all be usable at once by many callers.
+
 Runners
 - A runner has certainly passed a station once they're counted at or beyond it. So a station with no marker at or after it is never planned as a source.
 - The likely number past a station has each runner keep their average pace since the gun, from the marker before it. Before the first marker they're spread evenly, and no further on than the leaders could be at the fast pace. They pass a marker steadily between its counts.

@@ -16,7 +16,7 @@ These have all been fixed.
 4. **A move is in time after the last runner has gone by.** Km 30 is dry, and a move to it is shown as late. Its marker then counts the last runner, ahead of the slow pace. By rule 4 no move can now be in time, but that one turned to `is_in_time`, and a new order was accepted without `may_be_late`.
 
 ### For the owner to decide
-Each of these was tried, and could hurt on race day.
+Each of these was tried, and could hurt on race day. The owner has since decided them all: 2 and 4 got the rules in README.md, and NOTES.md lists what stays as it was.
 1. **Should a station keep a margin?** If the first 5,000 runners use 20 cases for each 1,000, a station with 300 left may give away 200. If the rest then use the planned 40, it's 100 short.
 2. **Should an unlikely count be refused?** 3,000 runners entered at km 40 by mistake, 29 minutes after the gun, made all 400 cases at km 20 spare. A last count of 5,000 at km 30, while km 20 had counted 8,000, made all of km 20's stock spare. Deleting the count mends it, but nothing warns of it. Checks against the fast pace and the other markers would also refuse some true counts.
 3. **Should a report have to say when it was taken?** One without `at` is dated when it arrives. The same 160 cases, sent again 30 minutes later with no `Idempotency-Key`, took the spare cases from 0 to 200.
