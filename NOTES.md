@@ -6,11 +6,13 @@ None. The owner has settled the earlier ones as the program stands, and they're 
 ## Rules that must always hold
 1. A station never gives away stock that its own remaining runners are projected to need.
 2. No van is routed across a road while it is closed, or through a closed junction.
-3. Cases at stations, on vans, opened and written off always add up to the cases delivered. They're booked where the driver says that they were unloaded.
-4. A move that is offered, accepted or shown as in time arrives before its station is projected to run dry, and no later than its last runner.
+3. Cases at stations, at depots, on vans, opened and written off always add up to the cases delivered. They're booked where the driver says that they were unloaded.
+4. A move to a station that is offered, accepted or shown as in time arrives before that station is projected to run dry, and no later than its last runner.
 5. No van is given two jobs at once, or more than it can carry.
-6. Only the chief, or the person whose job it is, reports for a station, a marker or a van.
+6. Only the chief, or the person whose job it is, reports for a station, a depot, a marker or a van.
 7. A refused count or unloading changes nothing.
+8. No plan or order sends a depot more than its room.
+9. A plan's `moves`, `late_moves` and `unmet` are the same as if it offered no sweeps.
 
 ## Other rules
 Settled by the owner
@@ -25,7 +27,7 @@ Settled by the owner
 - The quotas needn't all be usable at once by many callers.
 
 Runners
-- A runner has certainly passed a station once they're counted at or beyond it. So a station with no marker at or after it is never planned as a source.
+- A runner has certainly passed a station once they're counted at or beyond it. So a station with no marker at or after it is never planned as a source, or swept.
 - The likely number past a station has each runner keep their average pace since the gun, from the marker before it. Before the first marker they're spread evenly, and no further on than the leaders could be at the fast pace. They pass a marker steadily between its counts.
 - Dropouts are still expected until a marker's count says `is_last`. Such a count needs at least half of the field. Whoever it leaves out is then no longer expected at any station, even an earlier one, unless they're counted at that marker or further on.
 - A count can't be from before the start or from the future, be above the field, or make its marker's total fall. The field can't be lowered below a count.
@@ -43,7 +45,7 @@ Use per runner
 Moves
 - A plan serves the station that would run dry first, with the largest load, by the quickest van. It's greedy, and gives each van one trip, so read it again as vans come free.
 - A late load, or one under half of what the van could usefully carry, only gets a van that has no better trip. No move is offered that would arrive after the last runner, at the slow pace.
-- A van from a station with no runners to come is filled up with leftovers that no other move needs.
+- A van from a station with no runners to come is filled up with leftovers that no other move needs. A van from a depot takes only what's short.
 - The chief may order a move that no plan offered, even backward, but never of cases that the source needs or has promised.
 - The source's need is checked again at loading. If it can no longer fill every order, the first van to load is served first.
 - Directions start now, from the van's last known place. Loading and unloading update that place, and a driver may report it in between. Nothing is pushed to drivers, so they have to ask again to learn of a new closure.
@@ -53,3 +55,17 @@ Moves
 - A van's capacity can't be lowered below its order, or below what's on board once it has loaded. The chief cancels the order first.
 - Any redirect makes the unloading name its station, even one to where the move already led. An unknown station is refused first, then `wrong_state`, `station_needed` and `wrong_total`.
 - A van's losses are written off when it unloads.
+
+Depots
+- All of a depot's cases that aren't promised to a van are spare, even before the gun. Those on their way to it don't count until they're unloaded.
+- The plan may supply any short station from any depot. A station's leftovers only go first if the deadline, the load, the time it's ready and the van's size are all the same. The load is compared before any filling up.
+- A depot's room is `fill_to`, less its cases on hand, less what every move under way is bringing it, and never under 0. A move brings what was ordered or, once loaded, what's on board, even if its van is out of service or its source has run low. Cases that are promised to a van take up room until they're loaded.
+- Only an order is refused for room: `no_room`, after `not_spare` and before `no_route`.
+- A move to a depot is in time whenever it has a `ready_at`.
+- At a closed junction, a depot doesn't count as a station. A van may still set out from one that shares its place with a station.
+
+Sweeps
+- A sweep goes to a depot, from a station that the crowd has passed and that has no runners to come. It only uses the vans and cases that the plan's other moves leave, once those are filled up.
+- It's the least of the van's capacity, what the station can still spare and the depot's room after the sweeps before it, and never under half of that capacity.
+- Sweeps are chosen one at a time: the largest, then the soonest ready, then by the lowest id of van, station and depot.
+- A depot has no position on the course, so a sweep may go to any that a road leads to, however long that takes and even after the race.
