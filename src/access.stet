@@ -71,11 +71,24 @@ Races is tables.Shared { name = "race" }
 pub fn races() -> sql.Rows<Races> { Races.rows().read_only() }
 pub fn races_for(_: Chief) -> Editable<Races> { Races.rows() }
 
-pub type Stations {}
-Stations is tables.Shared { name = "station" }
+// One table has both the stations and the depots.
+pub type Sites {}
 
-pub fn stations() -> sql.Rows<Stations> { Stations.rows().read_only() }
-pub fn stations_for(_: Chief) -> Editable<Stations> { Stations.rows() }
+Sites is tables.Shared {
+  name = "station"
+  fixed = ["is_depot"]
+}
+
+fn station_rows() -> Editable<Sites> { Sites.rows().where("not is_depot") }
+fn depot_rows() -> Editable<Sites> { Sites.rows().where("is_depot") }
+
+pub fn sites() -> sql.Rows<Sites> { Sites.rows().read_only() }
+
+pub fn stations() -> sql.Rows<Sites> { station_rows().read_only() }
+pub fn stations_for(_: Chief) -> Editable<Sites> { station_rows() }
+
+pub fn depots() -> sql.Rows<Sites> { depot_rows().read_only() }
+pub fn depots_for(_: Chief) -> Editable<Sites> { depot_rows() }
 
 pub type Stocks {}
 Stocks is tables.Shared { name = "stock" }

@@ -204,5 +204,17 @@ pub Migrations is db.Schema {
       "note_redirects",
       "alter table move add column is_redirected boolean not null default false",
     ),
+    // A depot is a row of station, so the two never share an id or a name, and the same rules keep
+    // the books of both. An older build would take a depot for a station, so it must not start.
+    db.step(
+      "add_depots",
+      """
+        alter table station
+          add column is_depot boolean not null default false,
+          add column fill_to bigint not null default 0,
+          add constraint station_or_depot
+            check (case when is_depot then meters = 0 else fill_to = 0 end)
+        """,
+    ).block_rollback(),
   ]
 }

@@ -11,6 +11,7 @@ import server/db { Db, Tx }
 import server/http
 import ./access { Role }
 import ./api/accounts
+import ./api/depots
 import ./api/forecasts
 import ./api/ledger
 import ./api/moves
@@ -27,6 +28,7 @@ fn add_routes(edit router: http.Router<Text>) {
   accounts.add_routes(edit router)
   races.add_routes(edit router)
   stations.add_routes(edit router)
+  depots.add_routes(edit router)
   ledger.add_routes(edit router)
   timing.add_routes(edit router)
   reports.add_routes(edit router)

@@ -6,24 +6,26 @@ import server/request_search
 import server/scenarios
 import server/test_db
 import ./api/scene {
-  add_person, cases_body, chief, close_road, enter_count, new_id, new_marker, new_road, new_station,
-  new_van, report_opened, set_race, supply, unloading_at, with_server,
+  add_person, cases_body, chief, close_road, depot_body, enter_count, new_id, new_marker, new_road,
+  new_station, new_van, report_opened, set_race, supply, unloading_at, with_server,
 }
 
 with scenarios
 with Keys, keys.KeyChecks = scene.fake_keys()
 
-// A crew with two stations, and a move at each stage. All crews work at the same race.
+// A crew with two stations and a depot, and a move at each stage. All crews work at the same race.
 fn set_up_crew(name: Str) -> Customer {
   set_race()
   timer = add_person("{name} timer", :timer)
   (captain, driver) = (add_person("{name} captain", :captain), add_person("{name} driver", :driver))
   park = new_station("{name} park", 5_000, captain)
   hill = new_station("{name} hill", 30_000, captain)
+  yard = new_id(chief().post("/depots", depot_body("{name} yard", 20, captain.id)))
   avenue = new_road("{name} park", "{name} hill", 20)
   _ = close_road(new_road("{name} east", "{name} west", 5, [avenue]), "11:00", "12:00")
 
   supply(park, 700)
+  supply(yard, 10)
   _ = enter_count(timer.client, new_marker(5_000 + park), 9_000, "08:55")
   _ = report_opened(captain.client, park, 360)
   _ = captain.client.post("/stations/{park}/write-offs", cases_body(1))

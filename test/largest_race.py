@@ -130,6 +130,7 @@ def run_race():
     assert call("GET", "/ledger") == {
         "delivered": 4_000_000,
         "at_stations": 2_000_000,
+        "at_depots": 0,
         "on_vans": 0,
         "opened": 2_000_000,
         "written_off": 0,

@@ -1,4 +1,5 @@
-// The stations' stock, and the journal of who changed it. Every change goes through `save`.
+// The stock at stations and depots, and the journal of who changed it. Every change goes through
+// `save`.
 import error
 import json { Json }
 import sql { Row }
@@ -11,7 +12,7 @@ import ../access { Chief, Crew }
 import ../core/stock { Change, Column, Stock, StockError }
 import ../core/units { AccountId, StationId }
 import ./reports
-import ./stations
+import ./sites
 
 pub fn add_routes(edit router: http.Router<Text>) {
   router.change("POST /stations/:id/deliveries", deliver)
@@ -92,20 +93,21 @@ fn deliver(chief: Chief, edit tx: Tx, id: StationId, amount: Amount) -> Stock {
 }
 
 fn write_off(caller: Crew, edit tx: Tx, id: StationId, amount: Amount) -> Stock {
-  access.check_assigned(caller, stations.get(edit tx, id).captain_id)
+  access.check_assigned(caller, sites.get(edit tx, id).captain_id)
   record(edit tx, caller, id, :written_off, amount)
 }
 
 fn show_stock(_: Crew, edit tx: Tx, id: StationId) -> Stock { stock_of(edit tx, id) }
 
 fn list_entries(_: Crew, edit tx: Tx, id: StationId, paging: owned.Wanted<200>) -> db.Page<Entry> {
-  station = stations.get(edit tx, id)
-  tx.page<Entry>(access.entries().where("station_id = {station.id}"), "id", paging.page())
+  site = sites.get(edit tx, id)
+  tx.page<Entry>(access.entries().where("station_id = {site.id}"), "id", paging.page())
 }
 
 data Totals is Json, Row {
   delivered: Int,
   at_stations: Int,
+  at_depots: Int,
   on_vans: Int,
   opened: Int,
   written_off: Int,
@@ -113,14 +115,16 @@ data Totals is Json, Row {
 
 fn show_totals(_: Crew, edit tx: Tx) -> Totals {
   row.required(tx.one<Totals>("""
-    select delivered, at_stations, on_vans, opened, lost_at_stations + lost_on_vans as written_off
+    select delivered, at_stations, at_depots, on_vans, opened,
+      lost_at_sites + lost_on_vans as written_off
     from (
       select coalesce(sum(delivered), 0)::bigint as delivered,
-        coalesce(sum(on_hand), 0)::bigint as at_stations,
+        coalesce(sum(on_hand) filter (where not is_depot), 0)::bigint as at_stations,
+        coalesce(sum(on_hand) filter (where is_depot), 0)::bigint as at_depots,
         coalesce(sum(opened), 0)::bigint as opened,
-        coalesce(sum(written_off), 0)::bigint as lost_at_stations
-      from {access.stocks()}
-    ) stations, (
+        coalesce(sum(written_off), 0)::bigint as lost_at_sites
+      from {access.stocks()} join {access.sites()} on station.id = stock.id
+    ) sites, (
       select coalesce(sum(on_board), 0)::bigint as on_vans,
         coalesce(sum(written_off), 0)::bigint as lost_on_vans
       from {access.moves()}

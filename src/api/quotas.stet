@@ -5,6 +5,7 @@ import server/db { Tx }
 import server/row
 
 pub const stations = 100
+pub const depots = 10
 pub const vans = 50
 pub const markers = 100
 pub const counts_per_marker = 1_000

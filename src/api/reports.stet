@@ -50,6 +50,7 @@ fn add_report(caller: Crew, edit tx: Tx, id: StationId, new: NewReport) -> Stock
 pub fn note_restock(edit tx: Tx, id: StationId, was: Stock, now: Stock) {
   is_from_van = now.received > was.received
   if not is_from_van and now.delivered <= was.delivered { return }
+  if not stations.has(edit tx, id) { return }  // A depot has no table to run dry.
 
   before = log_of(edit tx, id)
   if not is_from_van and before.last is none and ledger.is_first_delivery(edit tx, id, was) {

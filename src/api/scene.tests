@@ -71,6 +71,16 @@ pub fn new_station(name: Str, meters: Int, captain: Person) -> Int {
   new_id(chief().post("/stations", station_body(name, meters, captain.id)))
 }
 
+// Vans reach the depot at a place of the same name.
+pub fn depot_body(name: Str, fill_to: Int, captain_id: Int) -> Text {
+  json.object()
+    .put("name", name)
+    .put("place", name)
+    .put("fill_to", fill_to)
+    .put("captain_id", captain_id)
+    .finish()
+}
+
 pub fn cases_body(cases: Int) -> Text { json.object().put("cases", cases).finish() }
 
 pub fn unloading_at(station: Int, cases: Int) -> Text {
@@ -199,4 +209,33 @@ pub fn ThreeStations.load_planned_move(self) -> Text {
   path = "/moves/{new_id(chief().post("/moves", order))}"
   expect @driver.post("{path}/load", cases_body(100)).status() == 200
   path
+}
+
+pub data YardDay { captain: TestClient, driver: TestClient, park: Int, hill: Int, yard: Int }
+
+// The park has 700 cases and the hill needs 400. The yard is an empty depot, 15 minutes from the
+// park and 10 from the hill, which are 20 apart. Van 1 holds 150, and is at the park.
+pub fn yard_day(at_hill: Int = 300, fill_to: Int = 200, gun: Str = "08:00") -> YardDay {
+  set_race(gun)
+  (ann, dee) = (add_person("ann", :captain), add_person("dee", :driver))
+  (park, hill) = (new_station("Park", 5_000, ann), new_station("Hill", 30_000, ann))
+  yard = new_id(chief().post("/depots", depot_body("Yard", fill_to, ann.id)))
+  supply(park, 700)
+  supply(hill, at_hill)
+
+  _ = new_road("Park", "Hill", 20)
+  _ = new_road("Park", "Yard", 15)
+  _ = new_road("Yard", "Hill", 10)
+  _ = new_van("Blue", 150, "Park", dee)
+  YardDay { captain: ann.client, driver: dee.client, park, hill, yard }
+}
+
+// The cases at stations, at depots, on vans, opened and written off, which have to add up to those
+// delivered.
+pub fn ledger_totals() -> List<Int> {
+  reply = chief().get("/ledger")
+  names = ["at_stations", "at_depots", "on_vans", "opened", "written_off"]
+  parts = names.map(name => reply.int_at(name))
+  expect parts.sum() == reply.int_at("delivered")
+  parts
 }

@@ -31,6 +31,10 @@ pub fn get(edit tx: Tx, id: StationId) -> Station {
   error.found(tx.find<Station>(access.stations(), id))
 }
 
+pub fn has(edit tx: Tx, id: StationId) -> Bool {
+  tx.find<Station>(access.stations(), id) is not none
+}
+
 fn list_stations(_: Crew, edit tx: Tx) -> List<Station> {
   tx.all<Station>("select * from {access.stations()} order by meters, id")
 }

@@ -6,6 +6,7 @@ import sql { Row }
 pub type AccountId = distinct Int
 pub AccountId is Json, Row
 
+// A depot has one too, which no station has.
 pub type StationId = distinct Int
 pub StationId is Json, Row
 

@@ -1,0 +1,65 @@
+// The depots, which hold cases and have no runners.
+import error
+import json { Json }
+import sql { Row }
+import server/db { Tx }
+import server/http { Created }
+import server/row
+import server/verbs { Verbs }
+import ../access { Chief, Crew }
+import ../core/units { AccountId, Cases, Name, Place, StationId }
+import ./accounts
+import ./ledger
+import ./quotas
+
+pub fn add_routes(edit router: http.Router<Text>) {
+  router.query("GET /depots", list_depots)
+  router.change("POST /depots", add_depot)
+  router.change("PATCH /depots/:id", change_depot)
+}
+
+data DepotView is Json, Row {
+  id: StationId,
+  name: Name,
+  place: Place,
+  fill_to: Cases,
+  captain_id: AccountId?,
+  on_hand: Cases,
+}
+
+fn list_depots(_: Crew, edit tx: Tx) -> List<DepotView> {
+  tx.all<DepotView>("""
+    select station.id, name, place, fill_to, captain_id, on_hand
+    from {access.depots()} join {access.stocks()} on stock.id = station.id
+    order by station.id
+    """)
+}
+
+data Details is Json, Row {
+  name: Name,
+  place: Place,
+  fill_to: Cases,
+  captain_id: AccountId? = none,
+}
+
+data Added is Json, Row { id: StationId }
+
+fn add_depot(chief: Chief, edit tx: Tx, new: Details) -> Created<Added> {
+  accounts.check_role(edit tx, chief, new.captain_id, :captain)
+  quotas.check_room(edit tx, "select count(*) from {access.depots()}", quotas.depots)
+  added = row.required(tx.execute_one<Added>("""
+    insert into {access.depots_for(chief)} (is_depot, meters, name, place, fill_to, captain_id)
+    values (true, 0, {new.name}, {new.place}, {new.fill_to}, {new.captain_id}) returning id
+    """))
+  ledger.open_books(edit tx, added.id)
+  Created(added)
+}
+
+data Saved is Row { id: StationId, details: Details }
+
+fn change_depot(chief: Chief, edit tx: Tx, id: StationId, patch: http.Patch<Details>) {
+  saved = error.found(tx.find<Saved>(access.depots(), id))
+  details = patch.applied_to(saved.details)
+  accounts.check_role(edit tx, chief, details.captain_id, :captain)
+  tx.save(access.depots_for(chief), saved, Saved { id, details })
+}
