@@ -7,6 +7,7 @@ import server/http { Created }
 import server/row
 import server/verbs { Verbs }
 import ../access { Chief, Crew }
+import ../core/site { Depot }
 import ../core/units { AccountId, Cases, Name, Place, StationId }
 import ./accounts
 import ./ledger
@@ -16,6 +17,15 @@ pub fn add_routes(edit router: http.Router<Text>) {
   router.query("GET /depots", list_depots)
   router.change("POST /depots", add_depot)
   router.change("PATCH /depots/:id", change_depot)
+}
+
+// Returns them by id.
+pub fn load_depots(edit tx: Tx) -> List<Depot> {
+  tx.all<Depot>("""
+    select station.id, place, fill_to, on_hand
+    from {access.depots()} join {access.stocks()} on stock.id = station.id
+    order by station.id
+    """)
 }
 
 data DepotView is Json, Row {

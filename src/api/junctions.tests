@@ -1,7 +1,7 @@
 // How vans get past a place where the closed course runs through.
 import keys
-import server/scenarios { Reply }
-import ./scene { chief, close_road, hill_wants_100, new_id, new_road, with_server }
+import server/scenarios
+import ./scene { chief, clock_time, close_road, hill_wants_100, new_id, new_road, with_server }
 
 with scenarios
 with Keys, keys.KeyChecks = scene.fake_keys()
@@ -20,9 +20,6 @@ fn add_way_through(place: Str) {
   _ = new_road("Park", place, 5)
   _ = new_road(place, "Hill", 5)
 }
-
-// As in "09:40".
-fn clock_time(reply: Reply, field: Str) -> Text { reply.text_at(field)[11..16] }
 
 fn planned_for() -> Text { clock_time(chief().get("/plan"), "moves.0.trip.ready_at") }
 

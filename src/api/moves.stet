@@ -10,12 +10,14 @@ import ../access { Chief, Crew }
 import ../core/dispatch { Board, Facts, OrderError, Trip }
 import ../core/forecast
 import ../core/move { Move, MoveError, Order, State }
+import ../core/site
 import ../core/stock { StockError }
 import ../core/units { Cases, Load, MoveId, StationId, VanId }
+import ./depots
 import ./forecasts
 import ./ledger
 import ./roads
-import ./stations
+import ./sites
 import ./timing
 import ./vans
 
@@ -34,6 +36,7 @@ pub fn load_facts(edit tx: Tx) -> Facts {
     now: Clock.now(),
     course: timing.load_course(edit tx),
     stations: forecasts.load_stations(edit tx),
+    depots: depots.load_depots(edit tx),
     roads: roads.load_roads(edit tx),
     closures: tx.all("select * from {access.closures()}"),
     vans: tx.all("select * from {access.vans()} order by id"),
@@ -64,7 +67,7 @@ fn order_move(chief: Chief, edit tx: Tx, order: Order, lateness: Lateness) -> Cr
   }
 
   _ = vans.get(edit tx, order.van_id)
-  for id in [order.from_station_id, order.to_station_id] { _ = stations.get(edit tx, id) }
+  for id in [order.from_station_id, order.to_station_id] { _ = sites.get(edit tx, id) }
   board = Board(load_facts(edit tx))
   _ = board.check(order, lateness.may_be_late) catch reason { fail order_refusal(reason) }
   Created(save_order(edit tx, chief, order))
@@ -93,12 +96,18 @@ data Loading is Json { cases: Load }
 
 fn confirm_load(caller: Crew, edit tx: Tx, id: MoveId, loading: Loading) -> Move {
   // The books that are saved leave the source enough, by a forecast from this same transaction.
+  // Only a depot isn't in that forecast.
   claim before ledger.save(_, _, station_id, _, saved, _) {
-    last forecast.project(_, _, _) returned projected and any each in projected {
-      each.station.id == station_id
-        and each.likely.is_met_by(saved.on_hand)
-        and each.counted.is_met_by(saved.on_hand)
-    }
+    last forecast.project(_, _, _) returned projected
+      and if projected.any(each => each.station.id == station_id) {
+        any each in projected {
+          each.station.id == station_id
+            and each.likely.is_met_by(saved.on_hand)
+            and each.counted.is_met_by(saved.on_hand)
+        }
+      } else {
+        last depots.load_depots(_) returned found and found.any(depot => depot.id == station_id)
+      }
   }
 
   ordered = get(edit tx, id)
@@ -108,16 +117,16 @@ fn confirm_load(caller: Crew, edit tx: Tx, id: MoveId, loading: Loading) -> Move
   source_id = ordered.order.from_station_id
   outlooks =
     forecast.project(timing.load_course(edit tx), forecasts.load_stations(edit tx), Clock.now())
-  outlook = outlooks.first_where(each => each.station.id == source_id)
-    else panic("a move's station has a foreign key")
+  all_depots = depots.load_depots(edit tx)
+  source = site.find(outlooks, all_depots, source_id)
 
   before = ledger.stock_of(edit tx, source_id)
   var job = ordered, after = copy before
-  or_refuse(() => job.load(loading.cases, van.capacity, edit after, outlook))
+  or_refuse(() => job.load(loading.cases, van.capacity, edit after, source))
 
   tx.save(moves, ordered, job)
   ledger.save(edit tx, caller, source_id, before, after, "move {Int(id)}")
-  vans.set_place(edit tx, caller, van, outlook.station.place)
+  vans.set_place(edit tx, caller, van, source.place())
   job
 }
 
@@ -138,7 +147,7 @@ fn confirm_unload(caller: Crew, edit tx: Tx, id: MoveId, unloading: Unloading) -
   moves = access.moves_for_driver(caller, van.driver_id)
 
   station_id = unloading.station_id else loaded.order.to_station_id
-  destination = stations.get(edit tx, station_id)
+  destination = sites.get(edit tx, station_id)
   before = ledger.stock_of(edit tx, station_id)
   var job = loaded, after = copy before
   or_refuse(
@@ -158,7 +167,7 @@ fn cancel_move(chief: Chief, edit tx: Tx, id: MoveId) -> Move {
 data Redirection is Json { to_station_id: StationId }
 
 fn redirect_move(chief: Chief, edit tx: Tx, id: MoveId, redirection: Redirection) -> Move {
-  destination = stations.get(edit tx, redirection.to_station_id)
+  destination = sites.get(edit tx, redirection.to_station_id)
   amend(edit tx, chief, id, job => job.redirect(destination.id))
 }
 

@@ -107,6 +107,9 @@ pub fn new_marker(meters: Int) -> Int {
 // `clock_time` is on the day of the race, as in "08:30".
 pub fn today_at(clock_time: Str) -> Text { "2027-03-01T{clock_time}:00.000Z" }
 
+// As in "09:40".
+pub fn clock_time(reply: Reply, field: Str) -> Text { reply.text_at(field)[11..16] }
+
 pub fn enter_count(client: TestClient, marker: Int, passed: Int, clock_time: Str) -> Reply {
   body = json.object().put("passed", passed).put("at", today_at(clock_time)).finish()
   client.post("/markers/{marker}/counts", body)
@@ -165,11 +168,13 @@ pub fn hot_day() -> RaceDay {
   }
 }
 
-pub fn RaceDay.order(self, van: Int, cases: Int) -> Reply {
+pub fn RaceDay.order(self, van: Int, cases: Int) -> Reply { order_cases(van, @park, @hill, cases) }
+
+pub fn order_cases(van: Int, from: Int, to: Int, cases: Int) -> Reply {
   body = json.object()
     .put("van_id", van)
-    .put("from_station_id", @park)
-    .put("to_station_id", @hill)
+    .put("from_station_id", from)
+    .put("to_station_id", to)
     .put("cases", cases)
     .finish()
   chief().post("/moves", body)
@@ -211,7 +216,14 @@ pub fn ThreeStations.load_planned_move(self) -> Text {
   path
 }
 
-pub data YardDay { captain: TestClient, driver: TestClient, park: Int, hill: Int, yard: Int }
+pub data YardDay {
+  captain: TestClient,
+  driver: TestClient,
+  driver_id: Int,
+  park: Int,
+  hill: Int,
+  yard: Int,
+}
 
 // The park has 700 cases and the hill needs 400. The yard is an empty depot, 15 minutes from the
 // park and 10 from the hill, which are 20 apart. Van 1 holds 150, and is at the park.
@@ -227,7 +239,23 @@ pub fn yard_day(at_hill: Int = 300, fill_to: Int = 200, gun: Str = "08:00") -> Y
   _ = new_road("Park", "Yard", 15)
   _ = new_road("Yard", "Hill", 10)
   _ = new_van("Blue", 150, "Park", dee)
-  YardDay { captain: ann.client, driver: dee.client, park, hill, yard }
+  YardDay { captain: ann.client, driver: dee.client, driver_id: dee.id, park, hill, yard }
+}
+
+// It's at the park.
+pub fn YardDay.add_van(self, name: Str, capacity: Int) -> Int {
+  new_van(name, capacity, "Park", Person { id: @driver_id, client: @driver })
+}
+
+pub fn YardDay.move_van(self, van: Int, place: Str) {
+  expect @driver.put("/vans/{van}/place", json.object().put("place", place).finish()).status()
+    == 204
+}
+
+// Everyone has passed the park, and it can spare 300.
+pub fn YardDay.finish_park(self) {
+  _ = new_id(enter_count(chief(), new_marker(5_000), 10_000, "09:00"))
+  expect report_opened(@captain, @park, 400).status() == 200
 }
 
 // The cases at stations, at depots, on vans, opened and written off, which have to add up to those

@@ -6,6 +6,7 @@ import ./course { Course }
 import ./forecast { Outlook, Station }
 import ./move { Move, Order }
 import ./routing { Closure, Leg, Network, Road }
+import ./site { Depot, Site }
 import ./units { Cases, Load, MoveId, Place, StationId, VanId }
 
 pub data Van is Row { id: VanId, capacity: Load, place: Place, is_in_service: Bool = true }
@@ -15,6 +16,7 @@ pub data Facts {
   now: Moment,
   course: Course,
   stations: List<Station>,
+  depots: List<Depot> = [],
   roads: List<Road>,
   closures: List<Closure> = [],
   vans: List<Van>,
@@ -28,6 +30,7 @@ pub type Board {
   pub readonly now: Moment,
   pub readonly course: Course,
   pub readonly outlooks: List<Outlook>,
+  pub readonly depots: List<Depot>,
   pub readonly network: Network,
   pub readonly vans: List<Van>,
   pub readonly bookings: List<Booking> = [],
@@ -42,7 +45,7 @@ pub spec fn Board.has_same_race(self, other: Board) -> Bool {
 // source can spare after the earlier ones.
 spec fn Board.accounts_for(self, job: Move, booking: Booking, earlier: [Booking]) -> Bool {
   source_id = job.order.from_station_id
-  left = @outlook(source_id).cases_spare() - cases_promised(earlier, source_id)
+  left = @site(source_id).cases_spare() - cases_promised(earlier, source_id)
   is_in_service = @van(job.order.van_id).is_in_service
 
   booking.order == job.order
@@ -58,6 +61,7 @@ pub fn Board.new(facts: Facts) -> Board {
   claim result.network.roads == facts.roads and result.network.closures == facts.closures
   claim result.network.station_places == facts.stations.map(station => station.place)
   claim result.outlooks == forecast.project(facts.course, facts.stations, facts.now)
+  claim result.depots == facts.depots
   claim result.bookings.size == facts.moves.size
   claim every at, job in facts.moves {
     result.accounts_for(job, result.bookings[at], result.bookings[..at])
@@ -67,6 +71,7 @@ pub fn Board.new(facts: Facts) -> Board {
     now: facts.now,
     course: facts.course,
     outlooks: forecast.project(facts.course, facts.stations, facts.now),
+    depots: facts.depots,
     network: Network(facts.roads, facts.closures, facts.stations.map(station => station.place)),
     vans: facts.vans,
   }
@@ -81,7 +86,7 @@ fn Board.booking_for(self, job: Move) -> Booking {
   (order, is_loaded) = (job.order, job.state == :loaded)
 
   // The source may no longer be able to spare all that was ordered.
-  available = @cases_available(@outlook(order.from_station_id))
+  available = @cases_available(@site(order.from_station_id))
   cases = if is_loaded { Int(job.on_board) } else { min(Int(order.cases), available) }
   ready_at = if @van(order.van_id).is_in_service { @directions(job)?.ready_at } else { none }
   Booking { order, cases, is_loaded, ready_at }
@@ -92,6 +97,8 @@ pub fn Board.outlook(self, id: StationId) -> read Outlook {
 
   @outlooks.first_where(each => each.station.id == id) else panic("the station was looked up first")
 }
+
+pub fn Board.site(self, id: StationId) -> Site { site.find(@outlooks, @depots, id) }
 
 fn Board.van(self, id: VanId) -> read Van {
   claim result.id == id and @vans.has(result)
@@ -119,10 +126,10 @@ fn Board.trip(self, order: Order, is_loaded: Bool) -> Trip? {
   claim if result is some(found) { found.keeps_off_closed_roads(@network) }
 
   start = @van(order.van_id).place
-  pickup = if is_loaded { start } else { @outlook(order.from_station_id).station.place }
+  pickup = if is_loaded { start } else { @site(order.from_station_id).place() }
   first = try @network.route(start, pickup, @now)
   leaves_at = if is_loaded { @now } else { first.arrives_at + @handling_time() }
-  second = try @network.route(pickup, @outlook(order.to_station_id).station.place, leaves_at)
+  second = try @network.route(pickup, @site(order.to_station_id).place(), leaves_at)
   Trip {
     to_pickup: first.legs,
     to_drop_off: second.legs,
@@ -139,24 +146,22 @@ pub fn Board.directions(self, job: Move) -> Trip? {
 
 // ## Supply and demand
 
-// The cases that vans have been told to fetch from the station, and haven't loaded yet.
+// The cases that vans have been told to fetch from the site, and haven't loaded yet.
 pub spec fn cases_promised(bookings: [Booking], id: StationId) -> Int {
   bookings.sum(each => {
     if each.order.from_station_id == id and not each.is_loaded { each.order.cases } else { 0 }
   })
 }
 
-pub fn Board.cases_available(self, outlook: Outlook) -> Int {
+pub fn Board.cases_available(self, source: Site) -> Int {
   claim result >= 0
   claim every cases: Load {
-    (cases <= result)
-      == outlook.can_do_without(cases_promised(@bookings, outlook.station.id) + cases)
+    (cases <= result) == source.can_do_without(cases_promised(@bookings, source.id()) + cases)
   }
 
-  waiting = @bookings.filter(
-    each => each.order.from_station_id == outlook.station.id and not each.is_loaded
-  )
-  max(outlook.cases_spare() - waiting.sum(each => Int(each.order.cases)), 0)
+  id = source.id()
+  waiting = @bookings.filter(each => each.order.from_station_id == id and not each.is_loaded)
+  max(source.cases_spare() - waiting.sum(each => Int(each.order.cases)), 0)
 }
 
 // Cases that a station lacks, and that no van is bringing by the deadline.
@@ -181,10 +186,10 @@ spec fn Board.stays_stocked(self, outlook: Outlook, until: Moment, loads: [Booki
   }
 }
 
-// What "in time" means: the station won't have run dry, and its last runner won't have gone by. It
-// calls none of the code that works out a deadline.
+// What "in time" means: the station won't have run dry, and its last runner won't have gone by. A
+// depot has neither to fear. It calls none of the code that works out a deadline.
 pub spec fn Board.is_in_time(self, id: StationId, ready_at: Moment, loads: [Booking]) -> Bool {
-  outlook = @outlook(id)
+  :station(outlook) = @site(id) else return true
   slow_pace = @course.race.slow_seconds_per_km
   outlook.runners_to_come > 0
     and @stays_stocked(outlook, ready_at, loads)
@@ -272,7 +277,7 @@ pub fn Board.deadline(self, id: StationId) -> Moment? {
 }
 
 fn Board.meets_deadline(self, id: StationId, ready_at: Moment) -> Bool {
-  @deadline(id) is some(latest) and ready_at <= latest
+  @site(id) is :depot(_) or (@deadline(id) is some(latest) and ready_at <= latest)
 }
 
 // `cases` is what the van has on board, or can still expect to load.
@@ -309,7 +314,7 @@ pub spec fn Board.has_van_for(self, order: Order, jobs: [Booking]) -> Bool {
 // The source can do without these cases, on top of those that it has already promised.
 pub spec fn Board.has_stock_for(self, order: Order) -> Bool {
   id = order.from_station_id
-  @outlook(id).can_do_without(cases_promised(@bookings, id) + order.cases)
+  @site(id).can_do_without(cases_promised(@bookings, id) + order.cases)
 }
 
 // Returns the trip that the van would make, or fails if the move mustn't be ordered.
@@ -335,7 +340,7 @@ pub fn Board.check(self, order: Order, may_be_late: Bool) -> Trip {
   if order.from_station_id == order.to_station_id { fail OrderError.same_station }
   if not @is_free(van) { fail OrderError.van_not_free }
   if order.cases > van.capacity { fail OrderError.over_capacity }
-  if order.cases > @cases_available(@outlook(order.from_station_id)) { fail OrderError.not_spare }
+  if order.cases > @cases_available(@site(order.from_station_id)) { fail OrderError.not_spare }
 
   trip = @trip(order, is_loaded: false) else fail OrderError.no_route
   if not may_be_late and not @meets_deadline(order.to_station_id, trip.ready_at) {

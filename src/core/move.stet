@@ -1,8 +1,8 @@
 // One van's job, from the chief's order to the unloading. This is the only way that cases pass
-// between stations.
+// between stations and depots.
 import json { Json }
 import sql { Row }
-import ./forecast { Outlook }
+import ./site { Site }
 import ./stock { Stock }
 import ./units { Cases, Load, MoveId, StationId, VanId }
 
@@ -51,30 +51,30 @@ pub fn Move.cases_to_carry(self) -> Cases {
   if @state == :ordered { @order.cases } else { @on_board }
 }
 
-// The driver may load fewer cases than were ordered. The outlook has to be the source's, as it is
-// now, since its need may have grown after the order.
-pub fn Move.load(edit self, cases: Load, capacity: Load, edit source: Stock, outlook: Outlook) {
-  require outlook.station.id == @order.from_station_id
-  require outlook.station.on_hand == source.on_hand
+// The driver may load fewer cases than were ordered. The site has to be the source, as it is now,
+// since a station's need may have grown after the order.
+pub fn Move.load(edit self, cases: Load, capacity: Load, edit source: Stock, site: Site) {
+  require site.id() == @order.from_station_id
+  require site.on_hand() == source.on_hand
 
-  // The station keeps what its own runners need, and that's only given as the reason when it's so.
-  claim if succeeds {
+  // A station keeps what its own runners need, and that's only given as the reason when it's so.
+  claim if succeeds and site is :station(outlook) {
     outlook.likely.is_met_by(source.on_hand) and outlook.counted.is_met_by(source.on_hand)
   }
 
-  claim if fails MoveError.needed_here { not outlook.can_do_without(cases) }
+  claim if fails MoveError.needed_here { not site.can_do_without(cases) }
   claim if succeeds { @on_board == cases and cases <= capacity }
   claim are_books_kept(old self, old source, self, source)
   claim succeeds
     == (old @state == :ordered
       and cases <= min(@order.cases, capacity)
-      and outlook.can_do_without(cases)
+      and site.can_do_without(cases)
       and (old source).can_record(:sent, cases))
 
   if @state != :ordered { fail MoveError.wrong_state }
   if cases > @order.cases { fail MoveError.more_than_ordered }
   if cases > capacity { fail MoveError.over_capacity }
-  if cases > outlook.cases_spare() { fail MoveError.needed_here }
+  if cases > site.cases_spare() { fail MoveError.needed_here }
 
   source.record(:sent, cases)
   self = Move { ..self, state: :loaded, loaded: cases, on_board: cases }

@@ -39,8 +39,7 @@ spec fn cases_taken(suggestions: [Suggestion], id: StationId) -> Int {
 pub spec fn leaves_each_source_enough(board: Board, suggestions: [Suggestion]) -> Bool {
   every each in suggestions {
     id = each.order.from_station_id
-    board.outlook(id)
-      .can_do_without(cases_promised(board.bookings, id) + cases_taken(suggestions, id))
+    board.site(id).can_do_without(cases_promised(board.bookings, id) + cases_taken(suggestions, id))
   }
 }
 
@@ -142,7 +141,9 @@ fn find_candidates(board: Board) -> List<Candidate> {
 
     for from, pickup in board.network.arrivals(vehicle.place, board.now, places) {
       destinations = short.filter(to => may_supply(outlooks[from], outlooks[to]))
-      if destinations.is_empty() or board.cases_available(outlooks[from]) == 0 { continue }
+      if destinations.is_empty() or board.cases_available(:station(outlooks[from])) == 0 {
+        continue
+      }
 
       leaves_at = (pickup else continue) + board.handling_time()
       arrivals = board.network.arrivals(places[from], leaves_at, places)
@@ -178,7 +179,7 @@ fn choose_moves(board: Board) -> List<Choice> {
 // What would otherwise be left at stations that have seen their last runner.
 fn unwanted_cases(board: Board) -> Map<StationId, Int> {
   finished = board.outlooks.filter(outlook => outlook.runners_to_come == 0)
-  Map.of(finished, outlook => (outlook.station.id, board.cases_available(outlook)))
+  Map.of(finished, outlook => (outlook.station.id, board.cases_available(:station(outlook))))
 }
 
 // A shortage tends to grow while its van is on the way, so a van that's going anyway goes full.
@@ -197,7 +198,7 @@ data Choice { order: Order, deadline: Moment, ready_at: Moment, capacity: Int }
 // the smallest.
 fn best_choice(board: Board, candidates: [Candidate], standard: Standard) -> Choice? {
   is_free = board.vans.map(van => board.is_free(van))
-  available = board.outlooks.map(outlook => board.cases_available(outlook))
+  available = board.outlooks.map(outlook => board.cases_available(:station(outlook)))
   gaps: List<Gap?> = board.outlooks.map(outlook => match standard {
     :timely => board.gap_before_dry(outlook)
     :any_use => board.gap_before_last_runner(outlook)
@@ -232,6 +233,6 @@ fn unmet_at(board: Board, outlook: Outlook) -> Unmet? {
 
 fn obstacle(board: Board, destination: Outlook) -> Obstacle {
   sources = board.outlooks.filter(source => may_supply(source, destination))
-  if sources.all(source => board.cases_available(source) == 0) { return :no_leftovers }
+  if sources.all(source => board.cases_available(:station(source)) == 0) { return :no_leftovers }
   if board.vans.any(van => board.is_free(van)) { :out_of_reach } else { :no_free_van }
 }

@@ -191,7 +191,7 @@ fn Rehearsal.load(edit self, edit job: Move) {
   edit stand = @stands[job.order.from_station_id]
   cases = min(Int(job.order.cases), min(outlook.cases_spare(), stand.on_table))
   if cases == 0 { return job.cancel() }
-  job.load(cases, 120, edit stand.books, outlook)
+  job.load(cases, 120, edit stand.books, :station(outlook))
   stand.on_table -= cases
   @update_books()
 }
