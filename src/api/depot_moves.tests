@@ -3,8 +3,8 @@ import keys
 import tasks
 import server/scenarios
 import ./scene {
-  add_person, cases_body, chief, clock_time, close_road, ledger_totals, new_id, new_road,
-  order_cases, supply, with_server, yard_day,
+  add_person, cases_body, chief, clock_time, close_road, depot_body, ledger_totals, new_id,
+  new_road, order_cases, supply, with_server, yard_day, yard_room,
 }
 
 with scenarios
@@ -58,7 +58,9 @@ test "a loaded van can be redirected to a depot, and unloads there" {
     day.finish_park()
     path = "/moves/{new_id(order_cases(1, day.park, day.hill, 150))}"
     expect day.driver.post("{path}/load", cases_body(150)).status() == 200
+    expect yard_room() == 100
     expect chief().post("{path}/redirect", `{"to_station_id":3}`).status() == 200
+    expect yard_room() == 0
     expect day.driver.get("{path}/directions").text_at("to_drop_off.0.to_place") == "Yard"
 
     unloading = `{"cases":148,"written_off":2,"station_id":3}`
@@ -94,5 +96,61 @@ test "two orders at once can't promise a depot's same cases" {
     })
 
     expect statuses.sorted() == [201, 409]
+  })
+}
+
+// ## Room
+
+test "an order for more than a depot's room is refused, after not_spare and before no_route" {
+  with_server(() => {
+    day = yard_day()
+    barn = new_id(chief().post("/depots", depot_body("Barn", 50, add_person("bo", :captain).id)))
+    supply(day.yard, 60)
+    for (cases, code) in [(61, "not_spare"), (51, "no_room"), (50, "no_route")] {
+      refusal = order_cases(1, day.yard, barn, cases)
+      expect refusal.status() == 409 and refusal.text_at("code") == code
+    }
+
+    _ = new_road("Yard", "Barn", 5)
+    _ = new_id(order_cases(1, day.yard, barn, 50))
+    expect chief().get("/depots").int_at("1.room") == 0 and yard_room() == 140
+  })
+}
+
+test "an order takes up room in full, even if its source has run low" {
+  with_server(() => {
+    day = yard_day(fill_to: 100)
+    day.finish_park()
+    _ = new_id(order_cases(1, day.park, day.yard, 100))
+    _ = day.captain.post("/stations/{day.park}/write-offs", cases_body(290))
+    expect chief().get("/plan").int_at("under_way.0.cases") == 10 and yard_room() == 0
+
+    supply(day.hill, 101)
+    expect order_cases(day.add_van("Red", 120), day.hill, day.yard, 1).text_at("code") == "no_room"
+  })
+}
+
+test "a lower fill_to stops no load or unloading" {
+  with_server(() => {
+    day = yard_day()
+    path = "/moves/{new_id(order_cases(1, day.park, day.yard, 150))}"
+    expect chief().patch("/depots/{day.yard}", `{"fill_to":0}`).status() == 204
+    for step in ["load", "unload"] {
+      expect day.driver.post("{path}/{step}", cases_body(150)).status() == 200
+    }
+
+    expect ledger_totals() == [850, 150, 0, 0, 0] and yard_room() == 0
+  })
+}
+
+test "two orders at once can't take the same room" {
+  with_server(() => {
+    day = yard_day(at_hill: 600, fill_to: 199)
+    _ = day.add_van("Red", 120)
+    statuses = simulate(only: [], () => {
+      tasks.map_index(2, i => order_cases(i + 1, [day.park, day.hill][i], day.yard, 100).status())
+    })
+
+    expect statuses.sorted() == [201, 409] and yard_room() == 99
   })
 }

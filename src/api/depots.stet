@@ -7,10 +7,12 @@ import server/http { Created }
 import server/row
 import server/verbs { Verbs }
 import ../access { Chief, Crew }
+import ../core/move { Move }
 import ../core/site { Depot }
 import ../core/units { AccountId, Cases, Name, Place, StationId }
 import ./accounts
 import ./ledger
+import ./moves
 import ./quotas
 
 pub fn add_routes(edit router: http.Router<Text>) {
@@ -19,30 +21,47 @@ pub fn add_routes(edit router: http.Router<Text>) {
   router.change("PATCH /depots/:id", change_depot)
 }
 
-// Returns them by id.
-pub fn load_depots(edit tx: Tx) -> List<Depot> {
-  tx.all<Depot>("""
-    select station.id, place, fill_to, on_hand
+fn stocked_depots() -> sql.Rows<Listed> {
+  """
+    select station.id, name, place, fill_to, captain_id, on_hand
     from {access.depots()} join {access.stocks()} on stock.id = station.id
-    order by station.id
-    """)
+    """
 }
 
-data DepotView is Json, Row {
+// Returns them by id.
+pub fn load_depots(edit tx: Tx) -> List<Depot> {
+  tx.all<Depot>("select * from {stocked_depots()} depots order by id")
+}
+
+data Listed is Row { depot: Depot, name: Name, captain_id: AccountId? }
+
+data DepotView is Json {
   id: StationId,
   name: Name,
   place: Place,
   fill_to: Cases,
   captain_id: AccountId?,
   on_hand: Cases,
+  room: Int,
+}
+
+fn Listed.view(self, under_way: [Move]) -> DepotView {
+  coming = under_way.filter(job => job.order.to_station_id == @depot.id)
+  DepotView {
+    id: @depot.id,
+    name: @name,
+    place: @depot.place,
+    fill_to: @depot.fill_to,
+    captain_id: @captain_id,
+    on_hand: @depot.on_hand,
+    room: @depot.room(coming.sum(job => Int(job.cases_to_carry()))),
+  }
 }
 
 fn list_depots(_: Crew, edit tx: Tx) -> List<DepotView> {
-  tx.all<DepotView>("""
-    select station.id, name, place, fill_to, captain_id, on_hand
-    from {access.depots()} join {access.stocks()} on stock.id = station.id
-    order by station.id
-    """)
+  under_way = moves.load_under_way(edit tx)
+  listed = tx.all<Listed>("select * from {stocked_depots()} depots order by id")
+  listed.map(each => each.view(under_way))
 }
 
 data Details is Json, Row {

@@ -8,7 +8,7 @@ import ../database
 import ../main
 import ./scene {
   add_person, cases_body, chief, database_refuses, depot_body, ledger_totals, new_id, report_opened,
-  station_body, supply, with_server, yard_day,
+  station_body, supply, with_server, yard_day, yard_room,
 }
 
 with scenarios
@@ -23,7 +23,7 @@ test "the crew sees the depots by id, as the chief last changed them" {
 
     listed = ann.client.get("/depots")
     expect listed.json_at("0")
-      == `{"id":1,"name":"Yard","place":"Gate","fill_to":0,"captain_id":2,"on_hand":0}`
+      == `{"id":1,"name":"Yard","place":"Gate","fill_to":0,"captain_id":2,"on_hand":0,"room":0}`
     expect listed.text_at("1.name") == "Barn" and listed.int_at("size") == 2
   })
 }
@@ -82,6 +82,7 @@ test "a depot keeps books as a station does, and the ledger shows its cases apar
   with_server(() => {
     day = yard_day(gun: "10:00")
     supply(day.yard, 500)
+    expect yard_room() == 0
     expect ledger_totals() == [1_000, 500, 0, 0, 0]
 
     path = "/stations/{day.yard}"

@@ -40,10 +40,12 @@ pub fn load_facts(edit tx: Tx) -> Facts {
     roads: roads.load_roads(edit tx),
     closures: tx.all("select * from {access.closures()}"),
     vans: tx.all("select * from {access.vans()} order by id"),
-    moves: tx.all(
-      "select * from {access.moves()} where state in ('ordered', 'loaded') order by id"
-    ),
+    moves: load_under_way(edit tx),
   }
+}
+
+pub fn load_under_way(edit tx: Tx) -> List<Move> {
+  tx.all("select * from {access.moves()} where state in ('ordered', 'loaded') order by id")
 }
 
 fn get(edit tx: Tx, id: MoveId) -> Move { error.found(tx.find<Move>(access.moves(), id)) }
@@ -208,6 +210,7 @@ fn order_refusal(reason: OrderError) -> error.Error {
     :van_not_free => error.conflict("the van is busy or out of service", "van_not_free")
     :over_capacity => error.conflict("the van can't carry that many cases", "over_capacity")
     :not_spare => error.conflict("the station can't spare that many cases", "not_spare")
+    :no_room => error.conflict("the depot has no room for that many cases", "no_room")
     :no_route => error.conflict("no known road leads there", "no_route")
     :too_late =>
       error.conflict("the station may run dry or finish before the van arrives", "too_late")

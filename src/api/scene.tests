@@ -258,6 +258,8 @@ pub fn YardDay.finish_park(self) {
   expect report_opened(@captain, @park, 400).status() == 200
 }
 
+pub fn yard_room() -> Int { chief().get("/depots").int_at("0.room") }
+
 // The cases at stations, at depots, on vans, opened and written off, which have to add up to those
 // delivered.
 pub fn ledger_totals() -> List<Int> {

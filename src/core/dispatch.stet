@@ -164,6 +164,31 @@ pub fn Board.cases_available(self, source: Site) -> Int {
   max(source.cases_spare() - waiting.sum(each => Int(each.order.cases)), 0)
 }
 
+// What was ordered to the site or, once loaded, what's on board.
+pub spec fn cases_bound_for(bookings: [Booking], id: StationId) -> Int {
+  bookings.sum(each => {
+    if each.order.to_station_id != id {
+      0
+    } else if each.is_loaded {
+      each.cases
+    } else {
+      each.order.cases
+    }
+  })
+}
+
+// Unlike a station, a depot allows for each move in full, even one that's held up.
+pub fn Board.room(self, depot: Depot) -> Int {
+  claim result == max(depot.fill_to - depot.on_hand - cases_bound_for(@bookings, depot.id), 0)
+
+  coming = @bookings.filter(each => each.order.to_station_id == depot.id)
+  depot.room(coming.sum(each => if each.is_loaded {
+    Int(each.cases)
+  } else {
+    Int(each.order.cases)
+  }))
+}
+
 // Cases that a station lacks, and that no van is bringing by the deadline.
 pub data Gap { cases: Int, deadline: Moment }
 
@@ -301,7 +326,14 @@ pub fn Board.progress(self, job: Move) -> Progress {
 
 // ## Orders
 
-pub type OrderError = same_station | van_not_free | over_capacity | not_spare | no_route | too_late
+pub type OrderError =
+  | same_station
+  | van_not_free
+  | over_capacity
+  | not_spare
+  | no_room
+  | no_route
+  | too_late
 
 // The order's van is in service, can carry it, and has none of these jobs.
 pub spec fn Board.has_van_for(self, order: Order, jobs: [Booking]) -> Bool {
@@ -317,9 +349,16 @@ pub spec fn Board.has_stock_for(self, order: Order) -> Bool {
   @site(id).can_do_without(cases_promised(@bookings, id) + order.cases)
 }
 
+// If it's to a depot, these cases fit there beside those on hand and on their way.
+pub spec fn Board.has_room_for(self, order: Order) -> Bool {
+  :depot(depot) = @site(order.to_station_id) else return true
+  depot.on_hand + cases_bound_for(@bookings, depot.id) + order.cases <= depot.fill_to
+}
+
 // Returns the trip that the van would make, or fails if the move mustn't be ordered.
 pub fn Board.check(self, order: Order, may_be_late: Bool) -> Trip {
   claim if succeeds { @has_stock_for(order) }
+  claim if succeeds { @has_room_for(order) }
   claim if succeeds { result.keeps_off_closed_roads(@network) }
   claim if succeeds and not may_be_late {
     @is_in_time(order.to_station_id, result.ready_at, @bookings)
@@ -331,6 +370,7 @@ pub fn Board.check(self, order: Order, may_be_late: Bool) -> Trip {
   claim if order.from_station_id != order.to_station_id
       and @has_van_for(order, @bookings)
       and @has_stock_for(order)
+      and @has_room_for(order)
       and @trip(order, is_loaded: false) is some(made)
       and (may_be_late or @is_in_time(order.to_station_id, made.ready_at, @bookings)) {
     succeeds
@@ -341,6 +381,9 @@ pub fn Board.check(self, order: Order, may_be_late: Bool) -> Trip {
   if not @is_free(van) { fail OrderError.van_not_free }
   if order.cases > van.capacity { fail OrderError.over_capacity }
   if order.cases > @cases_available(@site(order.from_station_id)) { fail OrderError.not_spare }
+  if @site(order.to_station_id) is :depot(depot) and order.cases > @room(depot) {
+    fail OrderError.no_room
+  }
 
   trip = @trip(order, is_loaded: false) else fail OrderError.no_route
   if not may_be_late and not @meets_deadline(order.to_station_id, trip.ready_at) {

@@ -6,6 +6,9 @@ import ./units { Cases, Place, StationId }
 
 pub data Depot is Row { id: StationId, place: Place, fill_to: Cases, on_hand: Cases }
 
+// `incoming` is what the moves under way are bringing it.
+pub fn Depot.room(self, incoming: Int) -> Int { max(@fill_to - @on_hand - incoming, 0) }
+
 pub type Site = station(read Outlook) | depot(read Depot)
 
 // An id is only taken for a depot's if no station has it.
