@@ -1,6 +1,8 @@
 import keys
-import server/scenarios { move_clock }
-import ./scene { chief, close_road, hot_day, new_id, today_at, with_server }
+import server/scenarios { Reply, move_clock }
+import ./scene {
+  chief, clock_time, close_road, hot_day, new_id, new_road, supply, today_at, with_server, yard_day,
+}
 
 with scenarios
 with Keys, keys.KeyChecks = scene.fake_keys()
@@ -41,7 +43,7 @@ test "a planned move that a new closure has made late can only be ordered as lat
 test "a move that arrives after the race isn't in time, even if its station isn't short" {
   with_server(() => {
     day = hot_day()
-    scene.supply(day.hill, 100)
+    supply(day.hill, 100)
     expect chief().patch("/roads/{day.avenue}", `{"seconds":79200}`).status() == 204
     order = `{"van_id":1,"from_station_id":1,"to_station_id":2,"cases":100}`
     expect chief().post("/moves", order).text_at("code") == "too_late"
@@ -62,5 +64,62 @@ test "no move is in time once the last runner has gone by, even ahead of the slo
     _ = new_id(scene.enter_count(chief(), scene.new_marker(30_000), 10_000, "10:00"))
     expect chief().get("/plan").json_at("under_way.0.is_in_time") == "false"
     expect day.order(2, 100).text_at("code") == "too_late"
+  })
+}
+
+// ## Depots
+
+// Each as (van, source, destination, cases, when it's ready).
+fn offers(plan: Reply, list: Str) -> List<(Int, Int, Int, Int, Text)> {
+  List.filled_by(
+    plan.int_at("{list}.size"),
+    at => (
+      plan.int_at("{list}.{at}.order.van_id"),
+      plan.int_at("{list}.{at}.order.from_station_id"),
+      plan.int_at("{list}.{at}.order.to_station_id"),
+      plan.int_at("{list}.{at}.order.cases"),
+      clock_time(plan, "{list}.{at}.trip.ready_at"),
+    ),
+  )
+}
+
+test "a depot supplies just what's short, even before the gun" {
+  with_server(() => {
+    day = yard_day(gun: "10:00")
+    supply(day.yard, 500)
+    expect offers(chief().get("/plan"), "moves") == [(1, day.yard, day.hill, 100, "09:35")]
+
+    expect chief().patch("/vans/1", `{"is_in_service":false}`).status() == 204
+    unmet = chief().get("/plan").json_at("unmet")
+    expect unmet == `[{"station_id":2,"cases":100,"reason":"no_free_van"}]`
+  })
+}
+
+test "a nearer depot goes before a station, and one that's no nearer doesn't" {
+  with_server(() => {
+    day = yard_day()
+    day.finish_park()
+    supply(day.yard, 100)
+    day.move_van(1, "Yard")
+    expect offers(chief().get("/plan"), "moves") == [(1, day.yard, day.hill, 100, "09:20")]
+
+    day.move_van(1, "Park")
+    expect chief().patch("/depots/{day.yard}", `{"place":"Park"}`).status() == 204
+    expect offers(chief().get("/plan"), "moves") == [(1, day.park, day.hill, 150, "09:30")]
+  })
+}
+
+test "a planned move waits at a depot's closed junction" {
+  with_server(() => {
+    day = yard_day()
+    supply(day.yard, 100)
+    day.move_van(1, "Yard")
+    for road in [new_road("W", "Yard", 5), new_road("Yard", "E", 5)] {
+      _ = new_id(close_road(road, "08:00", "09:30"))
+    }
+
+    offered = chief().get("/plan")
+    expect offers(offered, "moves") == [(1, day.yard, day.hill, 100, "09:45")]
+    expect clock_time(offered, "moves.0.trip.to_drop_off.0.enters_at") == "09:30"
   })
 }

@@ -100,6 +100,14 @@ pub fn Board.outlook(self, id: StationId) -> read Outlook {
 
 pub fn Board.site(self, id: StationId) -> Site { site.find(@outlooks, @depots, id) }
 
+// The stations come first, each at its outlook's index.
+pub fn Board.sites(self) -> List<Site> {
+  var sites = List<Site>()
+  for outlook in @outlooks { sites.push(:station(outlook)) }
+  for depot in @depots { sites.push(:depot(depot)) }
+  sites
+}
+
 fn Board.van(self, id: VanId) -> read Van {
   claim result.id == id and @vans.has(result)
 

@@ -4,6 +4,7 @@ import json { Json }
 import ./dispatch { Board, Booking, Gap, Trip, cases_promised }
 import ./forecast { Outlook }
 import ./move { Order }
+import ./site { Site }
 import ./units { StationId }
 
 // The deadline is when the station could run dry. For a late move, or if the station will last,
@@ -121,33 +122,42 @@ fn book(edit board: Board, order: Order, may_be_late: Bool) -> Trip {
   board.book(order, may_be_late) catch _ { panic("a chosen move is one that may be ordered") }
 }
 
-// Leftovers only go forward, and only from stations that the crowd has passed.
-fn may_supply(source: Outlook, destination: Outlook) -> Bool {
-  source.has_crowd_passed and source.station.meters < destination.station.meters
+// Leftovers only go forward, and only from stations that the crowd has passed. A depot may supply
+// any station.
+fn may_supply(source: Site, destination: Outlook) -> Bool {
+  match source {
+    :station(from) => from.has_crowd_passed and from.station.meters < destination.station.meters
+    :depot(_) => true
+  }
 }
 
-// A trip that a van could make. These are indexes of the board's vans and outlooks.
+fn may_relieve(source: Site, destination: Site) -> Bool {
+  destination is :station(outlook) and outlook.cases_short() > 0 and may_supply(source, outlook)
+}
+
+// A trip that a van could make. These are indexes of the board's vans and sites.
 data Candidate { van: Size, from: Size, to: Size, ready_at: Moment }
 
 // This takes one search of the roads for each van, and one for each pair of a van and a source.
-fn find_candidates(board: Board) -> List<Candidate> {
-  outlooks = board.outlooks
-  places = outlooks.map(outlook => outlook.station.place)
-  short = List.filled_by(outlooks.size, to => to).filter(to => outlooks[to].cases_short() > 0)
+fn find_candidates(board: Board, may_send: fn(Site, Site) -> Bool) -> List<Candidate> {
+  sites = board.sites()
+  places = sites.map(site => copy site.place())
+  everywhere = List.filled_by(sites.size, to => to)
+  destinations = sites.map(source => {
+    has_cases = board.cases_available(source) > 0
+    everywhere.filter(to => has_cases and may_send(source, sites[to]))
+  })
 
   var candidates = List<Candidate>()
   for van, vehicle in board.vans {
     if not board.is_free(vehicle) { continue }
 
     for from, pickup in board.network.arrivals(vehicle.place, board.now, places) {
-      destinations = short.filter(to => may_supply(outlooks[from], outlooks[to]))
-      if destinations.is_empty() or board.cases_available(:station(outlooks[from])) == 0 {
-        continue
-      }
+      if destinations[from].is_empty() { continue }
 
       leaves_at = (pickup else continue) + board.handling_time()
       arrivals = board.network.arrivals(places[from], leaves_at, places)
-      for to in destinations {
+      for to in destinations[from] {
         ready_at = (arrivals[to] else continue) + board.handling_time()
         candidates.push(Candidate { van, from, to, ready_at })
       }
@@ -163,7 +173,7 @@ type Standard = timely | any_use
 
 // Chooses one at a time, since each changes what's left and which station is most urgent.
 fn choose_moves(board: Board) -> List<Choice> {
-  candidates = find_candidates(board)
+  candidates = find_candidates(board, may_relieve)
   var draft = copy board, choices = List<Choice>()
   loop {
     best = best_choice(draft, candidates, :timely) else best_choice(draft, candidates, :any_use)
@@ -192,13 +202,14 @@ fn top_up(edit choices: [Choice], take unwanted: Map<StationId, Int>) {
   }
 }
 
-data Choice { order: Order, deadline: Moment, ready_at: Moment, capacity: Int }
+data Choice { order: Order, deadline: Moment, ready_at: Moment, capacity: Int, is_from_depot: Bool }
 
 // The most urgent station gets the largest load that it can use, by the quickest van, and of those
-// the smallest.
+// the smallest. If that leaves a choice, a station's leftovers go before a depot's cases.
 fn best_choice(board: Board, candidates: [Candidate], standard: Standard) -> Choice? {
   is_free = board.vans.map(van => board.is_free(van))
-  available = board.outlooks.map(outlook => board.cases_available(:station(outlook)))
+  sites = board.sites()
+  available = sites.map(site => board.cases_available(site))
   gaps: List<Gap?> = board.outlooks.map(outlook => match standard {
     :timely => board.gap_before_dry(outlook)
     :any_use => board.gap_before_last_runner(outlook)
@@ -215,15 +226,18 @@ fn best_choice(board: Board, candidates: [Candidate], standard: Standard) -> Cho
 
     order = Order {
       van_id: board.vans[van].id,
-      from_station_id: board.outlooks[from].station.id,
-      to_station_id: board.outlooks[to].station.id,
+      from_station_id: sites[from].id(),
+      to_station_id: sites[to].id(),
       cases: min(wanted, available[from]),
     }
 
-    choices.push(Choice { order, deadline: gap.deadline, ready_at, capacity })
+    is_from_depot = sites[from] is :depot(_)
+    choices.push(Choice { order, deadline: gap.deadline, ready_at, capacity, is_from_depot })
   }
 
-  choices.min_by(it => (it.deadline, -Int(it.order.cases), it.ready_at, it.capacity))
+  choices.min_by(
+    it => (it.deadline, -Int(it.order.cases), it.ready_at, it.capacity, it.is_from_depot)
+  )
 }
 
 fn unmet_at(board: Board, outlook: Outlook) -> Unmet? {
@@ -232,7 +246,7 @@ fn unmet_at(board: Board, outlook: Outlook) -> Unmet? {
 }
 
 fn obstacle(board: Board, destination: Outlook) -> Obstacle {
-  sources = board.outlooks.filter(source => may_supply(source, destination))
-  if sources.all(source => board.cases_available(:station(source)) == 0) { return :no_leftovers }
+  sources = board.sites().filter(source => may_supply(source, destination))
+  if sources.all(source => board.cases_available(source) == 0) { return :no_leftovers }
   if board.vans.any(van => board.is_free(van)) { :out_of_reach } else { :no_free_van }
 }

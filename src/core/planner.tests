@@ -2,8 +2,8 @@ import random
 import ./dispatch { Facts }
 import ./move { Move }
 import ./samples {
-  closed, count_at, course_with, hot_day, minute, opened_by, order_of, road_between, station_at,
-  van_at,
+  closed, count_at, course_with, depot_at, hot_day, minute, opened_by, order_of, road_between,
+  station_at, van_at,
 }
 import ./units { MoveId }
 
@@ -65,6 +65,34 @@ test "nothing is taken from ahead of the crowd, or sent backward" {
   course = course_with([count_at(5_000, 59, 6_000), count_at(30_000, 59, 6_000)])
   stations = [station_at(5, 0, opened_by(60, 240)), station_at(30, 900, opened_by(60, 240))]
   expect reasons(Facts { ..hot_day(), course, stations }) == [:no_leftovers]
+}
+
+type Advantage = sooner | larger_load | smaller_van
+
+test "a station's leftovers go before a depot's cases, but only if all else is equal" {
+  // The first van is at the depot, and the second at km 5. Each is 20 minutes from km 30.
+  var facts = Facts { ..hot_day(), depots: [depot_at(99, "depot", 500)] }
+  facts.vans[1].place = "km 5"
+  facts.roads.push(road_between(3, "depot", "km 30", 20))
+  expect orders(plan(Board(facts)).moves) == [order_of(2, 5, 30, 200)]
+
+  match each(Advantage.all) {
+    :sooner => facts.roads[2].seconds -= 1
+    :larger_load => facts.stations[0].on_hand = 99
+    :smaller_van => facts.vans[0].capacity = 199
+  }
+
+  expect orders(plan(Board(facts)).moves) == [order_of(1, 99, 30, 100)]
+}
+
+test "a depot makes a late move too, and counts as a source of what's unmet" {
+  var facts = Facts { ..hot_day(), depots: [depot_at(99, "depot", 60)] }
+  facts.stations[0].on_hand = 0
+  late = Facts { ..facts, closures: [closed(2, 0, 275)] }
+  expect orders(plan(Board(late)).late_moves) == [order_of(1, 99, 30, 60)]
+  expect reasons(late) == [:no_leftovers]
+  expect reasons(Facts { ..facts, closures: [closed(2, 0, 276)] }) == [:out_of_reach]
+  expect reasons(Facts { ..facts, vans: [] }) == [:no_free_van]
 }
 
 test "an empty race has an empty plan" {

@@ -6,6 +6,7 @@ import ./move { Order }
 import ./race { Race }
 import ./report { Log, Report }
 import ./routing { Closure, Road }
+import ./site { Depot }
 import ./units { Cases, Load, Meters, RoadId, Runners, StationId, VanId }
 
 // That many minutes after the gun.
@@ -33,6 +34,10 @@ pub fn course_with(counts: [Count]) -> Course {
 pub fn station_at(km: Int, on_hand: Cases, last_report: Report? = none) -> Station {
   log = Log { last: last_report }
   Station { id: StationId(km), meters: km * 1_000, place: "km {km}", on_hand, log }
+}
+
+pub fn depot_at(id: Int, place: Str, on_hand: Cases, fill_to: Cases = 0) -> Depot {
+  Depot { id: StationId(id), place, fill_to, on_hand }
 }
 
 pub fn opened_by(minutes: Int, opened: Cases) -> Report { Report { at: minute(minutes), opened } }
