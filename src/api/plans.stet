@@ -5,7 +5,7 @@ import server/http
 import server/verbs { Verbs }
 import ../access { Chief }
 import ../core/dispatch { Board, Facts, Progress }
-import ../core/planner { Suggestion, Unmet }
+import ../core/planner { Suggestion, Sweep, Unmet }
 import ./moves
 
 pub fn add_routes(edit router: http.Router<Text>) { router.read("GET /plan", show_plan) }
@@ -14,6 +14,7 @@ data PlanView is Json {
   at: Moment,
   moves: List<Suggestion>,
   late_moves: List<Suggestion>,
+  sweeps: List<Sweep>,
   unmet: List<Unmet>,
   under_way: List<Progress>,
 }
@@ -27,6 +28,7 @@ fn view_of(facts: Facts) -> PlanView {
   // The chief sees the plan that its claims are about, and no late move among the timely ones.
   spec planned = planner.plan(Board(facts))
   claim result.moves == planned.moves and result.late_moves == planned.late_moves
+  claim result.sweeps == planned.sweeps and result.unmet == planned.unmet
   claim result.under_way.size == facts.moves.size
   claim every at, job in facts.moves { result.under_way[at] == Board(facts).progress(job) }
 
@@ -36,6 +38,7 @@ fn view_of(facts: Facts) -> PlanView {
     at: facts.now,
     moves: made.moves,
     late_moves: made.late_moves,
+    sweeps: made.sweeps,
     unmet: made.unmet,
     under_way: facts.moves.map(job => board.progress(job)),
   }

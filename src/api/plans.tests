@@ -1,7 +1,9 @@
+import json
 import keys
 import server/scenarios { Reply, move_clock }
 import ./scene {
-  chief, clock_time, close_road, hot_day, new_id, new_road, supply, today_at, with_server, yard_day,
+  cases_body, chief, clock_time, close_road, hot_day, new_id, new_road, order_cases, supply,
+  today_at, with_server, yard_day, yard_room,
 }
 
 with scenarios
@@ -12,6 +14,7 @@ test "the chief orders a planned move, and it isn't offered again" {
     day = hot_day()
     offered = chief().get("/plan")
     expect offered.int_at("moves.size") == 1 and offered.int_at("moves.0.order.cases") == 200
+    expect offered.json_at("sweeps") == "[]"
     expect offered.text_at("moves.0.deadline") == today_at("10:00")
     expect offered.int_at("moves.0.trip.to_drop_off.0.road_id") == day.avenue
 
@@ -88,6 +91,7 @@ test "a depot supplies just what's short, even before the gun" {
     day = yard_day(gun: "10:00")
     supply(day.yard, 500)
     expect offers(chief().get("/plan"), "moves") == [(1, day.yard, day.hill, 100, "09:35")]
+    expect chief().get("/plan").json_at("sweeps") == "[]"
 
     expect chief().patch("/vans/1", `{"is_in_service":false}`).status() == 204
     unmet = chief().get("/plan").json_at("unmet")
@@ -121,5 +125,58 @@ test "a planned move waits at a depot's closed junction" {
     offered = chief().get("/plan")
     expect offers(offered, "moves") == [(1, day.yard, day.hill, 100, "09:45")]
     expect clock_time(offered, "moves.0.trip.to_drop_off.0.enters_at") == "09:30"
+  })
+}
+
+// ## Sweeps
+
+test "a van that's left over sweeps what's left, if that's at least half a load" {
+  with_server(() => {
+    day = yard_day()
+    day.finish_park()
+    red = day.add_van("Red", 120)
+    for (fill_to, cases) in [(200, 150), (75, 75), (74, 0)] {
+      _ = chief().patch("/depots/{day.yard}", json.object().put("fill_to", fill_to).finish())
+      offered = chief().get("/plan")
+      expect offers(offered, "moves") == [(red, day.park, day.hill, 120, "09:30")]
+      expect offers(offered, "sweeps")
+        == if cases > 0 { [(1, day.park, day.yard, cases, "09:25")] } else { [] }
+    }
+  })
+}
+
+test "sweeps fill a depot's room, which only comes back with a smaller load or a cancellation" {
+  with_server(() => {
+    day = yard_day(at_hill: 400, fill_to: 250)
+    day.finish_park()
+    (red, green) = (day.add_van("Red", 120), day.add_van("Green", 50))
+    offered = chief().get("/plan")
+    expect offers(offered, "sweeps")
+      == [(1, day.park, day.yard, 150, "09:25"), (red, day.park, day.yard, 100, "09:25")]
+
+    ids = [0, 1].map(at => new_id(chief().post("/moves", offered.json_at("sweeps.{at}.order"))))
+    after = chief().get("/plan")
+    for at in [0, 1] { expect after.json_at("under_way.{at}.is_in_time") == "true" }
+    expect after.json_at("sweeps") == "[]" and yard_room() == 0
+
+    expect order_cases(green, day.park, day.yard, 1).text_at("code") == "no_room"
+    expect chief().patch("/vans/{red}", `{"is_in_service":false}`).status() == 204
+    expect order_cases(green, day.park, day.yard, 1).text_at("code") == "no_room"
+
+    expect day.driver.post("/moves/{ids[0]}/load", cases_body(140)).status() == 200
+    expect yard_room() == 10
+    expect order_cases(green, day.park, day.yard, 11).text_at("code") == "no_room"
+    expect chief().post("/moves/{ids[1]}/cancel", "").status() == 200
+    expect yard_room() == 110
+  })
+}
+
+test "a station with runners to come isn't swept, though the chief may order that" {
+  with_server(() => {
+    day = yard_day(at_hill: 400)
+    _ = new_id(scene.enter_count(chief(), scene.new_marker(5_000), 9_000, "09:00"))
+    expect scene.report_opened(day.captain, day.park, 360).status() == 200
+    expect chief().get("/plan").json_at("sweeps") == "[]"
+    expect order_cases(1, day.park, day.yard, 150).status() == 201
   })
 }

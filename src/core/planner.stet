@@ -1,7 +1,7 @@
 // Chooses the moves to offer the chief. It only proposes: each one then has to pass the same check
 // as an order does.
 import json { Json }
-import ./dispatch { Board, Booking, Gap, Trip, cases_promised }
+import ./dispatch { Board, Booking, Gap, Trip, cases_bound_for, cases_promised }
 import ./forecast { Outlook }
 import ./move { Order }
 import ./site { Site }
@@ -16,38 +16,58 @@ pub type Obstacle = no_leftovers | no_free_van | out_of_reach
 
 pub data Unmet is Json { station_id: StationId, cases: Int, reason: Obstacle }
 
-pub data Plan is Json { moves: List<Suggestion>, late_moves: List<Suggestion>, unmet: List<Unmet> }
+// It takes a finished station's leftovers to a depot, so it has no deadline.
+pub data Sweep is Json { order: Order, trip: Trip }
 
-// The moves under way, and after them the suggested ones.
-spec fn after(board: Board, suggestions: [Suggestion]) -> [Booking] {
-  board.bookings + suggestions.map(each => Booking(each.order, each.trip))
+pub data Plan is Json {
+  moves: List<Suggestion>,
+  late_moves: List<Suggestion>,
+  unmet: List<Unmet>,
+  sweeps: List<Sweep> = [],
 }
 
-// No van has two of the moves, or one of them and a move under way, or more than it can carry.
-pub spec fn has_a_van_for_each(board: Board, suggestions: [Suggestion]) -> Bool {
-  every at, each in suggestions {
+spec fn jobs_for(suggestions: [Suggestion]) -> [Booking] {
+  suggestions.map(each => Booking(each.order, each.trip))
+}
+
+// All that it offers, in the sequence that the chief orders it.
+spec fn Plan.jobs(self) -> [Booking] {
+  jobs_for(@moves + @late_moves) + @sweeps.map(each => Booking(each.order, each.trip))
+}
+
+// No van has two of the jobs, or one of them and a move under way, or more than it can carry.
+pub spec fn has_a_van_for_each(board: Board, jobs: [Booking]) -> Bool {
+  every at, each in jobs {
     board.has_van_for(each.order, board.bookings)
-      and every earlier in 0..at { suggestions[earlier].order.van_id != each.order.van_id }
+      and every earlier in 0..at { jobs[earlier].order.van_id != each.order.van_id }
   }
 }
 
-spec fn cases_taken(suggestions: [Suggestion], id: StationId) -> Int {
-  suggestions.sum(each => if each.order.from_station_id == id { each.order.cases } else { 0 })
+// Each source keeps what it needs, even if all of these jobs and all of those that are already
+// ordered are loaded in full.
+pub spec fn leaves_each_source_enough(board: Board, jobs: [Booking]) -> Bool {
+  every each in jobs {
+    id = each.order.from_station_id
+    board.site(id).can_do_without(cases_promised(board.bookings + jobs, id))
+  }
 }
 
-// Each source keeps what it needs, even if all of these moves and all of those that are already
-// ordered are loaded in full.
-pub spec fn leaves_each_source_enough(board: Board, suggestions: [Suggestion]) -> Bool {
-  every each in suggestions {
-    id = each.order.from_station_id
-    board.site(id).can_do_without(cases_promised(board.bookings, id) + cases_taken(suggestions, id))
+// No depot that gets one of these jobs is overfilled, even if they and all of the moves under way
+// arrive in full, and nothing leaves it.
+pub spec fn overfills_no_depot(board: Board, jobs: [Booking]) -> Bool {
+  every each in jobs {
+    id = each.order.to_station_id
+    if board.site(id) is :depot(depot) {
+      depot.on_hand + cases_bound_for(board.bookings + jobs, id) <= depot.fill_to
+    }
   }
 }
 
 // Each is in time with no help but from the moves under way, and those that are listed before it.
 pub spec fn are_in_time(board: Board, suggestions: [Suggestion]) -> Bool {
   every at, each in suggestions {
-    board.is_in_time(each.order.to_station_id, each.trip.ready_at, after(board, suggestions[..at]))
+    loads = board.bookings + jobs_for(suggestions[..at])
+    board.is_in_time(each.order.to_station_id, each.trip.ready_at, loads)
   }
 }
 
@@ -55,20 +75,45 @@ pub spec fn are_in_time(board: Board, suggestions: [Suggestion]) -> Bool {
 pub fn plan(board: Board) -> Plan {
   claim every each in result.moves { each.trip.keeps_off_closed_roads(board.network) }
   claim every each in result.late_moves { each.trip.keeps_off_closed_roads(board.network) }
-  claim has_a_van_for_each(board, result.moves + result.late_moves)
-  claim leaves_each_source_enough(board, result.moves + result.late_moves)
+  claim every each in result.sweeps { each.trip.keeps_off_closed_roads(board.network) }
+  claim has_a_van_for_each(board, result.jobs())
+  claim leaves_each_source_enough(board, result.jobs())
+  claim overfills_no_depot(board, result.jobs())
   claim are_in_time(board, result.moves)
+  claim Plan { ..result, sweeps: [] } == plan_without_sweeps(board).0
+
+  var (made, booked) = plan_without_sweeps(board)
+  candidates =
+    find_candidates(booked, (source, destination) => may_sweep(booked, source, destination))
+  while best_sweep(booked, candidates) is some(order) {
+    invariant is_draft(booked, board, made.jobs())
+
+    spec before = booked
+    trip = book(edit booked, order, may_be_late: false)
+    proof extends_draft(before, booked, board, made.jobs(), order, trip)
+    made.sweeps.push(Sweep { order, trip })
+  }
+
+  made
+}
+
+// Also returns the board with the plan's moves booked on it.
+fn plan_without_sweeps(board: Board) -> (Plan, Board) {
+  claim every each in result.0.moves { each.trip.keeps_off_closed_roads(board.network) }
+  claim every each in result.0.late_moves { each.trip.keeps_off_closed_roads(board.network) }
+  claim result.0.sweeps.is_empty() and is_draft(result.1, board, result.0.jobs())
+  claim are_in_time(board, result.0.moves)
 
   // Late moves are booked last, so that no other is only in time because of one of them.
   var booked = copy board, moves = List<Suggestion>(), late = List<Order>()
   for choice in choose_moves(board) {
-    invariant is_draft(booked, board, moves) and are_in_time(board, moves)
+    invariant is_draft(booked, board, jobs_for(moves)) and are_in_time(board, moves)
 
     order = choice.order
     if booked.deadline(order.to_station_id) is some(deadline) and choice.ready_at <= deadline {
       spec before = booked
       next = Suggestion { order, deadline, trip: book(edit booked, order, may_be_late: false) }
-      proof extends_draft(before, booked, board, moves, next)
+      proof extends_draft(before, booked, board, jobs_for(moves), order, next.trip)
       moves.push(next)
     } else {
       late.push(order)
@@ -77,45 +122,45 @@ pub fn plan(board: Board) -> Plan {
 
   var late_moves = List<Suggestion>()
   for order in late {
-    invariant is_draft(booked, board, moves + late_moves)
+    invariant is_draft(booked, board, jobs_for(moves + late_moves))
 
     deadline = booked.last_runner_at(booked.outlook(order.to_station_id))
     spec before = booked
     next = Suggestion { order, deadline, trip: book(edit booked, order, may_be_late: true) }
-    proof extends_draft(before, booked, board, moves + late_moves, next)
+    proof extends_draft(before, booked, board, jobs_for(moves + late_moves), order, next.trip)
     late_moves.push(next)
   }
 
-  Plan { moves, late_moves, unmet: booked.outlooks.filter_map(each => unmet_at(booked, each)) }
+  unmet = booked.outlooks.filter_map(each => unmet_at(booked, each))
+  (Plan { moves, late_moves, unmet }, booked)
 }
 
-// `booked` is the board with these moves booked on it, and they keep the rules.
-spec fn is_draft(booked: Board, board: Board, suggestions: [Suggestion]) -> Bool {
+// `booked` is the board with these jobs booked on it, and they keep the rules.
+spec fn is_draft(booked: Board, board: Board, jobs: [Booking]) -> Bool {
   booked.has_same_race(board)
-    and booked.bookings == after(board, suggestions)
-    and has_a_van_for_each(board, suggestions)
-    and leaves_each_source_enough(board, suggestions)
+    and booked.bookings == board.bookings + jobs
+    and has_a_van_for_each(board, jobs)
+    and leaves_each_source_enough(board, jobs)
+    and overfills_no_depot(board, jobs)
 }
 
 proof fn extends_draft(
   before: Board,
   booked: Board,
   board: Board,
-  earlier: [Suggestion],
-  next: Suggestion,
+  earlier: [Booking],
+  order: Order,
+  trip: Trip,
 ) {
   require is_draft(before, board, earlier)
-  require before.has_van_for(next.order, before.bookings)
-  require before.has_stock_for(next.order)
+  require before.has_van_for(order, before.bookings)
+  require before.has_stock_for(order) and before.has_room_for(order)
   require booked.has_same_race(before)
-  require booked.bookings == before.bookings + [Booking(next.order, next.trip)]
-  claim is_draft(booked, board, earlier + [next])
+  require booked.bookings == before.bookings + [Booking(order, trip)]
+  claim is_draft(booked, board, earlier + [Booking(order, trip)])
 
-  spec id = next.order.from_station_id
-  prove cases_promised(before.bookings, id)
-    == cases_promised(board.bookings, id) + cases_taken(earlier, id)
-
-  prove leaves_each_source_enough(board, earlier + [next])
+  prove leaves_each_source_enough(board, earlier + [Booking(order, trip)])
+  prove overfills_no_depot(board, earlier + [Booking(order, trip)])
 }
 
 fn book(edit board: Board, order: Order, may_be_late: Bool) -> Trip {
@@ -149,6 +194,8 @@ fn find_candidates(board: Board, may_send: fn(Site, Site) -> Bool) -> List<Candi
   })
 
   var candidates = List<Candidate>()
+  if destinations.all(each => each.is_empty()) { return candidates }
+
   for van, vehicle in board.vans {
     if not board.is_free(vehicle) { continue }
 
@@ -249,4 +296,48 @@ fn obstacle(board: Board, destination: Outlook) -> Obstacle {
   sources = board.sites().filter(source => may_supply(source, destination))
   if sources.all(source => board.cases_available(source) == 0) { return :no_leftovers }
   if board.vans.any(van => board.is_free(van)) { :out_of_reach } else { :no_free_van }
+}
+
+// ## Sweeps
+
+fn may_sweep(board: Board, source: Site, destination: Site) -> Bool {
+  (source is :station(outlook) and outlook.has_crowd_passed and outlook.runners_to_come == 0)
+    and (destination is :depot(depot) and board.room(depot) > 0)
+}
+
+// The largest, and of those the soonest ready. One that would leave its van over half empty isn't
+// worth keeping it busy for.
+fn best_sweep(board: Board, candidates: [Candidate]) -> Order? {
+  is_free = board.vans.map(van => board.is_free(van))
+  sites = board.sites()
+  available = sites.map(site => board.cases_available(site))
+  rooms = sites.map(site => if site is :depot(depot) { board.room(depot) } else { 0 })
+
+  var sweeps = List<(Order, Moment)>()
+  for Candidate { van, from, to, ready_at } in candidates {
+    capacity = Int(board.vans[van].capacity)
+    cases = min(capacity, min(available[from], rooms[to]))
+    if not is_free[van] or cases * 2 < capacity { continue }
+
+    order = Order {
+      van_id: board.vans[van].id,
+      from_station_id: sites[from].id(),
+      to_station_id: sites[to].id(),
+      cases,
+    }
+
+    sweeps.push((order, ready_at))
+  }
+
+  best = try sweeps.min_by(((order, ready_at)) => {
+    (
+      -Int(order.cases),
+      ready_at,
+      Int(order.van_id),
+      Int(order.from_station_id),
+      Int(order.to_station_id),
+    )
+  })
+
+  best.0
 }
