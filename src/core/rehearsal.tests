@@ -2,13 +2,14 @@
 // runners. It knows where each runner really is, while the plans only see counts and reports.
 import random
 import ./course { Count }
-import ./dispatch { Board, Facts }
-import ./move { Move }
+import ./dispatch { Board, Facts, Trip }
+import ./move { Move, Order }
 import ./planner
 import ./routing { Closure, Leg, Road }
 import ./samples {
-  closed, count_at, course_with, minute, opened_by, road_between, station_at, van_at,
+  closed, count_at, course_with, depot_at, minute, opened_by, road_between, station_at, van_at,
 }
+import ./site { Depot }
 import ./stock { Stock }
 import ./units { MoveId, RoadId, StationId }
 
@@ -32,6 +33,7 @@ data Setting {
   minutes_between_reports: Int = 5,
   side_roads: List<Road> = [],
   notices: List<Notice> = [],
+  depots: List<Depot> = [],  // which start empty
 }
 
 fn Setting.runners_reaching(self, km: Int) -> Int { 10_000 - km * @dropouts_per_km }
@@ -45,14 +47,15 @@ fn Setting.runners_past(self, km: Int, minutes: Int) -> Int {
 
 // ## The race
 
-// `on_table` is what's really there, while the books only learn of `opened` from a report.
-data Stand { km: Int, books: Stock, on_table: Int, opened: Int = 0, missed: Int = 0 }
+// `on_table` is what's really there, while the books only learn of `opened` from a report. A
+// depot has one too, where nothing is opened.
+data Stand { books: Stock, on_table: Int, opened: Int = 0, missed: Int = 0 }
 
 type Activity = idle | driving(Leg) | handling(until: Moment)
 
 // One move, and how it went.
 data Errand {
-  offer: planner.Suggestion,
+  trip: Trip,  // as it was offered
   is_offered_in_time: Bool,
   missed_before: Int,  // at its destination
   activity: Activity = :idle,
@@ -82,9 +85,14 @@ fn Rehearsal.new(setting: Setting) -> Rehearsal {
   for at, km in station_kms {
     var books = Stock.empty()
     books.record(:delivered, setting.delivered[at])
-    day.stands[StationId(km)] = Stand { km, books, on_table: books.on_hand }
+    day.stands[StationId(km)] = Stand { books, on_table: books.on_hand }
     day.facts.stations.push(station_at(km, books.on_hand))
     day.facts.roads.push(road_between(km, "km {km}", "km {km + 5}", 8))
+  }
+
+  day.facts.depots = setting.depots
+  for depot in setting.depots {
+    day.stands[depot.id] = Stand { books: Stock.empty(), on_table: 0 }
   }
 
   day
@@ -105,6 +113,10 @@ fn Rehearsal.serve_runners(edit self, now: Int) {
 
 fn Rehearsal.update_books(edit self) {
   for edit station in @facts.stations { station.on_hand = @stands[station.id].books.on_hand }
+  for edit depot in @facts.depots {
+    depot.on_hand = @stands[depot.id].books.on_hand
+    expect depot.on_hand <= depot.fill_to
+  }
 }
 
 fn Rehearsal.take_reports(edit self, now: Int) {
@@ -132,11 +144,15 @@ fn Rehearsal.announce(edit self, closure: Closure) {
 
 fn Rehearsal.follow_plan(edit self) {
   made = planner.plan(Board(@facts))
-  for at, offer in made.moves + made.late_moves {
-    @facts.moves.push(Move(MoveId(@errands.size), offer.order))
-    missed_before = @stands[offer.order.to_station_id].missed
-    @errands.push(Errand { offer, is_offered_in_time: at < made.moves.size, missed_before })
-  }
+  for offer in made.moves { @order(offer.order, offer.trip, is_offered_in_time: true) }
+  for offer in made.late_moves { @order(offer.order, offer.trip, is_offered_in_time: false) }
+  for offer in made.sweeps { @order(offer.order, offer.trip, is_offered_in_time: false) }
+}
+
+fn Rehearsal.order(edit self, order: Order, trip: Trip, is_offered_in_time: Bool) {
+  @facts.moves.push(Move(MoveId(@errands.size), order))
+  missed_before = @stands[order.to_station_id].missed
+  @errands.push(Errand { trip, is_offered_in_time, missed_before })
 }
 
 // Only the roads from one station to the next are ever closed, so no two lead the same way.
@@ -187,11 +203,11 @@ fn Rehearsal.drive(edit self, edit job: Move) {
 
 fn Rehearsal.load(edit self, edit job: Move) {
   board = Board(@facts)
-  outlook = board.outlook(job.order.from_station_id)
+  source = board.site(job.order.from_station_id)
   edit stand = @stands[job.order.from_station_id]
-  cases = min(Int(job.order.cases), min(outlook.cases_spare(), stand.on_table))
+  cases = min(Int(job.order.cases), min(source.cases_spare(), stand.on_table))
   if cases == 0 { return job.cancel() }
-  job.load(cases, 120, edit stand.books, :station(outlook))
+  job.load(cases, 120, edit stand.books, source)
   stand.on_table -= cases
   @update_books()
 }
@@ -244,7 +260,9 @@ fn rehearse(setting: Setting) -> Rehearsal {
   day
 }
 
-fn Rehearsal.cases_missed(self) -> List<Int> { @stands.map((_, stand) => stand.missed) }
+fn Rehearsal.cases_missed(self) -> List<Int> {
+  station_kms.map(km => @stands[StationId(km)].missed)
+}
 
 // ## The race that the planner was tuned on
 
@@ -317,17 +335,17 @@ fn Rehearsal.expect_no_harm(self) {
   @expect_no_van_met_a_closure()
   for errand in @undisturbed() {
     if errand.has_skipped_a_wait {
-      expect errand.unloaded_at is some(at) and at <= errand.offer.trip.ready_at
+      expect errand.unloaded_at is some(at) and at <= errand.trip.ready_at
     } else {
-      expect errand.unloaded_at == errand.offer.trip.ready_at
+      expect errand.unloaded_at == errand.trip.ready_at
     }
 
     expect not errand.is_offered_in_time or errand.missed_meanwhile == 0
   }
 
   on_vans = @facts.moves.sum(job => Int(job.on_board))
-  at_stations = @stands.values().sum(stand => stand.on_table + stand.opened)
-  expect on_vans + at_stations == @setting.delivered.sum()
+  at_sites = @stands.values().sum(stand => stand.on_table + stand.opened)
+  expect on_vans + at_sites == @setting.delivered.sum()
 
   // So a station that had enough never runs dry for having given some away.
   for at, without_vans in rehearse(Setting { ..@setting, van_count: 0 }).cases_missed() {
@@ -361,5 +379,30 @@ test "over thirty races with closures and dropouts, the vans make up a third of 
 test "a driver who asks again at a station's closed junction is early, and no other is" {
   day = rehearse(random_setting(429_496_729_640, :even))
   day.expect_no_harm()
-  expect day.undisturbed().any(errand => errand.unloaded_at != errand.offer.trip.ready_at)
+  expect day.undisturbed().any(errand => errand.unloaded_at != errand.trip.ready_at)
+}
+
+// ## Races with a depot
+
+fn Setting.with_depot(self, km: Int, fill_to: Int) -> Setting {
+  Setting { ..self, depots: [depot_at(99, "km {km}", 0, fill_to)] }
+}
+
+test "sweeps to a depot anywhere on the course do none of those harms, and never overfill it" (
+  seed: u64,
+  thirst: Thirst,
+  stop: u8,
+  fill_to: u8,
+) {
+  km = station_kms[stop % 8]
+  rehearse(random_setting(seed, thirst).with_depot(km, 5 * Int(fill_to))).expect_no_harm()
+}
+
+// In the random races a shortage shows before any station has finished, so their vans serve it
+// first, and only sweep what nobody will need.
+test "when the heat only shows late on the course, sweeping ahead of it saves most of the loss" {
+  setting = Setting { van_count: 3, cases_per_1000: [15, 15, 15, 45, 45, 45, 70, 70] }
+  (idle, swept) = (rehearse(setting), rehearse(setting.with_depot(33, 1_000)))
+  swept.expect_no_harm()
+  expect swept.cases_missed().sum() * 2 < idle.cases_missed().sum()
 }
