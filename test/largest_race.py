@@ -75,6 +75,10 @@ def set_up():
     })
     fill(lambda _: "/stations", 100,
          lambda n: {"name": f"s{n}", "meters": n * 1000 + 500, "place": str(n * 10)})
+    fill(lambda _: "/depots", 10,
+         lambda n: {"name": f"d{n}", "place": str(n * 95 + 3), "fill_to": 1_000_000_000})
+    for depot in call("GET", "/depots"):
+        call("POST", f"/stations/{depot['id']}/deliveries", {"cases": 500})
     fill(lambda _: "/markers", 100, lambda n: {"meters": (n + 1) * 1000})
     fill(lambda _: "/vans", 50,
          lambda n: {"name": f"v{n}", "capacity": 100 + n, "place": str(n * 19)})
@@ -127,10 +131,26 @@ def run_race():
     timed("8 moves", lambda: at_once(carry_out, sorted(moves, key=slack)[-8:]))
     for path, size in (("/roads", 2000), ("/closures", 2000), ("/markers/1/counts", 1000)):
         assert len(call("GET", path)) == size
+    check_ledger(delivered=4_005_000)
+
+    # Once no station is short, every van sweeps.
+    for station in range(51, 101):
+        call("POST", f"/stations/{station}/deliveries", {"cases": 1_000})
+    sweeps = timed("plan of sweeps", lambda: call("GET", "/plan"))["sweeps"]
+    assert len(sweeps) == 50
+    at_depots = call("GET", "/ledger")["at_depots"]
+    timed("4 sweeps", lambda: at_once(carry_out, sweeps[:4]))
+    swept = sum(sweep["order"]["cases"] for sweep in sweeps[:4])
+    assert call("GET", "/ledger")["at_depots"] == at_depots + swept
+    check_ledger(delivered=4_055_000)
+
+
+def check_ledger(delivered):
+    at_depots = sum(depot["on_hand"] for depot in call("GET", "/depots"))
     assert call("GET", "/ledger") == {
-        "delivered": 4_000_000,
-        "at_stations": 2_000_000,
-        "at_depots": 0,
+        "delivered": delivered,
+        "at_stations": delivered - 2_000_000 - at_depots,
+        "at_depots": at_depots,
         "on_vans": 0,
         "opened": 2_000_000,
         "written_off": 0,
