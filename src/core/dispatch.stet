@@ -100,6 +100,15 @@ pub fn Board.outlook(self, id: StationId) -> read Outlook {
 
 pub fn Board.site(self, id: StationId) -> Site { site.find(@outlooks, @depots, id) }
 
+pub fn Board.depot(self, id: StationId) -> read Depot? {
+  claim match result {
+    some(found) => found.id == id and @depots.has(found)
+    none => every each in @depots { each.id != id }
+  }
+
+  @depots.first_where(each => each.id == id)
+}
+
 // The stations come first, each at its outlook's index.
 pub fn Board.sites(self) -> List<Site> {
   var sites = List<Site>()
@@ -359,7 +368,7 @@ pub spec fn Board.has_stock_for(self, order: Order) -> Bool {
 
 // If it's to a depot, these cases fit there beside those on hand and on their way.
 pub spec fn Board.has_room_for(self, order: Order) -> Bool {
-  :depot(depot) = @site(order.to_station_id) else return true
+  depot = @depot(order.to_station_id) else return true
   depot.on_hand + cases_bound_for(@bookings, depot.id) + order.cases <= depot.fill_to
 }
 
@@ -389,7 +398,7 @@ pub fn Board.check(self, order: Order, may_be_late: Bool) -> Trip {
   if not @is_free(van) { fail OrderError.van_not_free }
   if order.cases > van.capacity { fail OrderError.over_capacity }
   if order.cases > @cases_available(@site(order.from_station_id)) { fail OrderError.not_spare }
-  if @site(order.to_station_id) is :depot(depot) and order.cases > @room(depot) {
+  if @depot(order.to_station_id) is some(depot) and order.cases > @room(depot) {
     fail OrderError.no_room
   }
 

@@ -57,7 +57,7 @@ pub spec fn leaves_each_source_enough(board: Board, jobs: [Booking]) -> Bool {
 pub spec fn overfills_no_depot(board: Board, jobs: [Booking]) -> Bool {
   every each in jobs {
     id = each.order.to_station_id
-    if board.site(id) is :depot(depot) {
+    if board.depot(id) is some(depot) {
       depot.on_hand + cases_bound_for(board.bookings + jobs, id) <= depot.fill_to
     }
   }
