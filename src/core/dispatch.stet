@@ -228,8 +228,8 @@ spec fn Board.stays_stocked(self, outlook: Outlook, until: Moment, loads: [Booki
   }
 }
 
-// What "in time" means: the station won't have run dry, and its last runner won't have gone by. A
-// depot has neither to fear. It calls none of the code that works out a deadline.
+// What "in time" means: the station won't have run dry, and its last runner won't have gone by. Any
+// time will do for a depot. It calls none of the code that works out a deadline.
 pub spec fn Board.is_in_time(self, id: StationId, ready_at: Moment, loads: [Booking]) -> Bool {
   :station(outlook) = @site(id) else return true
   slow_pace = @course.race.slow_seconds_per_km
