@@ -1,18 +1,22 @@
 # Notes
 
 ## Open questions for the owner
-None. The owner has settled the earlier ones as the program stands, and they're listed under "Settled by the owner" below.
+1. **Is it right that a move gets less than `extra_cases` when its source can't spare them?** The ticket names only the van's capacity as a limit. But more than a station can spare would break rule 1, a depot can't give what it doesn't have, and either order would be refused as `not_spare`. So the extra stops there too, and may be 0.
+
+The owner has settled the earlier ones as the program stands, and they're listed under "Settled by the owner" below.
 
 ## Rules that must always hold
 1. A station never gives away stock that its own remaining runners are projected to need.
 2. No van is routed across a road while it is closed, or through a closed junction.
 3. Cases at stations, at depots, on vans, opened and written off always add up to the cases delivered. They're booked where the driver says that they were unloaded.
 4. A move to a station that is offered, accepted or shown as in time arrives before that station is projected to run dry, and no later than its last runner.
-5. No van is given two jobs at once, or more than it can carry.
+5. No van is given two jobs at once, or is offered or given more than it can carry.
 6. Only the chief, or the person whose job it is, reports for a station, a depot, a marker or a van.
 7. A refused count or unloading changes nothing.
 8. No plan or order sends a depot more than its room.
 9. A plan's `moves`, `late_moves` and `unmet` are the same as if it offered no sweeps.
+10. Extra cases never change which van a move goes to, or where it starts and ends.
+11. With no `extra_cases`, or 0, no move gets any extra, and the plan is the one that the other rules give.
 
 ## Other rules
 Settled by the owner
@@ -45,7 +49,7 @@ Use per runner
 Moves
 - A plan serves the station that would run dry first, with the largest load, by the quickest van. It's greedy, and gives each van one trip, so read it again as vans come free.
 - A late load, or one under half of what the van could usefully carry, only gets a van that has no better trip. No move is offered that would arrive after the last runner, at the slow pace.
-- A van from a station with no runners to come is filled up with leftovers that no other move needs. A van from a depot takes only what's short.
+- A van from a station with no runners to come is filled up with leftovers that no other move needs. A van from a depot takes only what's short, and any `extra_cases`.
 - The chief may order a move that no plan offered, even backward, but never of cases that the source needs or has promised.
 - The source's need is checked again at loading. If it can no longer fill every order, the first van to load is served first.
 - Directions start now, from the van's last known place. Loading and unloading update that place, and a driver may report it in between. Nothing is pushed to drivers, so they have to ask again to learn of a new closure.
@@ -56,6 +60,11 @@ Moves
 - Any redirect makes the unloading name its station, even one to where the move already led. An unknown station is refused first, then `wrong_state`, `station_needed` and `wrong_total`.
 - A van's losses are written off when it unloads.
 
+Extra cases
+- They're added once all of the moves have been chosen and filled up, and only from what each source can still spare then. So they never take from another move, whether it's in the plan or under way.
+- If a source can't spare the extra for all of its moves, each takes what it can in the sequence that they were chosen.
+- Whether a move is in time, and its `deadline`, go by the larger loads, as its order will.
+
 Depots
 - All of a depot's cases that aren't promised to a van are spare, even before the gun. Those on their way to it don't count until they're unloaded.
 - The plan may supply any short station from any depot. A station's leftovers only go first if the deadline, the load, the time it's ready and the van's size are all the same. The load is compared before any filling up.
@@ -65,7 +74,7 @@ Depots
 - At a closed junction, a depot doesn't count as a station. A van may still set out from one that shares its place with a station.
 
 Sweeps
-- A sweep goes to a depot, from a station that the crowd has passed and that has no runners to come. It only uses the vans and cases that the plan's other moves leave, once those are filled up.
+- A sweep goes to a depot, from a station that the crowd has passed and that has no runners to come. It only uses the vans and cases that the plan's other moves leave, once those are filled up and have their extra cases.
 - It's the least of the van's capacity, what the station can still spare and the depot's room after the sweeps before it, and never under half of that capacity.
 - Sweeps are chosen one at a time: the largest, then the soonest ready, then by the lowest id of van, station and depot.
 - A depot has no position on the course, so a sweep may go to any that a road leads to, however long that takes and even after the race.
