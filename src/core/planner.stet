@@ -5,7 +5,7 @@ import ./dispatch { Board, Booking, Gap, Trip, cases_bound_for, cases_promised }
 import ./forecast { Outlook }
 import ./move { Order }
 import ./site { Site }
-import ./units { StationId }
+import ./units { Cases, StationId }
 
 // The deadline is when the station could run dry. For a late move, or if the station will last,
 // it's when its last runner passes.
@@ -71,8 +71,9 @@ pub spec fn are_in_time(board: Board, suggestions: [Suggestion]) -> Bool {
   }
 }
 
-// Gives each free van one trip at most.
-pub fn plan(board: Board) -> Plan {
+// Gives each free van one trip at most. Each move to a station carries up to `extra_cases` more
+// than it otherwise would.
+pub fn plan(board: Board, extra_cases: Cases = 0) -> Plan {
   claim every each in result.moves { each.trip.keeps_off_closed_roads(board.network) }
   claim every each in result.late_moves { each.trip.keeps_off_closed_roads(board.network) }
   claim every each in result.sweeps { each.trip.keeps_off_closed_roads(board.network) }
@@ -80,9 +81,9 @@ pub fn plan(board: Board) -> Plan {
   claim leaves_each_source_enough(board, result.jobs())
   claim overfills_no_depot(board, result.jobs())
   claim are_in_time(board, result.moves)
-  claim Plan { ..result, sweeps: [] } == plan_without_sweeps(board).0
+  claim Plan { ..result, sweeps: [] } == plan_without_sweeps(board, extra_cases).0
 
-  var (made, booked) = plan_without_sweeps(board)
+  var (made, booked) = plan_without_sweeps(board, extra_cases)
   candidates =
     find_candidates(booked, (source, destination) => may_sweep(booked, source, destination))
   while best_sweep(booked, candidates) is some(order) {
@@ -98,15 +99,17 @@ pub fn plan(board: Board) -> Plan {
 }
 
 // Also returns the board with the plan's moves booked on it.
-fn plan_without_sweeps(board: Board) -> (Plan, Board) {
+fn plan_without_sweeps(board: Board, extra_cases: Cases) -> (Plan, Board) {
   claim every each in result.0.moves { each.trip.keeps_off_closed_roads(board.network) }
   claim every each in result.0.late_moves { each.trip.keeps_off_closed_roads(board.network) }
   claim result.0.sweeps.is_empty() and is_draft(result.1, board, result.0.jobs())
   claim are_in_time(board, result.0.moves)
 
+  choices = with_extra(board, choose_moves(board), extra_cases)
+
   // Late moves are booked last, so that no other is only in time because of one of them.
   var booked = copy board, moves = List<Suggestion>(), late = List<Order>()
-  for choice in choose_moves(board) {
+  for choice in choices {
     invariant is_draft(booked, board, jobs_for(moves)) and are_in_time(board, moves)
 
     order = choice.order
@@ -247,6 +250,20 @@ fn top_up(edit choices: [Choice], take unwanted: Map<StationId, Int>) {
     choice.order.cases += extra
     left -= extra
   }
+}
+
+// The extra only comes from what a source can spare after all of the choices, so it takes nothing
+// from the source's runners or from another move.
+fn with_extra(board: Board, take choices: List<Choice>, extra_cases: Cases) -> List<Choice> {
+  for at in 0..choices.size {
+    Choice { order, capacity, .. } = choices[at]
+    sharing = choices.filter(each => each.order.from_station_id == order.from_station_id)
+    available = board.cases_available(board.site(order.from_station_id))
+    left = available - sharing.sum(each => Int(each.order.cases))
+    choices[at].order.cases += min(extra_cases, min(left, capacity - order.cases))
+  }
+
+  choices
 }
 
 data Choice { order: Order, deadline: Moment, ready_at: Moment, capacity: Int, is_from_depot: Bool }

@@ -100,6 +100,74 @@ test "an empty race has an empty plan" {
   expect made == Plan { moves: [], late_moves: [], unmet: [] }
 }
 
+// ## Extra cases
+
+// Km 5 still has runners to come, so its vans aren't filled up. It needs 40 of its cases.
+fn day_with_spare(cases: Int) -> Facts {
+  Facts {
+    ..hot_day(),
+    course: course_with([count_at(5_000, 55, 9_000)]),
+    stations: [station_at(5, 40 + cases, opened_by(60, 360)), station_at(30, 300)],
+  }
+}
+
+fn loads(facts: Facts, extra_cases: Cases) -> List<Int> {
+  made = plan(Board(facts), extra_cases)
+  (made.moves + made.late_moves).map(each => Int(each.order.cases))
+}
+
+test "a move carries the extra as far as its van's capacity goes" {
+  for (extra, cases) in [(0, 100), (1, 101), (99, 199), (100, 200), (1_000_000_000, 200)] {
+    expect loads(day_with_spare(300), extra) == [cases]
+  }
+}
+
+test "the extra is never what a station's runners need, or more than a depot has" {
+  (spare, cases) = each((60, 60), (100, 100), (119, 119), (120, 120), (121, 120))
+  expect loads(day_with_spare(spare), 20) == [cases]
+  expect loads(Facts { ..day_with_spare(0), depots: [depot_at(99, "depot", spare)] }, 20) == [cases]
+}
+
+test "the extra takes nothing that's promised to a move under way" {
+  var facts = Facts { ..day_with_spare(160), depots: [depot_at(99, "depot", 0, fill_to: 50)] }
+  facts.moves.push(Move(MoveId(1), order_of(2, 5, 99, 50)))
+  expect loads(facts, 20) == [110]
+}
+
+test "the extra takes nothing from another move, and the more urgent gets it first" {
+  (spare, expected) = each((150, [50, 100]), (160, [60, 100]), (180, [70, 110]), (200, [70, 120]))
+  var facts = day_with_spare(spare)
+  facts.stations.push(station_at(26, 350))
+  facts.roads.push(road_between(3, "km 5", "km 26", 20))
+  expect loads(facts, 20) == expected
+}
+
+test "what the extra takes is no longer there for a shortage that's unmet" {
+  var facts = Facts { ..day_with_spare(120), vans: [van_at(1, 200, "depot")] }
+  facts.stations.push(station_at(35, 390))
+  expect reasons(facts) == [:no_free_van]
+  expect plan(Board(facts), 20).unmet
+    == [Unmet { station_id: StationId(35), cases: 10, reason: :no_leftovers }]
+}
+
+test "a move's deadline allows for the extra that an earlier one brings" {
+  // A van that's held up will bring 90 of the 100, but long after km 30 could run dry. Km 5 has too
+  // few for a timely load, and the yard is too far until km 5's cases have put the deadline off.
+  var facts = day_with_spare(40)
+  facts.course.counts += [count_at(5_000, 25, 7_600), count_at(5_000, 35, 8_000)]
+  facts.depots = [depot_at(98, "barn", 90), depot_at(99, "yard", 500)]
+  facts.roads += [road_between(3, "barn", "km 30", 200), road_between(4, "yard", "km 30", 51)]
+  facts.vans = [van_at(1, 200, "km 5"), van_at(2, 200, "yard"), van_at(3, 200, "barn")]
+  facts.moves.push(Move(MoveId(1), order_of(3, 98, 30, 90)))
+
+  (extra, deadline) = each((0, 125), (20, 135))
+  moves = plan(Board(facts), extra).moves
+  expect orders(moves) == [order_of(1, 5, 30, 10 + extra), order_of(2, 99, 30, 90 + extra)]
+  expect moves.map(move => move.deadline) == [minute(120), minute(deadline)]
+}
+
+// ## Random days
+
 // Eight stations 5 km apart, with the crowd somewhere among the first four, an hour in.
 fn random_day(seed: u64) -> Facts {
   var rng = random.new(seed)
@@ -129,9 +197,12 @@ fn random_day(seed: u64) -> Facts {
   facts
 }
 
-test "a whole plan can be ordered, harms no source, and leaves nothing more to offer" (seed: u64) {
+test "a whole plan can be ordered, harms no source, and leaves nothing more to offer" (
+  seed: u64,
+  extra: u8,
+) {
   var facts = random_day(seed)
-  made = plan(Board(facts))
+  made = plan(Board(facts), each(0, Int(extra)))
   all = made.moves + made.late_moves
   for at, each in all {
     expect Board(facts).check(each.order, may_be_late: at >= made.moves.size) == each.trip
@@ -149,4 +220,46 @@ test "a whole plan can be ordered, harms no source, and leaves nothing more to o
 
   again = plan(Board(facts))
   expect again == Plan { moves: [], late_moves: [], unmet: made.unmet }
+}
+
+type Limit = all_of_it | over_capacity | not_spare
+
+// Compares a plan with extra cases with the one without, and says what limited each move's extra.
+// It asks the check for orders whether there was room for more, and does no sums of its own.
+fn limits_on_extra(seed: u64, extra: Cases) -> List<Limit> {
+  depots = [depot_at(99, "km 20", Int(seed % 400))]
+  facts = Facts { ..random_day(seed), depots }
+  (plain, made) = (plan(Board(facts), 0), plan(Board(facts), extra))
+  (before, after) = (orders(plain.moves + plain.late_moves), orders(made.moves + made.late_moves))
+  expect after.size == before.size
+
+  before.map(smaller => {
+    larger = after.first_where(it => it.van_id == smaller.van_id) else panic("its van has a move")
+    expect larger == Order { ..smaller, cases: larger.cases }
+    expect smaller.cases <= larger.cases <= smaller.cases + extra
+
+    var others = Board(facts)
+    for order in after.filter(it => it != larger) { _ = others.book(order, may_be_late: true) }
+    _ = others.check(larger, may_be_late: true)
+    if larger.cases == smaller.cases + extra { return Limit.all_of_it }
+
+    _ = others.check(Order { ..larger, cases: larger.cases + 1 }, may_be_late: true) catch reason {
+      return Limit.from_name(reason.name) else panic("it was refused for its size")
+    }
+
+    panic("a move got less than it could have")
+  })
+}
+
+test "each move keeps its van and its ends, and gets all of the extra that could be ordered" (
+  seed: u64,
+  extra: u8,
+) {
+  _ = limits_on_extra(seed, each(Int(extra), 1_000_000_000))
+}
+
+// Days with nothing to offer would pass the test above.
+test "those days meet each limit on the extra many times" {
+  limits = List.filled_by(100, seed => limits_on_extra(u64(seed * 7), 20)).flat_map(day => day)
+  for limit in Limit.all { expect limits.count(it => it == limit) >= 20 }
 }

@@ -10,7 +10,7 @@ import ./samples {
   van_at,
 }
 import ./site { Depot }
-import ./units { MoveId, StationId }
+import ./units { Cases, MoveId, StationId }
 
 // Four hours in, with six stations and three depots. The ids are in no order, and the numbers are
 // round, so that there are many ties.
@@ -110,14 +110,14 @@ fn slow_sweeps(take facts: Facts) -> List<Sweep> {
   }
 }
 
-fn expect_sweeps_by_the_rules(seed: u64) -> Plan {
+fn expect_sweeps_by_the_rules(seed: u64, extra_cases: Cases = 0) -> Plan {
   var facts = random_day(seed)
-  made = planner.plan(Board(facts))
+  made = planner.plan(Board(facts), extra_cases)
 
   // Depots that only give leave nothing to sweep, and make no other difference.
   var only_giving = copy facts
   for edit depot in only_giving.depots { depot.fill_to = 0 }
-  expect planner.plan(Board(only_giving)) == Plan { ..made, sweeps: [] }
+  expect planner.plan(Board(only_giving), extra_cases) == Plan { ..made, sweeps: [] }
 
   for at, each in made.moves + made.late_moves {
     expect Board(facts).check(each.order, may_be_late: at >= made.moves.size) == each.trip
@@ -128,8 +128,8 @@ fn expect_sweeps_by_the_rules(seed: u64) -> Plan {
   made
 }
 
-test "a plan's sweeps are the slow model's, and change nothing else in it" (seed: u64) {
-  _ = expect_sweeps_by_the_rules(seed)
+test "a plan's sweeps are the slow model's, and change nothing else in it" (seed: u64, extra: u8) {
+  _ = expect_sweeps_by_the_rules(seed, each(0, Int(extra)))
 }
 
 // Days with nothing to offer would pass the test above.
