@@ -6,6 +6,7 @@ import server/verbs { Verbs }
 import ../access { Chief }
 import ../core/dispatch { Board, Facts, Progress }
 import ../core/planner { Suggestion, Sweep, Unmet }
+import ../core/units { Cases }
 import ./moves
 
 pub fn add_routes(edit router: http.Router<Text>) { router.read("GET /plan", show_plan) }
@@ -19,21 +20,23 @@ data PlanView is Json {
   under_way: List<Progress>,
 }
 
-fn show_plan(_: Chief, request: http.Request) -> PlanView {
+data Loads is http.Query { extra_cases: Cases = 0 }
+
+fn show_plan(_: Chief, request: http.Request, loads: Loads) -> PlanView {
   facts = db.snapshot(tx => moves.load_facts(edit tx))
-  request.compute(() => view_of(facts))
+  request.compute(() => view_of(facts, loads.extra_cases))
 }
 
-fn view_of(facts: Facts) -> PlanView {
+fn view_of(facts: Facts, extra_cases: Cases) -> PlanView {
   // The chief sees the plan that its claims are about, and no late move among the timely ones.
-  spec planned = planner.plan(Board(facts))
+  spec planned = planner.plan(Board(facts), extra_cases)
   claim result.moves == planned.moves and result.late_moves == planned.late_moves
   claim result.sweeps == planned.sweeps and result.unmet == planned.unmet
   claim result.under_way.size == facts.moves.size
   claim every at, job in facts.moves { result.under_way[at] == Board(facts).progress(job) }
 
   board = Board(facts)
-  made = planner.plan(board)
+  made = planner.plan(board, extra_cases)
   PlanView {
     at: facts.now,
     moves: made.moves,

@@ -174,9 +174,108 @@ test "sweeps fill a depot's room, which only comes back with a smaller load or a
 test "a station with runners to come isn't swept, though the chief may order that" {
   with_server(() => {
     day = yard_day(at_hill: 400)
-    _ = new_id(scene.enter_count(chief(), scene.new_marker(5_000), 9_000, "09:00"))
-    expect scene.report_opened(day.captain, day.park, 360).status() == 200
+    day.pass_park()
     expect chief().get("/plan").json_at("sweeps") == "[]"
     expect order_cases(1, day.park, day.yard, 150).status() == 201
+  })
+}
+
+// ## Extra cases
+
+fn plan_with(extra_cases: Int) -> Reply { chief().get("/plan?extra_cases={extra_cases}") }
+
+test "extra cases are in the order of that one reading, and the order is accepted" {
+  with_server(() => {
+    day = yard_day()
+    day.pass_park()
+    offered = plan_with(20)
+    expect offers(offered, "moves") == [(1, day.park, day.hill, 120, "09:30")]
+
+    for plain in [plan_with(0), chief().get("/plan")] {
+      expect offers(plain, "moves") == [(1, day.park, day.hill, 100, "09:30")]
+    }
+
+    expect chief().get("/forecast").int_at("1.cases_short") == 100
+    ordered = chief().post("/moves", offered.json_at("moves.0.order"))
+    expect ordered.status() == 201 and ordered.int_at("order.cases") == 120
+  })
+}
+
+test "extra cases stop at the van's capacity" {
+  with_server(() => {
+    day = yard_day()
+    day.pass_park()
+    for (extra, cases) in [(49, 149), (50, 150), (51, 150), (1_000_000_000, 150)] {
+      expect offers(plan_with(extra), "moves") == [(1, day.park, day.hill, cases, "09:30")]
+    }
+  })
+}
+
+test "extra cases are a whole number from 0 to a billion" {
+  with_server(() => {
+    _ = yard_day()
+    for extra in [
+      "-1", "1.5", "lots", "1000000001", "", "1e3", "99999999999999999999", "1&extra_cases=2",
+    ] {
+      expect chief().get("/plan?extra_cases={extra}").status() == 400
+    }
+  })
+}
+
+test "a second van gets the extra too, and a full one leaves as much unmet" {
+  with_server(() => {
+    day = yard_day(at_hill: 200)
+    day.pass_park()
+    red = day.add_van("Red", 120)
+    full = (1, day.park, day.hill, 150, "09:30")
+    expect offers(chief().get("/plan"), "moves") == [full, (red, day.park, day.hill, 50, "09:30")]
+    expect offers(plan_with(20), "moves") == [full, (red, day.park, day.hill, 70, "09:30")]
+
+    expect chief().patch("/vans/{red}", `{"is_in_service":false}`).status() == 204
+    offered = plan_with(20)
+    expect offers(offered, "moves") == [full]
+    expect offered.json_at("unmet") == `[{"station_id":2,"cases":50,"reason":"no_free_van"}]`
+  })
+}
+
+test "a late move gets the extra" {
+  with_server(() => {
+    day = scene.hill_wants_100()
+    _ = new_road("Park", "Hill", 60)
+    offered = plan_with(20)
+    expect offered.json_at("moves") == "[]"
+    expect offers(offered, "late_moves") == [(1, day.park, day.hill, 120, "10:10")]
+  })
+}
+
+test "a move from a depot gets the extra" {
+  with_server(() => {
+    day = yard_day(gun: "10:00")
+    supply(day.yard, 500)
+    expect offers(plan_with(20), "moves") == [(1, day.yard, day.hill, 120, "09:35")]
+  })
+}
+
+test "a sweep gets no extra, and a station that isn't short gets no move" {
+  with_server(() => {
+    day = yard_day(at_hill: 400, fill_to: 100)
+    day.finish_park()
+    offered = plan_with(20)
+    expect offered.json_at("moves") == "[]" and offered.json_at("late_moves") == "[]"
+    expect offers(offered, "sweeps") == [(1, day.park, day.yard, 100, "09:25")]
+  })
+}
+
+test "a station gives no more extra than it can spare, so its order can be loaded" {
+  with_server(() => {
+    day = yard_day()
+    day.pass_park()
+    expect day.captain.post("/stations/{day.park}/write-offs", cases_body(190)).status() == 200
+    offered = plan_with(20)
+    expect offers(offered, "moves") == [(1, day.park, day.hill, 110, "09:30")]
+
+    id = new_id(chief().post("/moves", offered.json_at("moves.0.order")))
+    expect day.driver.post("/moves/{id}/load", cases_body(110)).status() == 200
+    expect chief().get("/forecast").int_at("0.cases_short") == 0
   })
 }

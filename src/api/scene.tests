@@ -258,6 +258,12 @@ pub fn YardDay.finish_park(self) {
   expect report_opened(@captain, @park, 400).status() == 200
 }
 
+// 9,000 runners have passed the park, and it can spare 300.
+pub fn YardDay.pass_park(self) {
+  _ = new_id(enter_count(chief(), new_marker(5_000), 9_000, "09:00"))
+  expect report_opened(@captain, @park, 360).status() == 200
+}
+
 pub fn yard_room() -> Int { chief().get("/depots").int_at("0.room") }
 
 // The cases at stations, at depots, on vans, opened and written off, which have to add up to those
