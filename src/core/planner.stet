@@ -35,6 +35,11 @@ spec fn Plan.jobs(self) -> [Booking] {
   jobs_for(@moves + @late_moves) + @sweeps.map(each => Booking(each.order, each.trip))
 }
 
+// The orders of its moves and late moves.
+spec fn Plan.relief(self) -> [Order] { orders_in(@moves) + orders_in(@late_moves) }
+
+spec fn orders_in(suggestions: [Suggestion]) -> [Order] { suggestions.map(each => each.order) }
+
 // No van has two of the jobs, or one of them and a move under way, or more than it can carry.
 pub spec fn has_a_van_for_each(board: Board, jobs: [Booking]) -> Bool {
   every at, each in jobs {
@@ -81,9 +86,16 @@ pub fn plan(board: Board, extra_cases: Cases = 0) -> Plan {
   claim leaves_each_source_enough(board, result.jobs())
   claim overfills_no_depot(board, result.jobs())
   claim are_in_time(board, result.moves)
-  claim Plan { ..result, sweeps: [] } == plan_without_sweeps(board, extra_cases).0
 
-  var (made, booked) = plan_without_sweeps(board, extra_cases)
+  // Its moves are just those that were chosen, with their extra, whatever it then sweeps.
+  claim choose_moves(board) returns _
+    and with_extra(board, choose_moves(board), extra_cases) returns _
+  spec choices = with_extra(board, choose_moves(board), extra_cases)
+  claim Plan { ..result, sweeps: [] } == plan_without_sweeps(board, choices).0
+  claim is_permutation(result.relief(), choices.map(each => each.order))
+
+  var (made, booked) =
+    plan_without_sweeps(board, with_extra(board, choose_moves(board), extra_cases))
   candidates =
     find_candidates(booked, (source, destination) => may_sweep(booked, source, destination))
   while best_sweep(booked, candidates) is some(order) {
@@ -99,18 +111,18 @@ pub fn plan(board: Board, extra_cases: Cases = 0) -> Plan {
 }
 
 // Also returns the board with the plan's moves booked on it.
-fn plan_without_sweeps(board: Board, extra_cases: Cases) -> (Plan, Board) {
+fn plan_without_sweeps(board: Board, choices: [Choice]) -> (Plan, Board) {
   claim every each in result.0.moves { each.trip.keeps_off_closed_roads(board.network) }
   claim every each in result.0.late_moves { each.trip.keeps_off_closed_roads(board.network) }
   claim result.0.sweeps.is_empty() and is_draft(result.1, board, result.0.jobs())
   claim are_in_time(board, result.0.moves)
-
-  choices = with_extra(board, choose_moves(board), extra_cases)
+  claim is_permutation(result.0.relief(), choices.map(each => each.order))
 
   // Late moves are booked last, so that no other is only in time because of one of them.
   var booked = copy board, moves = List<Suggestion>(), late = List<Order>()
-  for choice in choices {
+  for at, choice in choices {
     invariant is_draft(booked, board, jobs_for(moves)) and are_in_time(board, moves)
+    invariant is_permutation(orders_in(moves) + late, choices[..at].map(each => each.order))
 
     order = choice.order
     if booked.deadline(order.to_station_id) is some(deadline) and choice.ready_at <= deadline {
@@ -124,8 +136,10 @@ fn plan_without_sweeps(board: Board, extra_cases: Cases) -> (Plan, Board) {
   }
 
   var late_moves = List<Suggestion>()
-  for order in late {
+  for at, order in late {
     invariant is_draft(booked, board, jobs_for(moves + late_moves))
+    invariant every each in late_moves { each.trip.keeps_off_closed_roads(board.network) }
+    invariant orders_in(late_moves) == late[..at]
 
     deadline = booked.last_runner_at(booked.outlook(order.to_station_id))
     spec before = booked
@@ -167,6 +181,9 @@ proof fn extends_draft(
 }
 
 fn book(edit board: Board, order: Order, may_be_late: Bool) -> Trip {
+  claim (old board).has_stock_for(order) and (old board).has_room_for(order)
+  claim result.keeps_off_closed_roads(board.network)
+
   board.book(order, may_be_late) catch _ { panic("a chosen move is one that may be ordered") }
 }
 
@@ -252,20 +269,6 @@ fn top_up(edit choices: [Choice], take unwanted: Map<StationId, Int>) {
   }
 }
 
-// The extra only comes from what a source can spare after all of the choices, so it takes nothing
-// from the source's runners or from another move.
-fn with_extra(board: Board, take choices: List<Choice>, extra_cases: Cases) -> List<Choice> {
-  for at in 0..choices.size {
-    Choice { order, capacity, .. } = choices[at]
-    sharing = choices.filter(each => each.order.from_station_id == order.from_station_id)
-    available = board.cases_available(board.site(order.from_station_id))
-    left = available - sharing.sum(each => Int(each.order.cases))
-    choices[at].order.cases += min(extra_cases, min(left, capacity - order.cases))
-  }
-
-  choices
-}
-
 data Choice { order: Order, deadline: Moment, ready_at: Moment, capacity: Int, is_from_depot: Bool }
 
 // The most urgent station gets the largest load that it can use, by the quickest van, and of those
@@ -313,6 +316,70 @@ fn obstacle(board: Board, destination: Outlook) -> Obstacle {
   sources = board.sites().filter(source => may_supply(source, destination))
   if sources.all(source => board.cases_available(source) == 0) { return :no_leftovers }
   if board.vans.any(van => board.is_free(van)) { :out_of_reach } else { :no_free_van }
+}
+
+// ## Extra cases
+
+// The extra only comes from what a source can spare after all of the choices, so it takes nothing
+// from the source's runners or from another move.
+fn with_extra(board: Board, take choices: List<Choice>, extra_cases: Cases) -> List<Choice> {
+  claim result.size == (old choices).size
+  claim every at, chosen in old choices { is_enlarged(result[at].order, chosen.order, extra_cases) }
+  claim if extra_cases == 0 { result == old choices }
+
+  for at in 0..choices.size {
+    Choice { order, capacity, .. } = choices[at]
+    sharing = choices.filter(each => each.order.from_station_id == order.from_station_id)
+    available = board.cases_available(board.site(order.from_station_id))
+    left = available - sharing.sum(each => Int(each.order.cases))
+    choices[at].order.cases += Cases(min(extra_cases, min(left, capacity - order.cases)))
+  }
+
+  choices
+}
+
+// It's the same van between the same two sites, with no fewer cases and at most that many more.
+spec fn is_enlarged(order: Order, plain: Order, extra_cases: Int) -> Bool {
+  order == Order { ..plain, cases: order.cases }
+    and plain.cases <= order.cases <= plain.cases + extra_cases
+}
+
+spec fn are_enlarged(orders: [Order], plain: [Order], extra_cases: Int) -> Bool {
+  is_none_dropped = every before in plain {
+    any after in orders { is_enlarged(after, before, extra_cases) }
+  }
+
+  is_none_added = every after in orders {
+    any before in plain { is_enlarged(after, before, extra_cases) }
+  }
+
+  is_none_dropped and is_none_added
+}
+
+// Extra cases add no move to a plan and drop none, and change nothing in an order but its size.
+pub proof fn extra_cases_only_enlarge(board: Board, extra_cases: Cases) {
+  claim if plan(board, 0) returns plain and plan(board, extra_cases) returns made {
+    are_enlarged(made.relief(), plain.relief(), extra_cases)
+  }
+
+  if plan(board, 0) returns plain and plan(board, extra_cases) returns made {
+    smaller = with_extra(board, choose_moves(board), 0).map(each => each.order)
+    larger = with_extra(board, choose_moves(board), extra_cases).map(each => each.order)
+    pair_up(made.relief(), larger, plain.relief(), smaller, extra_cases)
+  }
+}
+
+proof fn pair_up(
+  made: [Order],
+  larger: [Order],
+  plain: [Order],
+  smaller: [Order],
+  extra_cases: Int,
+) {
+  require is_permutation(made, larger) and is_permutation(plain, smaller)
+  require larger.size == smaller.size
+  require every at in 0..smaller.size { is_enlarged(larger[at], smaller[at], extra_cases) }
+  claim are_enlarged(made, plain, extra_cases)
 }
 
 // ## Sweeps
