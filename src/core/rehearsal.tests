@@ -11,7 +11,7 @@ import ./samples {
 }
 import ./site { Depot }
 import ./stock { Stock }
-import ./units { MoveId, RoadId, StationId }
+import ./units { Cases, MoveId, RoadId, StationId }
 
 // ## What really happens
 
@@ -34,6 +34,7 @@ data Setting {
   side_roads: List<Road> = [],
   notices: List<Notice> = [],
   depots: List<Depot> = [],  // which start empty
+  extra_cases: Cases = 0,
 }
 
 fn Setting.runners_reaching(self, km: Int) -> Int { 10_000 - km * @dropouts_per_km }
@@ -143,7 +144,7 @@ fn Rehearsal.announce(edit self, closure: Closure) {
 }
 
 fn Rehearsal.follow_plan(edit self) {
-  made = planner.plan(Board(@facts))
+  made = planner.plan(Board(@facts), @setting.extra_cases)
   for offer in made.moves { @order(offer.order, offer.trip, is_offered_in_time: true) }
   for offer in made.late_moves { @order(offer.order, offer.trip, is_offered_in_time: false) }
   for offer in made.sweeps { @order(offer.order, offer.trip, is_offered_in_time: false) }
@@ -405,4 +406,10 @@ test "when the heat only shows late on the course, sweeping ahead of it saves mo
   (idle, swept) = (rehearse(setting), rehearse(setting.with_depot(33, 1_000)))
   swept.expect_no_harm()
   expect swept.cases_missed().sum() * 2 < idle.cases_missed().sum()
+}
+
+// ## Races with extra cases
+
+test "extra cases do none of those harms" (seed: u64, thirst: Thirst, extra_cases: u8) {
+  rehearse(Setting { ..random_setting(seed, thirst), extra_cases }).expect_no_harm()
 }
