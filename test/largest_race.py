@@ -116,12 +116,27 @@ def carry_out(suggestion):
         call("POST", f"{path}/{step}", {"cases": suggestion["order"]["cases"]})
 
 
+def check_extra_cases():
+    """Each van goes full, unless its source has run out."""
+    plan = timed("plan with extra cases", lambda: call("GET", "/plan?extra_cases=1000000000"))
+    orders = [move["order"] for move in plan["moves"] + plan["late_moves"]]
+    assert len(orders) == 50
+    capacity = {van["id"]: van["capacity"] for van in call("GET", "/vans")}
+    left = {depot["id"]: depot["on_hand"] for depot in call("GET", "/depots")}
+    left |= {station["station_id"]: station["cases_spare"] for station in call("GET", "/forecast")}
+    for order in orders:
+        left[order["from_station_id"]] -= order["cases"]
+    for order in orders:
+        assert min(capacity[order["van_id"]] - order["cases"], left[order["from_station_id"]]) == 0
+
+
 def run_race():
     timed("set up", set_up)
     timed("deliveries and reports", lambda: at_once(stock_and_report, range(1, 101)))
     assert len(timed("forecast", lambda: call("GET", "/forecast"))) == 100
     moves = timed("plan", lambda: call("GET", "/plan"))["moves"]
     assert len(moves) == 50
+    check_extra_cases()
 
     # Those with the most time to spare are still in time on a slow machine.
     def slack(move):
