@@ -116,11 +116,20 @@ def carry_out(suggestion):
         call("POST", f"{path}/{step}", {"cases": suggestion["order"]["cases"]})
 
 
+def deliver_to_short_stations(cases):
+    for station in range(51, 101):
+        call("POST", f"/stations/{station}/deliveries", {"cases": cases})
+
+
+def orders_in(plan):
+    return [move["order"] for move in plan["moves"] + plan["late_moves"]]
+
+
 def check_extra_cases():
     """Each van goes full, unless its source has run out."""
     plan = timed("plan with extra cases", lambda: call("GET", "/plan?extra_cases=1000000000"))
-    orders = [move["order"] for move in plan["moves"] + plan["late_moves"]]
-    assert len(orders) == 50
+    orders, plain = orders_in(plan), orders_in(call("GET", "/plan"))
+    assert sum(order["cases"] for order in orders) > sum(order["cases"] for order in plain)
     capacity = {van["id"]: van["capacity"] for van in call("GET", "/vans")}
     left = {depot["id"]: depot["on_hand"] for depot in call("GET", "/depots")}
     left |= {station["station_id"]: station["cases_spare"] for station in call("GET", "/forecast")}
@@ -136,7 +145,6 @@ def run_race():
     assert len(timed("forecast", lambda: call("GET", "/forecast"))) == 100
     moves = timed("plan", lambda: call("GET", "/plan"))["moves"]
     assert len(moves) == 50
-    check_extra_cases()
 
     # Those with the most time to spare are still in time on a slow machine.
     def slack(move):
@@ -148,9 +156,12 @@ def run_race():
         assert len(call("GET", path)) == size
     check_ledger(delivered=4_005_000)
 
+    # Smaller shortages leave room on the vans.
+    deliver_to_short_stations(950)
+    check_extra_cases()
+
     # Once no station is short, every van sweeps.
-    for station in range(51, 101):
-        call("POST", f"/stations/{station}/deliveries", {"cases": 1_000})
+    deliver_to_short_stations(50)
     sweeps = timed("plan of sweeps", lambda: call("GET", "/plan"))["sweeps"]
     assert len(sweeps) == 50
     at_depots = call("GET", "/ledger")["at_depots"]
