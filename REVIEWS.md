@@ -24,3 +24,44 @@ Each of these was tried, and could hurt on race day. The owner has since decided
 5. **Should a van go full while another station is short?** With one van, 200 leftovers and two stations that each lack 100, the first gets all 200, and the second is told `no_leftovers`. Holding leftovers back for a second trip left runners without 2% more cases over 600 rehearsals, so neither way always wins.
 6. **Should the forecast warn of a silent marker?** With 2,500 counted half an hour ago, a report of 400 opened is taken as 160 for each 1,000. That made the next station 1,200 short, though the true use may be 40.
 7. **Are the quotas meant to be used all at once?** With 100,000 counts, 1 of 8 orders sent together got 503, and so did 8 of 20. All 8 now get through, but 3 of 20 still reach the 30 s limit. Nothing was saved wrongly. With 420 counts, 12 orders together take under a second.
+
+## 2027-01-08, of commit d2f4ece
+
+Read the spec, the tickets on junctions, depots and extra cases, the code and the claims. Ran the server on Postgres with corrections, write-offs and restocks in different sequences, markers near stations, strangers and wrong roles, odd text and dates, 12 callers at once, a kill and restart amid 600 retried deliveries, and the largest race. In 250 random races with depots, closures and extra cases, every offered order was accepted, and each move got all the extra that it could. The cases always added up, nothing panicked, and nothing was found against the rules on roads, vans, a depot's room or callers.
+
+Each example has 10,000 runners, 40 cases planned for each 1,000, paces of 240 and 600 seconds per km, and 300 seconds of handling, unless it says otherwise. Minutes count from the gun, and a use is in cases for each 1,000 runners.
+
+### Bugs
+These are open. In 1 and 2 it's minute 60. Park (km 5) was given 200 cases and Hill (km 30) 300. Km 5 counted 3,000 at minute 25 and 8,000 at minute 50. Park reported 150 opened at minute 25, which is a use of 50. A van for 150 is at Park, 1,200 seconds from Hill.
+
+1. **A write-off just after a report hides an empty table, and the station gives away cases that it needs.** Park reports 190 opened at minute 50, then writes off its last 10, and then gets 100 more.
+   - Right: a use of 50, nothing spare, and Hill 200 short. NOTES.md says that the use is never lower than by the last report before the table was empty, and at 50 the cases were gone after 3,800 runners. The program gives this answer if the write-off is entered first.
+   - Seen: a use of 24, 52 spare, and Hill 100 short. The plan offered those 52, and the order and the load were accepted.
+   - Taking back a delivery does the same. With 300 entered, a report of 200 at minute 50, 100 taken back and 100 delivered, 50 were given away.
+2. **A corrected report doesn't give the forecast that the right one would have.** Park reports 190 at minute 50, corrects that to 200 at minute 50, gets 100 more, and reports 200 again.
+   - Right: a use of 50, nothing spare, and Hill 200 short, as when 200 is reported in the first place. NOTES.md says that a correction takes the last report's place.
+   - Seen: a use of 25, 50 spare, and Hill 100 short. Those 50 were offered, ordered and loaded.
+   - The use also fell to 25 when 200 was corrected to 20 and back, and when 199 after the restock was corrected to 198. A plain report of 198 keeps it at 50.
+   - It errs the other way too. Park has 320, and its only report, of 300 at minute 25, is corrected to 320 at minute 50. The use should be 40, with Hill 100 short. It was 100, with Hill 700 short.
+3. **Runners who haven't crossed the start line are taken to have passed a station, which hides its shortage.** It's minute 30 of a start in waves. A station at 0 m was given 200 cases. The marker at 0 m has just counted 3,000, and the station has then reported 120 opened. Km 5 counted 500 at minute 29.
+   - Right: 7,000 to come, a use of 40 and 200 short, by the station's own marker. The program says so until km 5's count is entered.
+   - Seen: nobody to come, a use of 12 and 0 short, with nothing under `unmet`. With the station at km 1, it had 1,900 to come and was 0 short, though 7,000 hadn't started.
+4. **A move that's in time is listed as late.** It's minute 130, and Hill has 100 cases. Km 20 counted 2,500 at minute 105 and 4,000 at minute 130. The depot Near has 60 cases and is 60 seconds from Hill. Far has 150 and is 1,500 seconds away. Each has a van for 150.
+   - Right: both loads are in `moves`. Near's 60 are ready at minute 141, and keep Hill stocked until Far's are ready at minute 165. NOTES.md says that a plan judges this as the order will.
+   - Seen: Far's is in `late_moves`, so the chief is told that Hill will run dry first. Sent in the plan's sequence, it was accepted without `may_be_late`, and shown as in time.
+5. **A race within the quotas gets no plan.** Take the race in test/largest_race.py, with one road that crosses all 1,999 others and has 500 short closures over four hours. Few real races would look like that.
+   - Right: a plan in two to five seconds, as README.md says.
+   - Seen: `GET /plan` gave 504 after 30 s, with one caller. With 300 crossings and 300 closures it took 4.6 s.
+
+### For the owner to decide
+Each of these was tried, and could hurt on race day.
+1. **Should a marker just past a station limit who has passed it?** Km 5 counted everyone by minute 40. At minute 240, km 30 has counted only 7,000. A station at km 29.9 has opened 280 of its 300. It was shown with nobody to come and 0 short, and an order to it was `too_late`. At km 30 it has 3,000 to come, and is 100 short. Runners are taken never to slow down, which they will on a hot day.
+2. **Should a small load in time go before a large one that's late?** As in bug 4, but the vans hold 300 and Far has 500. The plan offered only a late move of 300, and left Near's van idle. Orders of 60 from Near and 240 from Far were both in time, so the table needn't have been empty.
+3. **Should a small load go to the most urgent station?** A depot has 40 cases and a van for 150. Km 35 has none and runs dry at minute 140. Km 30 is 100 short and runs dry at minute 160. All 40 went to km 30. With 75, they all went to km 35.
+4. **Should runners who never started hold a station open?** Km 5 counted 9,500 at minute 50, and made no last count. An order that's ready at km 30 at minute 425 was `too_late`, as the slow pace is there at minute 300. Once the same 9,500 was entered again at minute 295, it was accepted and shown as in time. Likewise a station with 9,999 counted and 299 spare wasn't swept.
+5. **Should a last count at the first marker be checked?** It's compared with the highest count, and there's none higher yet. 5,000 at km 5, marked `is_last` by mistake at minute 30, was accepted. Km 30 could then give away 200 of the 400 that it needs.
+6. **Should a delivery that's entered again count as a restock?** Km 5 has 300 and is 100 short, with 5,000 past and no report. The chief takes back the 300 and enters 310. It's 90 short, but was shown as 0, since its table is taken to have been empty until then.
+7. **Should a van on the road be taken to be getting closer?** Until its driver reports a place, its `ready_at` slides with the clock. In a trial with no handling time, 8 seconds into a drive of 20, a van that was on schedule was shown as late. The plan offered a second van for the same 100 cases.
+8. **Should extra cases be kept for a station that's waiting?** A depot has 120 and one van, and two stations are 100 and 20 short. With `extra_cases=20` the first gets all 120, and the second goes from `no_free_van` to `no_leftovers`.
+9. **Should a sweep have a time limit?** One depot has room for 149 and is a minute away. Another has room for 150, behind a road that's closed for nine more hours. The only van was sent to the second, and a shortage that then appeared was `no_free_van`.
+10. **Are these two limits in README.md still wanted?** A driver who was waiting at a closed junction reported being there, and was sent over the course at once, since a station shares that place. And a station whose first 200 cases came after 5,000 runners, and which then reported 0 opened, had a use of 0 and all 200 spare.
