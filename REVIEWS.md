@@ -65,3 +65,38 @@ Each of these was tried, and could hurt on race day.
 8. **Should extra cases be kept for a station that's waiting?** A depot has 120 and one van, and two stations are 100 and 20 short. With `extra_cases=20` the first gets all 120, and the second goes from `no_free_van` to `no_leftovers`.
 9. **Should a sweep have a time limit?** One depot has room for 149 and is a minute away. Another has room for 150, behind a road that's closed for nine more hours. The only van was sent to the second, and a shortage that then appeared was `no_free_van`.
 10. **Are these two limits in README.md still wanted?** A driver who was waiting at a closed junction reported being there, and was sent over the course at once, since a station shares that place. And a station whose first 200 cases came after 5,000 runners, and which then reported 0 opened, had a use of 0 and all 200 spare.
+
+## 2027-01-09, of commit 1870ac1
+
+The code is the same as in the last review, so this one looked elsewhere, and doesn't repeat its findings. Ran the server on Postgres with markers that undercount, dropouts, write-offs that are taken back, cases opened ahead of the runners, and several vans for one shortage.
+
+Nothing was found against these: upgrading a database from commit 0798f9e with moves under way, two servers on one database that race to order, load and cancel, database connections cut amid 1,500 retried deliveries, reused idempotency keys, PATCHes with nulls and unknown fields, paging through 451 moves, and dates around the years 0 and 10000. Nothing panicked, and the ledger added up whenever it was read.
+
+The examples have the same race and units as the last review's. Each station and depot is at a place of its name.
+
+### Bugs
+These are open.
+
+1. **An earlier marker that undercounts makes a move to an empty station "in time".** It's minute 200. Hill (km 30) was given 300 cases, and reported all 300 opened at minute 199. Its own marker counted 7,500 then, and 7,600 now. Km 10's mat has stuck: it counted 4,000 at minute 60, and 4,000 again now. A depot with 500 cases and a van for 150 is 300 seconds from Hill.
+   - Right: Hill ran dry at minute 199, so by rule 4 a move is late. NOTES.md says that a runner has certainly passed a station once they're counted at it. The program gives this answer until km 10's second count.
+   - Seen: with 0 on hand, Hill "runs dry" at minute 280. A move of 96, ready at minute 215, was in `moves`, was accepted without `may_be_late`, and was shown as in time.
+   - It also happened when km 5 had only missed a tenth of the runners, and repeated its 9,000 at minute 240. Hill had been empty since runner 9,101, and "ran dry" at minute 340.
+2. **A write-off that's taken back still hides a shortage.** It's minute 60. Park (km 5) was given 300. Its marker counted 2,500 at minute 25 and 6,000 at minute 50, and it reported 100 opened at minute 25. The captain writes off 200 in place of 20, a delivery of 30 is entered, and the captain takes back 180.
+   - Right: 90 short, as when 20 is written off in the first place. Park has 310 cases for a day that takes 400, and its table was never empty. README.md says that a negative number takes back a mistake.
+   - Seen: the same 210 on hand, but 0 short, no `runs_dry_at`, and nothing under `unmet`.
+3. **A plan sends 450 cases from depots to a station that's 300 short, and tells another that there are none.** It's minute 130. Hill (km 30) has 100 cases, and Bridge (km 31) none. Km 20 counted 2,500 at minute 105 and 4,000 at minute 130. The depot Near has 60, and is 60 seconds from Hill. Far has 390, and is 1,500 seconds from each station. Each depot has a van for 150, and a van for 240 is 1,200 seconds from Far. No `extra_cases` are asked for.
+   - Right: Hill gets 300 in all, which leaves 150 for Bridge. NOTES.md says that a van from a depot takes only what's short.
+   - Seen: `moves` of 60 and 150 and a late move of 240, all to Hill, and all accepted. Bridge had 385 unmet for `no_leftovers`.
+4. **A last count further on makes used cases spare, and a van is sent to an empty station.** It's minute 105. Park (km 5) was given 400 and Hill (km 30) 320. Km 5 counted 5,000 at minute 35, when Park reported 200 opened, and 10,000 at minute 50. Km 10 counted 7,900 at minute 85, and made a last count of 9,000 at minute 100. The depot Yard has 500. A van for 150 is at Park, 300 seconds from Yard, and both are 1,200 seconds from Hill.
+   - Right: Park has nothing spare, and Hill's 40 come from Yard. All 10,000 were counted past Park, at a use of 40, and those who dropped out later still drank there. Until the last count, the program has 0 spare and draws on Yard.
+   - Seen: Park had 40 spare. The plan took Hill's 40 from there, and the order was accepted. Once Park reported its 400 opened, the load was `not_spare`, and Hill's 40 were unmet.
+
+### For the owner to decide
+Each of these was tried, and could hurt on race day.
+1. **Should a later report be able to show that a table never was empty?** Km 5 has 300, and reports 100 opened after 500 runners. It gets 200 more after 5,000. It reports 240 after 6,000, so its first 300 had never run out, and 400 after all 10,000. Its use stayed at 72 to the end, so km 30, with the 400 that it needs, was shown 320 short and offered a van. With all 500 in one delivery, the use was 40 and nothing was short. This follows the rule on empty tables in NOTES.md.
+2. **Should a station that's already dry wait for any move that's in time?** Km 15 is empty, with 5,000 runners to come, and is a minute from a depot with 500 cases. Km 40 will be 10 short in 99 minutes. The plan sent the only van 50 minutes away with those 10, and km 15's 200 were `no_free_van`. There was time to serve km 15 first.
+3. **Should the slow pace end deliveries while runners are still coming?** At minute 295, km 30's own marker has counted 7,000, and the forecast has 3,000 to come and 100 short. A van and 500 cases are a minute away. The plan offered no move, not even a late one, and said `out_of_reach`, as the slow pace is there at minute 300.
+4. **Should cases that are set out before the gun count as thirst?** A station has the 400 that it needs, and reports 100 opened half an hour before the gun. It was shown with a use of 80 and 500 short, and the plan offered it a depot's whole 500. Where those 100 were all that had come so far, the use stayed at 80 even after 360 opened for 9,000 runners.
+5. **Should a van that's out of service keep its claim on cases?** A depot's 100 are ordered, and the van breaks down before loading. With another van free at the depot, the plan said `no_leftovers`. The chief has to know to cancel the first order.
+6. **Should a move that can bring nothing be shown as in time?** At the end of bug 4, `under_way` had `cases` of 0 and `is_in_time` true, and the van stayed busy.
+7. **Should a marker that's at its quota still take new counts?** A mat that sends its total every 10 seconds uses up its 1,000 by minute 167, with repeats of 0 counted. Its next count, a last one, was refused as `over_quota`, and the forecast went on from the old total.
