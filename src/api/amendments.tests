@@ -1,7 +1,9 @@
 // What the forecast makes of entries that change the meaning of a station's earlier reports.
 import json
 import keys
-import server/scenarios
+import random
+import time
+import server/scenarios { wait }
 import ./scene {
   add_person, cases_body, chief, enter_count, new_id, new_marker, new_station, set_race, supply,
   today_at, with_server,
@@ -24,13 +26,15 @@ fn set_up(at_park: Int) {
   }
 }
 
+data Tally is json.Json { opened: Int, at: Moment, is_correction: Bool = false }
+
+fn send(station: Int, tally: Tally) {
+  expect chief().post("/stations/{station}/reports", json.encode(tally)).status() == 200
+}
+
 fn report_at(clock_time: Str, opened: Int, is_correction: Bool = false) {
-  body = json.object()
-    .put("opened", opened)
-    .put("at", today_at(clock_time))
-    .put("is_correction", is_correction)
-    .finish()
-  expect chief().post("/stations/{park}/reports", body).status() == 200
+  at = time.parse(today_at(clock_time)) else panic("it's a time of day")
+  send(park, Tally { opened, at, is_correction })
 }
 
 fn write_off(station: Int, cases: Int) {
@@ -106,5 +110,128 @@ test "a write-off shows nothing if it leaves some cases, or if more have come si
     supply(park, 100)
     write_off(park, 101)
     expect figures() == [24, 48, 0, 100]
+  })
+}
+
+// ## Two stations at one spot
+// The same things happen at both. The park's are entered in a muddle and its twin's plainly, which
+// mustn't make any difference to their forecasts.
+
+const twin = 2
+
+// `moments` are those that a report may be dated at, and `last` is the last one that both made.
+data Twins { marker: Int, moments: List<Moment>, last: Tally, passed: Int = 0 }
+
+fn Twins.new(edit rng: random.Rng) -> Twins {
+  set_race()
+  (ann, cases) = (add_person("ann", :captain), 50 * rng.below(5))
+  for name in ["Park", "Twin"] { supply(new_station(name, 5_000, ann), cases) }
+  now = Clock.now()
+  Twins { marker: new_marker(5_000), moments: [now], last: Tally { opened: 0, at: now } }
+}
+
+fn on_hand(station: Int) -> Int { chief().get("/stations/{station}/stock").int_at("on_hand") }
+
+// Nobody passes outside this minute, so it doesn't matter which station's entry comes first.
+fn Twins.let_runners_by(edit self, edit rng: random.Rng) {
+  path = "/markers/{@marker}/counts"
+  _ = new_id(chief().post(path, json.object().put("passed", @passed).finish()))
+  wait(1m)
+  @passed = min(@passed + 500 * rng.below(4), 9_500)
+  _ = new_id(chief().post(path, json.object().put("passed", @passed).finish()))
+  @moments.push(Clock.now())
+}
+
+// All of them as often as not, and otherwise any number.
+fn some_of(edit rng: random.Rng, cases: Int) -> Int {
+  if rng.below(2) == 0 { cases } else { rng.below(cases + 1) }
+}
+
+fn remove(station: Int, cases: Int, is_write_off: Bool) {
+  if is_write_off { write_off(station, cases) } else { supply(station, -cases) }
+}
+
+fn change_both_stocks(edit rng: random.Rng) {
+  (kind, more) = (rng.below(5), 10 + 10 * rng.below(10))
+  lost = some_of(edit rng, min(on_hand(park), on_hand(twin)))
+  found = some_of(edit rng, chief().get("/stations/{park}/stock").int_at("written_off"))
+  for station in [park, twin] {
+    match kind {
+      0 | 1 => supply(station, more)
+      2 | 3 => remove(station, lost, is_write_off: kind == 2)
+      else => write_off(station, -found)
+    }
+  }
+}
+
+// It's no lower or older than the one given, which has to be the station's last.
+fn Twins.draw_report(self, edit rng: random.Rng, station: Int, last: Tally) -> Tally {
+  at = rng.choice(@moments.filter(it => it >= last.at)) else panic("the last one's time will do")
+  Tally { opened: last.opened + some_of(edit rng, on_hand(station)), at }
+}
+
+fn Twins.go_on_alike(edit self, edit rng: random.Rng) {
+  @let_runners_by(edit rng)
+  if rng.below(2) == 0 { return change_both_stocks(edit rng) }
+
+  @last = @draw_report(edit rng, twin, @last)
+  for station in [park, twin] { send(station, @last) }
+}
+
+fn expect_same_forecasts() {
+  seen = chief().get("/forecast")
+  expect seen.json_at("0").replace(`"station_id":1`, `"station_id":2`) == seen.json_at("1")
+}
+
+// The park reports, and only then enters the loss of its last cases, which its twin did first.
+fn Twins.lose_last_cases(edit self, edit rng: random.Rng) {
+  opened = 1 + rng.below(on_hand(park) - 1)
+  left = on_hand(park) - opened
+  @last = Tally { opened: @last.opened + opened, at: Clock.now() }
+  @moments.push(@last.at)
+  send(park, @last)
+  @let_runners_by(edit rng)
+
+  first = rng.below(left)
+  for cases in [first, left - first] {
+    is_write_off = rng.below(2) == 0
+    for station in [park, twin] { remove(station, cases, is_write_off) }
+  }
+
+  send(twin, @last)
+  expect_same_forecasts()
+
+  // Until something else is entered, only the park could undo it by taking a write-off back.
+  is_restocked = rng.below(2) == 0
+  for station in [park, twin] {
+    if is_restocked { supply(station, 100) } else { send(station, @last) }
+  }
+}
+
+// The park writes off all that it has and at once takes some back, and its twin gets it right.
+fn write_off_too_many(edit rng: random.Rng) {
+  all = on_hand(park)
+  lost = rng.below(all)
+  write_off(park, all)
+  write_off(park, lost - all)
+  write_off(twin, lost)
+}
+
+test "it makes no difference when a table's last cases are written off, or if too many were" (
+  seed: u64,
+) {
+  set_time_limit(5m)
+  with_server(() => {
+    var rng = random.new(seed)
+    var twins = Twins(edit rng)
+    for _ in 0..12 {
+      match if on_hand(park) < 2 { 0 } else { rng.below(4) } {
+        0 | 1 => twins.go_on_alike(edit rng)
+        2 => twins.lose_last_cases(edit rng)
+        else => write_off_too_many(edit rng)
+      }
+
+      expect_same_forecasts()
+    }
   })
 }
