@@ -42,6 +42,7 @@ Use per runner
 - Until it has served a quarter of the field, the rest of that sample is filled in at the expected use. That's the planned use or, if higher, the use at the nearest earlier station with a full sample (the heavier, if two share a spot).
 - Runners who pass an empty table open nothing. So a station's use is never taken to be lower than by its last report before the table was empty, or than the expected use if it hadn't reported.
 - A table was empty if, at that use, its cases would have run out before it was restocked, or before a report that left it with none. A correction takes the last report's place, and undoes what was concluded from a higher total.
+- If write-offs or taken-back deliveries leave a station with none, and no cases have come since its last report, it's as if that report had left it none. That goes by the sequence of entry, even if the report was dated before a delivery. Taking back any of such a write-off undoes it, if that's the station's very next entry.
 - A station's first delivery is its first entry of more than 0 cases, even if that was taken back. A van's cases always come when their unloading is entered, and a first delivery that's entered later doesn't undo what that showed of an empty table.
 - It keeps stock for everyone who hadn't certainly passed by its last report, so a fresh report is what frees leftovers. Shortages go by the likely number, less those who likely found the table empty before a restock.
 - `runs_dry_at` is the soonest that its first unserved runner could arrive, at the fast pace. It may be in the past, and it errs early where counts are sparse.

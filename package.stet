@@ -9,5 +9,5 @@ limits src/main.stet
   only src/access may use server/tables
   only src/api/ledger may use src/access.stocks_for_ledger, src/access.entries_for_ledger
   only src/api/moves may use src/access.moves_for, src/access.moves_for_driver
-  only src/api/reports may use src/access.dry_spells_for_reports
+  only src/api/reports may use src/access.dry_spells_for_reports, src/access.events_for_reports
   nobody may use db.unchecked

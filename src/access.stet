@@ -119,8 +119,22 @@ DrySpells is tables.Shared { name = "dry_spell" }
 
 pub fn dry_spells() -> sql.Rows<DrySpells> { DrySpells.rows().read_only() }
 
-// package.stet lets only api/reports.stet call this.
+pub type Events {}
+Events is tables.Shared { name = "event" }
+
+// package.stet lets only api/reports.stet call these two.
 pub fn dry_spells_for_reports() -> Editable<DrySpells> { DrySpells.rows() }
+pub fn events_for_reports() -> Editable<Events> { Events.rows() }
+
+// Each station's last report and dry spells from before its events were kept.
+pub type InheritedReports {}
+InheritedReports is tables.Shared { name = "inherited_report" }
+
+pub type InheritedSpells {}
+InheritedSpells is tables.Shared { name = "inherited_dry_spell" }
+
+pub fn inherited_reports() -> sql.Rows<InheritedReports> { InheritedReports.rows().read_only() }
+pub fn inherited_spells() -> sql.Rows<InheritedSpells> { InheritedSpells.rows().read_only() }
 
 pub type Markers {}
 Markers is tables.Shared { name = "marker" }

@@ -216,5 +216,27 @@ pub Migrations is db.Schema {
             check (case when is_depot then meters = 0 else fill_to = 0 end)
         """,
     ).block_rollback(),
+    // A station's log is now worked out from its events, on top of the log that it had until now.
+    // An older build wouldn't keep them, so it must not start.
+    db.step(
+      "create_event",
+      """
+        create table event (
+          id bigserial primary key,
+          station_id bigint not null references station,
+          kind text not null,
+          at timestamptz not null,
+          supply bigint not null,
+          opened bigint not null);
+        create index event_by_station on event (station_id, id);
+        create table inherited_report (
+          id bigint primary key references station,
+          at timestamptz not null,
+          opened bigint not null);
+        insert into inherited_report select id, at, opened from report join stock using (id);
+        create table inherited_dry_spell (like dry_spell);
+        insert into inherited_dry_spell select * from dry_spell
+        """,
+    ).block_rollback(),
   ]
 }

@@ -113,6 +113,19 @@ test "a write-off shows nothing if it leaves some cases, or if more have come si
   })
 }
 
+test "a write-off after a late report counts just as it does before that report" {
+  is_entered_first = each(true, false)
+  with_server(() => {
+    set_up(at_park: 500)
+    report_at("08:25", 150)
+    supply(park, 100)
+    if is_entered_first { write_off(park, 410) }
+    report_at("08:50", 190)
+    if not is_entered_first { write_off(park, 410) }
+    expect figures() == [50, 100, 0, 200]
+  })
+}
+
 // ## Two stations at one spot
 // The same things happen at both. The park's are entered in a muddle and its twin's plainly, which
 // mustn't make any difference to their forecasts.

@@ -55,7 +55,7 @@ pub fn save(edit tx: Tx, caller: Crew, id: StationId, before: Stock, after: Stoc
       """)
   }
 
-  reports.note_restock(edit tx, id, before, after)
+  reports.note_stock(edit tx, id, before, after)
 }
 
 // Whether the delivery that was just saved is the station's first. The total before it may be zero

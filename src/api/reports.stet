@@ -6,7 +6,7 @@ import server/db { Tx }
 import server/http
 import server/verbs { Verbs }
 import ../access { Crew }
-import ../core/report { DrySpell, Log, Report, Supply }
+import ../core/report { DrySpell, Event, Kind, Log, Report, Supply }
 import ../core/stock { Stock }
 import ../core/units { Cases, StationId }
 import ./ledger
@@ -39,30 +39,46 @@ fn add_report(caller: Crew, edit tx: Tx, id: StationId, new: NewReport) -> Stock
     on conflict (id) do update set at = excluded.at
     """)
 
-  var after = copy before
-  after.add_report(Report { at, opened: new.opened }, held.on_hand, new.is_correction)
-  save_dry_spells(edit tx, id, before, after)
+  kind: Kind = if new.is_correction { :correction } else { :report }
+  note(edit tx, id, before, Event { kind, at, supply: supply_of(held), opened: new.opened })
   held
 }
 
-// Notes when more cases came to a station, if its stock has changed that way. Its first
-// delivery is taken to have been there from the start, unless it has already reported.
-pub fn note_restock(edit tx: Tx, id: StationId, was: Stock, now: Stock) {
-  is_from_van = now.received > was.received
-  if not is_from_van and now.delivered <= was.delivered { return }
+// Notes a change to a station's stock, if it may bear on when its table was empty.
+pub fn note_stock(edit tx: Tx, id: StationId, was: Stock, now: Stock) {
+  kind = kind_of_change(edit tx, id, was, now) else return
   if not stations.has(edit tx, id) { return }  // A depot has no table to run dry.
 
   before = log_of(edit tx, id)
-  if not is_from_van and before.last is none and ledger.is_first_delivery(edit tx, id, was) {
-    return
+  supply = min(supply_of(was), supply_of(now))
+  note(edit tx, id, before, Event { kind, at: Clock.now(), supply })
+}
+
+fn kind_of_change(edit tx: Tx, id: StationId, was: Stock, now: Stock) -> Kind? {
+  if now.delivered > was.delivered {
+    return if ledger.is_first_delivery(edit tx, id, was) { :first_delivery } else { :restock }
   }
 
+  if now.received > was.received { return :restock }
+  if now.delivered < was.delivered { return :delivery_taken_back }
+  if now.written_off > was.written_off { return :write_off }
+  if now.written_off < was.written_off { return :write_off_taken_back }
+  none
+}
+
+fn supply_of(stock: Stock) -> Supply { stock.opened + stock.on_hand }
+
+// The dry spells are saved as well as the events, so that a forecast needn't read those.
+fn note(edit tx: Tx, id: StationId, before: Log, event: Event) {
+  tx.insert(access.events_for_reports(), EventRow { station_id: id, event })
   var after = copy before
-  after.add_restock(Clock.now(), was.on_hand)
+  if before.is_revised_by(event) { after = replayed_log(edit tx, id) } else { after.add(event) }
   save_dry_spells(edit tx, id, before, after)
 }
 
 // ## Rows
+
+data EventRow is Row { station_id: StationId, event: Event }
 
 data LastRow is Row { id: StationId, report: Report }
 
@@ -105,6 +121,16 @@ fn log_of(edit tx: Tx, id: StationId) -> Log {
   spells =
     tx.all<SpellRow>("select * from {access.dry_spells()} where station_id = {id} order by id")
   logs_of(lasts, spells).swap_remove(id) else Log {}
+}
+
+fn replayed_log(edit tx: Tx, id: StationId) -> Log {
+  lasts = tx.all<LastRow>("select * from {access.inherited_reports()} where id = {id}")
+  spells = tx.all<SpellRow>(
+    "select * from {access.inherited_spells()} where station_id = {id} order by id"
+  )
+  events =
+    tx.all<Event>("select * from {access.events_for_reports()} where station_id = {id} order by id")
+  report.replay(logs_of(lasts, spells).swap_remove(id) else Log {}, events)
 }
 
 fn save_dry_spells(edit tx: Tx, id: StationId, before: Log, after: Log) {

@@ -54,7 +54,7 @@ test "a spell with nothing to hand out doesn't make a restocked station look wel
   counts = [count_at(5_000, 30, 4_000), count_at(5_000, 60, 8_000)]
   var restocked = station_at(5, 100)
   restocked.log.add_report(opened_by(30, 200), on_hand: 0)
-  restocked.log.add_restock(minute(60), on_hand: 0)
+  restocked.log.add_restock(minute(60), supply: 200)
   restocked.log.add_report(opened_by(60, 200), on_hand: 100)
   seen = last_outlook(counts, [restocked])
   expect seen.cases_needed() == 100 and seen.cases_spare() == 0
@@ -64,8 +64,8 @@ test "cases that come before anyone has gone without leave a station to go by it
   counts = [count_at(5_000, 15, 0), count_at(5_000, 30, 2_000), count_at(5_000, 60, 8_000)]
   var early = station_at(5, 140)
   early.log.add_report(opened_by(-60, 0), on_hand: 0)
-  early.log.add_restock(minute(-30), on_hand: 0)
-  early.log.add_restock(minute(30), on_hand: 200)
+  early.log.add_restock(minute(-30), supply: 0)
+  early.log.add_restock(minute(30), supply: 200)
   early.log.add_report(opened_by(60, 160), on_hand: 140)
   seen = last_outlook(counts, [early])
   expect seen.cases_needed() == 40 and seen.cases_spare() == 100

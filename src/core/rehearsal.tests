@@ -216,7 +216,7 @@ fn Rehearsal.load(edit self, edit job: Move) {
 fn Rehearsal.unload(edit self, edit job: Move) {
   for edit station in @facts.stations {
     if station.id == job.order.to_station_id {
-      station.log.add_restock(@facts.now, station.on_hand)
+      station.log.add_restock(@facts.now, station.on_hand + @stands[station.id].books.opened)
     }
   }
 

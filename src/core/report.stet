@@ -39,9 +39,9 @@ pub fn Log.add_report(edit self, report: Report, on_hand: Cases, is_correction: 
   @last = report
 }
 
-// More cases have come, and `on_hand` is what was on the books before them.
-pub fn Log.add_restock(edit self, at: Moment, on_hand: Cases) {
-  @add_dry_spell(DrySpell { after: @last, until: at, supply: on_hand + (@last?.opened else 0) })
+// More cases have come, and `supply` is what it had before them.
+pub fn Log.add_restock(edit self, at: Moment, supply: Supply) {
+  @add_dry_spell(DrySpell { after: @last, until: at, supply })
 }
 
 // If nothing was opened or brought between two spells, they're one.
@@ -52,4 +52,69 @@ fn Log.add_dry_spell(edit self, spell: DrySpell) {
 
   same.until = max(same.until, spell.until)
   if same.after is some(kept) and spell.after is some(new) and new.at < kept.at { same.after = new }
+}
+
+// ## Events
+// A later entry can change what an earlier one showed. So they're all kept, and the log can be
+// worked out again from them.
+
+pub type Kind =
+  | report
+  | correction
+  | first_delivery
+  | restock
+  | write_off
+  | write_off_taken_back
+  | delivery_taken_back
+
+pub Kind is Row
+
+// Something that was entered at a station. `supply` leaves out any cases that it brought or took
+// away, and only a report or a correction has `opened`.
+pub data Event is Row { kind: Kind, at: Moment, supply: Supply, opened: Cases = 0 }
+
+fn Event.report(self) -> Report { Report { at: @at, opened: @opened } }
+
+// Whether the log has to be replayed with this event, since adding it at the end won't do.
+pub fn Log.is_revised_by(self, event: Event) -> Bool {
+  event.kind is :write_off | :write_off_taken_back | :delivery_taken_back
+    and event.supply == @last?.opened
+}
+
+// `later` has the events that were entered after this one.
+pub fn Log.add(edit self, event: Event, later: [Event] = []) {
+  match event.kind {
+    :report | :correction => {
+      on_hand = if are_rest_lost(event.opened, later) { 0 } else { event.supply - event.opened }
+      @add_report(event.report(), on_hand, is_correction: event.kind == :correction)
+    }
+    // It's taken to have been there from the start, unless the station has already reported.
+    :first_delivery => if @last is not none { @add_restock(event.at, event.supply) }
+    :restock => @add_restock(event.at, event.supply)
+    :write_off | :write_off_taken_back | :delivery_taken_back => {}
+  }
+}
+
+// Whether write-offs or taken-back deliveries leave none of the cases that a report hadn't opened,
+// before more come or there's another report. One that's at once taken back doesn't count.
+fn are_rest_lost(opened: Cases, later: [Event]) -> Bool {
+  for at, event in later {
+    is_loss = match event.kind {
+      :write_off => later.get(at + 1)?.kind != :write_off_taken_back
+      :delivery_taken_back => true
+      :write_off_taken_back => false
+      :report | :correction | :first_delivery | :restock => break
+    }
+
+    if is_loss and event.supply <= opened { return true }
+  }
+
+  false
+}
+
+// `inherited` is the log as it stood before the first event was kept.
+pub fn replay(take inherited: Log, events: [Event]) -> Log {
+  var log = inherited
+  for at, event in events { log.add(event, later: events[at + 1..]) }
+  log
 }

@@ -11,7 +11,7 @@ fn gone_dry() -> Log {
 test "however often an empty station reports, just the reports around its last case are kept" {
   var log = gone_dry()
   for now in 31..60 { log.add_report(opened_by(now, 200), on_hand: 0) }
-  log.add_restock(minute(60), on_hand: 0)
+  log.add_restock(minute(60), supply: 200)
   expect log.dry_spells == [
     DrySpell { after: opened_by(25, 150), until: minute(30), supply: 200 },
     DrySpell { after: opened_by(30, 200), until: minute(60), supply: 200 },
@@ -28,7 +28,7 @@ test "a correction to a lower total shows that the table never was empty" {
 test "a report's time can be corrected either way, even after a restock" {
   right = opened_by(each(28, 40), 200)
   var log = gone_dry()
-  log.add_restock(minute(50), on_hand: 0)
+  log.add_restock(minute(50), supply: 200)
   log.add_report(right, on_hand: 100, is_correction: true)
   expect log.dry_spells.map(spell => spell.after) == [some(opened_by(25, 150)), some(right)]
 }
