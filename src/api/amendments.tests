@@ -126,6 +126,63 @@ test "a write-off after a late report counts just as it does before that report"
   })
 }
 
+// ## Corrections
+
+test "a report that's corrected, however often, gives the forecast that the right one would" {
+  totals: List<Int> = each([200], [190, 200], [200, 20, 200])
+  with_server(() => {
+    set_up(at_park: 200)
+    report_at("08:25", 150)
+    for at, opened in totals { report_at("08:50", opened, is_correction: at > 0) }
+    supply(park, 100)
+    expect scene.report_opened(chief(), park, 200).status() == 200
+    expect figures() == [50, 0, 0, 200]
+  })
+}
+
+test "a mistaken report doesn't stand in for the use before the table was empty" {
+  with_server(() => {
+    set_up(at_park: 320)
+    report_at("08:25", 300)
+    report_at("08:50", 320, is_correction: true)
+    expect figures() == [40, 80, 0, 100]
+  })
+}
+
+test "an earlier report that's higher than a correction is ignored while that stands" {
+  with_server(() => {
+    set_up(at_park: 200)
+    report_at("08:25", 150)
+    report_at("08:50", 200)
+    report_at("08:50", 120, is_correction: true)
+    expect figures() == [15, 0, 50, 100]
+    report_at("08:50", 200, is_correction: true)
+    expect figures() == [50, 100, 0, 200]
+  })
+}
+
+test "so is one that's later than a correction" {
+  with_server(() => {
+    set_up(at_park: 100)
+    report_at("08:50", 90)
+    report_at("08:50", 95)
+    report_at("08:25", 100, is_correction: true)
+    expect figures()[0] == 40  // As planned, since its table was empty before any other report.
+    report_at("08:50", 100, is_correction: true)
+    expect figures()[0] == 13
+  })
+}
+
+test "a mistaken report doesn't make a restock of the first delivery" {
+  with_server(() => {
+    set_up(at_park: 0)
+    report_at("08:25", 0)
+    supply(park, 300)
+    report_at("08:50", 160, is_correction: true)
+    expect figures() == [20, 0, 100, 100]
+  })
+}
+
 // ## Two stations at one spot
 // The same things happen at both. The park's are entered in a muddle and its twin's plainly, which
 // mustn't make any difference to their forecasts.
