@@ -305,3 +305,55 @@ test "it makes no difference when a table's last cases are written off, or if to
     }
   })
 }
+
+// Any total that the books allow, at any time so far.
+fn Twins.draw_correction(self, edit rng: random.Rng) -> Tally {
+  most = on_hand(park) + chief().get("/stations/{park}/stock").int_at("opened")
+  at = rng.choice(@moments) else panic("there's always one")
+  Tally { opened: some_of(edit rng, most), at, is_correction: true }
+}
+
+// The park makes wrong reports while the day goes on, and corrects them to the only one that its
+// twin makes.
+fn Twins.muddle_reports(edit self, edit rng: random.Rng) {
+  var wrong = @draw_report(edit rng, park, @last), uncorrected = List<Tally>()
+  send(park, wrong)
+  for _ in 0..rng.below(5) {
+    @let_runners_by(edit rng)
+    if rng.below(2) == 0 {
+      change_both_stocks(edit rng)
+      continue
+    }
+
+    // An ordinary report leaves the one before it for the last correction to contradict.
+    if wrong.is_contradicted_by(@last) and rng.below(2) == 0 {
+      uncorrected.push(wrong)
+      wrong = @draw_report(edit rng, park, wrong)
+    } else {
+      wrong = @draw_correction(edit rng)
+    }
+
+    send(park, wrong)
+  }
+
+  right = @draw_report(edit rng, twin, @last)
+  if uncorrected.all(it => it.is_contradicted_by(right)) { @last = right }
+  send(park, Tally { ..@last, is_correction: true })
+  send(twin, @last)
+}
+
+fn Tally.is_contradicted_by(self, next: Tally) -> Bool { @opened > next.opened or @at > next.at }
+
+test "whatever was reported by mistake, and whatever came meanwhile, it leaves no trace" (
+  seed: u64,
+) {
+  set_time_limit(5m)
+  with_server(() => {
+    var rng = random.new(seed)
+    var twins = Twins(edit rng)
+    for _ in 0..12 {
+      if rng.below(3) == 0 { twins.muddle_reports(edit rng) } else { twins.go_on_alike(edit rng) }
+      expect_same_forecasts()
+    }
+  })
+}
