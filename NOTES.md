@@ -17,6 +17,7 @@ The owner has settled the earlier ones as the program stands, and they're listed
 9. A plan's `moves`, `late_moves` and `unmet` are the same as if it offered no sweeps.
 10. Extra cases never change which van a move goes to, or where it starts and ends.
 11. With no `extra_cases`, or 0, no move gets any extra, and the plan is the one that the other rules give.
+12. A report that has been corrected leaves no trace in the forecast.
 
 ## Other rules
 Settled by the owner
@@ -41,7 +42,8 @@ Use per runner
 - A station's use is its cases opened, over the runners who had passed by the time of that report.
 - Until it has served a quarter of the field, the rest of that sample is filled in at the expected use. That's the planned use or, if higher, the use at the nearest earlier station with a full sample (the heavier, if two share a spot).
 - Runners who pass an empty table open nothing. So a station's use is never taken to be lower than by its last report before the table was empty, or than the expected use if it hadn't reported.
-- A table was empty if, at that use, its cases would have run out before it was restocked, or before a report that left it with none. A correction takes the last report's place, and undoes what was concluded from a higher total.
+- A table was empty if, at that use, its cases would have run out before it was restocked, or before a report that left it with none.
+- A correction is an ordinary report, entered when the correction was, and the report before it was never made. An earlier report that's higher or later than it is ignored while it stands. A correction that's itself corrected or ignored no longer hides any.
 - If write-offs or taken-back deliveries leave a station with none, and no cases have come since its last report, it's as if that report had left it none. That goes by the sequence of entry, even if the report was dated before a delivery. Taking back any of such a write-off undoes it, if that's the station's very next entry.
 - A station's first delivery is its first entry of more than 0 cases, even if that was taken back. A van's cases always come when their unloading is entered, and a first delivery that's entered later doesn't undo what that showed of an empty table.
 - It keeps stock for everyone who hadn't certainly passed by its last report, so a fresh report is what frees leftovers. Shortages go by the likely number, less those who likely found the table empty before a restock.

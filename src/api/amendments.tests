@@ -2,8 +2,13 @@
 import json
 import keys
 import random
+import sql
 import time
+import server/db { Schema }
 import server/scenarios { wait }
+import server/test_db
+import ../database
+import ../main
 import ./scene {
   add_person, cases_body, chief, enter_count, new_id, new_marker, new_station, set_race, supply,
   today_at, with_server,
@@ -180,6 +185,45 @@ test "a mistaken report doesn't make a restock of the first delivery" {
     supply(park, 300)
     report_at("08:50", 160, is_correction: true)
     expect figures() == [20, 0, 100, 100]
+  })
+}
+
+// ## Entries that an older release saved
+
+// The park had 200 cases. It reported 150 opened at 08:25, and all 200 at 08:50.
+fn with_old_database(steps: fn()) {
+  rows: Sql = """
+    insert into race values (1, '2027-03-01T08:00:00Z', 10000, 40, 240, 600, 300);
+    insert into station (name, meters, place) values ('Park', 5000, 'Park'), ('Hill', 30000, 'Hill');
+    insert into stock values (1, 200, 0, 0, 200, 0, 0), (2, 300, 0, 0, 0, 0, 300);
+    insert into report values (1, '2027-03-01T08:50:00Z');
+    insert into dry_spell (station_id, reported_at, opened, ends_at, supply)
+      values (1, '2027-03-01T08:25:00Z', 150, '2027-03-01T08:50:00Z', 200);
+    insert into marker (meters) values (5000);
+    insert into runner_count (marker_id, at, passed, is_last)
+      values (1, '2027-03-01T08:25:00Z', 3000, false), (1, '2027-03-01T08:50:00Z', 8000, false)
+    """
+  test_db.run(main.main, database.Migrations.steps[..17], inserts: [rows], steps)
+}
+
+test "an old log outlasts new mistakes, even one that contradicted it" {
+  with_old_database(() => {
+    expect figures() == [50, 100, 0, 200]
+    supply(park, 100)
+    report_at("08:55", 290)
+    report_at("08:55", 120, is_correction: true)
+    expect figures() == [15, 0, 150, 100]
+    report_at("08:55", 200, is_correction: true)
+    expect figures() == [50, 0, 0, 200]
+  })
+}
+
+test "an old log's last report can still be corrected" {
+  with_old_database(() => {
+    report_at("08:50", 160, is_correction: true)
+    expect figures() == [20, 0, 0, 100]
+    report_at("08:50", 200, is_correction: true)
+    expect figures() == [50, 100, 0, 200]
   })
 }
 

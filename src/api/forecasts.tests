@@ -39,7 +39,8 @@ test "a station's use until it ran dry is remembered, unless that report was a m
     _ = report_opened(chief(), park, 200)
     expect chief().get("/forecast").int_at("0.cases_per_1000_runners") == 50
 
+    // That leaves no report from before the restock, by when the planned use had emptied the table.
     _ = chief().post(path, `{"opened":160,"is_correction":true}`)
-    expect chief().get("/forecast").int_at("0.cases_per_1000_runners") == 20
+    expect chief().get("/forecast").int_at("0.cases_per_1000_runners") == 40
   })
 }

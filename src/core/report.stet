@@ -18,7 +18,8 @@ pub fn DrySpell.opened_before(self) -> Cases { @after?.opened else 0 }
 
 pub data Log { last: Report? = none, dry_spells: List<DrySpell> = [] }
 
-// `on_hand` is what the report leaves on the books.
+// `on_hand` is what the report leaves on the books. `is_correction` is only for putting right an
+// inherited report, which can't be taken out of the log as any other is.
 pub fn Log.add_report(edit self, report: Report, on_hand: Cases, is_correction: Bool = false) {
   // A report that comes in late is from before these ended.
   spanning = @dry_spells.filter(spell => spell.until > report.at and spell.supply >= report.opened)
@@ -77,8 +78,11 @@ fn Event.report(self) -> Report { Report { at: @at, opened: @opened } }
 
 // Whether the log has to be replayed with this event, since adding it at the end won't do.
 pub fn Log.is_revised_by(self, event: Event) -> Bool {
-  event.kind is :write_off | :write_off_taken_back | :delivery_taken_back
-    and event.supply == @last?.opened
+  match event.kind {
+    :correction => true
+    :write_off | :write_off_taken_back | :delivery_taken_back => event.supply == @last?.opened
+    :report | :first_delivery | :restock => false
+  }
 }
 
 // `later` has the events that were entered after this one.
@@ -114,7 +118,40 @@ fn are_rest_lost(opened: Cases, later: [Event]) -> Bool {
 
 // `inherited` is the log as it stood before the first event was kept.
 pub fn replay(take inherited: Log, events: [Event]) -> Log {
+  standing = without_mistakes(inherited.last, events)
   var log = inherited
-  for at, event in events { log.add(event, later: events[at + 1..]) }
+  for at, event in standing { log.add(event, later: standing[at + 1..]) }
   log
+}
+
+// Leaves out each report that has been corrected, or can't come before the next one that's kept.
+// The rest become ordinary reports, unless the first has to take the inherited one's place.
+fn without_mistakes(inherited: Report?, events: [Event]) -> List<Event> {
+  var kept = List<Event>(), next: Report? = none, is_corrected = false
+  for _, event in reverse events {
+    if event.kind is not :report | :correction {
+      kept.push(event)
+      continue
+    }
+
+    if not is_corrected and event.report().can_come_before(next) {
+      next = event.report()
+      kept.push(Event { ..event, kind: :report })
+    }
+
+    is_corrected = event.kind == :correction
+  }
+
+  kept.reverse()
+  is_inherited_wrong = inherited is some(last) and (is_corrected or not last.can_come_before(next))
+  if is_inherited_wrong and edit kept.first_where(event => event.kind == :report) is some(first) {
+    first.kind = :correction
+  }
+
+  kept
+}
+
+fn Report.can_come_before(self, next: Report?) -> Bool {
+  later = next else return true
+  @opened <= later.opened and @at <= later.at
 }
