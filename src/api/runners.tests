@@ -1,0 +1,61 @@
+// Where the forecast has the runners, when a marker misses some of them.
+import keys
+import server/scenarios
+import ./scene {
+  add_person, chief, clock_time, depot_body, enter_count, new_id, new_marker, new_road, new_station,
+  new_van, order_cases, set_race, supply, with_server,
+}
+
+with scenarios
+with Keys, keys.KeyChecks = scene.fake_keys()
+
+fn count(meters: Int, totals: [(Int, Str)]) {
+  marker = new_marker(meters)
+  for (passed, at) in totals { _ = new_id(enter_count(chief(), marker, passed, at)) }
+}
+
+// It's 200 minutes after the gun, and km 10 has just repeated an old total. The hill is station 1,
+// and van 1 is 5 minutes from it, at depot 2.
+fn stuck_marker(at_hill: Int, repeated_at: Str = "09:00") {
+  set_race(gun: "05:40")
+  ann = add_person("ann", :captain)
+  supply(new_station("Hill", 30_000, ann), at_hill)
+  supply(new_id(chief().post("/depots", depot_body("Yard", 0, ann.id))), 500)
+  _ = new_van("Blue", 150, "Yard", add_person("dee", :driver))
+  _ = new_road("Yard", "Hill", 5)
+  count(10_000, [(4_000, "06:40"), (4_000, repeated_at)])
+}
+
+fn see_crowd_at_hill() {
+  count(30_000, [(7_500, "08:59"), (7_600, "09:00")])
+  report = `{"opened":300,"at":"2027-03-01T08:59:00Z"}`
+  expect chief().post("/stations/1/reports", report).status() == 200
+}
+
+fn hill_runs_dry_at() -> Text { clock_time(chief().get("/forecast"), "0.runs_dry_at") }
+
+test "a stuck marker doesn't make a van in time for a station that's already empty" {
+  repeated_at = each("09:00", "08:58")
+  with_server(() => {
+    stuck_marker(at_hill: 300, repeated_at)
+    see_crowd_at_hill()
+    expect hill_runs_dry_at() == "08:59"
+
+    offered = chief().get("/plan")
+    expect offered.json_at("moves") == "[]" and offered.int_at("late_moves.0.order.cases") == 96
+    expect clock_time(offered, "late_moves.0.trip.ready_at") == "09:15"
+    expect order_cases(1, 2, 1, 96).text_at("code") == "too_late"
+
+    // Nor does it hold back the last runner, who is due 300 minutes after the gun.
+    expect clock_time(offered, "late_moves.0.deadline") == "10:40"
+  })
+}
+
+test "a stuck marker is believed until one further on shows that it's low" {
+  with_server(() => {
+    stuck_marker(at_hill: 320)
+    expect hill_runs_dry_at() == "10:20"
+    see_crowd_at_hill()
+    expect hill_runs_dry_at() == "09:00"
+  })
+}
