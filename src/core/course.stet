@@ -164,9 +164,20 @@ fn share(amount: Int, part: Int, whole: Int) -> Int {
   Int(i128(amount) * part / whole)
 }
 
+// A marker further on counted more runners, before anyone who this one had yet to count could have
+// got there.
+spec fn Course.is_low(self, count: Count) -> Bool {
+  any other in @counts {
+    other.meters > count.meters
+      and other.passed > count.passed
+      and other.at.micros()
+        < count.at.micros() + (other.meters - count.meters) * @race.fast_seconds_per_km * 1_000
+  }
+}
+
 // Whether the runner with this place in the field could reach a point before some time, at a given
 // pace. They can't have left the start before the gun, or a marker while its count was still below
-// their place.
+// their place, unless that count is low.
 pub spec fn Course.could_arrive_before(
   self,
   runner: Int,
@@ -175,7 +186,7 @@ pub spec fn Course.could_arrive_before(
   moment: Moment,
 ) -> Bool {
   @race.starts_at + meters * pace * 1ms < moment and every count in @counts {
-    if count.meters <= meters and count.passed < runner {
+    if count.meters <= meters and count.passed < runner and not @is_low(count) {
       count.at + (meters - count.meters) * pace * 1ms < moment
     }
   }
@@ -195,6 +206,19 @@ pub fn Course.arrival(self, runner: Int, meters: Meters, pace: SecondsPerKm) -> 
   }
 
   soonest
+}
+
+// The harm, from a station's side: whatever the markers before it say, a runner who its own has
+// counted isn't expected any later than that. Only the gun can put them off.
+pub proof fn counted_runner_has_arrived(course: Course, seen: Count, runner: Int) {
+  require course.counts.has(seen) and runner <= seen.passed
+  require every count in course.counts {
+    if count.meters == seen.meters and count.at > seen.at { count.passed >= seen.passed }
+  }
+
+  spec pace = course.race.fast_seconds_per_km
+  claim course.arrival(runner, seen.meters, pace)
+    <= max(seen.at, course.race.starts_at + seen.meters * pace * 1ms)
 }
 
 pub type Doubt = too_soon | too_few_runners

@@ -81,11 +81,23 @@ fn Day.passed(self, km: Int, at: Int, is_certain: Bool) -> Int {
   })
 }
 
-fn Day.soonest_arrival(self, runner: Int, km: Int) -> Int {
-  var at = km * @fast_pace
-  while @tallies.any(it => {
-    it.km <= km and it.passed < runner and at - (km - it.km) * @fast_pace < it.at
-  }) {
+// Follows someone who leaves the marker as it's counted, to see if more have got there first.
+fn Day.is_low(self, tally: Tally) -> Bool {
+  var at = tally.at
+  for km in (tally.km + 1)..=6 {
+    at += @fast_pace
+    if @tallies.any(it => it.km == km and it.at < at and it.passed > tally.passed) { return true }
+  }
+
+  false
+}
+
+fn Day.soonest_arrival(self, runner: Int, km: Int, pace: Int) -> Int {
+  believed = @tallies.filter(it => not @is_low(it))
+  var at = km * pace
+  while believed.any(
+    it => it.km <= km and it.passed < runner and at - (km - it.km) * pace < it.at
+  ) {
     at += 1
   }
 
@@ -195,7 +207,7 @@ fn Day.dry_at(self, stand: Stand, extra: Int) -> Moment? {
   missed = @gone_without(stand).size
   for runner in (served + missed + 1)..=@field() {
     if not likely.covers(stand.on_hand + extra, runner - served - missed) {
-      return minute(@soonest_arrival(runner, stand.km))
+      return minute(@soonest_arrival(runner, stand.km, @fast_pace))
     }
   }
 
@@ -292,6 +304,16 @@ test "the field, and who has passed each point, are as the model has them" (seed
     for view in [course, course.near(km * 1_000)] {
       expect view.likely_past(km * 1_000, minute(at)) == day.passed(km, at, is_certain: false)
     }
+  }
+}
+
+test "when each runner can reach each point, at any pace, is as the model has it" (seed: u64) {
+  var rng = random.new(seed)
+  for _ in 0..20 {
+    day = random_day(edit rng)
+    (runner, km, pace) = (1 + rng.below(day.entrants), rng.below(7), day.fast_pace + rng.below(4))
+    expect day.course().arrival(runner, km * 1_000, pace * 60)
+      == minute(day.soonest_arrival(runner, km, pace))
   }
 }
 
