@@ -5,7 +5,7 @@ import server/db { Tx }
 import server/http
 import server/verbs { Verbs }
 import ../access { Crew }
-import ../core/course { Course }
+import ../core/course { Timetable }
 import ../core/forecast { Outlook, Station }
 import ../core/report { Log }
 import ../core/units { Cases, Meters, Place, StationId }
@@ -48,7 +48,7 @@ data OutlookView {
 
 OutlookView is Json { writes_null = true }
 
-fn describe(course: Course, outlook: Outlook) -> OutlookView {
+fn describe(timetable: Timetable, outlook: Outlook) -> OutlookView {
   OutlookView {
     station_id: outlook.station.id,
     meters: outlook.station.meters,
@@ -59,7 +59,7 @@ fn describe(course: Course, outlook: Outlook) -> OutlookView {
     cases_needed: outlook.cases_needed(),
     cases_short: outlook.cases_short(),
     cases_spare: outlook.cases_spare(),
-    runs_dry_at: outlook.runs_dry_at(course),
+    runs_dry_at: outlook.runs_dry_at(timetable),
   }
 }
 
@@ -67,6 +67,7 @@ fn show_forecast(_: Crew, request: http.Request) -> List<OutlookView> {
   (course, stations) = db.snapshot(tx => (timing.load_course(edit tx), load_stations(edit tx)))
   now = Clock.now()
   request.compute(() => {
-    forecast.project(course, stations, now).map(outlook => describe(course, outlook))
+    timetable = Timetable(course)
+    forecast.project(course, stations, now).map(outlook => describe(timetable, outlook))
   })
 }

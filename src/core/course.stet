@@ -192,14 +192,61 @@ pub spec fn Course.could_arrive_before(
   }
 }
 
-// When the runner with this place in the field reaches a point at a given pace.
-pub fn Course.arrival(self, runner: Int, meters: Meters, pace: SecondsPerKm) -> Moment {
-  claim every moment: Moment {
-    @could_arrive_before(runner, meters, pace, moment) == (result < moment)
+// Says when runners can arrive. It goes by all of the course's counts but the low ones.
+pub type Timetable { pub readonly course: Course, counts: List<Count> }
+  claim every count in @counts { @course.counts.has(count) and not @course.is_low(count) }
+  claim every count in @course.counts { @course.is_low(count) or @counts.has(count) }
+
+pub fn Timetable.new(course: Course) -> Timetable {
+  claim result.course == course
+
+  // In this order, the counts further on that could show one to be low are just those before it.
+  pace = course.race.fast_seconds_per_km
+  in_order = course.counts.sorted_by(count => (count.left_start_at(pace), count.meters))
+  var highest = Map<Meters, Runners>(), counts = List<Count>()
+  for at, count in in_order {
+    invariant every done in in_order[..at] {
+      highest.get(done.meters) is some(most) and done.passed <= most
+    }
+
+    invariant every meters, most in highest {
+      any done in in_order[..at] { done.meters == meters and done.passed == most }
+    }
+
+    invariant every kept in counts { course.counts.has(kept) and not course.is_low(kept) }
+    invariant every done in in_order[..at] { course.is_low(done) or counts.has(done) }
+
+    is_low = highest.any((meters, passed) => meters > count.meters and passed > count.passed)
+    prove is_low == course.is_low(count)
+    if not is_low { counts.push(count) }
+    highest[count.meters] = max(highest.get(count.meters) else 0, count.passed)
   }
 
-  var soonest = @race.starts_at + running_time(meters, pace)
-  for count in @counts {
+  Timetable { course, counts }
+}
+
+// When someone who kept this pace and passed just as the count was taken set out, in microseconds.
+fn Count.left_start_at(self, pace: SecondsPerKm) -> Int { @at.micros() - @meters * pace * 1_000 }
+
+// When the runner with this place in the field reaches a point at a given pace.
+pub fn Timetable.arrival(self, runner: Int, meters: Meters, pace: SecondsPerKm) -> Moment {
+  claim every moment: Moment {
+    @course.could_arrive_before(runner, meters, pace, moment) == (result < moment)
+  }
+
+  var soonest = @course.race.starts_at + running_time(meters, pace)
+  for at, count in @counts {
+    invariant soonest >= @course.race.starts_at + meters * pace * 1ms
+    invariant every done in @counts[..at] {
+      if done.meters <= meters and done.passed < runner {
+        done.at + (meters - done.meters) * pace * 1ms <= soonest
+      }
+    }
+
+    invariant every moment: Moment {
+      if @course.could_arrive_before(runner, meters, pace, moment) { soonest < moment }
+    }
+
     if count.meters <= meters and count.passed < runner {
       soonest = max(soonest, count.at + running_time(meters - count.meters, pace))
     }
@@ -217,7 +264,7 @@ pub proof fn counted_runner_has_arrived(course: Course, seen: Count, runner: Int
   }
 
   spec pace = course.race.fast_seconds_per_km
-  claim course.arrival(runner, seen.meters, pace)
+  claim Timetable(course).arrival(runner, seen.meters, pace)
     <= max(seen.at, course.race.starts_at + seen.meters * pace * 1ms)
 }
 

@@ -2,7 +2,7 @@
 // allowed for, and whether another move may be ordered.
 import json { Json }
 import sql { Row }
-import ./course { Course }
+import ./course { Course, Timetable }
 import ./forecast { Outlook, Station }
 import ./move { Move, Order }
 import ./routing { Closure, Leg, Network, Road }
@@ -29,12 +29,14 @@ pub data Booking { order: Order, cases: Cases, is_loaded: Bool, ready_at: Moment
 pub type Board {
   pub readonly now: Moment,
   pub readonly course: Course,
+  pub readonly timetable: Timetable,
   pub readonly outlooks: List<Outlook>,
   pub readonly depots: List<Depot>,
   pub readonly network: Network,
   pub readonly vans: List<Van>,
   pub readonly bookings: List<Booking> = [],
 }
+  claim @timetable.course == @course
 
 // Only the bookings may differ.
 pub spec fn Board.has_same_race(self, other: Board) -> Bool {
@@ -70,6 +72,7 @@ pub fn Board.new(facts: Facts) -> Board {
   var board = Board {
     now: facts.now,
     course: facts.course,
+    timetable: Timetable(facts.course),
     outlooks: forecast.project(facts.course, facts.stations, facts.now),
     depots: facts.depots,
     network: Network(facts.roads, facts.closures, facts.stations.map(station => station.place)),
@@ -277,7 +280,7 @@ fn Board.runs_dry_at(self, outlook: Outlook) -> Moment? {
       before >= coming or outlook.lasts_until(@course, before, moment)
     }
 
-    dry_at = try outlook.runs_dry_at(@course, coming)
+    dry_at = try outlook.runs_dry_at(@timetable, coming)
     brought = @cases_brought(outlook.station.id, dry_at)
     if brought <= coming { return dry_at }
     coming = brought
@@ -286,7 +289,7 @@ fn Board.runs_dry_at(self, outlook: Outlook) -> Moment? {
 
 pub fn Board.last_runner_at(self, outlook: Outlook) -> Moment {
   last_runner = @course.runners_in_race()
-  @course.arrival(last_runner, outlook.station.meters, @course.race.slow_seconds_per_km)
+  @timetable.arrival(last_runner, outlook.station.meters, @course.race.slow_seconds_per_km)
 }
 
 // What it would take to keep the station from running dry.

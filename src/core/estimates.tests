@@ -1,7 +1,7 @@
 // A slow model of the estimates, written from NOTES.md. It takes a small field one runner at a
 // time, and calls none of the code that it checks. Times are in minutes and distances are in km.
 import random
-import ./course { Count, Course }
+import ./course { Count, Course, Timetable }
 import ./forecast { Station }
 import ./race { Race }
 import ./report { DrySpell }
@@ -312,7 +312,7 @@ test "when each runner can reach each point, at any pace, is as the model has it
   for _ in 0..20 {
     day = random_day(edit rng)
     (runner, km, pace) = (1 + rng.below(day.entrants), rng.below(7), day.fast_pace + rng.below(4))
-    expect day.course().arrival(runner, km * 1_000, pace * 60)
+    expect Timetable(day.course()).arrival(runner, km * 1_000, pace * 60)
       == minute(day.soonest_arrival(runner, km, pace))
   }
 }
@@ -329,7 +329,7 @@ test "each station's need, leftovers and dry time are the model's" (seed: u64) {
         needed: seen.cases_needed(),
         short: seen.cases_short(),
         spare: seen.cases_spare(),
-        dry_at: seen.runs_dry_at(course, extra),
+        dry_at: seen.runs_dry_at(Timetable(course), extra),
       }
     }
   }

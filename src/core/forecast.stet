@@ -1,5 +1,5 @@
 // Estimates each station's use per runner, and from that what it will lack or can spare.
-import ./course { Course }
+import ./course { Course, Timetable }
 import ./report { Log, Report }
 import ./units { Cases, Meters, Place, Runners, StationId }
 
@@ -280,15 +280,16 @@ pub spec fn Outlook.lasts_until(self, course: Course, extra: Int, moment: Moment
 
 // When the first runner would find nothing, if the station had `extra` more cases. It's none if
 // they would last.
-pub fn Outlook.runs_dry_at(self, course: Course, extra: Int = 0) -> Moment? {
+pub fn Outlook.runs_dry_at(self, timetable: Timetable, extra: Int = 0) -> Moment? {
   require extra >= 0
   claim every moment: Moment {
-    @lasts_until(course, extra, moment) == (moment <= (result else moment))
+    @lasts_until(timetable.course, extra, moment) == (moment <= (result else moment))
   }
 
   cases = @station.on_hand + extra
   if cases >= @likely.cases() or @runners_to_come == 0 { return none }
 
   can_serve = @likely.rate.runners_for(cases)
-  course.arrival(@likely.settled + can_serve + 1, @station.meters, course.race.fast_seconds_per_km)
+  pace = timetable.course.race.fast_seconds_per_km
+  timetable.arrival(@likely.settled + can_serve + 1, @station.meters, pace)
 }

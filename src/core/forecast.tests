@@ -1,4 +1,4 @@
-import ./course { Count }
+import ./course { Count, Timetable }
 import ./samples { count_at, course_with, minute, opened_by, station_at }
 
 // The outlook for the last of the stations, an hour into the race.
@@ -6,19 +6,21 @@ fn last_outlook(counts: [Count], stations: [Station]) -> Outlook {
   project(course_with(counts), stations, minute(60))[stations.size - 1]
 }
 
+fn timetable_with(counts: [Count]) -> Timetable { Timetable(course_with(counts)) }
+
 test "before any report, a station needs what was planned" {
   expect last_outlook([], [station_at(5, 450)]).cases_spare() == 50
 
   short = last_outlook([], [station_at(30, 300)])
   expect short.cases_short() == 100 and short.cases_spare() == 0
-  expect short.runs_dry_at(course_with([])) == minute(120)
-  expect short.runs_dry_at(course_with([]), extra: 100) is none
+  expect short.runs_dry_at(timetable_with([])) == minute(120)
+  expect short.runs_dry_at(timetable_with([]), extra: 100) is none
 }
 
 test "a station runs dry when the first runner whom it can't serve arrives" {
   short = last_outlook([], [station_at(30, 300)])  // That's enough for 7,500.
-  expect short.runs_dry_at(course_with([count_at(5_000, 60, 7_500)])) == minute(160)
-  expect short.runs_dry_at(course_with([count_at(5_000, 60, 7_501)])) == minute(120)
+  expect short.runs_dry_at(timetable_with([count_at(5_000, 60, 7_500)])) == minute(160)
+  expect short.runs_dry_at(timetable_with([count_at(5_000, 60, 7_501)])) == minute(120)
 }
 
 test "a station that has served a fair sample goes by its own use" {
@@ -76,13 +78,13 @@ test "once the last runner has passed, everything is spare and nothing is short"
   expect last_outlook(counts, [station_at(5, 120, opened_by(60, 380))]).cases_spare() == 120
 
   silent = last_outlook(counts, [station_at(5, 120)])
-  expect silent.cases_short() == 0 and silent.runs_dry_at(course_with(counts)) is none
+  expect silent.cases_short() == 0 and silent.runs_dry_at(timetable_with(counts)) is none
 }
 
 test "no station is both short and spare" (course: Course, stations: List<Station>, now: Moment) {
   for seen in project(course, stations, now) {
     expect seen.cases_short() == 0 or seen.cases_spare() == 0
-    expect (seen.cases_short() == 0) == (seen.runs_dry_at(course) is none)
+    expect (seen.cases_short() == 0) == (seen.runs_dry_at(Timetable(course)) is none)
   }
 }
 
@@ -90,7 +92,7 @@ test "a timer who checks in at the finish doesn't put the crowd past an early st
   course = course_with([count_at(40_000, 1, 0)])
   seen = project(course, [station_at(10, 100, opened_by(5, 0))], minute(5))[0]
   expect seen.runners_to_come == 10_000 and seen.cases_short() == 300
-  expect seen.runs_dry_at(course) == minute(40)
+  expect seen.runs_dry_at(Timetable(course)) == minute(40)
 }
 
 test "of two stations at one spot, the one with the heavier use sets a later one's need" {
