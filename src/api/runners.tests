@@ -1,4 +1,4 @@
-// Where the forecast has the runners, when a marker misses some of them.
+// Where the forecast has the runners, when a marker misses some or they haven't all started.
 import keys
 import server/scenarios
 import ./scene {
@@ -13,6 +13,8 @@ fn count(meters: Int, totals: [(Int, Str)]) {
   marker = new_marker(meters)
   for (passed, at) in totals { _ = new_id(enter_count(chief(), marker, passed, at)) }
 }
+
+// ## A stuck marker
 
 // It's 200 minutes after the gun, and km 10 has just repeated an old total. The hill is station 1,
 // and van 1 is 5 minutes from it, at depot 2.
@@ -57,5 +59,32 @@ test "a stuck marker is believed until one further on shows that it's low" {
     expect hill_runs_dry_at() == "10:20"
     see_crowd_at_hill()
     expect hill_runs_dry_at() == "09:00"
+  })
+}
+
+// ## A start in waves
+
+// The station's runners to come, use and shortage, half an hour after the gun.
+fn figures_in_wave_start(meters: Int, is_start_counted: Bool) -> List<Int> {
+  set_race(gun: "08:30")
+  supply(new_station("Gate", meters, add_person("ann", :captain)), 200)
+  if is_start_counted { count(0, [(3_000, "09:00")]) }
+  count(5_000, [(500, "08:59")])
+  expect scene.report_opened(chief(), 1, 120).status() == 200
+
+  seen = chief().get("/forecast")
+  ["runners_to_come", "cases_per_1000_runners", "cases_short"].map(it => seen.int_at("0.{it}"))
+}
+
+test "runners who are waiting to start haven't passed any station" {
+  (meters, expected) = each((0, [7_000, 40, 200]), (1_000, [7_500, 48, 280]))
+  with_server(() => {
+    expect figures_in_wave_start(meters, is_start_counted: true) == expected
+  })
+}
+
+test "with no count at the start line, the whole field is taken to have set out" {
+  with_server(() => {
+    expect figures_in_wave_start(1_000, is_start_counted: false)[0] == 1_900
   })
 }
