@@ -92,6 +92,11 @@ fn Course.markers_around(self, meters: Meters) -> (Meters?, Meters?) {
 // The best guess at how many runners had passed a point. Each is taken to go on from the marker
 // before it at the pace that they've averaged since the gun.
 pub fn Course.likely_past(self, meters: Meters, at: Moment) -> Runners {
+  // Once the start line has a count, nobody is past any point who no marker has seen.
+  claim if @counts.any(count => count.meters == 0) {
+    any count in @counts { result <= count.passed }
+  }
+
   counted = @counted_past(meters, at)
   if at < @race.starts_at { return counted }
 

@@ -65,14 +65,20 @@ fn Day.is_likely_past(self, runner: Int, km: Int, at: Int) -> Bool {
     }
   }
 
+  has_start_marker = @tallies.any(it => it.km == 0)
+  if km == 0 and has_start_marker and @had_passed_marker(runner, 0, at, 1) { return true }
+
   first = @tallies.map(it => it.km).filter(marker => marker > 0).min() else return false
   ahead = @count_runners(other => @had_passed_marker(other, first, at, 1))
   if runner <= ahead { return true }
 
+  started = @count_runners(other => not has_start_marker or @had_passed_marker(other, 0, at, 1))
+  if runner > started { return false }
+
   // The rest stand at equal distances, from the start to the marker or to the leaders. These
   // distances are in minutes at the fast pace.
   front = if ahead > 0 { first * @fast_pace } else { min(first * @fast_pace, at) }
-  front > 0 and front * (@entrants - runner) >= km * @fast_pace * (@entrants - ahead)
+  front > 0 and front * (started - runner) >= km * @fast_pace * (started - ahead)
 }
 
 fn Day.passed(self, km: Int, at: Int, is_certain: Bool) -> Int {
