@@ -33,7 +33,8 @@ Settled by the owner
 
 Runners
 - A runner has certainly passed a station once they're counted at or beyond it. So a station with no marker at or after it is never planned as a source, or swept.
-- The likely number past a station has each runner keep their average pace since the gun, from the marker before it. Before the first marker they're spread evenly, and no further on than the leaders could be at the fast pace. They pass a marker steadily between its counts.
+- The likely number past a station has each runner keep their average pace since the gun, from the marker before it. Before the first marker beyond the start line they're spread evenly, and no further on than the leaders could be at the fast pace. They pass a marker steadily between its counts.
+- If a marker at 0 m has a count, only those who have likely crossed it are spread. They cross it, and pass a station there, as they pass any marker, even if no other has a count yet.
 - Dropouts are still expected until a marker's count says `is_last`. Such a count needs at least half of the field. Whoever it leaves out is then no longer expected at any station, even an earlier one, unless they're counted at that marker or further on.
 - A count is low if a marker further on counted more runners, at any time before someone leaving the first marker at that count's time could have got there at the fast pace. It says nothing of when a runner can arrive, at either pace, and is otherwise used like any count.
 - A count can't be from before the start or from the future, be above the field, or make its marker's total fall. The field can't be lowered below a count.

@@ -77,6 +77,8 @@ pub fn Course.in_order_of_time(self) -> Course {
 // The nearest markers with a count: one at or before the point, and one beyond it. A count at the
 // start line says nothing about anyone's pace, so that's left out.
 fn Course.markers_around(self, meters: Meters) -> (Meters?, Meters?) {
+  claim (result.0 else 0) <= meters
+
   var behind: Meters? = none, ahead: Meters? = none
   for count in @counts {
     if count.meters > meters {
@@ -106,22 +108,29 @@ pub fn Course.likely_past(self, meters: Meters, at: Moment) -> Runners {
     return max(counted, @likely_past_marker(behind, then))
   }
 
-  // Those who have yet to reach the first marker are taken to be spread evenly before it, though
-  // no further on than the leaders could be. So these distances are times at the fast pace.
-  first = marker_ahead else return counted
+  first = marker_ahead else return if meters == 0 { @likely_past_marker(0, at) } else { counted }
+
+  // Those who have started and yet to reach the first marker are taken to be spread evenly before
+  // it, though no further on than the leaders could be. So these distances are times at the fast
+  // pace.
   past_first = @likely_past_marker(first, at)
   here = running_time(meters, @race.fast_seconds_per_km)
   marker = running_time(first, @race.fast_seconds_per_km)
   front = if past_first > 0 { marker } else { min(marker, at - @race.starts_at) }
   if front <= here { return counted }
 
-  before_first = max(@race.runners - past_first, 0)
+  before_first = max(@likely_started(at) - past_first, 0)
   max(counted, Runners(past_first + share(before_first, (front - here).micros(), front.micros())))
 }
 
+// Without a count at the start line, that's the whole field.
+fn Course.likely_started(self, at: Moment) -> Runners {
+  if @counts.any(count => count.meters == 0) { @likely_past_marker(0, at) } else { @race.runners }
+}
+
 // A course that says the same of who has passed this point, from just the counts that bear on it:
-// those of the marker that it goes by, and those further on that add a runner. If the counts are in
-// order of time, few of those are left.
+// those of the markers that it goes by, and those further on that add a runner. If the counts are
+// in order of time, few of those are left.
 pub fn Course.near(self, meters: Meters) -> Course {
   claim every at: Moment { result.counted_past(meters, at) == @counted_past(meters, at) }
 
@@ -135,7 +144,7 @@ pub fn Course.near(self, meters: Meters) -> Course {
     if count.meters > max(marker, meters) {
       if highest is some(kept) and kept.at <= count.at and kept.passed >= count.passed { continue }
       highest = count
-    } else if count.meters < min(marker, meters) {
+    } else if count.meters < (behind else 0) {
       continue
     }
 

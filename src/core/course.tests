@@ -20,6 +20,14 @@ test "runners likely keep their pace after a marker, and pass it steadily betwee
   expect course_with([]).likely_past(2_500, minute(50)) == 0
 }
 
+test "runners cross the start line steadily, and never fewer than are counted further on" {
+  waves = [count_at(0, 10, 1_000), count_at(0, 30, 3_000)]
+  expect course_with(waves).likely_past(0, minute(20)) == 2_000
+  expect course_with(waves).likely_past(1_000, minute(20)) == 0
+  expect course_with(waves + [count_at(5_000, 20, 0)]).likely_past(1_000, minute(20)) == 1_600
+  expect course_with(waves + [count_at(5_000, 40, 4_000)]).likely_past(1_000, minute(40)) == 4_000
+}
+
 test "a runner arrives no sooner than the counts that they had yet to join allow" {
   timetable = Timetable(two_markers())
   expect timetable.arrival(1, 12_000, 240) == minute(48)
