@@ -128,6 +128,44 @@ test "a planned move waits at a depot's closed junction" {
   })
 }
 
+test "a station gets no more than it's short, and the next has the cases that this frees" {
+  with_server(() => {
+    scene.set_race(gun: "06:50")
+    (ann, dee) = (scene.add_person("ann", :captain), scene.add_person("dee", :driver))
+    (hill, bridge) =
+      (scene.new_station("Hill", 30_000, ann), scene.new_station("Bridge", 31_000, ann))
+    near = new_id(chief().post("/depots", scene.depot_body("Near", 0, ann.id)))
+    far = new_id(chief().post("/depots", scene.depot_body("Far", 0, ann.id)))
+    for (site, cases) in [(hill, 100), (near, 60), (far, 390)] { supply(site, cases) }
+
+    marker = scene.new_marker(20_000)
+    for (passed, at) in [(2_500, "08:35"), (4_000, "09:00")] {
+      _ = new_id(scene.enter_count(chief(), marker, passed, at))
+    }
+
+    _ = new_road("Near", "Hill", 1)
+    for (place, minutes) in [("Hill", 25), ("Bridge", 25), ("Garage", 20), ("Barn", 30)] {
+      _ = new_road("Far", place, minutes)
+    }
+
+    for (place, capacity) in [("Near", 150), ("Far", 150), ("Garage", 240)] {
+      _ = scene.new_van(place, capacity, place, dee)
+    }
+
+    offered = chief().get("/plan")
+    expect offers(offered, "moves") == [(1, near, hill, 60, "09:11"), (2, far, hill, 150, "09:35")]
+    expect offers(offered, "late_moves") == [(3, far, hill, 90, "09:55")]
+    expect offered.json_at("unmet") == `[{"station_id":2,"cases":385,"reason":"no_free_van"}]`
+
+    _ = scene.new_van("Barn", 150, "Barn", dee)
+    revised = chief().get("/plan")
+    expect offers(revised, "moves") == offers(offered, "moves")
+    expect offers(revised, "late_moves")
+      == [(3, far, hill, 90, "09:55"), (4, far, bridge, 150, "10:05")]
+    expect revised.json_at("unmet") == `[{"station_id":2,"cases":235,"reason":"no_leftovers"}]`
+  })
+}
+
 // ## Sweeps
 
 test "a van that's left over sweeps what's left, if that's at least half a load" {
