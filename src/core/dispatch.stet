@@ -246,6 +246,15 @@ pub spec fn Board.is_in_time(self, id: StationId, ready_at: Moment, loads: [Book
     )
 }
 
+pub spec fn Board.cases_due_in_time(self, id: StationId) -> Int {
+  @bookings.sum(each => {
+    is_due = each.order.to_station_id == id
+      and each.ready_at is some(at)
+      and @is_in_time(id, at, @bookings)
+    if is_due { each.cases } else { 0 }
+  })
+}
+
 // The cases that vans will have unloaded at the station by some time.
 fn Board.cases_brought(self, id: StationId, by: Moment) -> Int {
   claim result >= 0

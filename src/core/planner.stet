@@ -68,6 +68,18 @@ pub spec fn overfills_no_depot(board: Board, jobs: [Booking]) -> Bool {
   }
 }
 
+spec fn cases_sent(choices: [Choice], id: StationId) -> Int {
+  choices.sum(each => if each.order.to_station_id == id { each.order.cases } else { 0 })
+}
+
+// No station is sent more than its shortage, less what the moves under way bring it in time.
+spec fn overfills_no_station(board: Board, choices: [Choice]) -> Bool {
+  every each in choices {
+    id = each.order.to_station_id
+    cases_sent(choices, id) <= max(board.outlook(id).cases_short() - board.cases_due_in_time(id), 0)
+  }
+}
+
 // Each is in time with no help but from the moves under way, and those that are listed before it.
 pub spec fn are_in_time(board: Board, suggestions: [Suggestion]) -> Bool {
   every at, each in suggestions {
@@ -238,8 +250,28 @@ fn find_candidates(board: Board, may_send: fn(Site, Site) -> Bool) -> List<Candi
 // there's none of those does a van take a late or a small one.
 type Standard = timely | any_use
 
-// Chooses one at a time, since each changes what's left and which station is most urgent.
 fn choose_moves(board: Board) -> List<Choice> {
+  // They're the loads that were chosen, and only one from a finished station may be any larger.
+  spec loads = choose_loads(board).0
+  claim result.size == loads.size
+  claim every at, load in loads {
+    id = load.order.from_station_id
+    is_finished = board.outlooks.any(each => each.station.id == id and each.runners_to_come == 0)
+    result[at].order == Order { ..load.order, cases: result[at].order.cases }
+      and (is_finished or result[at].order.cases == load.order.cases)
+  }
+
+  var (choices, draft) = choose_loads(board)
+  top_up(edit choices, unwanted_cases(draft))
+  choices
+}
+
+// Chooses one at a time, since each changes what's left and which station is most urgent. Also
+// returns the board with them booked on it.
+fn choose_loads(board: Board) -> (List<Choice>, Board) {
+  claim overfills_no_station(board, result.0)
+  claim result.1.has_same_race(board)
+
   candidates = find_candidates(board, may_relieve)
   var draft = copy board, choices = List<Choice>()
   loop {
@@ -249,8 +281,7 @@ fn choose_moves(board: Board) -> List<Choice> {
     choices.push(choice)
   }
 
-  top_up(edit choices, unwanted_cases(draft))
-  choices
+  (choices, draft)
 }
 
 // What would otherwise be left at stations that have seen their last runner.

@@ -263,3 +263,64 @@ test "those days meet each limit on the extra many times" {
   limits = List.filled_by(100, seed => limits_on_extra(u64(seed * 7), 20)).flat_map(day => day)
   for limit in Limit.all { expect limits.count(it => it == limit) >= 20 }
 }
+
+// ## Several vans for one shortage
+
+// Three short stations, and depots and vans at all distances, so that some loads are in time and
+// others late. Nothing is filled up, since no station has finished.
+fn scattered_day(seed: u64) -> Facts {
+  var rng = random.new(seed)
+  counts = List.filled_by(6, at => count_at(20_000, 105 + 5 * at, 1_000 * at + rng.below(1_000)))
+  var facts = Facts {
+    now: minute(130),
+    course: course_with(counts),
+    stations: [],
+    roads: [],
+    vans: [],
+  }
+
+  for km in 30..33 {
+    facts.stations.push(station_at(km, 20 + rng.below(200)))
+    facts.roads.push(road_between(km, "km {km}", "km {km + 1}", 1 + rng.below(5)))
+  }
+
+  for id in 0..8 {
+    cases = if id < 3 { 300 + rng.below(300) } else { 10 + rng.below(70) }
+    minutes = if id < 3 { 10 + rng.below(30) } else { 1 + rng.below(5) }
+    facts.depots.push(depot_at(id, "depot {id}", cases))
+    facts.roads.push(road_between(id, "depot {id}", "km {30 + rng.below(3)}", minutes))
+    facts.vans.push(van_at(id, 100 + rng.below(200), "depot {id}"))
+    if rng.below(8) == 0 {
+      facts.moves.push(Move(MoveId(id), order_of(id, id, 30 + rng.below(3), min(cases, 50))))
+    }
+  }
+
+  facts
+}
+
+fn expect_no_station_overfilled(seed: u64) {
+  var facts = scattered_day(seed)
+  board = Board(facts)
+  made = plan(board)
+  all = orders(made.moves + made.late_moves)
+  for outlook in board.outlooks {
+    id = outlook.station.id
+    coming =
+      facts.moves.filter(job => job.order.to_station_id == id).map(job => board.progress(job))
+    sent = all.filter(it => it.to_station_id == id).sum(it => Int(it.cases))
+    expect sent
+      <= max(outlook.cases_short() - coming.filter(it => it.is_in_time).sum(it => it.cases), 0)
+  }
+
+  // No van or case is held back that some station could still use.
+  for at, order in all {
+    _ = Board(facts).check(order, may_be_late: at >= made.moves.size)
+    facts.moves.push(Move(MoveId(100 + at), order))
+  }
+
+  expect plan(Board(facts)) == Plan { moves: [], late_moves: [], unmet: made.unmet }
+}
+
+test "no station is sent more than it's short, and nothing is left that one could use" (seed: u64) {
+  expect_no_station_overfilled(seed)
+}
