@@ -18,6 +18,7 @@ The owner has settled the earlier ones as the program stands, and they're listed
 10. Extra cases never change which van a move goes to, or where it starts and ends.
 11. With no `extra_cases`, or 0, no move gets any extra, and the plan is the one that the other rules give.
 12. A report that has been corrected leaves no trace in the forecast.
+13. Apart from filling up and extra cases, no plan sends a station more than it's short.
 
 ## Other rules
 Settled by the owner
@@ -54,6 +55,7 @@ Use per runner
 Moves
 - A plan serves the station that would run dry first, with the largest load, by the quickest van. It's greedy, and gives each van one trip, so read it again as vans come free.
 - A late load, or one under half of what the van could usefully carry, only gets a van that has no better trip. No move is offered that would arrive after the last runner, at the slow pace.
+- Before filling up and extra cases, a plan's moves to a station total no more than its shortage, less the moves that `under_way` shows as in time. As each is chosen, the one that's ready last is cut to fit or dropped (the last chosen, if two tie), and the plan goes on with the cases and any van that this frees.
 - A van from a station with no runners to come is filled up with leftovers that no other move needs. A van from a depot takes only what's short, and any `extra_cases`.
 - The chief may order a move that no plan offered, even backward, but never of cases that the source needs or has promised.
 - The source's need is checked again at loading. If it can no longer fill every order, the first van to load is served first.

@@ -235,6 +235,10 @@ spec fn Board.stays_stocked(self, outlook: Outlook, until: Moment, loads: [Booki
 // time will do for a depot. It calls none of the code that works out a deadline.
 pub spec fn Board.is_in_time(self, id: StationId, ready_at: Moment, loads: [Booking]) -> Bool {
   :station(outlook) = @site(id) else return true
+  @is_in_time_for(outlook, ready_at, loads)
+}
+
+spec fn Board.is_in_time_for(self, outlook: Outlook, ready_at: Moment, loads: [Booking]) -> Bool {
   slow_pace = @course.race.slow_seconds_per_km
   outlook.runners_to_come > 0
     and @stays_stocked(outlook, ready_at, loads)
@@ -246,11 +250,11 @@ pub spec fn Board.is_in_time(self, id: StationId, ready_at: Moment, loads: [Book
     )
 }
 
-pub spec fn Board.cases_due_in_time(self, id: StationId) -> Int {
+spec fn Board.cases_due_in_time(self, outlook: Outlook) -> Int {
   @bookings.sum(each => {
-    is_due = each.order.to_station_id == id
+    is_due = each.order.to_station_id == outlook.station.id
       and each.ready_at is some(at)
-      and @is_in_time(id, at, @bookings)
+      and @is_in_time_for(outlook, at, @bookings)
     if is_due { each.cases } else { 0 }
   })
 }
@@ -332,6 +336,14 @@ pub fn Board.deadline(self, id: StationId) -> Moment? {
 
 fn Board.meets_deadline(self, id: StationId, ready_at: Moment) -> Bool {
   @site(id) is :depot(_) or (@deadline(id) is some(latest) and ready_at <= latest)
+}
+
+// The station's shortage, less what the moves under way will bring it in time.
+pub fn Board.cases_wanted(self, id: StationId) -> Int {
+  claim result == max(@outlook(id).cases_short() - @cases_due_in_time(@outlook(id)), 0)
+
+  brought = if @deadline(id) is some(latest) { @cases_brought(id, latest) } else { 0 }
+  max(@outlook(id).cases_short() - brought, 0)
 }
 
 // `cases` is what the van has on board, or can still expect to load.

@@ -68,18 +68,6 @@ pub spec fn overfills_no_depot(board: Board, jobs: [Booking]) -> Bool {
   }
 }
 
-spec fn cases_sent(choices: [Choice], id: StationId) -> Int {
-  choices.sum(each => if each.order.to_station_id == id { each.order.cases } else { 0 })
-}
-
-// No station is sent more than its shortage, less what the moves under way bring it in time.
-spec fn overfills_no_station(board: Board, choices: [Choice]) -> Bool {
-  every each in choices {
-    id = each.order.to_station_id
-    cases_sent(choices, id) <= max(board.outlook(id).cases_short() - board.cases_due_in_time(id), 0)
-  }
-}
-
 // Each is in time with no help but from the moves under way, and those that are listed before it.
 pub spec fn are_in_time(board: Board, suggestions: [Suggestion]) -> Bool {
   every at, each in suggestions {
@@ -269,19 +257,77 @@ fn choose_moves(board: Board) -> List<Choice> {
 // Chooses one at a time, since each changes what's left and which station is most urgent. Also
 // returns the board with them booked on it.
 fn choose_loads(board: Board) -> (List<Choice>, Board) {
-  claim overfills_no_station(board, result.0)
+  // No station is sent more than its shortage, less what the moves under way bring it in time.
+  claim every id: StationId {
+    if board.cases_wanted(id) returns wanted { cases_sent(result.0, id) <= wanted }
+  }
+
   claim result.1.has_same_race(board)
 
   candidates = find_candidates(board, may_relieve)
   var draft = copy board, choices = List<Choice>()
   loop {
+    invariant every id: StationId {
+      if board.cases_wanted(id) returns wanted { cases_sent(choices, id) <= wanted }
+    }
+
     best = best_choice(draft, candidates, :timely) else best_choice(draft, candidates, :any_use)
     choice = best else break
     _ = book(edit draft, choice.order, may_be_late: true)
     choices.push(choice)
+
+    // A timely load takes the place of any that would come after the station runs dry. It's never
+    // cut itself, so a van can only be freed once for each, and this ends.
+    id = choice.order.to_station_id
+    if cut_back(edit choices, id, board.cases_wanted(id)) { draft = with_choices(board, choices) }
   }
 
   (choices, draft)
+}
+
+spec fn cases_sent(choices: [Choice], id: StationId) -> Int {
+  choices.sum(each => if each.order.to_station_id == id { each.order.cases } else { 0 })
+}
+
+// Takes what the station doesn't want off the loads that are ready last, and of those the last
+// chosen. Returns whether there was any.
+fn cut_back(edit choices: List<Choice>, id: StationId, wanted: Int) -> Bool {
+  proved require wanted >= 0
+  claim cases_sent(choices, id) == min(cases_sent(old choices, id), wanted)
+  claim every other: StationId {
+    other == id or cases_sent(choices, other) == cases_sent(old choices, other)
+  }
+
+  sent = choices.filter(each => each.order.to_station_id == id).sum(each => Int(each.order.cases))
+  var excess = sent - wanted
+  while excess > 0 {
+    invariant cases_sent(choices, id) == wanted + excess
+    invariant excess >= min(sent - wanted, 0) and (sent > wanted or excess == sent - wanted)
+    invariant every other: StationId {
+      other == id or cases_sent(choices, other) == cases_sent(old choices, other)
+    }
+
+    own = List.filled_by(choices.size, at => at).filter(at => choices[at].order.to_station_id == id)
+    last = own.max_by(at => (choices[at].ready_at, at)) else panic("some load makes up the excess")
+    cut = min(excess, choices[last].order.cases)
+    if cut < choices[last].order.cases {
+      choices[last].order.cases -= cut
+    } else {
+      _ = choices.remove(last)
+    }
+
+    excess -= cut
+  }
+
+  sent > wanted
+}
+
+fn with_choices(board: Board, choices: [Choice]) -> Board {
+  claim result.has_same_race(board)
+
+  var draft = copy board
+  for choice in choices { _ = book(edit draft, choice.order, may_be_late: true) }
+  draft
 }
 
 // What would otherwise be left at stations that have seen their last runner.

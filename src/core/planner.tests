@@ -324,3 +324,34 @@ fn expect_no_station_overfilled(seed: u64) {
 test "no station is sent more than it's short, and nothing is left that one could use" (seed: u64) {
   expect_no_station_overfilled(seed)
 }
+
+test "the load that's ready last is dropped before another is cut, and its van goes elsewhere" {
+  // Km 30 lacks 300. Vans 4 and 5 would bring 290 late, and van 1 the rest. Its 10 then keep the
+  // table stocked until vans 2 and 3 can be there.
+  facts = Facts {
+    now: minute(130),
+    course: course_with([count_at(20_000, 105, 2_500), count_at(20_000, 130, 2_700)]),
+    stations: [station_at(30, 100), station_at(31, 300)],
+    depots: [depot_at(98, "near", 60), depot_at(99, "far", 390)],
+    roads: [
+      road_between(1, "near", "km 30", 1),
+      road_between(2, "far", "km 30", 25),
+      road_between(3, "km 30", "km 31", 60),
+      road_between(4, "garage", "far", 20),
+      road_between(5, "barn", "far", 25),
+    ],
+    vans: [
+      van_at(1, 130, "near"),
+      van_at(2, 100, "far"),
+      van_at(3, 100, "far"),
+      van_at(4, 150, "garage"),
+      van_at(5, 140, "barn"),
+    ],
+  }
+
+  made = plan(Board(facts))
+  expect orders(made.moves)
+    == [order_of(1, 98, 30, 10), order_of(2, 99, 30, 100), order_of(3, 99, 30, 100)]
+  expect orders(made.late_moves) == [order_of(4, 99, 30, 90), order_of(5, 99, 31, 100)]
+  expect made.unmet.is_empty()
+}
