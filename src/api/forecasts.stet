@@ -8,7 +8,7 @@ import ../access { Crew }
 import ../core/course { Timetable }
 import ../core/forecast { Outlook, Station }
 import ../core/report { Log }
-import ../core/units { Cases, Meters, Place, StationId }
+import ../core/units { Cases, Meters, Place, ShownMoment, StationId }
 import ./reports
 import ./timing
 
@@ -43,7 +43,7 @@ data OutlookView {
   cases_needed: Int,
   cases_short: Int,
   cases_spare: Int,
-  runs_dry_at: Moment?,
+  runs_dry_at: ShownMoment?,
 }
 
 OutlookView is Json { writes_null = true }

@@ -7,7 +7,7 @@ import ./forecast { Outlook, Station }
 import ./move { Move, Order }
 import ./routing { Closure, Leg, Network, Road }
 import ./site { Depot, Site }
-import ./units { Cases, Load, MoveId, Place, StationId, VanId }
+import ./units { Cases, Load, MoveId, Place, ShownMoment, StationId, VanId }
 
 pub data Van is Row { id: VanId, capacity: Load, place: Place, is_in_service: Bool = true }
 
@@ -133,7 +133,7 @@ pub fn Board.is_free(self, van: Van) -> Bool {
 // ## Trips
 
 // At `ready_at` the cases have been unloaded.
-pub data Trip is Json { to_pickup: List<Leg>, to_drop_off: List<Leg>, ready_at: Moment }
+pub data Trip is Json { to_pickup: List<Leg>, to_drop_off: List<Leg>, ready_at: ShownMoment }
 
 pub spec fn Trip.keeps_off_closed_roads(self, network: Network) -> Bool {
   network.allows(@to_pickup) and network.allows(@to_drop_off)

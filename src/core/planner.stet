@@ -5,11 +5,11 @@ import ./dispatch { Board, Booking, Gap, Trip, cases_bound_for, cases_promised }
 import ./forecast { Outlook }
 import ./move { Order }
 import ./site { Site }
-import ./units { Cases, StationId }
+import ./units { Cases, ShownMoment, StationId }
 
 // The deadline is when the station could run dry. For a late move, or if the station will last,
 // it's when its last runner passes.
-pub data Suggestion is Json { order: Order, deadline: Moment, trip: Trip }
+pub data Suggestion is Json { order: Order, deadline: ShownMoment, trip: Trip }
   where trip.ready_at <= deadline
 
 pub type Obstacle = no_leftovers | no_free_van | out_of_reach
@@ -201,7 +201,7 @@ fn may_relieve(source: Site, destination: Site) -> Bool {
 }
 
 // A trip that a van could make. These are indexes of the board's vans and sites.
-data Candidate { van: Size, from: Size, to: Size, ready_at: Moment }
+data Candidate { van: Size, from: Size, to: Size, ready_at: ShownMoment }
 
 // This takes one search of the roads for each van, and one for each pair of a van and a source.
 fn find_candidates(board: Board, may_send: fn(Site, Site) -> Bool) -> List<Candidate> {
