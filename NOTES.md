@@ -61,6 +61,7 @@ Moves
 - The source's need is checked again at loading. If it can no longer fill every order, the first van to load is served first.
 - Directions start now, from the van's last known place. Loading and unloading update that place, and a driver may report it in between. Nothing is pushed to drivers, so they have to ask again to learn of a new closure.
 - A closure stops vans on that road, and on each road that was entered as crossing it.
+- A trip that wouldn't be ready before the year 10000 has no route. A `deadline` or `runs_dry_at` that's later than that is shown as the last moment of 9999.
 - A van may wait at any place for a closure to end. Places are matched by their exact spelling.
 - A station doesn't count on a van that's out of service or has no route.
 - A van's capacity can't be lowered below its order, or below what's on board once it has loaded. The chief cancels the order first.

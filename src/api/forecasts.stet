@@ -8,7 +8,7 @@ import ../access { Crew }
 import ../core/course { Timetable }
 import ../core/forecast { Outlook, Station }
 import ../core/report { Log }
-import ../core/units { Cases, Meters, Place, ShownMoment, StationId }
+import ../core/units { Cases, Meters, Place, ShownMoment, StationId, shown_deadline }
 import ./reports
 import ./timing
 
@@ -59,7 +59,7 @@ fn describe(timetable: Timetable, outlook: Outlook) -> OutlookView {
     cases_needed: outlook.cases_needed(),
     cases_short: outlook.cases_short(),
     cases_spare: outlook.cases_spare(),
-    runs_dry_at: outlook.runs_dry_at(timetable),
+    runs_dry_at: outlook.runs_dry_at(timetable).map(at => shown_deadline(at)),
   }
 }
 

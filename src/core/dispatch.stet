@@ -141,6 +141,11 @@ pub spec fn Trip.keeps_off_closed_roads(self, network: Network) -> Bool {
 
 pub fn Board.handling_time(self) -> Duration { @course.race.handling_seconds * 1s }
 
+// When a van that arrives then has unloaded. If that's not before the year 10000, it has no route.
+pub fn Board.unloaded_at(self, arrives_at: Moment) -> ShownMoment? {
+  ShownMoment.of(arrives_at + @handling_time())
+}
+
 // The van sets out now, from where it was last known to be.
 fn Board.trip(self, order: Order, is_loaded: Bool) -> Trip? {
   claim if result is some(found) { found.keeps_off_closed_roads(@network) }
@@ -153,7 +158,7 @@ fn Board.trip(self, order: Order, is_loaded: Bool) -> Trip? {
   Trip {
     to_pickup: first.legs,
     to_drop_off: second.legs,
-    ready_at: second.arrives_at + @handling_time(),
+    ready_at: try @unloaded_at(second.arrives_at),
   }
 }
 

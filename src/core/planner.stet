@@ -5,7 +5,7 @@ import ./dispatch { Board, Booking, Gap, Trip, cases_bound_for, cases_promised }
 import ./forecast { Outlook }
 import ./move { Order }
 import ./site { Site }
-import ./units { Cases, ShownMoment, StationId }
+import ./units { Cases, ShownMoment, StationId, shown_deadline }
 
 // The deadline is when the station could run dry. For a late move, or if the station will last,
 // it's when its last runner passes.
@@ -127,7 +127,8 @@ fn plan_without_sweeps(board: Board, choices: [Choice]) -> (Plan, Board) {
     order = choice.order
     if booked.deadline(order.to_station_id) is some(deadline) and choice.ready_at <= deadline {
       spec before = booked
-      next = Suggestion { order, deadline, trip: book(edit booked, order, may_be_late: false) }
+      trip = book(edit booked, order, may_be_late: false)
+      next = Suggestion { order, deadline: shown_deadline(deadline), trip }
       proof extends_draft(before, booked, board, jobs_for(moves), order, next.trip)
       moves.push(next)
     } else {
@@ -141,7 +142,7 @@ fn plan_without_sweeps(board: Board, choices: [Choice]) -> (Plan, Board) {
     invariant every each in late_moves { each.trip.keeps_off_closed_roads(board.network) }
     invariant orders_in(late_moves) == late[..at]
 
-    deadline = booked.last_runner_at(booked.outlook(order.to_station_id))
+    deadline = shown_deadline(booked.last_runner_at(booked.outlook(order.to_station_id)))
     spec before = booked
     next = Suggestion { order, deadline, trip: book(edit booked, order, may_be_late: true) }
     proof extends_draft(before, booked, board, jobs_for(moves + late_moves), order, next.trip)
@@ -225,7 +226,7 @@ fn find_candidates(board: Board, may_send: fn(Site, Site) -> Bool) -> List<Candi
       leaves_at = (pickup else continue) + board.handling_time()
       arrivals = board.network.arrivals(places[from], leaves_at, places)
       for to in destinations[from] {
-        ready_at = (arrivals[to] else continue) + board.handling_time()
+        ready_at = board.unloaded_at(arrivals[to] else continue) else continue
         candidates.push(Candidate { van, from, to, ready_at })
       }
     }

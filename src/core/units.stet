@@ -37,3 +37,6 @@ pub type Load = Int where 1 <= it <= 1_000_000  // the cases on one van
 // RFC 3339 has no time after the year 9999, so each that's worked out for a caller has this type.
 pub type ShownMoment = Moment where it <= end_of_9999
 pub const end_of_9999 = Moment.from_seconds(253_402_300_800) - 1us
+
+// A deadline may err early. No trip is ready after the end of 9999, so none is made late by this.
+pub fn shown_deadline(deadline: Moment) -> ShownMoment { min(deadline, end_of_9999) }
