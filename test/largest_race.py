@@ -104,9 +104,20 @@ def set_up():
 def stock_and_report(station):
     is_passed = station <= 50
     call("POST", f"/stations/{station}/deliveries", {"cases": 40_800 if is_passed else 38_800})
-    call("POST", f"/stations/{station}/reports", {"opened": 40_000 if is_passed else 0})
+    call("POST", f"/stations/{station}/reports", {"opened": 30_000})
+    right = {"opened": 40_000 if is_passed else 0, "is_correction": True}
+    call("POST", f"/stations/{station}/reports", right)
     for _ in range(2):  # Each restock adds to the work of a forecast.
         call("POST", f"/stations/{station}/deliveries", {"cases": 100})
+
+
+def correct_after_long_history():
+    """A correction reads all of its station's events. These are a report a second, all day."""
+    subprocess.run(["psql", "-q", os.environ["DATABASE_URL"], "-c", """
+        insert into event (station_id, kind, at, supply, opened)
+        select 1, 'report', now(), 41000, 40000 from generate_series(1, 86400)"""], check=True)
+    right = {"opened": 40_000, "is_correction": True}
+    timed("correction", lambda: call("POST", "/stations/1/reports", right))
 
 
 def carry_out(suggestion):
@@ -142,6 +153,7 @@ def check_extra_cases():
 def run_race():
     timed("set up", set_up)
     timed("deliveries and reports", lambda: at_once(stock_and_report, range(1, 101)))
+    correct_after_long_history()
     assert len(timed("forecast", lambda: call("GET", "/forecast"))) == 100
     moves = timed("plan", lambda: call("GET", "/plan"))["moves"]
     assert len(moves) == 50

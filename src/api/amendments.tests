@@ -3,6 +3,7 @@ import json
 import keys
 import random
 import sql
+import tasks
 import time
 import server/db { Schema }
 import server/scenarios { wait }
@@ -185,6 +186,22 @@ test "a mistaken report doesn't make a restock of the first delivery" {
     supply(park, 300)
     report_at("08:50", 160, is_correction: true)
     expect figures() == [20, 0, 100, 100]
+  })
+}
+
+test "a correction and two losses that are sent together empty the table, in any sequence" {
+  with_server(() => {
+    set_up(at_park: 200)
+    report_at("08:25", 150)
+    report_at("08:50", 160)
+    supply(park, -5)
+    _ = tasks.map_index(3, job => match job {
+      0 => report_at("08:50", 190, is_correction: true)
+      1 => write_off(park, 3)
+      else => supply(park, -2)
+    })
+
+    expect figures() == [50, 100, 0, 200]
   })
 }
 
