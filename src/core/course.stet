@@ -94,7 +94,7 @@ fn Course.markers_around(self, meters: Meters) -> (Meters?, Meters?) {
 // The best guess at how many runners had passed a point. Each is taken to go on from the marker
 // before it at the pace that they've averaged since the gun.
 pub fn Course.likely_past(self, meters: Meters, at: Moment) -> Runners {
-  // Once the start line has a count, nobody is past any point who no marker has seen.
+  // Once the start line has a count, no more are past any point than some marker has counted.
   claim if @counts.any(count => count.meters == 0) {
     any count in @counts { result <= count.passed }
   }
@@ -157,6 +157,8 @@ pub fn Course.near(self, meters: Meters) -> Course {
 // Runners are taken to pass a marker at a steady rate, from when the leaders could reach it until
 // its first count, and from each count to the next.
 fn Course.likely_past_marker(self, marker: Meters, at: Moment) -> Runners {
+  claim result == 0 or any count in @counts { result <= count.passed }
+
   counted = @counted_past(marker, at)
   own = @counts.filter(count => count.meters == marker)
   after =
@@ -174,11 +176,12 @@ fn Course.likely_past_marker(self, marker: Meters, at: Moment) -> Runners {
 
 fn share(amount: Int, part: Int, whole: Int) -> Int {
   require 0 <= part <= whole and whole > 0
+  claim min(amount, 0) <= result <= max(amount, 0)
 
   Int(i128(amount) * part / whole)
 }
 
-// A marker further on counted more runners, before anyone who this one had yet to count could have
+// A marker further on counted more runners, before anyone that this one had yet to count could have
 // got there.
 spec fn Course.is_low(self, count: Count) -> Bool {
   any other in @counts {
@@ -227,7 +230,6 @@ pub fn Timetable.new(course: Course) -> Timetable {
       any done in in_order[..at] { done.meters == meters and done.passed == most }
     }
 
-    invariant every kept in counts { course.counts.has(kept) and not course.is_low(kept) }
     invariant every done in in_order[..at] { course.is_low(done) or counts.has(done) }
 
     is_low = highest.any((meters, passed) => meters > count.meters and passed > count.passed)
@@ -257,10 +259,6 @@ pub fn Timetable.arrival(self, runner: Int, meters: Meters, pace: SecondsPerKm) 
       }
     }
 
-    invariant every moment: Moment {
-      if @course.could_arrive_before(runner, meters, pace, moment) { soonest < moment }
-    }
-
     if count.meters <= meters and count.passed < runner {
       soonest = max(soonest, count.at + running_time(meters - count.meters, pace))
     }
@@ -269,7 +267,7 @@ pub fn Timetable.arrival(self, runner: Int, meters: Meters, pace: SecondsPerKm) 
   soonest
 }
 
-// The harm, from a station's side: whatever the markers before it say, a runner who its own has
+// The harm, from a station's side: whatever the markers before it say, a runner whom its own has
 // counted isn't expected any later than that. Only the gun can put them off.
 pub proof fn counted_runner_has_arrived(course: Course, seen: Count, runner: Int) {
   require course.counts.has(seen) and runner <= seen.passed

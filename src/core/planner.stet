@@ -268,10 +268,6 @@ fn choose_loads(board: Board) -> (List<Choice>, Board) {
   candidates = find_candidates(board, may_relieve)
   var draft = copy board, choices = List<Choice>()
   loop {
-    invariant every id: StationId {
-      if board.cases_wanted(id) returns wanted { cases_sent(choices, id) <= wanted }
-    }
-
     best = best_choice(draft, candidates, :timely) else best_choice(draft, candidates, :any_use)
     choice = best else break
     _ = book(edit draft, choice.order, may_be_late: true)
@@ -304,9 +300,6 @@ fn cut_back(edit choices: List<Choice>, id: StationId, wanted: Int) -> Bool {
   while excess > 0 {
     invariant cases_sent(choices, id) == wanted + excess
     invariant excess >= min(sent - wanted, 0) and (sent > wanted or excess == sent - wanted)
-    invariant every other: StationId {
-      other == id or cases_sent(choices, other) == cases_sent(old choices, other)
-    }
 
     own = List.filled_by(choices.size, at => at).filter(at => choices[at].order.to_station_id == id)
     last = own.max_by(at => (choices[at].ready_at, at)) else panic("some load makes up the excess")
