@@ -1,7 +1,8 @@
 # Notes
 
 ## Open questions for the owner
-1. **Is it right that a move gets less than `extra_cases` when its source can't spare them?** The ticket names only the van's capacity as a limit. But more than a station can spare would break rule 1, a depot can't give what it doesn't have, and either order would be refused as `not_spare`. So the extra stops there too, and may be 0.
+1. **Have cases come "since the last report" if they were entered before it, but it's dated before they came?** It's taken that they haven't. So a write-off has the same effect just before that report or just after it, and the station keeps more stock, not less.
+2. **Should a time after the year 9999 be refused?** A closure that ends at `9999-12-31T23:59:00-05:00` is accepted, and `GET /closures` shows its end in UTC, which isn't RFC 3339. Refusing it would be a new limit.
 
 The owner has settled the earlier ones as the program stands, and they're listed under "Settled by the owner" below.
 
@@ -17,7 +18,7 @@ The owner has settled the earlier ones as the program stands, and they're listed
 9. A plan's `moves`, `late_moves` and `unmet` are the same as if it offered no sweeps.
 10. Extra cases never change which van a move goes to, or where it starts and ends.
 11. With no `extra_cases`, or 0, no move gets any extra, and the plan is the one that the other rules give.
-12. A report that has been corrected leaves no trace in the forecast.
+12. A report that has been corrected leaves no trace in the forecast, unless an earlier release saved it.
 13. Apart from filling up and extra cases, no plan sends a station more than it's short.
 
 ## Other rules
@@ -31,6 +32,8 @@ Settled by the owner
 - A van still goes full while another station is short.
 - A silent marker gives no warning.
 - The quotas needn't all be usable at once by many callers.
+- Extra cases stop at what the source can spare, and may be 0.
+- The other questions in REVIEWS.md need no change. README.md warns of those that can hurt.
 
 Runners
 - A runner has certainly passed a station once they're counted at or beyond it. So a station with no marker at or after it is never planned as a source, or swept.
@@ -46,8 +49,8 @@ Use per runner
 - Until it has served a quarter of the field, the rest of that sample is filled in at the expected use. That's the planned use or, if higher, the use at the nearest earlier station with a full sample (the heavier, if two share a spot).
 - Runners who pass an empty table open nothing. So a station's use is never taken to be lower than by its last report before the table was empty, or than the expected use if it hadn't reported.
 - A table was empty if, at that use, its cases would have run out before it was restocked, or before a report that left it with none.
-- A correction is an ordinary report, entered when the correction was, and the report before it was never made. An earlier report that's higher or later than it is ignored while it stands. A correction that's itself corrected or ignored no longer hides any.
-- If write-offs or taken-back deliveries leave a station with none, and no cases have come since its last report, it's as if that report had left it none. That goes by the sequence of entry, even if the report was dated before a delivery. Taking back any of such a write-off undoes it, if that's the station's very next entry.
+- A correction counts as an ordinary report, entered when the correction was, and the report before it as never made. An earlier report that's higher or later than it is ignored while it stands. A correction that's itself corrected or ignored no longer hides any.
+- If write-offs or taken-back deliveries leave a station with none, and no cases have been entered since its last report, it's as if that report had left it none. Taking back any part of such a write-off undoes it, if that's the station's very next entry.
 - A station's first delivery is its first entry of more than 0 cases, even if that was taken back. A van's cases always come when their unloading is entered, and a first delivery that's entered later doesn't undo what that showed of an empty table.
 - It keeps stock for everyone who hadn't certainly passed by its last report, so a fresh report is what frees leftovers. Shortages go by the likely number, less those who likely found the table empty before a restock.
 - `runs_dry_at` is the soonest that its first unserved runner could arrive, at the fast pace. It may be in the past, and it errs early where counts are sparse.

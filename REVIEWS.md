@@ -32,7 +32,7 @@ Read the spec, the tickets on junctions, depots and extra cases, the code and th
 Each example has 10,000 runners, 40 cases planned for each 1,000, paces of 240 and 600 seconds per km, and 300 seconds of handling, unless it says otherwise. Minutes count from the gun, and a use is in cases for each 1,000 runners.
 
 ### Bugs
-These are open. In 1 and 2 it's minute 60. Park (km 5) was given 200 cases and Hill (km 30) 300. Km 5 counted 3,000 at minute 25 and 8,000 at minute 50. Park reported 150 opened at minute 25, which is a use of 50. A van for 150 is at Park, 1,200 seconds from Hill.
+1 to 3 have been fixed, and 4 and 5 are open. In 1 and 2 it's minute 60. Park (km 5) was given 200 cases and Hill (km 30) 300. Km 5 counted 3,000 at minute 25 and 8,000 at minute 50. Park reported 150 opened at minute 25, which is a use of 50. A van for 150 is at Park, 1,200 seconds from Hill.
 
 1. **A write-off just after a report hides an empty table, and the station gives away cases that it needs.** Park reports 190 opened at minute 50, then writes off its last 10, and then gets 100 more.
    - Right: a use of 50, nothing spare, and Hill 200 short. NOTES.md says that the use is never lower than by the last report before the table was empty, and at 50 the cases were gone after 3,800 runners. The program gives this answer if the write-off is entered first.
@@ -54,7 +54,7 @@ These are open. In 1 and 2 it's minute 60. Park (km 5) was given 200 cases and H
    - Seen: `GET /plan` gave 504 after 30 s, with one caller. With 300 crossings and 300 closures it took 4.6 s.
 
 ### For the owner to decide
-Each of these was tried, and could hurt on race day.
+Each of these was tried, and could hurt on race day. The owner has since settled them all as the program stands.
 1. **Should a marker just past a station limit who has passed it?** Km 5 counted everyone by minute 40. At minute 240, km 30 has counted only 7,000. A station at km 29.9 has opened 280 of its 300. It was shown with nobody to come and 0 short, and an order to it was `too_late`. At km 30 it has 3,000 to come, and is 100 short. Runners are taken never to slow down, which they will on a hot day.
 2. **Should a small load in time go before a large one that's late?** As in bug 4, but the vans hold 300 and Far has 500. The plan offered only a late move of 300, and left Near's van idle. Orders of 60 from Near and 240 from Far were both in time, so the table needn't have been empty.
 3. **Should a small load go to the most urgent station?** A depot has 40 cases and a van for 150. Km 35 has none and runs dry at minute 140. Km 30 is 100 short and runs dry at minute 160. All 40 went to km 30. With 75, they all went to km 35.
@@ -75,7 +75,7 @@ Nothing was found against these: upgrading a database from commit 0798f9e with m
 The examples have the same race and units as the last review's. Each station and depot is at a place of its name.
 
 ### Bugs
-These are open.
+1 and 3 have been fixed, and 2 and 4 are open.
 
 1. **An earlier marker that undercounts makes a move to an empty station "in time".** It's minute 200. Hill (km 30) was given 300 cases, and reported all 300 opened at minute 199. Its own marker counted 7,500 then, and 7,600 now. Km 10's mat has stuck: it counted 4,000 at minute 60, and 4,000 again now. A depot with 500 cases and a van for 150 is 300 seconds from Hill.
    - Right: Hill ran dry at minute 199, so by rule 4 a move is late. NOTES.md says that a runner has certainly passed a station once they're counted at it. The program gives this answer until km 10's second count.
@@ -92,7 +92,7 @@ These are open.
    - Seen: Park had 40 spare. The plan took Hill's 40 from there, and the order was accepted. Once Park reported its 400 opened, the load was `not_spare`, and Hill's 40 were unmet.
 
 ### For the owner to decide
-Each of these was tried, and could hurt on race day.
+Each of these was tried, and could hurt on race day. The owner has since settled them all as the program stands.
 1. **Should a later report be able to show that a table never was empty?** Km 5 has 300, and reports 100 opened after 500 runners. It gets 200 more after 5,000. It reports 240 after 6,000, so its first 300 had never run out, and 400 after all 10,000. Its use stayed at 72 to the end, so km 30, with the 400 that it needs, was shown 320 short and offered a van. With all 500 in one delivery, the use was 40 and nothing was short. This follows the rule on empty tables in NOTES.md.
 2. **Should a station that's already dry wait for any move that's in time?** Km 15 is empty, with 5,000 runners to come, and is a minute from a depot with 500 cases. Km 40 will be 10 short in 99 minutes. The plan sent the only van 50 minutes away with those 10, and km 15's 200 were `no_free_van`. There was time to serve km 15 first.
 3. **Should the slow pace end deliveries while runners are still coming?** At minute 295, km 30's own marker has counted 7,000, and the forecast has 3,000 to come and 100 short. A van and 500 cases are a minute away. The plan offered no move, not even a late one, and said `out_of_reach`, as the slow pace is there at minute 300.
