@@ -1,11 +1,5 @@
 # Notes
 
-## Open questions for the owner
-1. **Have cases come "since the last report" if they were entered before it, but it's dated before they came?** It's taken that they haven't. So a write-off has the same effect just before that report or just after it, and the station keeps more stock, not less.
-2. **Should a time after the year 9999 be refused?** A closure that ends at `9999-12-31T23:59:00-05:00` is accepted, and `GET /closures` shows its end in UTC, which isn't RFC 3339. Refusing it would be a new limit.
-
-The owner has settled the earlier ones as the program stands, and they're listed under "Settled by the owner" below.
-
 ## Rules that must always hold
 1. A station never gives away stock that its own remaining runners are projected to need.
 2. No van is routed across a road while it is closed, or through a closed junction.
@@ -50,7 +44,7 @@ Use per runner
 - Runners who pass an empty table open nothing. So a station's use is never taken to be lower than by its last report before the table was empty, or than the expected use if it hadn't reported.
 - A table was empty if, at that use, its cases would have run out before it was restocked, or before a report that left it with none.
 - A correction counts as an ordinary report, entered when the correction was, and the report before it as never made. An earlier report that's higher or later than it is ignored while it stands. A correction that's itself corrected or ignored no longer hides any.
-- If write-offs or taken-back deliveries leave a station with none, and no cases have been entered since its last report, it's as if that report had left it none. Taking back any part of such a write-off undoes it, if that's the station's very next entry.
+- If write-offs or taken-back deliveries leave a station with none, and no cases have been entered since its last report, it's as if that report had left it none. "Since" goes by the sequence of entry, whatever the report's date. Taking back any part of such a write-off undoes it, if that's the station's very next entry.
 - A station's first delivery is its first entry of more than 0 cases, even if that was taken back. A van's cases always come when their unloading is entered, and a first delivery that's entered later doesn't undo what that showed of an empty table.
 - It keeps stock for everyone who hadn't certainly passed by its last report, so a fresh report is what frees leftovers. Shortages go by the likely number, less those who likely found the table empty before a restock.
 - `runs_dry_at` is the soonest that its first unserved runner could arrive, at the fast pace. It may be in the past, and it errs early where counts are sparse.
@@ -64,6 +58,7 @@ Moves
 - The source's need is checked again at loading. If it can no longer fill every order, the first van to load is served first.
 - Directions start now, from the van's last known place. Loading and unloading update that place, and a driver may report it in between. Nothing is pushed to drivers, so they have to ask again to learn of a new closure.
 - A closure stops vans on that road, and on each road that was entered as crossing it.
+- A closure may end after the year 9999 in UTC.
 - A trip that wouldn't be ready before the year 10000 has no route. A `deadline` or `runs_dry_at` that's later than that is shown as the last moment of 9999.
 - A van may wait at any place for a closure to end. Places are matched by their exact spelling.
 - A station doesn't count on a van that's out of service or has no route.
