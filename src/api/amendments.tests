@@ -132,7 +132,58 @@ test "a write-off after a late report counts just as it does before that report"
   })
 }
 
+test "a load that takes the last cases isn't a loss, as a write-off of them is" {
+  (is_loaded, use, hill_short) = each((true, 40, 100), (false, 50, 200))
+  with_server(() => {
+    set_up(at_park: 500)
+    report_at("08:25", 150)
+    _ = new_id(enter_count(chief(), 1, 10_000, "08:55"))
+    report_at("08:55", 400)
+    van = scene.new_van("Blue", 150, "Park", add_person("dee", :driver))
+    _ = scene.new_road("Park", "Hill", 20)
+    if is_loaded {
+      id = new_id(scene.order_cases(van, park, 2, 100))
+      expect chief().post("/moves/{id}/load", cases_body(100)).status() == 200
+    } else {
+      write_off(park, 100)
+    }
+
+    expect figures() == [use, 0, 0, hill_short]
+  })
+}
+
+test "a refused report or a delivery of 0 isn't an entry, so the write-off can still be undone" {
+  with_server(() => {
+    set_up_with_10_left()
+    write_off(park, 10)
+    expect figures() == [50, 100, 0, 200]
+    for (at, opened, code) in [
+      ("09:10", 100, "wrong_time"),
+      ("08:40", 191, "old_report"),
+      ("08:55", 191, "not_enough_stock"),
+    ] {
+      body = json.object().put("opened", opened).put("at", today_at(at)).finish()
+      expect chief().post("/stations/{park}/reports", body).text_at("code") == code
+    }
+
+    supply(park, 0)
+    write_off(park, -10)
+    expect figures() == [24, 38, 0, 100]
+  })
+}
+
 // ## Corrections
+
+test "a correction after a write-off shows an empty table only if it leaves no cases" {
+  with_server(() => {
+    set_up_with_10_left()
+    write_off(park, 10)
+    report_at("08:50", 180, is_correction: true)
+    expect figures() == [23, 35, 0, 100]
+    report_at("08:50", 190, is_correction: true)
+    expect figures() == [50, 100, 0, 200]
+  })
+}
 
 test "a report that's corrected, however often, gives the forecast that the right one would" {
   totals: List<Int> = each([200], [190, 200], [200, 20, 200])

@@ -30,6 +30,13 @@ fn one_road() -> Int {
 
 const order: Str = `{"van_id":1,"from_station_id":2,"to_station_id":1,"cases":100}`
 
+test "a closure may end after 9999 in UTC, and is then shown with a longer year" {
+  with_server(() => {
+    close_until(one_road(), "23:59:00-05:00")
+    expect chief().get("/closures").text_at("0.ends_at") == "+010000-01-01T04:59:00.000Z"
+  })
+}
+
 test "an order that wouldn't be ready before the year 10000 has no route" {
   opens_at = each("23:59:00Z", "23:35:00Z", "23:59:00-05:00")
   with_server(() => {

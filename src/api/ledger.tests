@@ -1,3 +1,4 @@
+import json
 import keys
 import tasks
 import server/scenarios
@@ -26,6 +27,22 @@ test "deliveries and write-offs add up, and a mistake in either can be taken bac
     journal = chief().get("/stations/{park}/journal")
     expect journal.int_at("items.size") == 4 and journal.text_at("items.2.note") == "crushed"
     expect journal.int_at("items.2.account_id") == ann.id and journal.int_at("items.2.cases") == 7
+  })
+}
+
+test "a journal comes in pages of 200, in the sequence of entry" {
+  with_server(() => {
+    park = new_station("Park", 5_000, add_person("ann", :captain))
+    for cases in 1..=205 { supply(park, cases) }
+
+    first = chief().get("/stations/{park}/journal")
+    expect first.int_at("items.size") == 200
+    for at in 0..200 { expect first.int_at("items.{at}.cases") == at + 1 }
+
+    last = chief().get("/stations/{park}/journal?after={first.text_at("next")}")
+    expect last.int_at("items.size") == 5
+    for at in 0..5 { expect last.int_at("items.{at}.cases") == at + 201 }
+    expect json.parse(last.body).at("next").opt_text() is none
   })
 }
 

@@ -317,3 +317,66 @@ test "a station gives no more extra than it can spare, so its order can be loade
     expect chief().get("/forecast").int_at("0.cases_short") == 0
   })
 }
+
+// ## A load that was cut
+
+// It's 130 minutes after the gun, and the hill is 300 short. Near has 60 cases and Far can spare
+// 390. Each has a van for 150, and van 3 holds 240 but would be late. Returns the ids of the hill,
+// Near and Far.
+fn three_vans_for_hill(is_far_a_station: Bool = false) -> (Int, Int, Int) {
+  scene.set_race(gun: "06:50")
+  (ann, dee) = (scene.add_person("ann", :captain), scene.add_person("dee", :driver))
+  hill = scene.new_station("Hill", 30_000, ann)
+  near = new_id(chief().post("/depots", scene.depot_body("Near", 0, ann.id)))
+  far = if is_far_a_station {
+    scene.new_station("Far", 5_000, ann)
+  } else {
+    new_id(chief().post("/depots", scene.depot_body("Far", 0, ann.id)))
+  }
+
+  supply(hill, 100)
+  supply(near, 60)
+  supply(far, if is_far_a_station { 790 } else { 390 })
+  if is_far_a_station {
+    _ = new_id(scene.enter_count(chief(), scene.new_marker(5_000), 10_000, "07:45"))
+    report = json.object().put("opened", 400).put("at", today_at("07:45")).finish()
+    expect chief().post("/stations/{far}/reports", report).status() == 200
+  }
+
+  marker = scene.new_marker(20_000)
+  for (passed, at) in [(2_500, "08:35"), (4_000, "09:00")] {
+    _ = new_id(scene.enter_count(chief(), marker, passed, at))
+  }
+
+  _ = new_road("Near", "Hill", 1)
+  _ = new_road("Far", "Hill", 25)
+  _ = new_road("Far", "Garage", 20)
+  for (place, capacity) in [("Near", 150), ("Far", 150), ("Garage", 240)] {
+    _ = scene.new_van(place, capacity, place, dee)
+  }
+
+  (hill, near, far)
+}
+
+test "a load that was cut still gets its extra" {
+  with_server(() => {
+    (hill, near, far) = three_vans_for_hill()
+    for (extra, late) in [(0, 90), (20, 110), (1_000, 240)] {
+      offered = plan_with(extra)
+      expect offers(offered, "moves")
+        == [(1, near, hill, 60, "09:11"), (2, far, hill, 150, "09:35")]
+      expect offers(offered, "late_moves") == [(3, far, hill, late, "09:55")]
+    }
+  })
+}
+
+test "a load that was cut is still filled up" {
+  with_server(() => {
+    (hill, near, far) = three_vans_for_hill(is_far_a_station: true)
+    for offered in [chief().get("/plan"), plan_with(20)] {
+      expect offers(offered, "moves")
+        == [(1, near, hill, 60, "09:11"), (2, far, hill, 150, "09:35")]
+      expect offers(offered, "late_moves") == [(3, far, hill, 240, "09:55")]
+    }
+  })
+}

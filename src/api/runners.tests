@@ -62,6 +62,18 @@ test "a stuck marker is believed until one further on shows that it's low" {
   })
 }
 
+test "a count is only low while the one that shows it up is saved" {
+  with_server(() => {
+    set_race(gun: "05:40")
+    supply(new_station("Hill", 25_000, add_person("ann", :captain)), 300)
+    count(10_000, [(4_000, "06:40"), (4_000, "09:00")])
+    count(30_000, [(7_600, "09:00")])
+    expect hill_runs_dry_at() == "07:40"
+    expect chief().delete("/markers/2").status() == 204
+    expect hill_runs_dry_at() == "10:00"
+  })
+}
+
 // ## A start in waves
 
 // The station's runners to come, use and shortage, half an hour after the gun.
@@ -86,5 +98,23 @@ test "runners who are waiting to start haven't passed any station" {
 test "with no count at the start line, the whole field is taken to have set out" {
   with_server(() => {
     expect figures_in_wave_start(1_000, is_start_counted: false)[0] == 1_900
+  })
+}
+
+fn runners_to_come() -> List<Int> {
+  seen = chief().get("/forecast")
+  List.filled_by(seen.int_at("size"), at => seen.int_at("{at}.runners_to_come"))
+}
+
+test "the start line's count only matters before the next marker" {
+  with_server(() => {
+    set_race(gun: "08:30")
+    ann = add_person("ann", :captain)
+    for (name, meters) in [("Gate", 2_500), ("Park", 5_000)] { _ = new_station(name, meters, ann) }
+    count(5_000, [(500, "08:59")])
+    count(0, [(3_000, "09:00")])
+    expect runners_to_come() == [8_250, 9_500]
+    expect chief().delete("/markers/2").status() == 204
+    expect runners_to_come() == [4_750, 9_500]
   })
 }
