@@ -39,8 +39,8 @@ fn add_report(caller: Crew, edit tx: Tx, id: StationId, new: NewReport) -> Stock
     on conflict (id) do update set at = excluded.at
     """)
 
-  kind: Kind = if new.is_correction { :correction } else { :report }
-  note(edit tx, id, before, Event { kind, at, supply: supply_of(held), opened: new.opened })
+  made = Report { at, opened: new.opened }
+  note(edit tx, id, before, Event.of_report(made, new.is_correction, held))
   held
 }
 
@@ -49,9 +49,7 @@ pub fn note_stock(edit tx: Tx, id: StationId, was: Stock, now: Stock) {
   kind = kind_of_change(edit tx, id, was, now) else return
   if not stations.has(edit tx, id) { return }  // A depot has no table to run dry.
 
-  before = log_of(edit tx, id)
-  supply = min(supply_of(was), supply_of(now))
-  note(edit tx, id, before, Event { kind, at: Clock.now(), supply })
+  note(edit tx, id, log_of(edit tx, id), Event.of_change(kind, Clock.now(), was, now))
 }
 
 fn kind_of_change(edit tx: Tx, id: StationId, was: Stock, now: Stock) -> Kind? {
@@ -65,8 +63,6 @@ fn kind_of_change(edit tx: Tx, id: StationId, was: Stock, now: Stock) -> Kind? {
   if now.written_off < was.written_off { return :write_off_taken_back }
   none
 }
-
-fn supply_of(stock: Stock) -> Supply { stock.opened + stock.on_hand }
 
 // The dry spells are saved as well as the events, so that a forecast needn't read those.
 fn note(edit tx: Tx, id: StationId, before: Log, event: Event) {

@@ -1,5 +1,7 @@
 import ./course { Count, Timetable }
-import ./samples { count_at, course_with, minute, opened_by, station_at }
+import ./samples {
+  count_at, course_with, log_after, minute, opened_by, reported, restocked, station_at,
+}
 
 // The outlook for the last of the stations, an hour into the race.
 fn last_outlook(counts: [Count], stations: [Station]) -> Outlook {
@@ -54,22 +56,25 @@ test "heavy use early on raises a later station's need, and light use doesn't lo
 
 test "a spell with nothing to hand out doesn't make a restocked station look well off" {
   counts = [count_at(5_000, 30, 4_000), count_at(5_000, 60, 8_000)]
-  var restocked = station_at(5, 100)
-  restocked.log.add_report(opened_by(30, 200), on_hand: 0)
-  restocked.log.add_restock(minute(60), supply: 200)
-  restocked.log.add_report(opened_by(60, 200), on_hand: 100)
-  seen = last_outlook(counts, [restocked])
+  log = log_after([
+    reported(30, 200, supply: 200),
+    restocked(60, supply: 200),
+    reported(60, 200, supply: 300),
+  ])
+  seen = last_outlook(counts, [Station { ..station_at(5, 100), log }])
   expect seen.cases_needed() == 100 and seen.cases_spare() == 0
 }
 
 test "cases that come before anyone has gone without leave a station to go by its own use" {
   counts = [count_at(5_000, 15, 0), count_at(5_000, 30, 2_000), count_at(5_000, 60, 8_000)]
-  var early = station_at(5, 140)
-  early.log.add_report(opened_by(-60, 0), on_hand: 0)
-  early.log.add_restock(minute(-30), supply: 0)
-  early.log.add_restock(minute(30), supply: 200)
-  early.log.add_report(opened_by(60, 160), on_hand: 140)
-  seen = last_outlook(counts, [early])
+  log = log_after([
+    reported(-60, 0, supply: 0),
+    restocked(-30, supply: 0),
+    restocked(30, supply: 200),
+    reported(60, 160, supply: 300),
+  ])
+
+  seen = last_outlook(counts, [Station { ..station_at(5, 140), log }])
   expect seen.cases_needed() == 40 and seen.cases_spare() == 100
 }
 

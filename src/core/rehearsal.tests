@@ -5,6 +5,7 @@ import ./course { Count }
 import ./dispatch { Board, Facts, Trip }
 import ./move { Move, Order }
 import ./planner
+import ./report { Event }
 import ./routing { Closure, Leg, Road }
 import ./samples {
   closed, count_at, course_with, depot_at, minute, opened_by, road_between, station_at, van_at,
@@ -132,7 +133,9 @@ fn Rehearsal.take_reports(edit self, now: Int) {
     edit stand = @stands[station.id]
     more = stand.opened - stand.books.opened
     stand.books.record(:opened, more)
-    station.log.add_report(opened_by(now, stand.opened), stand.books.on_hand)
+    station.log.add(
+      Event.of_report(opened_by(now, stand.opened), is_correction: false, stock: stand.books)
+    )
   }
 
   @update_books()
@@ -214,15 +217,13 @@ fn Rehearsal.load(edit self, edit job: Move) {
 }
 
 fn Rehearsal.unload(edit self, edit job: Move) {
-  for edit station in @facts.stations {
-    if station.id == job.order.to_station_id {
-      station.log.add_restock(@facts.now, station.on_hand + @stands[station.id].books.opened)
-    }
-  }
-
   edit stand = @stands[job.order.to_station_id]
+  before = copy stand.books
   stand.on_table += job.on_board
   job.unload(job.on_board, 0, none, edit stand.books)
+  if edit @facts.stations.first_where(it => it.id == job.order.to_station_id) is some(station) {
+    station.log.add(Event.of_change(:restock, @facts.now, before, stand.books))
+  }
 
   edit errand = @errands[Int(job.id)]
   errand.unloaded_at = @facts.now

@@ -2,6 +2,7 @@
 // be taken for a lack of thirst. So besides the last report, it keeps the one before each time that
 // the table may have been empty.
 import sql { Row }
+import ./stock { Stock }
 import ./units { Cases }
 
 // A captain's word that the station had opened this many cases in all.
@@ -18,30 +19,26 @@ pub fn DrySpell.opened_before(self) -> Cases { @after?.opened else 0 }
 
 pub data Log { last: Report? = none, dry_spells: List<DrySpell> = [] }
 
-// `on_hand` is what the report leaves on the books. `is_correction` is only for putting right an
-// inherited report, which can't be taken out of the log as any other is.
-pub fn Log.add_report(edit self, report: Report, on_hand: Cases, is_correction: Bool = false) {
-  // A report that comes in late is from before these ended.
-  spanning = @dry_spells.filter(spell => spell.until > report.at and spell.supply >= report.opened)
-
-  // A correction takes the last report's place, and may show that the table never was empty.
-  last = copy @last
-  if is_correction {
-    @dry_spells.retain(spell => {
-      spell.supply <= report.opened and (spell.after != last or spell.until <= report.at)
-    })
+// `leaves_none` says that the station had no cases left once these were opened.
+fn Log.add_report(edit self, report: Report, leaves_none: Bool) {
+  spanning = @spells_spanning(report)
+  if leaves_none {
+    @add_dry_spell(DrySpell { after: @last, until: report.at, supply: report.opened })
   }
 
-  if on_hand == 0 and (not is_correction or report.opened > (last?.opened else -1)) {
-    @add_dry_spell(DrySpell { after: last, until: report.at, supply: report.opened })
-  }
-
-  for spell in spanning { @add_dry_spell(DrySpell { ..spell, after: report }) }
+  for spell in spanning { @add_dry_spell(spell) }
   @last = report
 }
 
+// A report that comes in late is from before some spells ended. Returns the rest of each of those.
+fn Log.spells_spanning(self, report: Report) -> List<DrySpell> {
+  @dry_spells
+    .filter(spell => spell.until > report.at and spell.supply >= report.opened)
+    .map(spell => DrySpell { ..spell, after: report })
+}
+
 // More cases have come, and `supply` is what it had before them.
-pub fn Log.add_restock(edit self, at: Moment, supply: Supply) {
+fn Log.add_restock(edit self, at: Moment, supply: Supply) {
   @add_dry_spell(DrySpell { after: @last, until: at, supply })
 }
 
@@ -74,7 +71,22 @@ pub Kind is Row
 // away, and only a report or a correction has `opened`.
 pub data Event is Row { kind: Kind, at: Moment, supply: Supply, opened: Cases = 0 }
 
-fn Event.report(self) -> Report { Report { at: @at, opened: @opened } }
+// `stock` may be from before the report or after it.
+pub fn Event.of_report(report: Report, is_correction: Bool, stock: Stock) -> Event {
+  kind: Kind = if is_correction { :correction } else { :report }
+  Event { kind, at: report.at, supply: supply_of(stock), opened: report.opened }
+}
+
+// A delivery, an unloading or a write-off, with the station's stock before and after it.
+pub fn Event.of_change(kind: Kind, at: Moment, before: Stock, after: Stock) -> Event {
+  Event { kind, at, supply: min(supply_of(before), supply_of(after)) }
+}
+
+fn supply_of(stock: Stock) -> Supply { stock.opened + stock.on_hand }
+
+fn Event.report(self) -> Report? {
+  if @kind is :report | :correction { Report { at: @at, opened: @opened } } else { none }
+}
 
 // Whether the log has to be replayed with this event, since adding it at the end won't do.
 pub fn Log.is_revised_by(self, event: Event) -> Bool {
@@ -88,10 +100,8 @@ pub fn Log.is_revised_by(self, event: Event) -> Bool {
 // `later` has the events that were entered after this one.
 pub fn Log.add(edit self, event: Event, later: [Event] = []) {
   match event.kind {
-    :report | :correction => {
-      on_hand = if are_rest_lost(event.opened, later) { 0 } else { event.supply - event.opened }
-      @add_report(event.report(), on_hand, is_correction: event.kind == :correction)
-    }
+    :report | :correction =>
+      @add_report(Report { at: event.at, opened: event.opened }, event.leaves_none(later))
     // It's taken to have been there from the start, unless the station has already reported.
     :first_delivery => if @last is not none { @add_restock(event.at, event.supply) }
     :restock => @add_restock(event.at, event.supply)
@@ -99,9 +109,11 @@ pub fn Log.add(edit self, event: Event, later: [Event] = []) {
   }
 }
 
-// Whether write-offs or taken-back deliveries leave none of the cases that a report hadn't opened,
-// before more come or there's another report. One that's at once taken back doesn't count.
-fn are_rest_lost(opened: Cases, later: [Event]) -> Bool {
+// Whether this report opened the last case, or write-offs or taken-back deliveries then took the
+// rest, before more came or there was another report. One that's at once taken back doesn't count.
+fn Event.leaves_none(self, later: [Event]) -> Bool {
+  if @supply == @opened { return true }
+
   for at, event in later {
     is_loss = match event.kind {
       :write_off => later.get(at + 1)?.kind != :write_off_taken_back
@@ -110,48 +122,79 @@ fn are_rest_lost(opened: Cases, later: [Event]) -> Bool {
       :report | :correction | :first_delivery | :restock => break
     }
 
-    if is_loss and event.supply <= opened { return true }
+    if is_loss and event.supply <= @opened { return true }
   }
 
   false
 }
 
+// ## Corrections
+// A correction is an ordinary report, in a log that's worked out as if the mistakes had never been
+// made.
+
 // `inherited` is the log as it stood before the first event was kept.
 pub fn replay(take inherited: Log, events: [Event]) -> Log {
-  standing = without_mistakes(inherited.last, events)
+  Sifted { standing, hindsight } = without_mistakes(events)
+  var mistake = if inherited.last is some(last) and hindsight.rules_out(last) {
+    some(last)
+  } else {
+    none
+  }
+
   var log = inherited
-  for at, event in standing { log.add(event, later: standing[at + 1..]) }
+  for at, event in standing {
+    later = standing[at + 1..]
+    if event.report() is some(right) and mistake.take() is some(wrong) {
+      log.replace_inherited(wrong, right, event.leaves_none(later))
+    } else {
+      log.add(event, later)
+    }
+  }
+
   log
 }
 
-// Leaves out each report that has been corrected, or can't come before the next one that's kept.
-// The rest become ordinary reports, unless the first has to take the inherited one's place.
-fn without_mistakes(inherited: Report?, events: [Event]) -> List<Event> {
-  var kept = List<Event>(), next: Report? = none, is_corrected = false
+// What the reports after some point say of the one before it. `next` is the first that stands, and
+// `is_corrected` says that the very first was a correction.
+data Hindsight { next: Report? = none, is_corrected: Bool = false }
+
+fn Hindsight.rules_out(self, report: Report) -> Bool {
+  @is_corrected or (@next is some(next) and not report.can_come_before(next))
+}
+
+// The events that stand, and what they all say of a report that came before them.
+data Sifted { standing: List<Event>, hindsight: Hindsight }
+
+fn without_mistakes(events: [Event]) -> Sifted {
+  var standing = List<Event>(), hindsight = Hindsight {}
   for _, event in reverse events {
-    if event.kind is not :report | :correction {
-      kept.push(event)
+    report = event.report() else {
+      standing.push(event)
       continue
     }
 
-    if not is_corrected and event.report().can_come_before(next) {
-      next = event.report()
-      kept.push(Event { ..event, kind: :report })
+    if not hindsight.rules_out(report) {
+      standing.push(event)
+      hindsight.next = report
     }
 
-    is_corrected = event.kind == :correction
+    hindsight.is_corrected = event.kind == :correction
   }
 
-  kept.reverse()
-  is_inherited_wrong = inherited is some(last) and (is_corrected or not last.can_come_before(next))
-  if is_inherited_wrong and edit kept.first_where(event => event.kind == :report) is some(first) {
-    first.kind = :correction
-  }
-
-  kept
+  standing.reverse()
+  Sifted { standing, hindsight }
 }
 
-fn Report.can_come_before(self, next: Report?) -> Bool {
-  later = next else return true
-  @opened <= later.opened and @at <= later.at
+// An inherited report has no event to leave out. So the spells that the right one disproves are
+// dropped, and the mistake is only taken to have come before an empty table if it was lower.
+fn Log.replace_inherited(edit self, wrong: Report, right: Report, leaves_none: Bool) {
+  spanning = @spells_spanning(right)
+  @dry_spells.retain(spell => {
+    spell.supply <= right.opened and (spell.after != wrong or spell.until <= right.at)
+  })
+
+  for spell in spanning { @add_dry_spell(spell) }
+  @add_report(right, leaves_none and wrong.opened < right.opened)
 }
+
+fn Report.can_come_before(self, next: Report) -> Bool { @opened <= next.opened and @at <= next.at }

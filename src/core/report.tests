@@ -1,34 +1,52 @@
-import ./samples { minute, opened_by }
+import ./samples { corrected, log_after, minute, opened_by, reported, restocked }
 
 // It had opened 150 of its 200 cases by minute 25, and the rest by minute 30.
-fn gone_dry() -> Log {
-  var log = Log {}
-  log.add_report(opened_by(25, 150), on_hand: 50)
-  log.add_report(opened_by(30, 200), on_hand: 0)
-  log
+fn gone_dry() -> List<Event> {
+  [reported(25, 150, supply: 200), reported(30, 200, supply: 200)]
 }
 
 test "however often an empty station reports, just the reports around its last case are kept" {
-  var log = gone_dry()
-  for now in 31..60 { log.add_report(opened_by(now, 200), on_hand: 0) }
-  log.add_restock(minute(60), supply: 200)
-  expect log.dry_spells == [
+  var events = gone_dry()
+  for now in 31..60 { events.push(reported(now, 200, supply: 200)) }
+  events.push(restocked(60, supply: 200))
+  expect log_after(events).dry_spells == [
     DrySpell { after: opened_by(25, 150), until: minute(30), supply: 200 },
     DrySpell { after: opened_by(30, 200), until: minute(60), supply: 200 },
   ]
 }
 
+// The log is inherited if the earlier events came before any were kept.
+fn log_corrected_by(correction: Event, earlier: [Event], is_inherited: Bool) -> Log {
+  if is_inherited { return replay(log_after(earlier), [correction]) }
+  log_after(earlier + [correction])
+}
+
 test "a correction to a lower total shows that the table never was empty" {
-  var log = gone_dry()
-  log.add_report(opened_by(35, 200), on_hand: 0)
-  log.add_report(opened_by(40, 170), on_hand: 30, is_correction: true)
+  earlier = gone_dry() + [reported(35, 200, supply: 200)]
+  log = log_corrected_by(corrected(40, 170, supply: 200), earlier, is_inherited: each(true, false))
   expect log.dry_spells.is_empty()
 }
 
-test "a report's time can be corrected either way, even after a restock" {
-  right = opened_by(each(28, 40), 200)
-  var log = gone_dry()
-  log.add_restock(minute(50), supply: 200)
-  log.add_report(right, on_hand: 100, is_correction: true)
-  expect log.dry_spells.map(spell => spell.after) == [some(opened_by(25, 150)), some(right)]
+test "an inherited report's time can be corrected either way, even after a restock" {
+  (at, earlier) = (each(28, 40), gone_dry() + [restocked(50, supply: 200)])
+  log = log_corrected_by(corrected(at, 200, supply: 300), earlier, is_inherited: true)
+  expect log.dry_spells.map(spell => spell.after)
+    == [some(opened_by(25, 150)), some(opened_by(at, 200))]
+}
+
+test "so can any other's, which then counts as a report that came in late" {
+  (at, earlier) = (each(28, 40), gone_dry() + [restocked(50, supply: 200)])
+  log = log_corrected_by(corrected(at, 200, supply: 300), earlier, is_inherited: false)
+  expect log.dry_spells == [
+    DrySpell { after: opened_by(25, 150), until: minute(50), supply: 200 },
+    DrySpell { after: opened_by(at, 200), until: minute(50), supply: 200 },
+  ]
+}
+
+test "only an inherited mistake is left standing before an empty table, and only if it was lower" {
+  (mistake, is_inherited) = (each(190, 200), each(true, false))
+  earlier = [reported(25, 150, supply: 200), reported(30, mistake, supply: 200)]
+  log = log_corrected_by(corrected(30, 200, supply: 200), earlier, is_inherited)
+  before = if is_inherited and mistake == 190 { opened_by(30, 190) } else { opened_by(25, 150) }
+  expect log.dry_spells == [DrySpell { after: before, until: minute(30), supply: 200 }]
 }

@@ -4,7 +4,7 @@ import ./dispatch { Facts, Van }
 import ./forecast { Station }
 import ./move { Order }
 import ./race { Race }
-import ./report { Log, Report }
+import ./report { Event, Log, Report }
 import ./routing { Closure, Road }
 import ./site { Depot }
 import ./units { Cases, Load, Meters, RoadId, Runners, StationId, VanId }
@@ -41,6 +41,21 @@ pub fn depot_at(id: Int, place: Str, on_hand: Cases, fill_to: Cases = 0) -> Depo
 }
 
 pub fn opened_by(minutes: Int, opened: Cases) -> Report { Report { at: minute(minutes), opened } }
+
+// In these events, `supply` is all of the cases that the station has had until then.
+pub fn reported(minutes: Int, opened: Cases, supply: Cases) -> Event {
+  Event { kind: :report, at: minute(minutes), supply, opened }
+}
+
+pub fn corrected(minutes: Int, opened: Cases, supply: Cases) -> Event {
+  Event { ..reported(minutes, opened, supply), kind: :correction }
+}
+
+pub fn restocked(minutes: Int, supply: Cases) -> Event {
+  Event { kind: :restock, at: minute(minutes), supply }
+}
+
+pub fn log_after(events: [Event]) -> Log { report.replay(Log {}, events) }
 
 pub fn road_between(id: Int, from_place: Str, to_place: Str, minutes: Int) -> Road {
   Road { id: RoadId(id), from_place, to_place, seconds: minutes * 60 }
