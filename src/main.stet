@@ -11,6 +11,7 @@ import server/db { Db, Tx }
 import server/http
 import ./access { Role }
 import ./api/accounts
+import ./api/deliveries
 import ./api/depots
 import ./api/forecasts
 import ./api/ledger
@@ -29,6 +30,7 @@ fn add_routes(edit router: http.Router<Text>) {
   races.add_routes(edit router)
   stations.add_routes(edit router)
   depots.add_routes(edit router)
+  deliveries.add_routes(edit router)
   ledger.add_routes(edit router)
   timing.add_routes(edit router)
   reports.add_routes(edit router)

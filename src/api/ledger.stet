@@ -8,15 +8,12 @@ import server/http
 import server/owned
 import server/row
 import server/verbs { Verbs }
-import ../access { Chief, Crew }
+import ../access { Crew }
 import ../core/stock { Change, Column, Stock, StockError }
 import ../core/units { AccountId, StationId }
-import ./reports
 import ./sites
 
 pub fn add_routes(edit router: http.Router<Text>) {
-  router.change("POST /stations/:id/deliveries", deliver)
-  router.change("POST /stations/:id/write-offs", write_off)
   router.query("GET /stations/:id/stock", show_stock)
   router.query("GET /stations/:id/journal", list_entries)
   router.query("GET /ledger", show_totals)
@@ -31,8 +28,6 @@ pub fn open_books(edit tx: Tx, id: StationId) {
 pub fn stock_of(edit tx: Tx, id: StationId) -> Stock {
   error.found(tx.find<StockRow>(access.stocks(), id)).held
 }
-
-type Note = Text where it.char_count() <= 500
 
 data Entry is Json, Row {
   id: Int,
@@ -54,19 +49,16 @@ pub fn save(edit tx: Tx, caller: Crew, id: StationId, before: Stock, after: Stoc
       values ({id}, {access.account_of(caller)}, now(), {kind}, {cases}, {note})
       """)
   }
-
-  reports.note_stock(edit tx, id, before, after)
 }
 
-// Whether the delivery that was just saved is the station's first. The total before it may be zero
-// because an earlier one was taken back, which only the journal shows.
-pub fn is_first_delivery(edit tx: Tx, id: StationId, before: Stock) -> Bool {
-  before.delivered == 0
-    and tx.one<Int>("""
+// The total may be zero because a delivery was taken back, which only the journal shows.
+pub fn has_had_delivery(edit tx: Tx, id: StationId, held: Stock) -> Bool {
+  held.delivered > 0
+    or tx.one<Int>("""
       select id from {access.entries()}
       where station_id = {id} and kind = {Column.delivered} and cases < 0 limit 1
       """)
-      is none
+      is not none
 }
 
 pub fn refusal(reason: StockError) -> error.Error {
@@ -78,23 +70,20 @@ pub fn refusal(reason: StockError) -> error.Error {
   }
 }
 
-pub data Amount is Json { cases: Change, note: Note = "" }
-
-pub fn record(edit tx: Tx, caller: Crew, id: StationId, column: Column, amount: Amount) -> Stock {
-  before = stock_of(edit tx, id)
+// Adds to one column of the stock that the site had `before`, and returns what it has now.
+pub fn record(
+  edit tx: Tx,
+  caller: Crew,
+  id: StationId,
+  before: Stock,
+  column: Column,
+  cases: Change,
+  note: Str = "",
+) -> Stock {
   var after = before
-  after.record(column, amount.cases) catch reason { fail refusal(reason) }
-  save(edit tx, caller, id, before, after, amount.note)
+  after.record(column, cases) catch reason { fail refusal(reason) }
+  save(edit tx, caller, id, before, after, note)
   after
-}
-
-fn deliver(chief: Chief, edit tx: Tx, id: StationId, amount: Amount) -> Stock {
-  record(edit tx, http.caller_of_staff(chief), id, :delivered, amount)
-}
-
-fn write_off(caller: Crew, edit tx: Tx, id: StationId, amount: Amount) -> Stock {
-  access.check_assigned(caller, sites.get(edit tx, id).captain_id)
-  record(edit tx, caller, id, :written_off, amount)
 }
 
 fn show_stock(_: Crew, edit tx: Tx, id: StationId) -> Stock { stock_of(edit tx, id) }

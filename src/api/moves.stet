@@ -16,6 +16,7 @@ import ../core/units { Cases, Load, MoveId, StationId, VanId }
 import ./depots
 import ./forecasts
 import ./ledger
+import ./reports
 import ./roads
 import ./sites
 import ./timing
@@ -158,6 +159,7 @@ fn confirm_unload(caller: Crew, edit tx: Tx, id: MoveId, unloading: Unloading) -
 
   tx.save(moves, loaded, job)
   ledger.save(edit tx, caller, station_id, before, after, "move {Int(id)}")
+  reports.note_stock(edit tx, station_id, :restock, before, after)
   vans.set_place(edit tx, caller, van, destination.place)
   job
 }

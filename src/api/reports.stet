@@ -27,13 +27,14 @@ fn add_report(caller: Crew, edit tx: Tx, id: StationId, new: NewReport) -> Stock
     fail error.conflict("a report can't be from the future", code: "wrong_time")
   }
 
-  more = new.opened - ledger.stock_of(edit tx, id).opened
+  stock = ledger.stock_of(edit tx, id)
+  more = new.opened - stock.opened
   before = log_of(edit tx, id)
   if not new.is_correction and (more < 0 or at < (before.last?.at else at)) {
     fail error.conflict("only a correction can be lower or older than the last", code: "old_report")
   }
 
-  held = ledger.record(edit tx, caller, id, :opened, ledger.Amount { cases: more })
+  held = ledger.record(edit tx, caller, id, stock, :opened, more)
   tx.execute("""
     insert into {reports} (id, at) values ({id}, {at})
     on conflict (id) do update set at = excluded.at
@@ -44,24 +45,12 @@ fn add_report(caller: Crew, edit tx: Tx, id: StationId, new: NewReport) -> Stock
   held
 }
 
-// Notes a change to a station's stock, if it may bear on when its table was empty.
-pub fn note_stock(edit tx: Tx, id: StationId, was: Stock, now: Stock) {
-  kind = kind_of_change(edit tx, id, was, now) else return
-  if not stations.has(edit tx, id) { return }  // A depot has no table to run dry.
+// Notes a delivery, an unloading or a write-off, which may bear on when the table was empty. One of
+// 0 cases isn't an event, and a depot has no table to run dry.
+pub fn note_stock(edit tx: Tx, id: StationId, kind: Kind, before: Stock, after: Stock) {
+  if after == before or not stations.has(edit tx, id) { return }
 
-  note(edit tx, id, log_of(edit tx, id), Event.of_change(kind, Clock.now(), was, now))
-}
-
-fn kind_of_change(edit tx: Tx, id: StationId, was: Stock, now: Stock) -> Kind? {
-  if now.delivered > was.delivered {
-    return if ledger.is_first_delivery(edit tx, id, was) { :first_delivery } else { :restock }
-  }
-
-  if now.received > was.received { return :restock }
-  if now.delivered < was.delivered { return :delivery_taken_back }
-  if now.written_off > was.written_off { return :write_off }
-  if now.written_off < was.written_off { return :write_off_taken_back }
-  none
+  note(edit tx, id, log_of(edit tx, id), Event.of_change(kind, Clock.now(), before, after))
 }
 
 // The dry spells are saved as well as the events, so that a forecast needn't read those.
@@ -112,21 +101,26 @@ pub fn load_logs(edit tx: Tx) -> Map<StationId, Log> {
 }
 
 // This reads no other station's rows, so that their reports don't conflict with it.
+fn read_log<L: sql.Named, S: sql.Named>(
+  edit tx: Tx,
+  id: StationId,
+  lasts: sql.Rows<L>,
+  spells: sql.Rows<S>,
+) -> Log {
+  last = tx.all<LastRow>("select * from {lasts} where id = {id}")
+  own = tx.all<SpellRow>("select * from {spells} where station_id = {id} order by id")
+  logs_of(last, own).swap_remove(id) else Log {}
+}
+
 fn log_of(edit tx: Tx, id: StationId) -> Log {
-  lasts = tx.all<LastRow>("select * from {last_reports()} lasts where id = {id}")
-  spells =
-    tx.all<SpellRow>("select * from {access.dry_spells()} where station_id = {id} order by id")
-  logs_of(lasts, spells).swap_remove(id) else Log {}
+  read_log(edit tx, id, last_reports(), access.dry_spells())
 }
 
 fn replayed_log(edit tx: Tx, id: StationId) -> Log {
-  lasts = tx.all<LastRow>("select * from {access.inherited_reports()} where id = {id}")
-  spells = tx.all<SpellRow>(
-    "select * from {access.inherited_spells()} where station_id = {id} order by id"
-  )
+  inherited = read_log(edit tx, id, access.inherited_reports(), access.inherited_spells())
   events =
     tx.all<Event>("select * from {access.events_for_reports()} where station_id = {id} order by id")
-  report.replay(logs_of(lasts, spells).swap_remove(id) else Log {}, events)
+  report.replay(inherited, events)
 }
 
 fn save_dry_spells(edit tx: Tx, id: StationId, before: Log, after: Log) {
