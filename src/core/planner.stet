@@ -87,36 +87,30 @@ pub fn plan(board: Board, extra_cases: Cases = 0) -> Plan {
   claim overfills_no_depot(board, result.jobs())
   claim are_in_time(board, result.moves)
 
-  // Its moves are just those that were chosen, with their extra, whatever it then sweeps.
-  claim choose_moves(board) returns _
-    and with_extra(board, choose_moves(board), extra_cases) returns _
-  spec choices = with_extra(board, choose_moves(board), extra_cases)
-  claim Plan { ..result, sweeps: [] } == plan_without_sweeps(board, choices).0
+  // Its moves are just those that were chosen and enlarged, whatever it then sweeps.
+  claim choose_loads(board) returns _
+    and fill_up(choose_loads(board)) returns _
+    and add_extra_cases(board, fill_up(choose_loads(board)), extra_cases) returns _
+  spec choices = add_extra_cases(board, fill_up(choose_loads(board)), extra_cases)
+  claim Plan { ..result, sweeps: [] } == sort_out_late_moves(board, choices).plan
   claim is_permutation(result.relief(), choices.map(each => each.order))
 
-  var (made, booked) =
-    plan_without_sweeps(board, with_extra(board, choose_moves(board), extra_cases))
-  candidates =
-    find_candidates(booked, (source, destination) => may_sweep(booked, source, destination))
-  while best_sweep(booked, candidates) is some(order) {
-    invariant is_draft(booked, board, made.jobs())
-
-    spec before = booked
-    trip = book(edit booked, order, may_be_late: false)
-    proof extends_draft(before, booked, board, made.jobs(), order, trip)
-    made.sweeps.push(Sweep { order, trip })
-  }
-
-  made
+  chosen = choose_loads(board)
+  filled = fill_up(chosen)
+  enlarged = add_extra_cases(board, filled, extra_cases)
+  add_sweeps(board, sort_out_late_moves(board, enlarged))
 }
 
-// Also returns the board with the plan's moves booked on it.
-fn plan_without_sweeps(board: Board, choices: [Choice]) -> (Plan, Board) {
-  claim every each in result.0.moves { each.trip.keeps_off_closed_roads(board.network) }
-  claim every each in result.0.late_moves { each.trip.keeps_off_closed_roads(board.network) }
-  claim result.0.sweeps.is_empty() and is_draft(result.1, board, result.0.jobs())
-  claim are_in_time(board, result.0.moves)
-  claim is_permutation(result.0.relief(), choices.map(each => each.order))
+// A plan that has no sweeps yet, and the board with its moves booked on it.
+data Draft { plan: Plan, booked: Board }
+
+// Says which of the choices are in time and which are late, and what they leave unmet.
+fn sort_out_late_moves(board: Board, choices: [Choice]) -> Draft {
+  claim every each in result.plan.moves { each.trip.keeps_off_closed_roads(board.network) }
+  claim every each in result.plan.late_moves { each.trip.keeps_off_closed_roads(board.network) }
+  claim result.plan.sweeps.is_empty() and is_draft(result.booked, board, result.plan.jobs())
+  claim are_in_time(board, result.plan.moves)
+  claim is_permutation(result.plan.relief(), choices.map(each => each.order))
 
   // Late moves are booked last, so that no other is only in time because of one of them.
   var booked = copy board, moves = List<Suggestion>(), late = List<Order>()
@@ -150,7 +144,7 @@ fn plan_without_sweeps(board: Board, choices: [Choice]) -> (Plan, Board) {
   }
 
   unmet = booked.outlooks.filter_map(each => unmet_at(booked, each))
-  (Plan { moves, late_moves, unmet }, booked)
+  Draft { plan: Plan { moves, late_moves, unmet }, booked }
 }
 
 // `booked` is the board with these jobs booked on it, and they keep the rules.
@@ -239,47 +233,33 @@ fn find_candidates(board: Board, may_send: fn(Site, Site) -> Bool) -> List<Candi
 // there's none of those does a van take a late or a small one.
 type Standard = timely | any_use
 
-fn choose_moves(board: Board) -> List<Choice> {
-  // They're the loads that were chosen, and only one from a finished station may be any larger.
-  spec loads = choose_loads(board).0
-  claim result.size == loads.size
-  claim every at, load in loads {
-    id = load.order.from_station_id
-    is_finished = board.outlooks.any(each => each.station.id == id and each.runners_to_come == 0)
-    result[at].order == Order { ..load.order, cases: result[at].order.cases }
-      and (is_finished or result[at].order.cases == load.order.cases)
-  }
+// The loads that were chosen, and the board with them booked on it.
+data Chosen { choices: List<Choice>, booked: Board }
 
-  var (choices, draft) = choose_loads(board)
-  top_up(edit choices, unwanted_cases(draft))
-  choices
-}
-
-// Chooses one at a time, since each changes what's left and which station is most urgent. Also
-// returns the board with them booked on it.
-fn choose_loads(board: Board) -> (List<Choice>, Board) {
+// Chooses one at a time, since each changes what's left and which station is most urgent.
+fn choose_loads(board: Board) -> Chosen {
   // No station is sent more than its shortage, less what the moves under way bring it in time.
   claim every id: StationId {
-    if board.cases_wanted(id) returns wanted { cases_sent(result.0, id) <= wanted }
+    if board.cases_wanted(id) returns wanted { cases_sent(result.choices, id) <= wanted }
   }
 
-  claim result.1.has_same_race(board)
+  claim result.booked.has_same_race(board)
 
   candidates = find_candidates(board, may_relieve)
-  var draft = copy board, choices = List<Choice>()
+  var booked = copy board, choices = List<Choice>()
   loop {
-    best = best_choice(draft, candidates, :timely) else best_choice(draft, candidates, :any_use)
+    best = best_choice(booked, candidates, :timely) else best_choice(booked, candidates, :any_use)
     choice = best else break
-    _ = book(edit draft, choice.order, may_be_late: true)
+    _ = book(edit booked, choice.order, may_be_late: true)
     choices.push(choice)
 
     // A timely load takes the place of any that would come after the station runs dry. It's never
     // cut itself, so a van can only be freed once for each, and this ends.
     id = choice.order.to_station_id
-    if cut_back(edit choices, id, board.cases_wanted(id)) { draft = with_choices(board, choices) }
+    if cut_back(edit choices, id, board.cases_wanted(id)) { booked = with_choices(board, choices) }
   }
 
-  (choices, draft)
+  Chosen { choices, booked }
 }
 
 spec fn cases_sent(choices: [Choice], id: StationId) -> Int {
@@ -319,25 +299,9 @@ fn cut_back(edit choices: List<Choice>, id: StationId, wanted: Int) -> Bool {
 fn with_choices(board: Board, choices: [Choice]) -> Board {
   claim result.has_same_race(board)
 
-  var draft = copy board
-  for choice in choices { _ = book(edit draft, choice.order, may_be_late: true) }
-  draft
-}
-
-// What would otherwise be left at stations that have seen their last runner.
-fn unwanted_cases(board: Board) -> Map<StationId, Int> {
-  finished = board.outlooks.filter(outlook => outlook.runners_to_come == 0)
-  Map.of(finished, outlook => (outlook.station.id, board.cases_available(:station(outlook))))
-}
-
-// A shortage tends to grow while its van is on the way, so a van that's going anyway goes full.
-fn top_up(edit choices: [Choice], take unwanted: Map<StationId, Int>) {
-  for edit choice in choices {
-    edit left = unwanted.get(choice.order.from_station_id) else continue
-    extra = min(left, choice.capacity - choice.order.cases)
-    choice.order.cases += extra
-    left -= extra
-  }
+  var booked = copy board
+  for choice in choices { _ = book(edit booked, choice.order, may_be_late: true) }
+  booked
 }
 
 data Choice { order: Order, deadline: Moment, ready_at: Moment, capacity: Int, is_from_depot: Bool }
@@ -389,11 +353,40 @@ fn obstacle(board: Board, destination: Outlook) -> Obstacle {
   if board.vans.any(van => board.is_free(van)) { :out_of_reach } else { :no_free_van }
 }
 
-// ## Extra cases
+// ## Filling up, and extra cases
+
+// A shortage tends to grow while its van is on the way, so a van that's going anyway goes full.
+fn fill_up(chosen: Chosen) -> List<Choice> {
+  // They're the loads that were chosen, and only one from a finished station may be any larger.
+  claim result.size == chosen.choices.size
+  claim every at, load in chosen.choices {
+    id = load.order.from_station_id
+    is_finished =
+      chosen.booked.outlooks.any(each => each.station.id == id and each.runners_to_come == 0)
+    result[at].order == Order { ..load.order, cases: result[at].order.cases }
+      and (is_finished or result[at].order.cases == load.order.cases)
+  }
+
+  var choices = copy chosen.choices, unwanted = unwanted_cases(chosen.booked)
+  for edit choice in choices {
+    edit left = unwanted.get(choice.order.from_station_id) else continue
+    more = min(left, choice.capacity - choice.order.cases)
+    choice.order.cases += more
+    left -= more
+  }
+
+  choices
+}
+
+// What would otherwise be left at stations that have seen their last runner.
+fn unwanted_cases(board: Board) -> Map<StationId, Int> {
+  finished = board.outlooks.filter(outlook => outlook.runners_to_come == 0)
+  Map.of(finished, outlook => (outlook.station.id, board.cases_available(:station(outlook))))
+}
 
 // The extra only comes from what a source can spare after all of the choices, so it takes nothing
 // from the source's runners or from another move.
-fn with_extra(board: Board, take choices: List<Choice>, extra_cases: Cases) -> List<Choice> {
+fn add_extra_cases(board: Board, take choices: List<Choice>, extra_cases: Cases) -> List<Choice> {
   claim result.size == (old choices).size
   claim every at, chosen in old choices { is_enlarged(result[at].order, chosen.order, extra_cases) }
   claim if extra_cases == 0 { result == old choices }
@@ -434,8 +427,9 @@ pub proof fn extra_cases_only_enlarge(board: Board, extra_cases: Cases) {
   }
 
   if plan(board, 0) returns plain and plan(board, extra_cases) returns made {
-    smaller = with_extra(board, choose_moves(board), 0).map(each => each.order)
-    larger = with_extra(board, choose_moves(board), extra_cases).map(each => each.order)
+    smaller = add_extra_cases(board, fill_up(choose_loads(board)), 0).map(each => each.order)
+    larger =
+      add_extra_cases(board, fill_up(choose_loads(board)), extra_cases).map(each => each.order)
     pair_up(made.relief(), larger, plain.relief(), smaller, extra_cases)
   }
 }
@@ -454,6 +448,30 @@ proof fn pair_up(
 }
 
 // ## Sweeps
+
+// Gives the vans that the draft leaves free a sweep each, while there's one worth making.
+fn add_sweeps(board: Board, take draft: Draft) -> Plan {
+  proved require draft.plan.sweeps.is_empty() and is_draft(draft.booked, board, draft.plan.jobs())
+  claim Plan { ..result, sweeps: [] } == (old draft).plan
+  claim every each in result.sweeps { each.trip.keeps_off_closed_roads(board.network) }
+  claim has_a_van_for_each(board, result.jobs())
+  claim leaves_each_source_enough(board, result.jobs())
+  claim overfills_no_depot(board, result.jobs())
+
+  var made = take draft.plan, booked = take draft.booked
+  candidates =
+    find_candidates(booked, (source, destination) => may_sweep(booked, source, destination))
+  while best_sweep(booked, candidates) is some(order) {
+    invariant is_draft(booked, board, made.jobs())
+
+    spec before = booked
+    trip = book(edit booked, order, may_be_late: false)
+    proof extends_draft(before, booked, board, made.jobs(), order, trip)
+    made.sweeps.push(Sweep { order, trip })
+  }
+
+  made
+}
 
 fn may_sweep(board: Board, source: Site, destination: Site) -> Bool {
   (source is :station(outlook) and outlook.has_crowd_passed and outlook.runners_to_come == 0)
