@@ -1,11 +1,11 @@
 // Chooses the moves to offer the chief. It only proposes: each one then has to pass the same check
 // as an order does.
 import json { Json }
-import ./dispatch { Board, Booking, Gap, Trip, cases_bound_for, cases_promised }
+import ./dispatch { Board, Booking, Gap, Trip, Van, cases_bound_for, cases_promised }
 import ./forecast { Outlook }
 import ./move { Order }
 import ./site { Site }
-import ./units { Cases, ShownMoment, StationId, shown_deadline }
+import ./units { Cases, Load, ShownMoment, StationId, shown_deadline }
 
 // The deadline is when the station could run dry. For a late move, or if the station will last,
 // it's when its last runner passes.
@@ -229,6 +229,31 @@ fn find_candidates(board: Board, may_send: fn(Site, Site) -> Bool) -> List<Candi
   candidates
 }
 
+// The vans and cases that a board still has to give out, by the indexes that a candidate has.
+data Pool { vans: [Van], sites: List<Site>, is_free: List<Bool>, available: List<Int> }
+
+fn Pool.new(board: Board) -> Pool {
+  sites = board.sites()
+  available = sites.map(site => board.cases_available(site))
+  Pool { vans: board.vans, sites, is_free: board.vans.map(van => board.is_free(van)), available }
+}
+
+fn Pool.capacity(self, trip: Candidate) -> Int { @vans[trip.van].capacity }
+
+// The most that the van could take from the source, which is 0 if it's busy.
+fn Pool.largest_load(self, trip: Candidate) -> Int {
+  if @is_free[trip.van] { min(@capacity(trip), @available[trip.from]) } else { 0 }
+}
+
+fn Pool.order(self, trip: Candidate, cases: Load) -> Order {
+  Order {
+    van_id: @vans[trip.van].id,
+    from_station_id: @sites[trip.from].id(),
+    to_station_id: @sites[trip.to].id(),
+    cases,
+  }
+}
+
 // A timely load keeps a station from running dry, and is big enough to be worth a van. Only when
 // there's none of those does a van take a late or a small one.
 type Standard = timely | any_use
@@ -309,32 +334,28 @@ data Choice { order: Order, deadline: Moment, ready_at: Moment, capacity: Int, i
 // The most urgent station gets the largest load that it can use, by the quickest van, and of those
 // the smallest. If that leaves a choice, a station's leftovers go before a depot's cases.
 fn best_choice(board: Board, candidates: [Candidate], standard: Standard) -> Choice? {
-  is_free = board.vans.map(van => board.is_free(van))
-  sites = board.sites()
-  available = sites.map(site => board.cases_available(site))
+  pool = Pool(board)
   gaps: List<Gap?> = board.outlooks.map(outlook => match standard {
     :timely => board.gap_before_dry(outlook)
     :any_use => board.gap_before_last_runner(outlook)
   })
 
   var choices = List<Choice>()
-  for Candidate { van, from, to, ready_at } in candidates {
-    gap = gaps[to] else continue
-    if not is_free[van] or available[from] == 0 or ready_at > gap.deadline { continue }
+  for trip in candidates {
+    gap = gaps[trip.to] else continue
+    cases = min(gap.cases, pool.largest_load(trip))
+    if cases == 0 or trip.ready_at > gap.deadline { continue }
 
-    capacity = Int(board.vans[van].capacity)
-    wanted = min(gap.cases, capacity)
-    if standard == :timely and available[from] * 2 < wanted { continue }
+    capacity = pool.capacity(trip)
+    if standard == :timely and cases * 2 < min(gap.cases, capacity) { continue }
 
-    order = Order {
-      van_id: board.vans[van].id,
-      from_station_id: sites[from].id(),
-      to_station_id: sites[to].id(),
-      cases: min(wanted, available[from]),
-    }
-
-    is_from_depot = sites[from] is :depot(_)
-    choices.push(Choice { order, deadline: gap.deadline, ready_at, capacity, is_from_depot })
+    choices.push(Choice {
+      order: pool.order(trip, cases),
+      deadline: gap.deadline,
+      ready_at: trip.ready_at,
+      capacity,
+      is_from_depot: pool.sites[trip.from] is :depot(_),
+    })
   }
 
   choices.min_by(
@@ -481,25 +502,13 @@ fn may_sweep(board: Board, source: Site, destination: Site) -> Bool {
 // The largest, and of those the soonest ready. One that would leave its van over half empty isn't
 // worth keeping it busy for.
 fn best_sweep(board: Board, candidates: [Candidate]) -> Order? {
-  is_free = board.vans.map(van => board.is_free(van))
-  sites = board.sites()
-  available = sites.map(site => board.cases_available(site))
-  rooms = sites.map(site => if site is :depot(depot) { board.room(depot) } else { 0 })
+  pool = Pool(board)
+  rooms = pool.sites.map(site => if site is :depot(depot) { board.room(depot) } else { 0 })
 
   var sweeps = List<(Order, Moment)>()
-  for Candidate { van, from, to, ready_at } in candidates {
-    capacity = Int(board.vans[van].capacity)
-    cases = min(capacity, min(available[from], rooms[to]))
-    if not is_free[van] or cases * 2 < capacity { continue }
-
-    order = Order {
-      van_id: board.vans[van].id,
-      from_station_id: sites[from].id(),
-      to_station_id: sites[to].id(),
-      cases,
-    }
-
-    sweeps.push((order, ready_at))
+  for trip in candidates {
+    cases = min(rooms[trip.to], pool.largest_load(trip))
+    if cases * 2 >= pool.capacity(trip) { sweeps.push((pool.order(trip, cases), trip.ready_at)) }
   }
 
   best = try sweeps.min_by(((order, ready_at)) => {
