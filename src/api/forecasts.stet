@@ -5,9 +5,9 @@ import server/db { Tx }
 import server/http
 import server/verbs { Verbs }
 import ../access { Crew }
-import ../core/course { Timetable }
 import ../core/forecast { Outlook, Station }
 import ../core/report { Log }
+import ../core/timetable { Timetable }
 import ../core/units { Cases, Meters, Place, ShownMoment, StationId, shown_deadline }
 import ./reports
 import ./timing

@@ -1,8 +1,4 @@
-import ./samples { count_at, course_with, minute }
-
-fn two_markers() -> Course {
-  course_with([count_at(10_000, 50, 1_000), count_at(5_000, 50, 6_000), count_at(5_000, 30, 2_000)])
-}
+import ./samples { count_at, course_with, minute, two_markers }
 
 test "a runner has only certainly passed a point once they're counted at it or beyond it" {
   expect two_markers().counted_past(5_000, minute(50)) == 6_000
@@ -26,25 +22,6 @@ test "runners cross the start line steadily, and never fewer than are counted fu
   expect course_with(waves).likely_past(1_000, minute(20)) == 0
   expect course_with(waves + [count_at(5_000, 20, 0)]).likely_past(1_000, minute(20)) == 1_600
   expect course_with(waves + [count_at(5_000, 40, 4_000)]).likely_past(1_000, minute(40)) == 4_000
-}
-
-test "a runner arrives no sooner than the counts that they had yet to join allow" {
-  timetable = Timetable(two_markers())
-  expect timetable.arrival(1, 12_000, 240) == minute(48)
-  expect timetable.arrival(2_000, 12_000, 240) == minute(58)
-  expect timetable.arrival(6_001, 12_000, 240) == minute(78)
-  expect timetable.arrival(10_000, 12_000, 600) == minute(120)
-}
-
-test "a count is low if more were counted further on, before the fast pace could get there" {
-  (seen, due) = each(
-    (count_at(15_000, 89, 4_001), 48),
-    (count_at(15_000, 90, 4_001), 78),
-    (count_at(15_000, 89, 4_000), 78),
-  )
-
-  timetable = Timetable(course_with([count_at(10_000, 70, 4_000), seen]))
-  expect timetable.arrival(5_000, 12_000, 240) == minute(due)
 }
 
 test "a last count takes the dropouts out of the field, but never someone who is counted later" {

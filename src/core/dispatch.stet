@@ -2,11 +2,12 @@
 // allowed for, and whether another move may be ordered.
 import json { Json }
 import sql { Row }
-import ./course { Course, Timetable }
+import ./course { Course }
 import ./forecast { Outlook, Station }
 import ./move { Move, Order }
 import ./routing { Closure, Leg, Network, Road }
 import ./site { Depot, Site }
+import ./timetable { Timetable, could_arrive_before }
 import ./units { Cases, Load, MoveId, Place, ShownMoment, StationId, VanId }
 
 pub data Van is Row { id: VanId, capacity: Load, place: Place, is_in_service: Bool = true }
@@ -247,7 +248,8 @@ spec fn Board.is_in_time_for(self, outlook: Outlook, ready_at: Moment, loads: [B
   slow_pace = @course.race.slow_seconds_per_km
   outlook.runners_to_come > 0
     and @stays_stocked(outlook, ready_at, loads)
-    and not @course.could_arrive_before(
+    and not could_arrive_before(
+      @course,
       @course.runners_in_race(),
       outlook.station.meters,
       slow_pace,

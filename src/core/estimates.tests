@@ -1,11 +1,12 @@
 // A slow model of the estimates, written from NOTES.md. It takes a small field one runner at a
 // time, and calls none of the code that it checks. Times are in minutes and distances are in km.
 import random
-import ./course { Count, Course, Timetable }
+import ./course { Count, Course }
 import ./forecast { Station }
 import ./race { Race }
 import ./report { DrySpell }
 import ./samples { count_at, minute, opened_by, station_at }
+import ./timetable { Timetable }
 
 data Tally { km: Int, at: Int, passed: Int, is_last: Bool }
 data Word { at: Int, opened: Int }

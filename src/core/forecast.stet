@@ -1,6 +1,7 @@
 // Estimates each station's use per runner, and from that what it will lack or can spare.
-import ./course { Course, Timetable }
+import ./course { Course }
 import ./report { Log, Report }
+import ./timetable { Timetable, could_arrive_before }
 import ./units { Cases, Meters, Place, Runners, StationId }
 
 pub data Station {
@@ -272,7 +273,7 @@ pub fn Outlook.cases_short(self) -> Int {
 pub spec fn Outlook.lasts_until(self, course: Course, extra: Int, moment: Moment) -> Bool {
   pace = course.race.fast_seconds_per_km
   @runners_to_come == 0 or every nth in 1..=@likely.runners {
-    if course.could_arrive_before(@likely.settled + nth, @station.meters, pace, moment) {
+    if could_arrive_before(course, @likely.settled + nth, @station.meters, pace, moment) {
       nth * @likely.rate.cases <= (@station.on_hand + extra) * @likely.rate.runners
     }
   }

@@ -1,4 +1,4 @@
-import ./course { Count, Timetable }
+import ./course { Count }
 import ./samples {
   count_at, course_with, log_after, minute, opened_by, reported, restocked, station_at,
 }

@@ -1,6 +1,7 @@
 // What the chief knows or assumes before the first report comes in.
 import json { Json }
 import sql { Row }
+import ./units { Meters }
 
 pub type Starters = Int where 1 <= it <= 1_000_000
 pub type PlannedUse = Int where 1 <= it <= 10_000
@@ -17,3 +18,6 @@ pub data Race is Json, Row {
 }
   where fast_seconds_per_km <= slow_seconds_per_km,
     "the fast pace can't be slower than the slow one"
+
+// A second for each kilometer is a millisecond for each meter.
+pub fn running_time(meters: Meters, pace: SecondsPerKm) -> Duration { meters * pace * 1ms }

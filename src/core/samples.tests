@@ -30,6 +30,10 @@ pub fn course_with(counts: [Count]) -> Course {
   Course { race, counts }
 }
 
+pub fn two_markers() -> Course {
+  course_with([count_at(10_000, 50, 1_000), count_at(5_000, 50, 6_000), count_at(5_000, 30, 2_000)])
+}
+
 // Its id is its kilometer, and its place is named after that, as in "km 5".
 pub fn station_at(km: Int, on_hand: Cases, last_report: Report? = none) -> Station {
   log = Log { last: last_report }
