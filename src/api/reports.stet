@@ -6,7 +6,7 @@ import server/db { Tx }
 import server/http
 import server/verbs { Verbs }
 import ../access { Crew }
-import ../core/report { DrySpell, Event, Kind, Log, Report, Supply }
+import ../core/report { DrySpell, Event, Kind, Log, Refusal, Report, Supply }
 import ../core/stock { Stock }
 import ../core/units { Cases, StationId }
 import ./ledger
@@ -22,27 +22,27 @@ data NewReport is Json { opened: Cases, at: Moment? = none, is_correction: Bool 
 fn add_report(caller: Crew, edit tx: Tx, id: StationId, new: NewReport) -> Stock {
   reports = access.reports_for(caller, stations.get(edit tx, id).captain_id)
   now = Clock.now()
-  at = new.at else now
-  if at > now {
-    fail error.conflict("a report can't be from the future", code: "wrong_time")
-  }
+  made = Report { at: new.at else now, opened: new.opened }
+  log = log_of(edit tx, id)
+  if log.refusal(made, new.is_correction, now) is some(reason) { fail refusal(reason) }
 
-  stock = ledger.stock_of(edit tx, id)
-  more = new.opened - stock.opened
-  before = log_of(edit tx, id)
-  if not new.is_correction and (more < 0 or at < (before.last?.at else at)) {
-    fail error.conflict("only a correction can be lower or older than the last", code: "old_report")
-  }
-
-  held = ledger.record(edit tx, caller, id, stock, :opened, more)
+  before = ledger.stock_of(edit tx, id)
+  after = ledger.record(edit tx, caller, id, before, :opened, made.opened - before.opened)
   tx.execute("""
-    insert into {reports} (id, at) values ({id}, {at})
+    insert into {reports} (id, at) values ({id}, {made.at})
     on conflict (id) do update set at = excluded.at
     """)
 
-  made = Report { at, opened: new.opened }
-  note(edit tx, id, before, Event.of_report(made, new.is_correction, held))
-  held
+  note(edit tx, id, log, Event.of_report(made, new.is_correction, after))
+  after
+}
+
+fn refusal(reason: Refusal) -> error.Error {
+  match reason {
+    :wrong_time => error.conflict("a report can't be from the future", "wrong_time")
+    :old_report =>
+      error.conflict("only a correction can be lower or older than the last", "old_report")
+  }
 }
 
 // Notes a delivery, an unloading or a write-off, which may bear on when the table was empty. One of

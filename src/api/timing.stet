@@ -7,7 +7,8 @@ import server/http { Created }
 import server/row
 import server/verbs { Verbs }
 import ../access { Chief, Crew }
-import ../core/course { Count, Course, Doubt }
+import ../core/count_checks { Doubt, Flaw }
+import ../core/course { Count, Course }
 import ../core/units { MarkerId, Meters, Runners }
 import ./quotas
 import ./races
@@ -55,6 +56,10 @@ fn remove_marker(chief: Chief, edit tx: Tx, id: MarkerId) {
 
 data SavedCount is Json, Row { id: Int, at: Moment, passed: Runners, is_last: Bool }
 
+fn SavedCount.count_at(self, marker: Marker) -> Count {
+  Count { meters: marker.meters, at: @at, passed: @passed, is_last: @is_last }
+}
+
 fn get_marker(edit tx: Tx, id: MarkerId) -> Marker {
   error.found(tx.find<Marker>(access.markers(), id))
 }
@@ -76,28 +81,17 @@ data NewCount is Json { passed: Runners, at: Moment? = none, is_last: Bool = fal
 fn add_count(caller: Crew, edit tx: Tx, id: MarkerId, new: NewCount) -> Created<SavedCount> {
   counts = access.counts_for(caller)
   marker = get_marker(edit tx, id)
-  others = counts_at(edit tx, marker)
+  others = counts_at(edit tx, marker).map(saved => saved.count_at(marker))
   race = races.current(edit tx)
   now = Clock.now()
-  at = new.at else now
-
-  if not race.starts_at <= at <= now {
-    fail error.conflict("a count's time has to be between the start and now", code: "wrong_time")
+  count = Count {
+    meters: marker.meters,
+    at: new.at else now,
+    passed: new.passed,
+    is_last: new.is_last,
   }
 
-  if new.passed > race.runners {
-    fail error.conflict("that's more runners than are in the race", code: "too_many_runners")
-  }
-
-  // Whoever is missing from a last count is taken to have dropped out, and no stock is kept for
-  // them.
-  if new.is_last and new.passed * 2 < race.runners {
-    fail error.conflict("a last count needs at least half of the runners", code: "too_few_runners")
-  }
-
-  if others.any(other => other.contradicts(at, new.passed)) {
-    fail error.conflict("a marker's total can't fall: delete the wrong count", code: "count_falls")
-  }
+  if count_checks.flaw(count, race, others, now) is some(flaw) { fail flaw_refusal(flaw) }
 
   quotas.check_room(
     edit tx,
@@ -107,12 +101,11 @@ fn add_count(caller: Crew, edit tx: Tx, id: MarkerId, new: NewCount) -> Created<
 
   // Only a last count reads the other markers' counts, so that the rest don't conflict with them.
   highest = if new.is_last { highest_count(edit tx) } else { 0 }
-  count = Count { meters: marker.meters, at, passed: new.passed, is_last: new.is_last }
-  if count.doubt(race, highest) is some(reason) { fail refusal(reason) }
+  if count_checks.doubt(count, race, highest) is some(doubt) { fail doubt_refusal(doubt) }
 
   Created(row.required(tx.execute_one<SavedCount>("""
     insert into {counts} (marker_id, at, passed, is_last)
-    values ({id}, {at}, {new.passed}, {new.is_last}) returning *
+    values ({id}, {count.at}, {count.passed}, {count.is_last}) returning *
     """)))
 }
 
@@ -120,7 +113,20 @@ fn highest_count(edit tx: Tx) -> Runners {
   row.required(tx.one<Runners>("select coalesce(max(passed), 0) from {access.counts()}"))
 }
 
-fn refusal(reason: Doubt) -> error.Error {
+fn flaw_refusal(reason: Flaw) -> error.Error {
+  match reason {
+    :wrong_time =>
+      error.conflict("a count's time has to be between the start and now", "wrong_time")
+    :too_many_runners =>
+      error.conflict("that's more runners than are in the race", "too_many_runners")
+    :last_under_half =>
+      error.conflict("a last count needs at least half of the runners", "too_few_runners")
+    :count_falls =>
+      error.conflict("a marker's total can't fall: delete the wrong count", "count_falls")
+  }
+}
+
+fn doubt_refusal(reason: Doubt) -> error.Error {
   match reason {
     :too_soon => error.conflict("that many runners can't have reached the marker yet", "too_soon")
     :too_few_runners => error.conflict(
@@ -128,10 +134,6 @@ fn refusal(reason: Doubt) -> error.Error {
       "too_few_runners",
     )
   }
-}
-
-fn SavedCount.contradicts(self, at: Moment, passed: Runners) -> Bool {
-  (@at <= at and @passed > passed) or (@at > at and @passed < passed)
 }
 
 fn remove_count(caller: Crew, edit tx: Tx, id: Int) {

@@ -1,7 +1,7 @@
 // How many runners have passed a point, judging by the counts at the markers. A station needn't be
 // at a marker.
 import sql { Row }
-import ./race { Race, SecondsPerKm, running_time }
+import ./race { Race, running_time }
 import ./units { Meters, Runners }
 
 // By `at`, this many runners had passed the marker. `is_last` says that no more are coming.
@@ -180,33 +180,4 @@ fn share(amount: Int, part: Int, whole: Int) -> Int {
   claim min(amount, 0) <= result <= max(amount, 0)
 
   Int(i128(amount) * part / whole)
-}
-
-pub type Doubt = too_soon | too_few_runners
-
-// Whether to refuse a new count. `highest` is the most counted at any marker, and only matters for
-// a last count.
-pub fn Count.doubt(self, race: Race, highest: Runners) -> Doubt? {
-  // The tenth leaves room for the elite.
-  if @passed * 10 > race.runners and @is_ahead_of(race, race.fast_seconds_per_km) {
-    return :too_soon
-  }
-
-  if @is_last and @passed * 10 < highest * 9 and @is_ahead_of(race, race.slow_seconds_per_km) {
-    return :too_few_runners
-  }
-
-  none
-}
-
-fn Count.is_ahead_of(self, race: Race, pace: SecondsPerKm) -> Bool {
-  @at < race.starts_at + running_time(@meters, pace)
-}
-
-// The harm, from a station's side: counts that are believed never put more than a tenth of the
-// field past it before the fast pace could be there.
-pub proof fn crowd_is_never_early(course: Course, meters: Meters, at: Moment) {
-  require every count in course.counts { count.doubt(course.race, 0) is none }
-  require at < course.race.starts_at + meters * course.race.fast_seconds_per_km * 1ms
-  claim course.counted_past(meters, at) * 10 <= course.race.runners
 }

@@ -8,6 +8,8 @@ import ./units { Cases }
 // A captain's word that the station had opened this many cases in all.
 pub data Report is Row { at: Moment, opened: Cases }
 
+fn Report.can_come_before(self, next: Report) -> Bool { @opened <= next.opened and @at <= next.at }
+
 // The cases that a station has opened, and those on its books.
 pub type Supply = Int where 0 <= it <= 2_000_000_000
 
@@ -18,6 +20,15 @@ pub data DrySpell { after: Report?, until: Moment, supply: Supply }
 pub fn DrySpell.opened_before(self) -> Cases { @after?.opened else 0 }
 
 pub data Log { last: Report? = none, dry_spells: List<DrySpell> = [] }
+
+pub type Refusal = wrong_time | old_report
+
+// Whether to refuse a new report. The station's stock says if it has that many cases.
+pub fn Log.refusal(self, report: Report, is_correction: Bool, now: Moment) -> Refusal? {
+  if report.at > now { return :wrong_time }
+  if is_correction { return none }
+  if @last is some(last) and not last.can_come_before(report) { :old_report } else { none }
+}
 
 // `leaves_none` says that the station had no cases left once these were opened.
 fn Log.add_report(edit self, report: Report, leaves_none: Bool) {
@@ -196,5 +207,3 @@ fn Log.replace_inherited(edit self, wrong: Report, right: Report, leaves_none: B
   for spell in spanning { @add_dry_spell(spell) }
   @add_report(right, leaves_none and wrong.opened < right.opened)
 }
-
-fn Report.can_come_before(self, next: Report) -> Bool { @opened <= next.opened and @at <= next.at }

@@ -15,6 +15,17 @@ test "however often an empty station reports, just the reports around its last c
   ]
 }
 
+test "only a correction may be lower or older than the last report, and none is from the future" {
+  (log, now) = (log_after(gone_dry()), minute(60))
+  expect log.refusal(opened_by(each(30, 60), 200), is_correction: false, now) is none
+  for earlier in [opened_by(29, 200), opened_by(30, 199)] {
+    expect log.refusal(earlier, is_correction: false, now) == :old_report
+    expect log.refusal(earlier, is_correction: true, now) is none
+  }
+
+  expect log.refusal(opened_by(61, 199), is_correction: each(true, false), now) == :wrong_time
+}
+
 // The log is inherited if the earlier events came before any were kept.
 fn log_corrected_by(correction: Event, earlier: [Event], is_inherited: Bool) -> Log {
   if is_inherited { return replay(log_after(earlier), [correction]) }
