@@ -75,16 +75,16 @@ pub fn Course.in_order_of_time(self) -> Course {
   Course { race: @race, counts: @counts.sorted_by(count => count.at) }
 }
 
-// The nearest markers with a count: one at or before the point, and one beyond it. A count at the
-// start line says nothing about anyone's pace, so that's left out.
+// The nearest markers with a count: one at or before the point, and one beyond it.
 fn Course.markers_around(self, meters: Meters) -> (Meters?, Meters?) {
   claim (result.0 else 0) <= meters
+  claim (result.0 is none) == @counts.all(count => count.meters > meters)
 
   var behind: Meters? = none, ahead: Meters? = none
   for count in @counts {
     if count.meters > meters {
       ahead = min(ahead else count.meters, count.meters)
-    } else if count.meters > 0 {
+    } else {
       behind = max(behind else 0, count.meters)
     }
   }
@@ -92,8 +92,35 @@ fn Course.markers_around(self, meters: Meters) -> (Meters?, Meters?) {
   (behind, ahead)
 }
 
-// The best guess at how many runners had passed a point. Each is taken to go on from the marker
-// before it at the pace that they've averaged since the gun.
+// The markers that the likely number past a point goes by. A count at the start line says how many
+// have set out, but nothing of their pace. So by itself it only serves for a point on that line.
+type Basis =
+  | marker_behind(Meters)
+  | start_line_and_first_marker(Meters)
+  | first_marker(Meters)
+  | start_line
+  | no_marker
+
+fn Course.basis(self, meters: Meters) -> Basis {
+  match @markers_around(meters) {
+    (some(behind), _) if behind > 0 => :marker_behind(behind)
+    (some(_), some(first)) => :start_line_and_first_marker(first)
+    (none, some(first)) => :first_marker(first)
+    (some(_), none) if meters == 0 => :start_line
+    else => :no_marker
+  }
+}
+
+fn Basis.has(self, marker: Meters) -> Bool {
+  match self {
+    :marker_behind(only) | :first_marker(only) => marker == only
+    :start_line_and_first_marker(first) => marker == 0 or marker == first
+    :start_line => marker == 0
+    :no_marker => false
+  }
+}
+
+// The best guess at how many runners had passed a point.
 pub fn Course.likely_past(self, meters: Meters, at: Moment) -> Runners {
   // Once the start line has a count, no more are past any point than some marker has counted.
   claim if @counts.any(count => count.meters == 0) {
@@ -103,30 +130,35 @@ pub fn Course.likely_past(self, meters: Meters, at: Moment) -> Runners {
   counted = @counted_past(meters, at)
   if at < @race.starts_at { return counted }
 
-  (marker_behind, marker_ahead) = @markers_around(meters)
-  if marker_behind is some(behind) {
-    then = @race.starts_at + share((at - @race.starts_at).micros(), behind, meters) * 1us
-    return max(counted, @likely_past_marker(behind, then))
+  guess = match @basis(meters) {
+    :marker_behind(behind) => @at_average_pace(behind, meters, at)
+    :start_line_and_first_marker(first) => @spread(@likely_past_marker(0, at), first, meters, at)
+    :first_marker(first) => @spread(@race.runners, first, meters, at)
+    :start_line => @likely_past_marker(0, at)
+    :no_marker => 0
   }
 
-  first = marker_ahead else return if meters == 0 { @likely_past_marker(0, at) } else { counted }
+  max(counted, guess)
+}
 
-  // Those who have started and yet to reach the first marker are taken to be spread evenly before
-  // it, though no further on than the leaders could be. So these distances are times at the fast
-  // pace.
+// Each runner is taken to go on from the marker behind at the pace that they've averaged since the
+// gun.
+fn Course.at_average_pace(self, behind: Meters, meters: Meters, at: Moment) -> Runners {
+  then = @race.starts_at + share((at - @race.starts_at).micros(), behind, meters) * 1us
+  @likely_past_marker(behind, then)
+}
+
+// Those who have started and yet to reach the first marker are taken to be spread evenly before it,
+// though no further on than the leaders could be. So these distances are times at the fast pace.
+fn Course.spread(self, started: Runners, first: Meters, meters: Meters, at: Moment) -> Runners {
   past_first = @likely_past_marker(first, at)
   here = running_time(meters, @race.fast_seconds_per_km)
   marker = running_time(first, @race.fast_seconds_per_km)
   front = if past_first > 0 { marker } else { min(marker, at - @race.starts_at) }
-  if front <= here { return counted }
+  if front <= here { return 0 }
 
-  before_first = max(@likely_started(at) - past_first, 0)
-  max(counted, Runners(past_first + share(before_first, (front - here).micros(), front.micros())))
-}
-
-// Without a count at the start line, that's the whole field.
-fn Course.likely_started(self, at: Moment) -> Runners {
-  if @counts.any(count => count.meters == 0) { @likely_past_marker(0, at) } else { @race.runners }
+  before_first = max(started - past_first, 0)
+  Runners(past_first + share(before_first, (front - here).micros(), front.micros()))
 }
 
 // A course that says the same of who has passed this point, from just the counts that bear on it:
@@ -135,18 +167,16 @@ fn Course.likely_started(self, at: Moment) -> Runners {
 pub fn Course.near(self, meters: Meters) -> Course {
   claim every at: Moment { result.counted_past(meters, at) == @counted_past(meters, at) }
 
-  (behind, ahead) = @markers_around(meters)
-  marker = behind else ahead else meters
+  basis = @basis(meters)
   var counts = List<Count>(), highest: Count? = none
   for count in @counts {
     invariant highest is none
       or (highest is some(kept) and kept.meters >= meters and counts.has(kept))
 
-    if count.meters > max(marker, meters) {
+    if not basis.has(count.meters) {
+      if count.meters < meters { continue }
       if highest is some(kept) and kept.at <= count.at and kept.passed >= count.passed { continue }
       highest = count
-    } else if count.meters < (behind else 0) {
-      continue
     }
 
     counts.push(count)
