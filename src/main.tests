@@ -6,8 +6,8 @@ import server/request_search
 import server/scenarios
 import server/test_db
 import ./api/scene {
-  add_person, cases_body, chief, close_road, depot_body, enter_count, new_id, new_marker, new_road,
-  new_station, new_van, report_opened, set_race, supply, unloading_at, with_server,
+  add_person, cases_body, chief, close_road, enter_count, new_depot, new_id, new_marker, new_road,
+  new_station, new_van, order_cases, report_opened, set_race, supply, unloading_at, with_server,
 }
 
 with scenarios
@@ -20,7 +20,7 @@ fn set_up_crew(name: Str) -> Customer {
   (captain, driver) = (add_person("{name} captain", :captain), add_person("{name} driver", :driver))
   park = new_station("{name} park", 5_000, captain)
   hill = new_station("{name} hill", 30_000, captain)
-  yard = new_id(chief().post("/depots", depot_body("{name} yard", 20, captain.id)))
+  yard = new_depot("{name} yard", 20, captain)
   avenue = new_road("{name} park", "{name} hill", 20)
   _ = close_road(new_road("{name} east", "{name} west", 5, [avenue]), "11:00", "12:00")
 
@@ -30,11 +30,10 @@ fn set_up_crew(name: Str) -> Customer {
   _ = report_opened(captain.client, park, 360)
   _ = captain.client.post("/stations/{park}/write-offs", cases_body(1))
 
-  day = scene.RaceDay { captain: captain.client, driver: driver.client, park, hill, avenue }
-
   back = json.object().put("to_station_id", park).finish()
   for steps_done in 0..3 {
-    id = new_id(day.order(new_van("{name} van {steps_done}", 50, "{name} park", driver), 2))
+    van = new_van("{name} van {steps_done}", 50, "{name} park", driver)
+    id = new_id(order_cases(van, park, hill, 2))
     for step in ["load", "unload"][..steps_done] {
       body = if step == "load" { cases_body(2) } else { unloading_at(park, 2) }
       expect driver.client.post("/moves/{id}/{step}", body).status() == 200
@@ -44,7 +43,8 @@ fn set_up_crew(name: Str) -> Customer {
     }
   }
 
-  canceled = new_id(day.order(new_van("{name} free van", 50, "{name} park", driver), 2))
+  free_van = new_van("{name} free van", 50, "{name} park", driver)
+  canceled = new_id(order_cases(free_van, park, hill, 2))
   expect chief().post("/moves/{canceled}/cancel", "").status() == 200
 
   writes = "POST PUT PATCH DELETE /* except"

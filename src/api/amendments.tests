@@ -11,8 +11,8 @@ import server/test_db
 import ../database
 import ../main
 import ./scene {
-  add_person, cases_body, chief, enter_count, new_id, new_marker, new_station, set_race, supply,
-  today_at, with_server,
+  add_person, cases_body, chief, enter_count, new_id, new_marker, new_road, new_station, new_van,
+  on_hand, order_cases, report_opened, set_race, supply, today_at, with_server,
 }
 
 with scenarios
@@ -139,10 +139,10 @@ test "a load that takes the last cases isn't a loss, as a write-off of them is" 
     report_at("08:25", 150)
     _ = new_id(enter_count(chief(), 1, 10_000, "08:55"))
     report_at("08:55", 400)
-    van = scene.new_van("Blue", 150, "Park", add_person("dee", :driver))
-    _ = scene.new_road("Park", "Hill", 20)
+    van = new_van("Blue", 150, "Park", add_person("dee", :driver))
+    _ = new_road("Park", "Hill", 20)
     if is_loaded {
-      id = new_id(scene.order_cases(van, park, 2, 100))
+      id = new_id(order_cases(van, park, 2, 100))
       expect chief().post("/moves/{id}/load", cases_body(100)).status() == 200
     } else {
       write_off(park, 100)
@@ -192,7 +192,7 @@ test "a report that's corrected, however often, gives the forecast that the righ
     report_at("08:25", 150)
     for at, opened in totals { report_at("08:50", opened, is_correction: at > 0) }
     supply(park, 100)
-    expect scene.report_opened(chief(), park, 200).status() == 200
+    expect report_opened(chief(), park, 200).status() == 200
     expect figures() == [50, 0, 0, 200]
   })
 }
@@ -311,8 +311,6 @@ fn Twins.new(edit rng: random.Rng) -> Twins {
   now = Clock.now()
   Twins { marker: new_marker(5_000), moments: [now], last: Tally { opened: 0, at: now } }
 }
-
-fn on_hand(station: Int) -> Int { chief().get("/stations/{station}/stock").int_at("on_hand") }
 
 // Nobody passes outside this minute, so it doesn't matter which station's entry comes first.
 fn Twins.let_runners_by(edit self, edit rng: random.Rng) {

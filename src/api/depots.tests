@@ -7,8 +7,8 @@ import server/test_db
 import ../database
 import ../main
 import ./scene {
-  add_person, cases_body, chief, database_refuses, depot_body, ledger_totals, new_id, report_opened,
-  station_body, supply, with_server, yard_day, yard_room,
+  add_person, cases_body, chief, database_refuses, depot_body, hill, ledger_totals, new_depot,
+  new_id, report_opened, station_body, supply, with_server, yard, yard_day, yard_room,
 }
 
 with scenarios
@@ -17,9 +17,9 @@ with Keys, keys.KeyChecks = scene.fake_keys()
 test "the crew sees the depots by id, as the chief last changed them" {
   with_server(() => {
     ann = add_person("ann", :captain)
-    yard = new_id(chief().post("/depots", depot_body("Yard", 200, ann.id)))
+    id = new_depot("Yard", 200, ann)
     _ = new_id(chief().post("/depots", `{"name":"Barn","place":"Farm","fill_to":1000000000}`))
-    expect chief().patch("/depots/{yard}", `{"place":"Gate","fill_to":0}`).status() == 204
+    expect chief().patch("/depots/{id}", `{"place":"Gate","fill_to":0}`).status() == 204
 
     listed = ann.client.get("/depots")
     expect listed.json_at("0")
@@ -30,19 +30,19 @@ test "the crew sees the depots by id, as the chief last changed them" {
 
 test "a depot's details are checked, and it shares no name with a station" {
   with_server(() => {
-    day = yard_day()
+    _ = yard_day()
     (bo, eli) = (add_person("bo", :captain), add_person("eli", :driver))
     for fill_to in [-1, 1_000_000_001] {
       expect chief().post("/depots", depot_body("Barn", fill_to, bo.id)).status() == 400
     }
 
     expect chief().post("/depots", depot_body("Barn", 1, eli.id)).text_at("code") == "wrong_role"
-    expect chief().patch("/depots/{day.yard}", `{"captain_id":99}`).text_at("code") == "wrong_role"
+    expect chief().patch("/depots/{yard}", `{"captain_id":99}`).text_at("code") == "wrong_role"
 
     expect chief().post("/depots", depot_body("Park", 1, bo.id)).status() == 409
     expect chief().post("/stations", station_body("Yard", 1, bo.id)).status() == 409
-    expect chief().patch("/depots/{day.yard}", `{"name":"Hill"}`).status() == 409
-    expect chief().patch("/stations/{day.hill}", `{"name":"Yard"}`).status() == 409
+    expect chief().patch("/depots/{yard}", `{"name":"Hill"}`).status() == 409
+    expect chief().patch("/stations/{hill}", `{"name":"Yard"}`).status() == 409
   })
 }
 
@@ -52,9 +52,9 @@ test "a depot isn't a station, and a station isn't a depot" {
     expect chief().get("/stations").int_at("size") == 2
     expect chief().get("/forecast").int_at("size") == 2
     expect chief().get("/depots").int_at("size") == 1
-    expect report_opened(day.captain, day.yard, 0).status() == 404
-    expect chief().patch("/stations/{day.yard}", `{"place":"X"}`).status() == 404
-    expect chief().patch("/depots/{day.hill}", `{"place":"X"}`).status() == 404
+    expect report_opened(day.captain.client, yard, 0).status() == 404
+    expect chief().patch("/stations/{yard}", `{"place":"X"}`).status() == 404
+    expect chief().patch("/depots/{hill}", `{"place":"X"}`).status() == 404
 
     expect database_refuses("update station set meters = 1 where name = 'Yard'")
     expect database_refuses("update station set fill_to = 1 where name = 'Hill'")
@@ -65,9 +65,7 @@ test "a race has ten depots besides its stations, even if the last two are added
   with_server(() => {
     _ = yard_day()
     bo = add_person("bo", :captain)
-    for n in 2..=9 {
-      _ = new_id(chief().post("/depots", depot_body("{n}", 0, bo.id)))
-    }
+    for n in 2..=9 { _ = new_depot("{n}", 0, bo) }
 
     statuses = simulate(only: [], () => {
       tasks.map_index(2, n => chief().post("/depots", depot_body("last {n}", 0, bo.id)).status())
@@ -81,19 +79,19 @@ test "a race has ten depots besides its stations, even if the last two are added
 test "a depot keeps books as a station does, and the ledger shows its cases apart" {
   with_server(() => {
     day = yard_day(gun: "10:00")
-    supply(day.yard, 500)
+    supply(yard, 500)
     expect yard_room() == 0
     expect ledger_totals() == [1_000, 500, 0, 0, 0]
 
-    path = "/stations/{day.yard}"
+    path = "/stations/{yard}"
     expect add_person("bo", :captain).client.post("{path}/write-offs", cases_body(10)).status()
       == 403
-    expect day.captain.post("{path}/write-offs", cases_body(10)).status() == 200
-    expect day.captain.post("{path}/deliveries", cases_body(10)).status() == 403
-    supply(day.yard, 5)
+    expect day.captain.client.post("{path}/write-offs", cases_body(10)).status() == 200
+    expect day.captain.client.post("{path}/deliveries", cases_body(10)).status() == 403
+    supply(yard, 5)
     expect ledger_totals() == [1_000, 495, 0, 0, 10]
-    expect day.driver.get("{path}/stock").int_at("on_hand") == 495
-    expect day.driver.get("{path}/journal").text_at("items.1.kind") == "written_off"
+    expect day.driver.client.get("{path}/stock").int_at("on_hand") == 495
+    expect day.driver.client.get("{path}/journal").text_at("items.1.kind") == "written_off"
     expect test_db.rows("select id from dry_spell").is_empty()
   })
 }

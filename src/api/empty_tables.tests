@@ -9,8 +9,9 @@ import server/test_db
 import ../database
 import ../main
 import ./scene {
-  RaceDay, add_person, cases_body, chief, enter_count, hot_day, new_id, new_marker, new_station,
-  report_opened, set_race, supply, three_stations, today_at, with_server,
+  RaceDay, add_person, bridge_day, cases_body, chief, count_at_new_marker, enter_count, hill,
+  hot_day, new_id, new_marker, new_station, park, report_opened, set_race, supply, today_at,
+  with_server,
 }
 
 with scenarios
@@ -39,13 +40,13 @@ fn report_at(clock_time: Str, opened: Int, is_correction: Bool = false) {
 fn RaceDay.bring_to_hill(self, cases: Int) {
   order = json.object()
     .put("van_id", 1)
-    .put("from_station_id", @park)
-    .put("to_station_id", @hill)
+    .put("from_station_id", park)
+    .put("to_station_id", hill)
     .put("cases", cases)
     .finish()
   id = new_id(chief().post("/moves?may_be_late=true", order))
   for step in ["load", "unload"] {
-    expect @driver.post("/moves/{id}/{step}", cases_body(cases)).status() == 200
+    expect @driver.client.post("/moves/{id}/{step}", cases_body(cases)).status() == 200
   }
 }
 
@@ -69,8 +70,8 @@ fn park_figures() -> List<Int> {
 
 test "a restock before a station's first report doesn't hide that its table was empty" {
   with_server(() => {
-    park = three_stations(at_park: 100).park
-    _ = new_id(enter_count(chief(), new_marker(5_000), 5_000, "09:00"))
+    _ = bridge_day(at_park: 100)
+    count_at_new_marker(5_000, [(5_000, "09:00")])
     supply(park, 200)
     expect report_opened(chief(), park, 100).status() == 200
     expect park_figures() == [200, 40, 200, 0, 0]
@@ -79,8 +80,8 @@ test "a restock before a station's first report doesn't hide that its table was 
 
 test "a first delivery that's entered late was there from the start, if there's been no report" {
   with_server(() => {
-    park = three_stations(at_park: 0).park
-    _ = new_id(enter_count(chief(), new_marker(5_000), 5_000, "09:00"))
+    _ = bridge_day(at_park: 0)
+    count_at_new_marker(5_000, [(5_000, "09:00")])
     supply(park, 300)
     expect report_opened(chief(), park, 100).status() == 200
     expect park_figures() == [200, 20, 100, 0, 100]
@@ -89,9 +90,9 @@ test "a first delivery that's entered late was there from the start, if there's 
 
 test "a delivery isn't the first just because the one before it was taken back" {
   with_server(() => {
-    park = three_stations(at_park: 100).park
+    _ = bridge_day(at_park: 100)
     supply(park, -100)
-    _ = new_id(enter_count(chief(), new_marker(5_000), 5_000, "09:00"))
+    count_at_new_marker(5_000, [(5_000, "09:00")])
     supply(park, 200)
     expect report_opened(chief(), park, 0).status() == 200
     expect park_figures() == [200, 40, 200, 0, 0]
@@ -143,8 +144,8 @@ test "a shortage that a van has filled isn't offered again before the next repor
     (day, marker) = (hot_day(), new_marker(30_000))
     move_clock(2h)
     _ = new_id(enter_count(chief(), marker, 6_000, "10:30"))
-    _ = day.captain.post(
-      "/stations/{day.hill}/reports",
+    _ = day.captain.client.post(
+      "/stations/{hill}/reports",
       `{"opened":300,"at":"2027-03-01T10:30:00Z"}`,
     )
     _ = new_id(enter_count(chief(), marker, 8_000, "10:55"))
@@ -208,7 +209,7 @@ fn Table.serve(edit self, groups: Int) {
 fn Table.tally(self) -> Tally { Tally { opened: @opened, at: Clock.now() } }
 
 fn Table.send(edit self, tally: Tally) {
-  expect @day.captain.post("/stations/{@day.hill}/reports", json.encode(tally)).status() == 200
+  expect @day.captain.client.post("/stations/{hill}/reports", json.encode(tally)).status() == 200
   @unsent = none
 }
 
@@ -224,12 +225,12 @@ fn Table.act(edit self, edit rng: random.Rng, may_report: Bool = true) {
       @send(Tally { ..right, is_correction: true })
     }
     5 => {
-      path = "/stations/{@day.hill}/write-offs"
-      expect @day.captain.post(path, cases_body(@cases)).status() == 200
+      path = "/stations/{hill}/write-offs"
+      expect @day.captain.client.post(path, cases_body(@cases)).status() == 200
       @cases = 0
     }
     6 => {
-      supply(@day.hill, cases)
+      supply(hill, cases)
       @cases += cases
     }
     else => {
@@ -244,8 +245,8 @@ fn set_up_table(edit rng: random.Rng, cases_per_500: Int) -> Table {
   day = hot_day()
   sample = if cases_per_500 == 20 { 0 } else { 5 }
   cases = sample * cases_per_500 + 20 * rng.below(4)
-  supply(day.park, 1_000)
-  supply(day.hill, cases - 300)
+  supply(park, 1_000)
+  supply(hill, cases - 300)
   _ = new_station("Bridge", 35_000, add_person("bo", :captain))
 
   move_clock(1h)  // The fast pace is at the hill now.

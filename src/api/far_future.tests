@@ -3,8 +3,8 @@ import json
 import keys
 import server/scenarios
 import ./scene {
-  add_person, chief, depot_body, new_id, new_road, new_station, new_van, set_race, supply,
-  with_server,
+  add_person, chief, new_depot, new_id, new_road, new_station, new_van, race_body, set_race, supply,
+  today_at, with_server, yard_day,
 }
 
 with scenarios
@@ -12,7 +12,7 @@ with Keys, keys.KeyChecks = scene.fake_keys()
 
 fn close_until(road: Int, last_day_at: Str) {
   body = json.object()
-    .put("starts_at", scene.today_at("08:00"))
+    .put("starts_at", today_at("08:00"))
     .put("ends_at", "9999-12-31T{last_day_at}")
     .finish()
   _ = new_id(chief().post("/roads/{road}/closures", body))
@@ -23,7 +23,7 @@ fn one_road() -> Int {
   set_race()
   ann = add_person("ann", :captain)
   _ = new_station("Hill", 30_000, ann)
-  supply(new_id(chief().post("/depots", depot_body("Yard", 0, ann.id))), 100)
+  supply(new_depot("Yard", 0, ann), 100)
   _ = new_van("Blue", 150, "Yard", add_person("dee", :driver))
   new_road("Yard", "Hill", 20)
 }
@@ -63,7 +63,7 @@ test "one that just would is accepted, and loses its route if it's held up any l
 test "no sweep is offered that wouldn't be ready before the year 10000" {
   (opens_at, sweeps) = each(("23:44:00Z", 1), ("23:45:00Z", 0))
   with_server(() => {
-    scene.yard_day(at_hill: 400).finish_park()
+    yard_day(at_hill: 400).finish_park()
     for road in [2, 3] { close_until(road, opens_at) }
     expect chief().get("/plan").int_at("sweeps.size") == sweeps
   })
@@ -72,7 +72,7 @@ test "no sweep is offered that wouldn't be ready before the year 10000" {
 test "a race that runs into the year 10000 shows no time that's in it" {
   with_server(() => {
     _ = one_road()
-    late_race = scene.race_body().replace(scene.today_at("08:00"), "9999-12-31T23:00:00Z")
+    late_race = race_body().replace(today_at("08:00"), "9999-12-31T23:00:00Z")
     expect chief().put("/race", late_race).status() == 204
     last = "9999-12-31T23:59:59.999999Z"
     expect chief().get("/forecast").text_at("0.runs_dry_at") == last

@@ -2,7 +2,7 @@ import keys
 import server/scenarios
 import ./scene {
   add_person, chief, enter_count, new_marker, new_station, report_opened, set_race, supply,
-  with_server,
+  today_at, with_server,
 }
 
 with scenarios
@@ -22,7 +22,7 @@ test "counts and reports show leftovers behind the crowd, and a shortage ahead o
     seen = ann.client.get("/forecast")
     expect seen.int_at("0.runners_to_come") == 1_000 and seen.int_at("0.cases_spare") == 300
     expect seen.int_at("1.cases_per_1000_runners") == 50 and seen.int_at("1.cases_short") == 100
-    expect seen.text_at("1.runs_dry_at") == scene.today_at("10:00")
+    expect seen.text_at("1.runs_dry_at") == today_at("10:00")
   })
 }
 

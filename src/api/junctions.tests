@@ -54,8 +54,9 @@ test "a van that has driven up to a closed junction doesn't leave until it opens
     add_way_through("X")
     close_junction("X", until: "09:30")
     path = day.load_planned_move()
-    expect day.driver.put("/vans/1/place", `{"place":"X"}`).status() == 204
-    expect clock_time(day.driver.get("{path}/directions"), "to_drop_off.0.enters_at") == "09:30"
+    expect day.driver.client.put("/vans/1/place", `{"place":"X"}`).status() == 204
+    expect clock_time(day.driver.client.get("{path}/directions"), "to_drop_off.0.enters_at")
+      == "09:30"
     expect clock_time(chief().get("/plan"), "under_way.0.ready_at") == "09:40"
   })
 }
@@ -76,7 +77,8 @@ test "stations on the closed course can still give and get cases" {
     _ = new_road("Park", "Hill", 20)
     for place in ["Park", "Hill"] { close_junction(place, until: "23:59") }
     expect planned_for() == "09:30"
-    expect clock_time(day.driver.get("{day.load_planned_move()}/directions"), "ready_at") == "09:25"
+    expect clock_time(day.driver.client.get("{day.load_planned_move()}/directions"), "ready_at")
+      == "09:25"
   })
 }
 
@@ -85,7 +87,7 @@ test "a van may set out from any station's closed junction, but not drive throug
     day = hill_wants_100()
     add_way_through("Bridge")
     for place in ["Park", "Bridge"] { close_junction(place, until: "09:30") }
-    expect day.driver.put("/vans/1/place", `{"place":"Bridge"}`).status() == 204
+    expect day.driver.client.put("/vans/1/place", `{"place":"Bridge"}`).status() == 204
 
     offered = chief().get("/plan")
     expect clock_time(offered, "moves.0.trip.to_pickup.0.enters_at") == "09:00"

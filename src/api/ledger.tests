@@ -2,7 +2,9 @@ import json
 import keys
 import tasks
 import server/scenarios
-import ./scene { add_person, cases_body, chief, database_refuses, new_station, supply, with_server }
+import ./scene {
+  add_person, cases_body, chief, database_refuses, new_station, on_hand, supply, with_server,
+}
 
 with scenarios
 with Keys, keys.KeyChecks = scene.fake_keys()
@@ -53,7 +55,7 @@ test "two write-offs at once can't take the same cases" {
     path = "/stations/{park}/write-offs"
     statuses = tasks.map_index(2, _ => chief().post(path, cases_body(6)).status())
     expect statuses.sorted() == [200, 409]
-    expect chief().get("/stations/{park}/stock").int_at("on_hand") == 4
+    expect on_hand(park) == 4
   })
 }
 

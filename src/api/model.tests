@@ -6,8 +6,8 @@ import keys
 import random
 import server/scenarios { Reply, TestClient }
 import ./scene {
-  RaceDay, add_person, cases_body, chief, depot_body, hot_day, new_id, new_road, order_cases,
-  race_body, supply, with_server,
+  RaceDay, add_person, cases_body, chief, hot_day, new_depot, new_road, on_hand, order_cases,
+  race_body, supply, with_server, yard_room,
 }
 
 with scenarios
@@ -29,7 +29,7 @@ data Model {
   capacities: List<Int> = [200, 200],
   jobs: List<Job?> = [none, none],
   destinations: List<Stop> = [],  // of each move so far
-  places: List<Text> = ["Depot", "Depot"],
+  places: List<Text> = ["Garage", "Garage"],
 }
 
 // `by_owner` is false if someone else with the same role sends it.
@@ -157,7 +157,7 @@ fn Stop.id(self) -> Int { Int(self) + 1 }
 data Callers { day: RaceDay, other_driver: TestClient, other_captain: TestClient }
 
 fn Callers.driver(self, by_owner: Bool) -> TestClient {
-  if by_owner { @day.driver } else { @other_driver }
+  if by_owner { @day.driver.client } else { @other_driver }
 }
 
 fn Callers.send(self, action: Action, model: Model) -> Reply {
@@ -179,7 +179,7 @@ fn Callers.send(self, action: Action, model: Model) -> Reply {
     :resize(van, capacity) =>
       chief().patch("/vans/{van + 1}", json.object().put("capacity", capacity).finish())
     :write_off(at, cases, by_owner) => {
-      captain = if by_owner { @day.captain } else { @other_captain }
+      captain = if by_owner { @day.captain.client } else { @other_captain }
       captain.post("/stations/{at.id()}/write-offs", cases_body(cases))
     }
 
@@ -200,7 +200,7 @@ fn outcome(reply: Reply) -> Text {
 }
 
 fn expect_cases_where_the_drivers_said(model: Model) {
-  expect chief().get("/stations/{Stop.hill.id()}/stock").int_at("on_hand") == model.at(:hill)
+  expect on_hand(Stop.hill.id()) == model.at(:hill)
 
   (moves, vans) = (chief().get("/moves"), chief().get("/vans"))
   for at, stop in model.destinations {
@@ -219,8 +219,7 @@ test "the server accepts, refuses and counts as a plain model does" (seed: u64) 
       other_captain: add_person("bo", :captain).client,
     }
 
-    ann = chief().get("/stations").int_at("0.captain_id")
-    supply(new_id(chief().post("/depots", depot_body("Yard", 250, ann))), 100)
+    supply(new_depot("Yard", 250, callers.day.captain), 100)
     for place in ["Park", "Hill"] { _ = new_road(place, "Yard", 10) }
 
     var rng = random.new(seed), model = Model {}
@@ -230,7 +229,7 @@ test "the server accepts, refuses and counts as a plain model does" (seed: u64) 
 
       totals = chief().get("/ledger")
       expect totals.int_at("at_stations") == model.at(:park) + model.at(:hill)
-      expect totals.int_at("at_depots") == model.at(:yard) and scene.yard_room() == model.room()
+      expect totals.int_at("at_depots") == model.at(:yard) and yard_room() == model.room()
       expect totals.int_at("on_vans") == model.jobs.sum(job => job?.on_board else 0)
       expect totals.int_at("written_off") == model.written_off
       if action is :unload(_, _, _, _) { expect_cases_where_the_drivers_said(model) }

@@ -2,8 +2,9 @@ import json
 import keys
 import server/scenarios { Reply, move_clock }
 import ./scene {
-  cases_body, chief, clock_time, close_road, hot_day, new_id, new_road, order_cases, supply,
-  today_at, with_server, yard_day, yard_room,
+  RaceDay, add_person, avenue, cases_body, chief, clock_time, close_road, count_at_new_marker, hill,
+  hill_wants_100, hot_day, new_depot, new_id, new_road, new_station, new_van, order_cases, park,
+  set_race, supply, today_at, with_server, yard, yard_day, yard_room,
 }
 
 with scenarios
@@ -11,12 +12,12 @@ with Keys, keys.KeyChecks = scene.fake_keys()
 
 test "the chief orders a planned move, and it isn't offered again" {
   with_server(() => {
-    day = hot_day()
+    _ = hot_day()
     offered = chief().get("/plan")
     expect offered.int_at("moves.size") == 1 and offered.int_at("moves.0.order.cases") == 200
     expect offered.json_at("sweeps") == "[]"
     expect offered.text_at("moves.0.deadline") == today_at("10:00")
-    expect offered.int_at("moves.0.trip.to_drop_off.0.road_id") == day.avenue
+    expect offered.int_at("moves.0.trip.to_drop_off.0.road_id") == avenue
 
     id = new_id(chief().post("/moves", offered.json_at("moves.0.order")))
     after = chief().get("/plan")
@@ -24,16 +25,16 @@ test "the chief orders a planned move, and it isn't offered again" {
     expect after.int_at("under_way.0.move_id") == id
     expect after.json_at("under_way.0.is_in_time") == "true"
 
-    _ = close_road(day.avenue, "09:00", "10:30")
+    _ = close_road(avenue, "09:00", "10:30")
     expect chief().get("/plan").json_at("under_way.0.is_in_time") == "false"
   })
 }
 
 test "a planned move that a new closure has made late can only be ordered as late" {
   with_server(() => {
-    day = hot_day()
+    _ = hot_day()
     order = chief().get("/plan").json_at("moves.0.order")
-    _ = close_road(day.avenue, "09:00", "10:30")
+    _ = close_road(avenue, "09:00", "10:30")
     expect chief().post("/moves", order).text_at("code") == "too_late"
 
     revised = chief().get("/plan")
@@ -45,9 +46,9 @@ test "a planned move that a new closure has made late can only be ordered as lat
 
 test "a move that arrives after the race isn't in time, even if its station isn't short" {
   with_server(() => {
-    day = hot_day()
-    supply(day.hill, 100)
-    expect chief().patch("/roads/{day.avenue}", `{"seconds":79200}`).status() == 204
+    _ = hot_day()
+    supply(hill, 100)
+    expect chief().patch("/roads/{avenue}", `{"seconds":79200}`).status() == 204
     order = `{"van_id":1,"from_station_id":1,"to_station_id":2,"cases":100}`
     expect chief().post("/moves", order).text_at("code") == "too_late"
     expect chief().post("/moves?may_be_late=true", order).status() == 201
@@ -57,16 +58,16 @@ test "a move that arrives after the race isn't in time, even if its station isn'
 
 test "no move is in time once the last runner has gone by, even ahead of the slow pace" {
   with_server(() => {
-    day = hot_day()
-    _ = close_road(day.avenue, "09:00", "10:30")
+    _ = hot_day()
+    _ = close_road(avenue, "09:00", "10:30")
     order = `{"van_id":1,"from_station_id":1,"to_station_id":2,"cases":100}`
     expect chief().post("/moves?may_be_late=true", order).status() == 201
     expect chief().get("/plan").json_at("under_way.0.is_in_time") == "false"
 
     move_clock(1h)
-    _ = new_id(scene.enter_count(chief(), scene.new_marker(30_000), 10_000, "10:00"))
+    count_at_new_marker(30_000, [(10_000, "10:00")])
     expect chief().get("/plan").json_at("under_way.0.is_in_time") == "false"
-    expect day.order(2, 100).text_at("code") == "too_late"
+    expect order_cases(2, park, hill, 100).text_at("code") == "too_late"
   })
 }
 
@@ -88,9 +89,9 @@ fn offers(plan: Reply, list: Str) -> List<(Int, Int, Int, Int, Text)> {
 
 test "a depot supplies just what's short, even before the gun" {
   with_server(() => {
-    day = yard_day(gun: "10:00")
-    supply(day.yard, 500)
-    expect offers(chief().get("/plan"), "moves") == [(1, day.yard, day.hill, 100, "09:35")]
+    _ = yard_day(gun: "10:00")
+    supply(yard, 500)
+    expect offers(chief().get("/plan"), "moves") == [(1, yard, hill, 100, "09:35")]
     expect chief().get("/plan").json_at("sweeps") == "[]"
 
     expect chief().patch("/vans/1", `{"is_in_service":false}`).status() == 204
@@ -103,66 +104,28 @@ test "a nearer depot goes before a station, and one that's no nearer doesn't" {
   with_server(() => {
     day = yard_day()
     day.finish_park()
-    supply(day.yard, 100)
+    supply(yard, 100)
     day.move_van(1, "Yard")
-    expect offers(chief().get("/plan"), "moves") == [(1, day.yard, day.hill, 100, "09:20")]
+    expect offers(chief().get("/plan"), "moves") == [(1, yard, hill, 100, "09:20")]
 
     day.move_van(1, "Park")
-    expect chief().patch("/depots/{day.yard}", `{"place":"Park"}`).status() == 204
-    expect offers(chief().get("/plan"), "moves") == [(1, day.park, day.hill, 150, "09:30")]
+    expect chief().patch("/depots/{yard}", `{"place":"Park"}`).status() == 204
+    expect offers(chief().get("/plan"), "moves") == [(1, park, hill, 150, "09:30")]
   })
 }
 
 test "a planned move waits at a depot's closed junction" {
   with_server(() => {
     day = yard_day()
-    supply(day.yard, 100)
+    supply(yard, 100)
     day.move_van(1, "Yard")
     for road in [new_road("W", "Yard", 5), new_road("Yard", "E", 5)] {
       _ = new_id(close_road(road, "08:00", "09:30"))
     }
 
     offered = chief().get("/plan")
-    expect offers(offered, "moves") == [(1, day.yard, day.hill, 100, "09:45")]
+    expect offers(offered, "moves") == [(1, yard, hill, 100, "09:45")]
     expect clock_time(offered, "moves.0.trip.to_drop_off.0.enters_at") == "09:30"
-  })
-}
-
-test "a station gets no more than it's short, and the next has the cases that this frees" {
-  with_server(() => {
-    scene.set_race(gun: "06:50")
-    (ann, dee) = (scene.add_person("ann", :captain), scene.add_person("dee", :driver))
-    (hill, bridge) =
-      (scene.new_station("Hill", 30_000, ann), scene.new_station("Bridge", 31_000, ann))
-    near = new_id(chief().post("/depots", scene.depot_body("Near", 0, ann.id)))
-    far = new_id(chief().post("/depots", scene.depot_body("Far", 0, ann.id)))
-    for (site, cases) in [(hill, 100), (near, 60), (far, 390)] { supply(site, cases) }
-
-    marker = scene.new_marker(20_000)
-    for (passed, at) in [(2_500, "08:35"), (4_000, "09:00")] {
-      _ = new_id(scene.enter_count(chief(), marker, passed, at))
-    }
-
-    _ = new_road("Near", "Hill", 1)
-    for (place, minutes) in [("Hill", 25), ("Bridge", 25), ("Garage", 20), ("Barn", 30)] {
-      _ = new_road("Far", place, minutes)
-    }
-
-    for (place, capacity) in [("Near", 150), ("Far", 150), ("Garage", 240)] {
-      _ = scene.new_van(place, capacity, place, dee)
-    }
-
-    offered = chief().get("/plan")
-    expect offers(offered, "moves") == [(1, near, hill, 60, "09:11"), (2, far, hill, 150, "09:35")]
-    expect offers(offered, "late_moves") == [(3, far, hill, 90, "09:55")]
-    expect offered.json_at("unmet") == `[{"station_id":2,"cases":385,"reason":"no_free_van"}]`
-
-    _ = scene.new_van("Barn", 150, "Barn", dee)
-    revised = chief().get("/plan")
-    expect offers(revised, "moves") == offers(offered, "moves")
-    expect offers(revised, "late_moves")
-      == [(3, far, hill, 90, "09:55"), (4, far, bridge, 150, "10:05")]
-    expect revised.json_at("unmet") == `[{"station_id":2,"cases":235,"reason":"no_leftovers"}]`
   })
 }
 
@@ -174,11 +137,11 @@ test "a van that's left over sweeps what's left, if that's at least half a load"
     day.finish_park()
     red = day.add_van("Red", 120)
     for (fill_to, cases) in [(200, 150), (75, 75), (74, 0)] {
-      _ = chief().patch("/depots/{day.yard}", json.object().put("fill_to", fill_to).finish())
+      _ = chief().patch("/depots/{yard}", json.object().put("fill_to", fill_to).finish())
       offered = chief().get("/plan")
-      expect offers(offered, "moves") == [(red, day.park, day.hill, 120, "09:30")]
+      expect offers(offered, "moves") == [(red, park, hill, 120, "09:30")]
       expect offers(offered, "sweeps")
-        == if cases > 0 { [(1, day.park, day.yard, cases, "09:25")] } else { [] }
+        == if cases > 0 { [(1, park, yard, cases, "09:25")] } else { [] }
     }
   })
 }
@@ -190,20 +153,20 @@ test "sweeps fill a depot's room, which only comes back with a smaller load or a
     (red, green) = (day.add_van("Red", 120), day.add_van("Green", 50))
     offered = chief().get("/plan")
     expect offers(offered, "sweeps")
-      == [(1, day.park, day.yard, 150, "09:25"), (red, day.park, day.yard, 100, "09:25")]
+      == [(1, park, yard, 150, "09:25"), (red, park, yard, 100, "09:25")]
 
     ids = [0, 1].map(at => new_id(chief().post("/moves", offered.json_at("sweeps.{at}.order"))))
     after = chief().get("/plan")
     for at in [0, 1] { expect after.json_at("under_way.{at}.is_in_time") == "true" }
     expect after.json_at("sweeps") == "[]" and yard_room() == 0
 
-    expect order_cases(green, day.park, day.yard, 1).text_at("code") == "no_room"
+    expect order_cases(green, park, yard, 1).text_at("code") == "no_room"
     expect chief().patch("/vans/{red}", `{"is_in_service":false}`).status() == 204
-    expect order_cases(green, day.park, day.yard, 1).text_at("code") == "no_room"
+    expect order_cases(green, park, yard, 1).text_at("code") == "no_room"
 
-    expect day.driver.post("/moves/{ids[0]}/load", cases_body(140)).status() == 200
+    expect day.driver.client.post("/moves/{ids[0]}/load", cases_body(140)).status() == 200
     expect yard_room() == 10
-    expect order_cases(green, day.park, day.yard, 11).text_at("code") == "no_room"
+    expect order_cases(green, park, yard, 11).text_at("code") == "no_room"
     expect chief().post("/moves/{ids[1]}/cancel", "").status() == 200
     expect yard_room() == 110
   })
@@ -214,7 +177,7 @@ test "a station with runners to come isn't swept, though the chief may order tha
     day = yard_day(at_hill: 400)
     day.pass_park()
     expect chief().get("/plan").json_at("sweeps") == "[]"
-    expect order_cases(1, day.park, day.yard, 150).status() == 201
+    expect order_cases(1, park, yard, 150).status() == 201
   })
 }
 
@@ -227,10 +190,10 @@ test "extra cases are in the order of that one reading, and the order is accepte
     day = yard_day()
     day.pass_park()
     offered = plan_with(20)
-    expect offers(offered, "moves") == [(1, day.park, day.hill, 120, "09:30")]
+    expect offers(offered, "moves") == [(1, park, hill, 120, "09:30")]
 
     for plain in [plan_with(0), chief().get("/plan")] {
-      expect offers(plain, "moves") == [(1, day.park, day.hill, 100, "09:30")]
+      expect offers(plain, "moves") == [(1, park, hill, 100, "09:30")]
     }
 
     expect chief().get("/forecast").int_at("1.cases_short") == 100
@@ -244,7 +207,7 @@ test "extra cases stop at the van's capacity" {
     day = yard_day()
     day.pass_park()
     for (extra, cases) in [(49, 149), (50, 150), (51, 150), (1_000_000_000, 150)] {
-      expect offers(plan_with(extra), "moves") == [(1, day.park, day.hill, cases, "09:30")]
+      expect offers(plan_with(extra), "moves") == [(1, park, hill, cases, "09:30")]
     }
   })
 }
@@ -265,9 +228,9 @@ test "a second van gets the extra too, and a full one leaves as much unmet" {
     day = yard_day(at_hill: 200)
     day.pass_park()
     red = day.add_van("Red", 120)
-    full = (1, day.park, day.hill, 150, "09:30")
-    expect offers(chief().get("/plan"), "moves") == [full, (red, day.park, day.hill, 50, "09:30")]
-    expect offers(plan_with(20), "moves") == [full, (red, day.park, day.hill, 70, "09:30")]
+    full = (1, park, hill, 150, "09:30")
+    expect offers(chief().get("/plan"), "moves") == [full, (red, park, hill, 50, "09:30")]
+    expect offers(plan_with(20), "moves") == [full, (red, park, hill, 70, "09:30")]
 
     expect chief().patch("/vans/{red}", `{"is_in_service":false}`).status() == 204
     offered = plan_with(20)
@@ -278,19 +241,19 @@ test "a second van gets the extra too, and a full one leaves as much unmet" {
 
 test "a late move gets the extra" {
   with_server(() => {
-    day = scene.hill_wants_100()
+    _ = hill_wants_100()
     _ = new_road("Park", "Hill", 60)
     offered = plan_with(20)
     expect offered.json_at("moves") == "[]"
-    expect offers(offered, "late_moves") == [(1, day.park, day.hill, 120, "10:10")]
+    expect offers(offered, "late_moves") == [(1, park, hill, 120, "10:10")]
   })
 }
 
 test "a move from a depot gets the extra" {
   with_server(() => {
-    day = yard_day(gun: "10:00")
-    supply(day.yard, 500)
-    expect offers(plan_with(20), "moves") == [(1, day.yard, day.hill, 120, "09:35")]
+    _ = yard_day(gun: "10:00")
+    supply(yard, 500)
+    expect offers(plan_with(20), "moves") == [(1, yard, hill, 120, "09:35")]
   })
 }
 
@@ -300,7 +263,7 @@ test "a sweep gets no extra, and a station that isn't short gets no move" {
     day.finish_park()
     offered = plan_with(20)
     expect offered.json_at("moves") == "[]" and offered.json_at("late_moves") == "[]"
-    expect offers(offered, "sweeps") == [(1, day.park, day.yard, 100, "09:25")]
+    expect offers(offered, "sweeps") == [(1, park, yard, 100, "09:25")]
   })
 }
 
@@ -308,75 +271,90 @@ test "a station gives no more extra than it can spare, so its order can be loade
   with_server(() => {
     day = yard_day()
     day.pass_park()
-    expect day.captain.post("/stations/{day.park}/write-offs", cases_body(190)).status() == 200
+    expect day.captain.client.post("/stations/{park}/write-offs", cases_body(190)).status() == 200
     offered = plan_with(20)
-    expect offers(offered, "moves") == [(1, day.park, day.hill, 110, "09:30")]
+    expect offers(offered, "moves") == [(1, park, hill, 110, "09:30")]
 
     id = new_id(chief().post("/moves", offered.json_at("moves.0.order")))
-    expect day.driver.post("/moves/{id}/load", cases_body(110)).status() == 200
+    expect day.driver.client.post("/moves/{id}/load", cases_body(110)).status() == 200
     expect chief().get("/forecast").int_at("0.cases_short") == 0
   })
 }
 
-// ## A load that was cut
+// ## A load that's cut
 
-// It's 130 minutes after the gun, and the hill is 300 short. Near has 60 cases and Far can spare
-// 390. Each has a van for 150, and van 3 holds 240 but would be late. Returns the ids of the hill,
-// Near and Far.
-fn three_vans_for_hill(is_far_a_station: Bool = false) -> (Int, Int, Int) {
-  scene.set_race(gun: "06:50")
-  (ann, dee) = (scene.add_person("ann", :captain), scene.add_person("dee", :driver))
-  hill = scene.new_station("Hill", 30_000, ann)
-  near = new_id(chief().post("/depots", scene.depot_body("Near", 0, ann.id)))
-  far = if is_far_a_station {
-    scene.new_station("Far", 5_000, ann)
-  } else {
-    new_id(chief().post("/depots", scene.depot_body("Far", 0, ann.id)))
-  }
+const short = 1
+const near = 2
+const far = 3
 
-  supply(hill, 100)
-  supply(near, 60)
-  supply(far, if is_far_a_station { 790 } else { 390 })
+// It's 130 minutes after the gun, and the station at km 30 is 300 short. Near has 60 cases and Far
+// can spare 390. Each has a van for 150, and van 3 holds 240 but would be late.
+fn three_vans_for_one_station(is_far_a_station: Bool = false) -> RaceDay {
+  set_race(gun: "06:50")
+  (ann, dee) = (add_person("ann", :captain), add_person("dee", :driver))
+  supply(new_station("Hill", 30_000, ann), 100)
+  supply(new_depot("Near", 0, ann), 60)
   if is_far_a_station {
-    _ = new_id(scene.enter_count(chief(), scene.new_marker(5_000), 10_000, "07:45"))
+    supply(new_station("Far", 5_000, ann), 790)
+    count_at_new_marker(5_000, [(10_000, "07:45")])
     report = json.object().put("opened", 400).put("at", today_at("07:45")).finish()
     expect chief().post("/stations/{far}/reports", report).status() == 200
+  } else {
+    supply(new_depot("Far", 0, ann), 390)
   }
 
-  marker = scene.new_marker(20_000)
-  for (passed, at) in [(2_500, "08:35"), (4_000, "09:00")] {
-    _ = new_id(scene.enter_count(chief(), marker, passed, at))
-  }
-
+  count_at_new_marker(20_000, [(2_500, "08:35"), (4_000, "09:00")])
   _ = new_road("Near", "Hill", 1)
   _ = new_road("Far", "Hill", 25)
   _ = new_road("Far", "Garage", 20)
   for (place, capacity) in [("Near", 150), ("Far", 150), ("Garage", 240)] {
-    _ = scene.new_van(place, capacity, place, dee)
+    _ = new_van(place, capacity, place, dee)
   }
 
-  (hill, near, far)
+  RaceDay { captain: ann, driver: dee }
+}
+
+test "a station gets no more than it's short, and the next has the cases that this frees" {
+  with_server(() => {
+    day = three_vans_for_one_station()
+    next = new_station("Bridge", 31_000, day.captain)
+    _ = new_road("Far", "Bridge", 25)
+    _ = new_road("Far", "Barn", 30)
+
+    offered = chief().get("/plan")
+    expect offers(offered, "moves")
+      == [(1, near, short, 60, "09:11"), (2, far, short, 150, "09:35")]
+    expect offers(offered, "late_moves") == [(3, far, short, 90, "09:55")]
+    expect offered.json_at("unmet") == `[{"station_id":4,"cases":385,"reason":"no_free_van"}]`
+
+    _ = new_van("Barn", 150, "Barn", day.driver)
+    revised = chief().get("/plan")
+    expect offers(revised, "moves") == offers(offered, "moves")
+    expect offers(revised, "late_moves")
+      == [(3, far, short, 90, "09:55"), (4, far, next, 150, "10:05")]
+    expect revised.json_at("unmet") == `[{"station_id":4,"cases":235,"reason":"no_leftovers"}]`
+  })
 }
 
 test "a load that was cut still gets its extra" {
   with_server(() => {
-    (hill, near, far) = three_vans_for_hill()
+    _ = three_vans_for_one_station()
     for (extra, late) in [(0, 90), (20, 110), (1_000, 240)] {
       offered = plan_with(extra)
       expect offers(offered, "moves")
-        == [(1, near, hill, 60, "09:11"), (2, far, hill, 150, "09:35")]
-      expect offers(offered, "late_moves") == [(3, far, hill, late, "09:55")]
+        == [(1, near, short, 60, "09:11"), (2, far, short, 150, "09:35")]
+      expect offers(offered, "late_moves") == [(3, far, short, late, "09:55")]
     }
   })
 }
 
 test "a load that was cut is still filled up" {
   with_server(() => {
-    (hill, near, far) = three_vans_for_hill(is_far_a_station: true)
+    _ = three_vans_for_one_station(is_far_a_station: true)
     for offered in [chief().get("/plan"), plan_with(20)] {
       expect offers(offered, "moves")
-        == [(1, near, hill, 60, "09:11"), (2, far, hill, 150, "09:35")]
-      expect offers(offered, "late_moves") == [(3, far, hill, 240, "09:55")]
+        == [(1, near, short, 60, "09:11"), (2, far, short, 150, "09:35")]
+      expect offers(offered, "late_moves") == [(3, far, short, 240, "09:55")]
     }
   })
 }

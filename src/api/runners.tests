@@ -2,17 +2,12 @@
 import keys
 import server/scenarios
 import ./scene {
-  add_person, chief, clock_time, depot_body, enter_count, new_id, new_marker, new_road, new_station,
-  new_van, order_cases, set_race, supply, with_server,
+  add_person, chief, clock_time, count_at_new_marker, new_depot, new_road, new_station, new_van,
+  order_cases, report_opened, set_race, supply, with_server,
 }
 
 with scenarios
 with Keys, keys.KeyChecks = scene.fake_keys()
-
-fn count(meters: Int, totals: [(Int, Str)]) {
-  marker = new_marker(meters)
-  for (passed, at) in totals { _ = new_id(enter_count(chief(), marker, passed, at)) }
-}
 
 // ## A stuck marker
 
@@ -22,14 +17,14 @@ fn stuck_marker(at_hill: Int, repeated_at: Str = "09:00") {
   set_race(gun: "05:40")
   ann = add_person("ann", :captain)
   supply(new_station("Hill", 30_000, ann), at_hill)
-  supply(new_id(chief().post("/depots", depot_body("Yard", 0, ann.id))), 500)
+  supply(new_depot("Yard", 0, ann), 500)
   _ = new_van("Blue", 150, "Yard", add_person("dee", :driver))
   _ = new_road("Yard", "Hill", 5)
-  count(10_000, [(4_000, "06:40"), (4_000, repeated_at)])
+  count_at_new_marker(10_000, [(4_000, "06:40"), (4_000, repeated_at)])
 }
 
 fn see_crowd_at_hill() {
-  count(30_000, [(7_500, "08:59"), (7_600, "09:00")])
+  count_at_new_marker(30_000, [(7_500, "08:59"), (7_600, "09:00")])
   report = `{"opened":300,"at":"2027-03-01T08:59:00Z"}`
   expect chief().post("/stations/1/reports", report).status() == 200
 }
@@ -66,8 +61,8 @@ test "a count is only low while the one that shows it up is saved" {
   with_server(() => {
     set_race(gun: "05:40")
     supply(new_station("Hill", 25_000, add_person("ann", :captain)), 300)
-    count(10_000, [(4_000, "06:40"), (4_000, "09:00")])
-    count(30_000, [(7_600, "09:00")])
+    count_at_new_marker(10_000, [(4_000, "06:40"), (4_000, "09:00")])
+    count_at_new_marker(30_000, [(7_600, "09:00")])
     expect hill_runs_dry_at() == "07:40"
     expect chief().delete("/markers/2").status() == 204
     expect hill_runs_dry_at() == "10:00"
@@ -80,9 +75,9 @@ test "a count is only low while the one that shows it up is saved" {
 fn figures_in_wave_start(meters: Int, is_start_counted: Bool) -> List<Int> {
   set_race(gun: "08:30")
   supply(new_station("Gate", meters, add_person("ann", :captain)), 200)
-  if is_start_counted { count(0, [(3_000, "09:00")]) }
-  count(5_000, [(500, "08:59")])
-  expect scene.report_opened(chief(), 1, 120).status() == 200
+  if is_start_counted { count_at_new_marker(0, [(3_000, "09:00")]) }
+  count_at_new_marker(5_000, [(500, "08:59")])
+  expect report_opened(chief(), 1, 120).status() == 200
 
   seen = chief().get("/forecast")
   ["runners_to_come", "cases_per_1000_runners", "cases_short"].map(it => seen.int_at("0.{it}"))
@@ -111,8 +106,8 @@ test "the start line's count only matters before the next marker" {
     set_race(gun: "08:30")
     ann = add_person("ann", :captain)
     for (name, meters) in [("Gate", 2_500), ("Park", 5_000)] { _ = new_station(name, meters, ann) }
-    count(5_000, [(500, "08:59")])
-    count(0, [(3_000, "09:00")])
+    count_at_new_marker(5_000, [(500, "08:59")])
+    count_at_new_marker(0, [(3_000, "09:00")])
     expect runners_to_come() == [8_250, 9_500]
     expect chief().delete("/markers/2").status() == 204
     expect runners_to_come() == [4_750, 9_500]

@@ -81,6 +81,10 @@ pub fn depot_body(name: Str, fill_to: Int, captain_id: Int) -> Text {
     .finish()
 }
 
+pub fn new_depot(name: Str, fill_to: Int, captain: Person) -> Int {
+  new_id(chief().post("/depots", depot_body(name, fill_to, captain.id)))
+}
+
 pub fn cases_body(cases: Int) -> Text { json.object().put("cases", cases).finish() }
 
 pub fn unloading_at(station: Int, cases: Int) -> Text {
@@ -90,6 +94,8 @@ pub fn unloading_at(station: Int, cases: Int) -> Text {
 pub fn supply(station: Int, cases: Int) {
   expect chief().post("/stations/{station}/deliveries", cases_body(cases)).status() == 200
 }
+
+pub fn on_hand(station: Int) -> Int { chief().get("/stations/{station}/stock").int_at("on_hand") }
 
 // Sends a statement straight to the database, and returns whether it was refused.
 pub fn database_refuses(statement: sql.Statement) -> Bool {
@@ -113,6 +119,12 @@ pub fn clock_time(reply: Reply, field: Str) -> Text { reply.text_at(field)[11..1
 pub fn enter_count(client: TestClient, marker: Int, passed: Int, clock_time: Str) -> Reply {
   body = json.object().put("passed", passed).put("at", today_at(clock_time)).finish()
   client.post("/markers/{marker}/counts", body)
+}
+
+// Adds a marker that has made these counts, each a total and a time of day.
+pub fn count_at_new_marker(meters: Int, counts: [(Int, Str)]) {
+  marker = new_marker(meters)
+  for (passed, at) in counts { _ = new_id(enter_count(chief(), marker, passed, at)) }
 }
 
 pub fn report_opened(client: TestClient, station: Int, opened: Int) -> Reply {
@@ -144,32 +156,6 @@ pub fn new_van(name: Str, capacity: Int, place: Str, driver: Person) -> Int {
   new_id(chief().post("/vans", body))
 }
 
-pub data RaceDay { captain: TestClient, driver: TestClient, park: Int, hill: Int, avenue: Int }
-
-// Everyone has passed the park, which has 300 cases left. The hill lacks 100, and could run dry at
-// 10:00. Vans 1 and 2 are 10 minutes from the park, and the avenue from there to the hill takes 20.
-pub fn hot_day() -> RaceDay {
-  set_race()
-  (ann, dee) = (add_person("ann", :captain), add_person("dee", :driver))
-  (park, hill) = (new_station("Park", 5_000, ann), new_station("Hill", 30_000, ann))
-  supply(park, 700)
-  supply(hill, 300)
-  _ = new_id(enter_count(chief(), new_marker(5_000), 10_000, "08:55"))
-  expect report_opened(ann.client, park, 400).status() == 200
-
-  for name in ["Blue", "Red"] { _ = new_van(name, 200, "Depot", dee) }
-  _ = new_road("Depot", "Park", 10)
-  RaceDay {
-    captain: ann.client,
-    driver: dee.client,
-    park,
-    hill,
-    avenue: new_road("Park", "Hill", 20),
-  }
-}
-
-pub fn RaceDay.order(self, van: Int, cases: Int) -> Reply { order_cases(van, @park, @hill, cases) }
-
 pub fn order_cases(van: Int, from: Int, to: Int, cases: Int) -> Reply {
   body = json.object()
     .put("van_id", van)
@@ -180,92 +166,6 @@ pub fn order_cases(van: Int, from: Int, to: Int, cases: Int) -> Reply {
   chief().post("/moves", body)
 }
 
-pub data ThreeStations { driver: TestClient, park: Int, hill: Int, bridge: Int }
-
-// There are no roads, markers or reports yet. Van 1 holds 150, and is at the park.
-pub fn three_stations(at_park: Int = 700) -> ThreeStations {
-  set_race()
-  (ann, dee) = (add_person("ann", :captain), add_person("dee", :driver))
-  _ = new_van("Blue", 150, "Park", dee)
-  day = ThreeStations {
-    driver: dee.client,
-    park: new_station("Park", 5_000, ann),
-    hill: new_station("Hill", 30_000, ann),
-    bridge: new_station("Bridge", 35_000, ann),
-  }
-
-  supply(day.park, at_park)
-  supply(day.hill, 300)
-  supply(day.bridge, 400)
-  day
-}
-
-// 9,000 runners have passed the park, and the hill wants 100 of its cases.
-pub fn hill_wants_100() -> ThreeStations {
-  day = three_stations()
-  _ = new_id(enter_count(chief(), new_marker(5_000), 9_000, "09:00"))
-  expect report_opened(chief(), day.park, 360).status() == 200
-  day
-}
-
-// Orders and loads the move that the plan offers, and returns its path.
-pub fn ThreeStations.load_planned_move(self) -> Text {
-  order = chief().get("/plan").json_at("moves.0.order")
-  path = "/moves/{new_id(chief().post("/moves", order))}"
-  expect @driver.post("{path}/load", cases_body(100)).status() == 200
-  path
-}
-
-pub data YardDay {
-  captain: TestClient,
-  driver: TestClient,
-  driver_id: Int,
-  park: Int,
-  hill: Int,
-  yard: Int,
-}
-
-// The park has 700 cases and the hill needs 400. The yard is an empty depot, 15 minutes from the
-// park and 10 from the hill, which are 20 apart. Van 1 holds 150, and is at the park.
-pub fn yard_day(at_hill: Int = 300, fill_to: Int = 200, gun: Str = "08:00") -> YardDay {
-  set_race(gun)
-  (ann, dee) = (add_person("ann", :captain), add_person("dee", :driver))
-  (park, hill) = (new_station("Park", 5_000, ann), new_station("Hill", 30_000, ann))
-  yard = new_id(chief().post("/depots", depot_body("Yard", fill_to, ann.id)))
-  supply(park, 700)
-  supply(hill, at_hill)
-
-  _ = new_road("Park", "Hill", 20)
-  _ = new_road("Park", "Yard", 15)
-  _ = new_road("Yard", "Hill", 10)
-  _ = new_van("Blue", 150, "Park", dee)
-  YardDay { captain: ann.client, driver: dee.client, driver_id: dee.id, park, hill, yard }
-}
-
-// It's at the park.
-pub fn YardDay.add_van(self, name: Str, capacity: Int) -> Int {
-  new_van(name, capacity, "Park", Person { id: @driver_id, client: @driver })
-}
-
-pub fn YardDay.move_van(self, van: Int, place: Str) {
-  expect @driver.put("/vans/{van}/place", json.object().put("place", place).finish()).status()
-    == 204
-}
-
-// Everyone has passed the park, and it can spare 300.
-pub fn YardDay.finish_park(self) {
-  _ = new_id(enter_count(chief(), new_marker(5_000), 10_000, "09:00"))
-  expect report_opened(@captain, @park, 400).status() == 200
-}
-
-// 9,000 runners have passed the park, and it can spare 300.
-pub fn YardDay.pass_park(self) {
-  _ = new_id(enter_count(chief(), new_marker(5_000), 9_000, "09:00"))
-  expect report_opened(@captain, @park, 360).status() == 200
-}
-
-pub fn yard_room() -> Int { chief().get("/depots").int_at("0.room") }
-
 // The cases at stations, at depots, on vans, opened and written off, which have to add up to those
 // delivered.
 pub fn ledger_totals() -> List<Int> {
@@ -274,4 +174,103 @@ pub fn ledger_totals() -> List<Int> {
   parts = names.map(name => reply.int_at(name))
   expect parts.sum() == reply.int_at("delivered")
   parts
+}
+
+// ## A day at the race
+// Each of these days has a park at km 5 and a hill at km 30, which each need 400 cases.
+
+pub const park = 1
+pub const hill = 2
+
+// A day with a third site has one or the other.
+pub const bridge = 3
+pub const yard = 3
+
+// On a day that has roads, this one takes 20 minutes from the park to the hill.
+pub const avenue = 1
+
+// The captain runs every site, and the driver has every van.
+pub data RaceDay { captain: Person, driver: Person }
+
+// There are no vans, roads, markers or reports yet.
+pub fn race_day(at_park: Int = 700, at_hill: Int = 300, gun: Str = "08:00") -> RaceDay {
+  set_race(gun)
+  day = RaceDay { captain: add_person("ann", :captain), driver: add_person("dee", :driver) }
+  expect new_station("Park", 5_000, day.captain) == park
+  expect new_station("Hill", 30_000, day.captain) == hill
+  supply(park, at_park)
+  supply(hill, at_hill)
+  day
+}
+
+// Everyone has passed the park, which has 300 cases left. The hill lacks 100, and could run dry at
+// 10:00. Vans 1 and 2 hold 200, and are at a garage 10 minutes from the park.
+pub fn hot_day() -> RaceDay {
+  day = race_day()
+  day.finish_park(counted_at: "08:55")
+  for name in ["Blue", "Red"] { _ = new_van(name, 200, "Garage", day.driver) }
+  expect new_road("Park", "Hill", 20) == avenue
+  _ = new_road("Garage", "Park", 10)
+  day
+}
+
+// The bridge is a station at km 35, with the 400 cases that it needs. Van 1 holds 150, and is at
+// the park. There are no roads.
+pub fn bridge_day(at_park: Int = 700) -> RaceDay {
+  day = race_day(at_park)
+  expect new_station("Bridge", 35_000, day.captain) == bridge
+  supply(bridge, 400)
+  _ = day.add_van("Blue", 150)
+  day
+}
+
+// It's that day, once the park can spare the 100 cases that the hill lacks.
+pub fn hill_wants_100() -> RaceDay {
+  day = bridge_day()
+  day.pass_park()
+  day
+}
+
+// The yard is an empty depot, 15 minutes from the park and 10 from the hill. Van 1 holds 150, and
+// is at the park.
+pub fn yard_day(at_hill: Int = 300, fill_to: Int = 200, gun: Str = "08:00") -> RaceDay {
+  day = race_day(at_hill: at_hill, gun: gun)
+  expect new_depot("Yard", fill_to, day.captain) == yard
+  expect new_road("Park", "Hill", 20) == avenue
+  _ = new_road("Park", "Yard", 15)
+  _ = new_road("Yard", "Hill", 10)
+  _ = day.add_van("Blue", 150)
+  day
+}
+
+pub fn yard_room() -> Int { chief().get("/depots").int_at("0.room") }
+
+// It's at the park.
+pub fn RaceDay.add_van(self, name: Str, capacity: Int) -> Int {
+  new_van(name, capacity, "Park", @driver)
+}
+
+pub fn RaceDay.move_van(self, van: Int, place: Str) {
+  body = json.object().put("place", place).finish()
+  expect @driver.client.put("/vans/{van}/place", body).status() == 204
+}
+
+// Everyone has passed the park, and it can spare 300.
+pub fn RaceDay.finish_park(self, counted_at: Str = "09:00") {
+  count_at_new_marker(5_000, [(10_000, counted_at)])
+  expect report_opened(@captain.client, park, 400).status() == 200
+}
+
+// 9,000 runners have passed the park, and it can spare 300.
+pub fn RaceDay.pass_park(self) {
+  count_at_new_marker(5_000, [(9_000, "09:00")])
+  expect report_opened(@captain.client, park, 360).status() == 200
+}
+
+// Orders and loads the move that the plan offers, and returns its path.
+pub fn RaceDay.load_planned_move(self) -> Text {
+  order = chief().get("/plan").json_at("moves.0.order")
+  path = "/moves/{new_id(chief().post("/moves", order))}"
+  expect @driver.client.post("{path}/load", cases_body(100)).status() == 200
+  path
 }

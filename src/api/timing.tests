@@ -4,7 +4,8 @@ import random
 import time
 import server/scenarios { Reply }
 import ./scene {
-  add_person, chief, enter_count, new_id, new_marker, race_body, set_race, with_server,
+  add_person, bridge_day, chief, enter_count, hill, new_id, new_marker, new_station, race_body,
+  report_opened, set_race, today_at, with_server,
 }
 
 with scenarios
@@ -48,7 +49,7 @@ test "a slip of the finger can't write off most of the field" {
   with_server(() => {
     set_race()
     path = "/markers/{new_marker(5_000)}/counts"
-    _ = scene.new_station("Hill", 30_000, add_person("ann", :captain))
+    _ = new_station("Hill", 30_000, add_person("ann", :captain))
     expect chief().post(path, `{"passed":4999,"is_last":true}`).text_at("code") == "too_few_runners"
     expect chief().post(path, `{"passed":9500,"is_last":true}`).status() == 201
     expect chief().get("/forecast").int_at("0.runners_to_come") == 9_500
@@ -64,7 +65,7 @@ fn send(marker: Int, tally: Tally) -> Reply {
 }
 
 fn gun_at(clock_time: Str) -> Moment {
-  time.parse(scene.today_at(clock_time)) else panic("it's a time of day")
+  time.parse(today_at(clock_time)) else panic("it's a time of day")
 }
 
 // Returns the refusal's code, or "ok".
@@ -111,9 +112,9 @@ test "a low last count is believed once the slow pace has reached its marker" {
 
 test "a count at the wrong marker doesn't make a station's stock spare" {
   with_server(() => {
-    day = scene.three_stations()
+    _ = bridge_day()
     _ = send(new_marker(40_000), Tally { passed: 3_000 })
-    expect scene.report_opened(chief(), day.hill, 0).status() == 200
+    expect report_opened(chief(), hill, 0).status() == 200
     expect chief().get("/forecast").int_at("1.cases_spare") == 0
   })
 }

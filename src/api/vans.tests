@@ -7,7 +7,8 @@ import server/test_db
 import ../database
 import ../main
 import ./scene {
-  add_person, cases_body, chief, database_refuses, hot_day, new_id, new_van, with_server,
+  add_person, cases_body, chief, database_refuses, hill, hot_day, new_id, new_van, order_cases,
+  park, with_server,
 }
 
 with scenarios
@@ -16,7 +17,7 @@ with Keys, keys.KeyChecks = scene.fake_keys()
 test "a driver says where their own van is, until it's taken from them" {
   with_server(() => {
     (dee, eli) = (add_person("dee", :driver), add_person("eli", :driver))
-    van = new_van("Blue", 100, "Depot", dee)
+    van = new_van("Blue", 100, "Garage", dee)
     expect dee.client.put("/vans/{van}/place", `{"place":"Park"}`).status() == 204
     expect eli.client.put("/vans/{van}/place", `{"place":"Hill"}`).status() == 403
 
@@ -33,23 +34,24 @@ fn set_capacity(van: Int, capacity: Int) -> Reply {
 test "a van's capacity can't fall below its order, or below what's on board" {
   with_server(() => {
     day = hot_day()
-    path = "/moves/{new_id(day.order(1, 100))}"
+    path = "/moves/{new_id(order_cases(1, park, hill, 100))}"
     expect set_capacity(1, 99).text_at("code") == "over_capacity"
     expect set_capacity(1, 100).status() == 204 and set_capacity(2, 1).status() == 204
 
-    expect day.driver.post("{path}/load", cases_body(60)).status() == 200
+    expect day.driver.client.post("{path}/load", cases_body(60)).status() == 200
     expect set_capacity(1, 59).text_at("code") == "over_capacity"
     expect set_capacity(1, 60).status() == 204
 
-    expect day.driver.post("{path}/unload", cases_body(60)).status() == 200
+    expect day.driver.client.post("{path}/unload", cases_body(60)).status() == 200
     expect set_capacity(1, 1).status() == 204
   })
 }
 
 test "once its order is canceled a van may shrink, and the plan sends another" {
   with_server(() => {
-    day = hot_day()
-    expect chief().post("/moves/{new_id(day.order(1, 100))}/cancel", "").status() == 200
+    _ = hot_day()
+    expect chief().post("/moves/{new_id(order_cases(1, park, hill, 100))}/cancel", "").status()
+      == 200
     expect set_capacity(1, 10).status() == 204
     expect chief().get("/plan").int_at("moves.0.order.van_id") == 2
   })
@@ -57,11 +59,11 @@ test "once its order is canceled a van may shrink, and the plan sends another" {
 
 test "a van can't be given an order and made too small for it at once" {
   with_server(() => {
-    day = hot_day()
+    _ = hot_day()
     statuses = simulate(only: [], () => {
       tasks.map_index(
         2,
-        i => (if i == 0 { day.order(1, 100) } else { set_capacity(1, 10) }).status(),
+        i => (if i == 0 { order_cases(1, park, hill, 100) } else { set_capacity(1, 10) }).status(),
       )
     })
 
@@ -72,12 +74,15 @@ test "a van can't be given an order and made too small for it at once" {
 test "the database refuses a van that's too small for its job, or a second job" {
   with_server(() => {
     day = hot_day()
-    _ = new_id(day.order(1, 100))
+    _ = new_id(order_cases(1, park, hill, 100))
     expect database_refuses("update van set capacity = 99 where id = 1")
     expect database_refuses("update move set cases = 201 where id = 1")
     expect not database_refuses("update van set capacity = 100 where id = 1")
 
-    _ = day.driver.post("/moves/{new_id(day.order(2, 100))}/load", cases_body(60))
+    _ = day.driver.client.post(
+      "/moves/{new_id(order_cases(2, park, hill, 100))}/load",
+      cases_body(60),
+    )
     expect database_refuses("update van set capacity = 59 where id = 2")
     expect database_refuses("update move set van_id = 1 where id = 2")
     expect not database_refuses("update van set capacity = 60 where id = 2")
