@@ -1,14 +1,12 @@
 import keys
 import sql
 import tasks
-import server/db { Schema }
 import server/scenarios
 import server/test_db
-import ../database
-import ../main
 import ./scene {
   add_person, cases_body, chief, database_refuses, depot_body, hill, ledger_totals, new_depot,
-  new_id, report_opened, station_body, supply, with_server, yard, yard_day, yard_room,
+  new_id, report_opened, station_body, supply, with_old_database, with_server, yard, yard_day,
+  yard_room,
 }
 
 with scenarios
@@ -101,7 +99,7 @@ test "a database from before depots keeps its stations, and a depot gets the nex
     insert into station (name, meters, place) values ('Park', 1, 'Park');
     insert into stock values (1, 90, 0, 0, 0, 0, 90)
     """
-  test_db.run(main.main, database.Migrations.steps[..16], inserts: [rows], () => {
+  with_old_database(before: "add column is_depot", rows, () => {
     expect new_id(chief().post("/depots", `{"name":"Yard","place":"Yard","fill_to":5}`)) == 2
     expect chief().get("/stations").text_at("0.name") == "Park"
     totals = chief().get("/ledger")

@@ -2,15 +2,11 @@ import json
 import keys
 import sql
 import tasks
-import server/db { Schema }
 import server/scenarios { Reply }
-import server/test_db
-import ../database
-import ../main
 import ./scene {
   add_person, avenue, bridge, cases_body, chief, close_road, database_refuses, hill, hill_wants_100,
   hot_day, ledger_totals, new_id, new_road, on_hand, order_cases, park, race_body, unloading_at,
-  with_server,
+  with_old_database, with_server,
 }
 
 with scenarios
@@ -173,7 +169,7 @@ test "a move that was redirected before that was recorded needn't name its stati
     insert into move (van_id, from_station_id, to_station_id, cases, state, loaded, on_board)
       values (1, 1, 1, 60, 'loaded', 60, 60)
     """
-  test_db.run(main.main, database.Migrations.steps[..15], inserts: [rows], () => {
+  with_old_database(before: "add column is_redirected", rows, () => {
     expect chief().post("/moves/1/unload", cases_body(60)).status() == 200
     expect on_hand(1) == 90
   })

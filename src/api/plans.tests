@@ -4,7 +4,7 @@ import server/scenarios { Reply, move_clock }
 import ./scene {
   RaceDay, add_person, avenue, cases_body, chief, clock_time, close_road, count_at_new_marker, hill,
   hill_wants_100, hot_day, new_depot, new_id, new_road, new_station, new_van, order_cases, park,
-  set_race, supply, today_at, with_server, yard, yard_day, yard_room,
+  report_at, set_race, supply, today_at, with_server, yard, yard_day, yard_room,
 }
 
 with scenarios
@@ -297,8 +297,7 @@ fn three_vans_for_one_station(is_far_a_station: Bool = false) -> RaceDay {
   if is_far_a_station {
     supply(new_station("Far", 5_000, ann), 790)
     count_at_new_marker(5_000, [(10_000, "07:45")])
-    report = json.object().put("opened", 400).put("at", today_at("07:45")).finish()
-    expect chief().post("/stations/{far}/reports", report).status() == 200
+    report_at(far, "07:45", 400)
   } else {
     supply(new_depot("Far", 0, ann), 390)
   }

@@ -3,7 +3,7 @@ import keys
 import server/scenarios
 import ./scene {
   add_person, chief, clock_time, count_at_new_marker, new_depot, new_road, new_station, new_van,
-  order_cases, report_opened, set_race, supply, with_server,
+  order_cases, report_at, report_opened, set_race, supply, with_server,
 }
 
 with scenarios
@@ -25,8 +25,7 @@ fn stuck_marker(at_hill: Int, repeated_at: Str = "09:00") {
 
 fn see_crowd_at_hill() {
   count_at_new_marker(30_000, [(7_500, "08:59"), (7_600, "09:00")])
-  report = `{"opened":300,"at":"2027-03-01T08:59:00Z"}`
-  expect chief().post("/stations/1/reports", report).status() == 200
+  report_at(1, "08:59", 300)
 }
 
 fn hill_runs_dry_at() -> Text { clock_time(chief().get("/forecast"), "0.runs_dry_at") }

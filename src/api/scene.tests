@@ -3,6 +3,7 @@
 import json
 import keys { FakeKeys }
 import sql
+import time
 import server/db { Schema }
 import server/scenarios { Reply, TestClient, as_user }
 import server/test_db
@@ -18,6 +19,15 @@ pub fn fake_keys() -> FakeKeys {
 }
 
 pub fn with_server(steps: fn()) { test_db.run(main.main, database.Migrations.steps, steps) }
+
+// Starts the server on a database that an earlier release left with these rows. That release had
+// the migrations `before` the one whose SQL has those words, and the server then runs the rest.
+pub fn with_old_database(before: Str, rows: Sql, steps: fn()) {
+  all = database.Migrations.steps
+  next = all.find_where(step => step.statement().with_placeholders().contains(before))
+    else panic("some migration has those words")
+  test_db.run(main.main, all[..next], inserts: [rows], steps)
+}
 
 fn with_token(name: Str, token: Str) -> TestClient {
   as_user(name).with_header("authorization", "Bearer {token}")
@@ -95,6 +105,10 @@ pub fn supply(station: Int, cases: Int) {
   expect chief().post("/stations/{station}/deliveries", cases_body(cases)).status() == 200
 }
 
+pub fn write_off(station: Int, cases: Int) {
+  expect chief().post("/stations/{station}/write-offs", cases_body(cases)).status() == 200
+}
+
 pub fn on_hand(station: Int) -> Int { chief().get("/stations/{station}/stock").int_at("on_hand") }
 
 // Sends a statement straight to the database, and returns whether it was refused.
@@ -113,6 +127,10 @@ pub fn new_marker(meters: Int) -> Int {
 // `clock_time` is on the day of the race, as in "08:30".
 pub fn today_at(clock_time: Str) -> Text { "2027-03-01T{clock_time}:00.000Z" }
 
+pub fn moment_at(clock_time: Str) -> Moment {
+  time.parse(today_at(clock_time)) else panic("it's a time of day")
+}
+
 // As in "09:40".
 pub fn clock_time(reply: Reply, field: Str) -> Text { reply.text_at(field)[11..16] }
 
@@ -129,6 +147,18 @@ pub fn count_at_new_marker(meters: Int, counts: [(Int, Str)]) {
 
 pub fn report_opened(client: TestClient, station: Int, opened: Int) -> Reply {
   client.post("/stations/{station}/reports", json.object().put("opened", opened).finish())
+}
+
+// A report that says when it was taken.
+pub data Tally is json.Json { opened: Int, at: Moment, is_correction: Bool = false }
+
+pub fn send_tally(client: TestClient, station: Int, tally: Tally) -> Reply {
+  client.post("/stations/{station}/reports", json.encode(tally))
+}
+
+pub fn report_at(station: Int, clock_time: Str, opened: Int, is_correction: Bool = false) {
+  tally = Tally { opened, at: moment_at(clock_time), is_correction }
+  expect send_tally(chief(), station, tally).status() == 200
 }
 
 pub fn new_road(from_place: Str, to_place: Str, minutes: Int, crosses: [Int] = []) -> Int {
@@ -156,14 +186,14 @@ pub fn new_van(name: Str, capacity: Int, place: Str, driver: Person) -> Int {
   new_id(chief().post("/vans", body))
 }
 
-pub fn order_cases(van: Int, from: Int, to: Int, cases: Int) -> Reply {
+pub fn order_cases(van: Int, from: Int, to: Int, cases: Int, may_be_late: Bool = false) -> Reply {
   body = json.object()
     .put("van_id", van)
     .put("from_station_id", from)
     .put("to_station_id", to)
     .put("cases", cases)
     .finish()
-  chief().post("/moves", body)
+  chief().post(if may_be_late { "/moves?may_be_late=true" } else { "/moves" }, body)
 }
 
 // The cases at stations, at depots, on vans, opened and written off, which have to add up to those
@@ -273,4 +303,12 @@ pub fn RaceDay.load_planned_move(self) -> Text {
   path = "/moves/{new_id(chief().post("/moves", order))}"
   expect @driver.client.post("{path}/load", cases_body(100)).status() == 200
   path
+}
+
+// Van 1 takes them there from the park, whether or not that's in time.
+pub fn RaceDay.bring_to_hill(self, cases: Int) {
+  id = new_id(order_cases(1, park, hill, cases, may_be_late: true))
+  for step in ["load", "unload"] {
+    expect @driver.client.post("/moves/{id}/{step}", cases_body(cases)).status() == 200
+  }
 }

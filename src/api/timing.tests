@@ -1,11 +1,10 @@
 import json
 import keys
 import random
-import time
 import server/scenarios { Reply }
 import ./scene {
-  add_person, bridge_day, chief, enter_count, hill, new_id, new_marker, new_station, race_body,
-  report_opened, set_race, today_at, with_server,
+  add_person, bridge_day, chief, enter_count, hill, moment_at, new_id, new_marker, new_station,
+  race_body, report_opened, set_race, with_server,
 }
 
 with scenarios
@@ -58,14 +57,10 @@ test "a slip of the finger can't write off most of the field" {
 
 // ## Unlikely counts
 
-data Tally is json.Json { passed: Int, at: Moment? = none, is_last: Bool = false }
+data Headcount is json.Json { passed: Int, at: Moment? = none, is_last: Bool = false }
 
-fn send(marker: Int, tally: Tally) -> Reply {
-  chief().post("/markers/{marker}/counts", json.encode(tally))
-}
-
-fn gun_at(clock_time: Str) -> Moment {
-  time.parse(today_at(clock_time)) else panic("it's a time of day")
+fn send(marker: Int, count: Headcount) -> Reply {
+  chief().post("/markers/{marker}/counts", json.encode(count))
 }
 
 // Returns the refusal's code, or "ok".
@@ -79,23 +74,26 @@ test "only a tenth of the field can be counted ahead of the fast pace" {
   with_server(() => {
     set_race(gun: "08:31")
     (near, far) = (new_marker(5_000), new_marker(40_000))
-    for passed in [3_000, 1_001] { expect outcome(send(far, Tally { passed })) == "too_soon" }
-    expect outcome(send(far, Tally { passed: 1_000 })) == "ok"
+    for passed in [3_000, 1_001] {
+      expect outcome(send(far, Headcount { passed })) == "too_soon"
+    }
 
-    gun = gun_at("08:31")
-    expect outcome(send(near, Tally { passed: 3_000, at: gun + 19m + 59s })) == "too_soon"
-    expect outcome(send(near, Tally { passed: 3_000, at: gun + 20m })) == "ok"
+    expect outcome(send(far, Headcount { passed: 1_000 })) == "ok"
+
+    gun = moment_at("08:31")
+    expect outcome(send(near, Headcount { passed: 3_000, at: gun + 19m + 59s })) == "too_soon"
+    expect outcome(send(near, Headcount { passed: 3_000, at: gun + 20m })) == "ok"
   })
 }
 
 test "a last count can't leave out over a tenth of the runners while they may still be running" {
-  accepted = each(Tally { passed: 8_820, is_last: true }, Tally { passed: 6_000 })
+  accepted = each(Headcount { passed: 8_820, is_last: true }, Headcount { passed: 6_000 })
   with_server(() => {
     set_race(gun: "05:00")
-    expect outcome(send(new_marker(5_000), Tally { passed: 9_800 })) == "ok"
+    expect outcome(send(new_marker(5_000), Headcount { passed: 9_800 })) == "ok"
     finish = new_marker(42_000)
     for passed in [6_000, 8_819] {
-      expect outcome(send(finish, Tally { passed, is_last: true })) == "too_few_runners"
+      expect outcome(send(finish, Headcount { passed, is_last: true })) == "too_few_runners"
     }
 
     expect outcome(send(finish, accepted)) == "ok"
@@ -105,15 +103,15 @@ test "a last count can't leave out over a tenth of the runners while they may st
 test "a low last count is believed once the slow pace has reached its marker" {
   with_server(() => {
     set_race(gun: "02:00")
-    expect outcome(send(new_marker(5_000), Tally { passed: 9_800 })) == "ok"
-    expect outcome(send(new_marker(42_000), Tally { passed: 6_000, is_last: true })) == "ok"
+    expect outcome(send(new_marker(5_000), Headcount { passed: 9_800 })) == "ok"
+    expect outcome(send(new_marker(42_000), Headcount { passed: 6_000, is_last: true })) == "ok"
   })
 }
 
 test "a count at the wrong marker doesn't make a station's stock spare" {
   with_server(() => {
     _ = bridge_day()
-    _ = send(new_marker(40_000), Tally { passed: 3_000 })
+    _ = send(new_marker(40_000), Headcount { passed: 3_000 })
     expect report_opened(chief(), hill, 0).status() == 200
     expect chief().get("/forecast").int_at("1.cases_spare") == 0
   })
@@ -127,9 +125,9 @@ test "a saved count stays when a slower pace makes it unlikely, and a deleted on
     expect chief().put("/race", race_body(fast_seconds_per_km: 300)).status() == 204
     expect chief().get("/markers/{near}/counts").int_at("0.passed") == 9_800
 
-    expect outcome(send(far, Tally { passed: 6_000, is_last: true })) == "too_few_runners"
+    expect outcome(send(far, Headcount { passed: 6_000, is_last: true })) == "too_few_runners"
     expect chief().delete("/counts/{highest}").status() == 204
-    expect outcome(send(far, Tally { passed: 6_000, is_last: true })) == "ok"
+    expect outcome(send(far, Headcount { passed: 6_000, is_last: true })) == "ok"
   })
 }
 
@@ -174,8 +172,13 @@ test "counts are refused just as a plain model has it, and a refused one isn't k
     var rng = random.new(seed), saved = List<Entered>()
     for _ in 0..30 {
       new = draw_count(edit rng)
-      at = gun_at("08:00") + new.seconds * 1s
-      got = outcome(send(markers[new.km], Tally { passed: new.passed, at, is_last: new.is_last }))
+      at = moment_at("08:00") + new.seconds * 1s
+      got = outcome(send(markers[new.km], Headcount {
+        passed: new.passed,
+        at,
+        is_last: new.is_last,
+      }))
+
       expect got == expected_outcome(new, saved)
       if got == "ok" { saved.push(new) }
     }

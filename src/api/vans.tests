@@ -1,14 +1,10 @@
 import json
 import keys
 import tasks
-import server/db { Schema }
 import server/scenarios { Reply }
-import server/test_db
-import ../database
-import ../main
 import ./scene {
   add_person, cases_body, chief, database_refuses, hill, hot_day, new_id, new_van, order_cases,
-  park, with_server,
+  park, with_old_database, with_server,
 }
 
 with scenarios
@@ -99,7 +95,7 @@ test "a database whose vans were already too small for their jobs is repaired" {
     insert into move (van_id, from_station_id, to_station_id, cases, state, loaded, on_board)
       values (1, 1, 2, 100, 'ordered', 0, 0), (2, 1, 2, 100, 'loaded', 60, 60)
     """
-  test_db.run(main.main, database.Migrations.steps[..12], inserts: [rows], () => {
+  with_old_database(before: "set cases = capacity", rows, () => {
     (vans, moves) = (chief().get("/vans"), chief().get("/moves"))
     expect vans.int_at("0.capacity") == 10 and moves.int_at("items.0.order.cases") == 10
     expect vans.int_at("1.capacity") == 60 and moves.int_at("items.1.on_board") == 60
