@@ -7,8 +7,7 @@ import server/http { Created }
 import server/row
 import server/verbs { Verbs }
 import ../access { Chief, Crew }
-import ../core/move { Move }
-import ../core/site { Depot }
+import ../core/site { Cargo, Depot }
 import ../core/units { AccountId, Cases, Name, Place, StationId }
 import ./accounts
 import ./ledger
@@ -45,8 +44,7 @@ data DepotView is Json {
   room: Int,
 }
 
-fn Listed.view(self, under_way: [Move]) -> DepotView {
-  coming = under_way.filter(job => job.order.to_station_id == @depot.id)
+fn Listed.view(self, under_way: [Cargo]) -> DepotView {
   DepotView {
     id: @depot.id,
     name: @name,
@@ -54,12 +52,12 @@ fn Listed.view(self, under_way: [Move]) -> DepotView {
     fill_to: @depot.fill_to,
     captain_id: @captain_id,
     on_hand: @depot.on_hand,
-    room: @depot.room(coming.sum(job => Int(job.cases_to_carry()))),
+    room: @depot.room(under_way),
   }
 }
 
 fn list_depots(_: Crew, edit tx: Tx) -> List<DepotView> {
-  under_way = moves.load_under_way(edit tx)
+  under_way = moves.load_under_way(edit tx).map(job => job.cargo())
   listed = tx.all<Listed>("select * from {stocked_depots()} depots order by id")
   listed.map(each => each.view(under_way))
 }

@@ -68,7 +68,7 @@ fn change_van(chief: Chief, edit tx: Tx, id: VanId, patch: http.Patch<Details>) 
   job = tx.one<Move>(
     "select * from {access.moves()} where van_id = {id} and state in ('ordered', 'loaded')"
   )
-  if job is some(current) and current.cases_to_carry() > details.capacity {
+  if job is some(current) and current.cargo().cases > details.capacity {
     fail error.conflict("the van's job needs more room: cancel or unload it first", "over_capacity")
   }
 

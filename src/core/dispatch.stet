@@ -6,7 +6,7 @@ import ./course { Course }
 import ./forecast { Outlook, Station }
 import ./move { Move, Order }
 import ./routing { Closure, Leg, Network, Road }
-import ./site { Depot, Site }
+import ./site { Cargo, Depot, Site }
 import ./timetable { Timetable, could_arrive_before }
 import ./units { Cases, Load, MoveId, Place, ShownMoment, StationId, VanId }
 
@@ -24,8 +24,17 @@ pub data Facts {
   moves: List<Move> = [],
 }
 
-// What a move under way is expected to bring. `ready_at` is none if its van can't get there.
-pub data Booking { order: Order, cases: Cases, is_loaded: Bool, ready_at: Moment? }
+// A move under way. `cases` is as much of its cargo as it can be expected to bring, and `ready_at`
+// is none if its van can't get there.
+pub type Booking {
+  pub readonly order: Order,
+  pub readonly cargo: Cargo,
+  pub readonly cases: Cases,
+  pub readonly is_loaded: Bool,
+  pub readonly ready_at: Moment?,
+}
+  claim @cargo.to_station_id == @order.to_station_id
+  claim @cargo.cases == (if @is_loaded { @cases } else { @order.cases })
 
 pub type Board {
   pub readonly now: Moment,
@@ -87,13 +96,13 @@ pub fn Board.new(facts: Facts) -> Board {
 fn Board.booking_for(self, job: Move) -> Booking {
   claim @accounts_for(job, result, @bookings)
 
-  (order, is_loaded) = (job.order, job.state == :loaded)
+  (order, cargo, is_loaded) = (job.order, job.cargo(), job.state == :loaded)
 
   // The source may no longer be able to spare all that was ordered.
   available = @cases_available(@site(order.from_station_id))
-  cases = if is_loaded { Int(job.on_board) } else { min(Int(order.cases), available) }
+  cases = if is_loaded { Int(cargo.cases) } else { min(Int(cargo.cases), available) }
   ready_at = if @van(order.van_id).is_in_service { @directions(job)?.ready_at } else { none }
-  Booking { order, cases, is_loaded, ready_at }
+  Booking { order, cargo, cases, is_loaded, ready_at }
 }
 
 pub fn Board.outlook(self, id: StationId) -> read Outlook {
@@ -203,16 +212,10 @@ pub spec fn cases_bound_for(bookings: [Booking], id: StationId) -> Int {
   })
 }
 
-// Unlike a station, a depot allows for each move in full, even one that's held up.
 pub fn Board.room(self, depot: Depot) -> Int {
   claim result == max(depot.fill_to - depot.on_hand - cases_bound_for(@bookings, depot.id), 0)
 
-  coming = @bookings.filter(each => each.order.to_station_id == depot.id)
-  depot.room(coming.sum(each => if each.is_loaded {
-    Int(each.cases)
-  } else {
-    Int(each.order.cases)
-  }))
+  depot.room(@bookings.map(each => each.cargo))
 }
 
 // Cases that a station lacks, and that no van is bringing by the deadline.
@@ -443,7 +446,13 @@ pub fn Board.check(self, order: Order, may_be_late: Bool) -> Trip {
 
 // What a van will bring if it's given the order, and makes that trip.
 pub fn Booking.new(order: Order, trip: Trip) -> Booking {
-  Booking { order, cases: order.cases, is_loaded: false, ready_at: trip.ready_at }
+  Booking {
+    order,
+    cargo: order.cargo(),
+    cases: order.cases,
+    is_loaded: false,
+    ready_at: trip.ready_at,
+  }
 }
 
 // Checks the order, and then counts it among the moves under way.

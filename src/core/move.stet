@@ -2,7 +2,7 @@
 // between stations and depots.
 import json { Json }
 import sql { Row }
-import ./site { Site }
+import ./site { Cargo, Site }
 import ./stock { Stock }
 import ./units { Cases, Load, MoveId, StationId, VanId }
 
@@ -12,6 +12,8 @@ pub data Order is Json, Row {
   to_station_id: StationId,
   cases: Load,
 }
+
+pub fn Order.cargo(self) -> Cargo { Cargo { to_station_id: @to_station_id, cases: @cases } }
 
 pub type State = ordered | loaded | unloaded | canceled
 pub State is Json, Row
@@ -46,9 +48,9 @@ pub type MoveError =
 
 pub fn Move.new(id: MoveId, order: Order) -> Move { Move { id, order } }
 
-// The room that the move still needs on its van.
-pub fn Move.cases_to_carry(self) -> Cases {
-  if @state == :ordered { @order.cases } else { @on_board }
+// It's only meant for a move that's under way.
+pub fn Move.cargo(self) -> Cargo {
+  if @state == :loaded { Cargo { ..@order.cargo(), cases: @on_board } } else { @order.cargo() }
 }
 
 // The driver may load fewer cases than were ordered. The site has to be the source, as it is now,

@@ -6,8 +6,15 @@ import ./units { Cases, Place, StationId }
 
 pub data Depot is Row { id: StationId, place: Place, fill_to: Cases, on_hand: Cases }
 
-// `incoming` is what the moves under way are bringing it.
-pub fn Depot.room(self, incoming: Int) -> Int { max(@fill_to - @on_hand - incoming, 0) }
+// What a move under way is bringing, and where to. That's all that was ordered or, once it's
+// loaded, what's on board.
+pub data Cargo { to_station_id: StationId, cases: Cases }
+
+// Unlike a station, a depot allows for each move in full, even one that's held up.
+pub fn Depot.room(self, under_way: [Cargo]) -> Int {
+  incoming = under_way.sum(cargo => if cargo.to_station_id == @id { Int(cargo.cases) } else { 0 })
+  max(@fill_to - @on_hand - incoming, 0)
+}
 
 pub type Site = station(read Outlook) | depot(read Depot)
 
