@@ -192,6 +192,7 @@ Moves is tables.Shared {
 }
 
 pub fn moves() -> sql.Rows<Moves> { Moves.rows().read_only() }
+pub fn moves_under_way() -> sql.Rows<Moves> { moves().where("state in ('ordered', 'loaded')") }
 
 // package.stet lets only api/moves.stet call these two.
 pub fn moves_for(_: Chief) -> Editable<Moves> { Moves.rows() }

@@ -7,11 +7,11 @@ import server/http { Created }
 import server/row
 import server/verbs { Verbs }
 import ../access { Chief, Crew }
+import ../core/move { Move }
 import ../core/site { Cargo, Depot }
 import ../core/units { AccountId, Cases, Name, Place, StationId }
 import ./accounts
 import ./ledger
-import ./moves
 import ./quotas
 
 pub fn add_routes(edit router: http.Router<Text>) {
@@ -57,7 +57,7 @@ fn Listed.view(self, under_way: [Cargo]) -> DepotView {
 }
 
 fn list_depots(_: Crew, edit tx: Tx) -> List<DepotView> {
-  under_way = moves.load_under_way(edit tx).map(job => job.cargo())
+  under_way = tx.all<Move>("select * from {access.moves_under_way()}").map(job => job.cargo())
   listed = tx.all<Listed>("select * from {stocked_depots()} depots order by id")
   listed.map(each => each.view(under_way))
 }

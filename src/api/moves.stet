@@ -7,17 +7,17 @@ import server/owned
 import server/row
 import server/verbs { Verbs }
 import ../access { Chief, Crew }
-import ../core/dispatch { Board, Facts, OrderError, Trip }
+import ../core/dispatch { Board, OrderError, Trip }
 import ../core/forecast
 import ../core/move { Move, MoveError, Order, State }
 import ../core/site
 import ../core/stock { StockError }
 import ../core/units { Cases, Load, MoveId, StationId, VanId }
 import ./depots
+import ./facts { load_facts }
 import ./forecasts
 import ./ledger
 import ./reports
-import ./roads
 import ./sites
 import ./timing
 import ./vans
@@ -30,23 +30,6 @@ pub fn add_routes(edit router: http.Router<Text>) {
   router.change("POST /moves/:id/unload", confirm_unload)
   router.change("POST /moves/:id/cancel", cancel_move)
   router.change("POST /moves/:id/redirect", redirect_move)
-}
-
-pub fn load_facts(edit tx: Tx) -> Facts {
-  Facts {
-    now: Clock.now(),
-    course: timing.load_course(edit tx),
-    stations: forecasts.load_stations(edit tx),
-    depots: depots.load_depots(edit tx),
-    roads: roads.load_roads(edit tx),
-    closures: tx.all("select * from {access.closures()}"),
-    vans: tx.all("select * from {access.vans()} order by id"),
-    moves: load_under_way(edit tx),
-  }
-}
-
-pub fn load_under_way(edit tx: Tx) -> List<Move> {
-  tx.all("select * from {access.moves()} where state in ('ordered', 'loaded') order by id")
 }
 
 fn get(edit tx: Tx, id: MoveId) -> Move { error.found(tx.find<Move>(access.moves(), id)) }

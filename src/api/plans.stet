@@ -7,7 +7,7 @@ import ../access { Chief }
 import ../core/dispatch { Board, Facts, Progress }
 import ../core/planner { Suggestion, Sweep, Unmet }
 import ../core/units { Cases }
-import ./moves
+import ./facts { load_facts }
 
 pub fn add_routes(edit router: http.Router<Text>) { router.read("GET /plan", show_plan) }
 
@@ -23,7 +23,7 @@ data PlanView is Json {
 data Loads is http.Query { extra_cases: Cases = 0 }
 
 fn show_plan(_: Chief, request: http.Request, loads: Loads) -> PlanView {
-  facts = db.snapshot(tx => moves.load_facts(edit tx))
+  facts = db.snapshot(tx => load_facts(edit tx))
   request.compute(() => view_of(facts, loads.extra_cases))
 }
 

@@ -65,9 +65,7 @@ fn change_van(chief: Chief, edit tx: Tx, id: VanId, patch: http.Patch<Details>) 
   details = patch.applied_to(saved.details)
   accounts.check_role(edit tx, chief, details.driver_id, :driver)
 
-  job = tx.one<Move>(
-    "select * from {access.moves()} where van_id = {id} and state in ('ordered', 'loaded')"
-  )
+  job = tx.one<Move>("select * from {access.moves_under_way()} where van_id = {id}")
   if job is some(current) and current.cargo().cases > details.capacity {
     fail error.conflict("the van's job needs more room: cancel or unload it first", "over_capacity")
   }
