@@ -73,7 +73,7 @@ data Added is Json, Row { id: StationId }
 
 fn add_depot(chief: Chief, edit tx: Tx, new: Details) -> Created<Added> {
   accounts.check_role(edit tx, chief, new.captain_id, :captain)
-  quotas.check_room(edit tx, "select count(*) from {access.depots()}", quotas.depots)
+  quotas.check_under(edit tx, "select count(*) from {access.depots()}", quotas.depots)
   added = row.required(tx.execute_one<Added>("""
     insert into {access.depots_for(chief)} (is_depot, meters, name, place, fill_to, captain_id)
     values (true, 0, {new.name}, {new.place}, {new.fill_to}, {new.captain_id}) returning id

@@ -182,7 +182,7 @@ fn move_refusal(reason: MoveError) -> error.Error {
     :wrong_state => error.conflict("the move isn't at that stage", "wrong_state")
     :more_than_ordered => error.conflict("that's more than was ordered", "more_than_ordered")
     :over_capacity => order_refusal(:over_capacity)
-    :needed_here => order_refusal(:not_spare)
+    :not_spare => order_refusal(:not_spare)
     :station_needed =>
       error.conflict("the move was redirected, so say where you unloaded", "station_needed")
     :wrong_total => error.conflict("that doesn't add up to the cases on board", "wrong_total")

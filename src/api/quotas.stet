@@ -14,7 +14,7 @@ pub const crossings = 2_000
 pub const closures = 2_000
 
 // Fails with 409 unless the count is under the quota.
-pub fn check_room(edit tx: Tx, count: sql.Statement<Int>, quota: Int) {
+pub fn check_under(edit tx: Tx, count: sql.Statement<Int>, quota: Int) {
   if row.required(tx.one<Int>(count)) >= quota {
     fail error.conflict("there are already as many of these as are allowed", code: "over_quota")
   }

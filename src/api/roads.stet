@@ -46,7 +46,7 @@ data Details is Json, Row {
 data Added is Json, Row { id: RoadId }
 
 fn add_road(chief: Chief, edit tx: Tx, new: Details) -> Created<Added> {
-  quotas.check_room(edit tx, "select count(*) from {access.roads()}", quotas.roads)
+  quotas.check_under(edit tx, "select count(*) from {access.roads()}", quotas.roads)
   added = row.required(tx.execute_one<Added>("""
     insert into {access.roads_for(chief)} (from_place, to_place, seconds, is_one_way)
     values ({new.from_place}, {new.to_place}, {new.seconds}, {new.is_one_way}) returning id
@@ -77,7 +77,7 @@ fn set_crossings(edit tx: Tx, chief: Chief, id: RoadId, crosses: [RoadId]) {
   crossings = access.crossings_for(chief)
   tx.execute("delete from {crossings} where road_id = {id} or crossed_id = {id}")
   for other in crosses {
-    quotas.check_room(edit tx, "select count(*) / 2 from {crossings}", quotas.crossings)
+    quotas.check_under(edit tx, "select count(*) / 2 from {crossings}", quotas.crossings)
     tx.execute("insert into {crossings} (road_id, crossed_id) values ({id}, {other})")
     tx.execute("insert into {crossings} (road_id, crossed_id) values ({other}, {id})")
   }
@@ -103,7 +103,7 @@ fn list_closures(_: Crew) -> List<SavedClosure> {
 
 fn add_closure(chief: Chief, edit tx: Tx, id: RoadId, new: NewClosure) -> Created<SavedClosure> {
   road_id = error.found(tx.one<RoadId>("select id from {access.roads()} where id = {id}"))
-  quotas.check_room(edit tx, "select count(*) from {access.closures()}", quotas.closures)
+  quotas.check_under(edit tx, "select count(*) from {access.closures()}", quotas.closures)
   saved = tx.execute_one<SavedClosure>("""
     insert into {access.closures_for(chief)} (road_id, starts_at, ends_at)
     values ({road_id}, {new.starts_at}, {new.ends_at}) returning *

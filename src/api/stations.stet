@@ -50,7 +50,7 @@ data Added is Json, Row { id: StationId }
 
 fn add_station(chief: Chief, edit tx: Tx, new: Details) -> Created<Added> {
   accounts.check_role(edit tx, chief, new.captain_id, :captain)
-  quotas.check_room(edit tx, "select count(*) from {access.stations()}", quotas.stations)
+  quotas.check_under(edit tx, "select count(*) from {access.stations()}", quotas.stations)
   added = row.required(tx.execute_one<Added>("""
     insert into {access.stations_for(chief)} (name, meters, place, captain_id)
     values ({new.name}, {new.meters}, {new.place}, {new.captain_id}) returning id

@@ -39,7 +39,7 @@ fn list_markers(_: Crew) -> List<Marker> {
 }
 
 fn add_marker(chief: Chief, edit tx: Tx, new: NewMarker) -> Created<Marker> {
-  quotas.check_room(edit tx, "select count(*) from {access.markers()}", quotas.markers)
+  quotas.check_under(edit tx, "select count(*) from {access.markers()}", quotas.markers)
   Created(
     row.required(
       tx.execute_one<Marker>(
@@ -93,7 +93,7 @@ fn add_count(caller: Crew, edit tx: Tx, id: MarkerId, new: NewCount) -> Created<
 
   if count_checks.flaw(count, race, others, now) is some(flaw) { fail flaw_refusal(flaw) }
 
-  quotas.check_room(
+  quotas.check_under(
     edit tx,
     "select count(*) from {counts} where marker_id = {id}",
     quotas.counts_per_marker,

@@ -49,7 +49,7 @@ data Added is Json, Row { id: VanId }
 
 fn add_van(chief: Chief, edit tx: Tx, new: Details) -> Created<Added> {
   accounts.check_role(edit tx, chief, new.driver_id, :driver)
-  quotas.check_room(edit tx, "select count(*) from {access.vans()}", quotas.vans)
+  quotas.check_under(edit tx, "select count(*) from {access.vans()}", quotas.vans)
   added = tx.execute_one<Added>("""
     insert into {access.vans_for(chief)} (name, capacity, place, is_in_service, driver_id)
     values ({new.name}, {new.capacity}, {new.place}, {new.is_in_service}, {new.driver_id})

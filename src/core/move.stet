@@ -42,7 +42,7 @@ pub type MoveError =
   | wrong_state
   | more_than_ordered
   | over_capacity
-  | needed_here
+  | not_spare
   | station_needed
   | wrong_total
 
@@ -64,7 +64,7 @@ pub fn Move.load(edit self, cases: Load, capacity: Load, edit source: Stock, sit
     outlook.likely.is_met_by(source.on_hand) and outlook.counted.is_met_by(source.on_hand)
   }
 
-  claim if fails MoveError.needed_here { not site.can_do_without(cases) }
+  claim if fails MoveError.not_spare { not site.can_do_without(cases) }
   claim if succeeds { @on_board == cases and cases <= capacity }
   claim are_books_kept(old self, old source, self, source)
   claim succeeds
@@ -76,7 +76,7 @@ pub fn Move.load(edit self, cases: Load, capacity: Load, edit source: Stock, sit
   if @state != :ordered { fail MoveError.wrong_state }
   if cases > @order.cases { fail MoveError.more_than_ordered }
   if cases > capacity { fail MoveError.over_capacity }
-  if cases > site.cases_spare() { fail MoveError.needed_here }
+  if cases > site.cases_spare() { fail MoveError.not_spare }
 
   source.record(:sent, cases)
   self = Move { ..self, state: :loaded, loaded: cases, on_board: cases }

@@ -13,7 +13,7 @@ test "a van takes no more than was ordered, than it holds, or than the station c
   var (job, source, outlook) = at_pickup()
   expect job.load(81, 100, edit source, :station(outlook)) fails MoveError.more_than_ordered
   expect job.load(50, 49, edit source, :station(outlook)) fails MoveError.over_capacity
-  expect job.load(51, 100, edit source, :station(outlook)) fails MoveError.needed_here
+  expect job.load(51, 100, edit source, :station(outlook)) fails MoveError.not_spare
   job.load(50, 50, edit source, :station(outlook))
   expect source.on_hand == 400 and job.on_board == 50
 }
